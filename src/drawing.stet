@@ -1,0 +1,53 @@
+// Turns shapes into characters.
+import extra/tui { Frame, Style }
+import ./geometry { Cell, Direction, Rect, covers, is_wall }
+
+// A picture of the cells in `area`. Whatever is drawn outside it is left out.
+pub type Canvas { pub readonly area: Rect, pub readonly frame: Frame }
+
+pub fn Canvas.new(area: Rect) -> Canvas {
+  Canvas { area, frame: Frame.new((area.width(), area.height())) }
+}
+
+pub fn Canvas.put(edit self, cell: Cell, text: Str, style: Style) {
+  @frame.put(cell.x - @area.left, cell.y - @area.top, text, style)
+}
+
+pub fn Canvas.footprint(edit self, parts: [Rect], style: Style) {
+  for part in parts {
+    visible = part.intersection(@area) else continue
+    visible.each_cell(cell => @put(cell, footprint_glyph(parts, cell), style))
+  }
+}
+
+fn footprint_glyph(parts: [Rect], cell: Cell) -> Str {
+  if not is_wall(parts, cell) { return " " }
+  wall_glyph(
+    wall_continues(parts, cell, :up),
+    wall_continues(parts, cell, :down),
+    wall_continues(parts, cell, :left),
+    wall_continues(parts, cell, :right),
+  )
+}
+
+// A wall runs between two cells of a footprint if they have the outside on one side only. A part
+// that is one cell thick has it on both, so it's drawn solid.
+fn wall_continues(parts: [Rect], cell: Cell, direction: Direction) -> Bool {
+  next = cell.step(direction)
+  (dx, dy) = (direction.dy, direction.dx)
+  is_open_on_one_side =
+    not (covers(parts, cell.moved(dx, dy)) and covers(parts, next.moved(dx, dy)))
+  is_open_on_the_other =
+    not (covers(parts, cell.moved(-dx, -dy)) and covers(parts, next.moved(-dx, -dy)))
+  covers(parts, next) and is_open_on_one_side != is_open_on_the_other
+}
+
+table wall_glyph(up: Bool, down: Bool, left: Bool, right: Bool) -> Str {
+  true  | true  | false | false => "║"
+  false | false | true  | true  => "═"
+  false | true  | false | true  => "╔"
+  false | true  | true  | false => "╗"
+  true  | false | false | true  => "╚"
+  true  | false | true  | false => "╝"
+  _     | _     | _     | _     => "█"
+}

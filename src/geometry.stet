@@ -1,0 +1,86 @@
+// Cells and rectangles on a grid of characters. x grows to the right, and y grows downward.
+
+pub data Cell { x: Int, y: Int }
+
+pub table Direction | dx: Int | dy: Int {
+  up                | 0       | -1
+  down              | 0       | 1
+  left              | -1      | 0
+  right             | 1       | 0
+}
+
+pub fn Cell.moved(self, dx: Int, dy: Int) -> Cell { Cell { x: @x + dx, y: @y + dy } }
+
+pub fn Cell.step(self, direction: Direction, count: Int = 1) -> Cell {
+  @moved(direction.dx * count, direction.dy * count)
+}
+
+// All four edges are part of the rectangle, so it always has at least one cell.
+pub data Rect { left: Int, top: Int, right: Int, bottom: Int } where left <= right and top <= bottom
+
+// Returns the rectangle that has these two cells as opposite corners.
+pub fn Rect.between(a: Cell, b: Cell) -> Rect {
+  Rect { left: min(a.x, b.x), top: min(a.y, b.y), right: max(a.x, b.x), bottom: max(a.y, b.y) }
+}
+
+pub fn Rect.at(top_left: Cell, width: Int, height: Int) -> Rect {
+  require width >= 1 and height >= 1
+
+  Rect.between(top_left, top_left.moved(width - 1, height - 1))
+}
+
+pub fn Rect.width(self) -> Int { @right - @left + 1 }
+pub fn Rect.height(self) -> Int { @bottom - @top + 1 }
+pub fn Rect.top_left(self) -> Cell { Cell { x: @left, y: @top } }
+
+pub fn Rect.has(self, cell: Cell) -> Bool {
+  @left <= cell.x <= @right and @top <= cell.y <= @bottom
+}
+
+pub fn Rect.encloses(self, inner: Rect) -> Bool {
+  @left <= inner.left and inner.right <= @right and @top <= inner.top and inner.bottom <= @bottom
+}
+
+pub fn Rect.overlaps(self, other: Rect) -> Bool {
+  @left <= other.right and other.left <= @right and @top <= other.bottom and other.top <= @bottom
+}
+
+pub fn Rect.intersection(self, other: Rect) -> Rect? {
+  if not @overlaps(other) { return none }
+  Rect {
+    left: max(@left, other.left),
+    top: max(@top, other.top),
+    right: min(@right, other.right),
+    bottom: min(@bottom, other.bottom),
+  }
+}
+
+// Returns the cell of this rectangle that is nearest to `cell`.
+pub fn Rect.nearest(self, cell: Cell) -> Cell {
+  Cell { x: cell.x.clamp(@left, @right), y: cell.y.clamp(@top, @bottom) }
+}
+
+pub fn Rect.moved(self, dx: Int, dy: Int) -> Rect {
+  Rect { left: @left + dx, top: @top + dy, right: @right + dx, bottom: @bottom + dy }
+}
+
+pub fn Rect.each_cell(self, visit: fn(Cell)) {
+  for y in @top..=@bottom {
+    for x in @left..=@right { visit(Cell { x, y }) }
+  }
+}
+
+// A footprint is the union of its parts, which may overlap.
+pub fn covers(parts: [Rect], cell: Cell) -> Bool { parts.any(part => part.has(cell)) }
+
+// A wall is a cell of the footprint that touches the outside, even if only at a corner.
+pub fn is_wall(parts: [Rect], cell: Cell) -> Bool {
+  if not covers(parts, cell) { return false }
+  for dy in -1..=1 {
+    for dx in -1..=1 {
+      if not covers(parts, cell.moved(dx, dy)) { return true }
+    }
+  }
+
+  false
+}

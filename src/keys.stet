@@ -1,0 +1,54 @@
+// What each key does.
+import extra/term_ui as ui
+import extra/tui { Event, Key }
+import ./editor { Editor }
+import ./geometry { Direction }
+
+// A cell is about twice as tall as it's wide, so these two strides look the same.
+const stride_columns = 8
+const stride_rows = 4
+
+// Returns false for an event that is left to the terminal library, such as Ctrl-C.
+pub fn handle(edit state: Editor, event: Event) -> Bool {
+  :key(key, mods) = event else return false
+  if mods is not :plain | :shift { return false }
+
+  state.notice = none
+  if direction_of(key) is some(direction) {
+    is_stride = mods is :shift or key is :char('A'..='Z')
+    stride = if direction is :left | :right { stride_columns } else { stride_rows }
+    state.move_cursor(state.cursor.step(direction, if is_stride { stride } else { 1 }))
+  } else if state.drag is not none {
+    while_dragging(edit state, key)
+  } else {
+    on_campus(edit state, key)
+  }
+
+  true
+}
+
+fn direction_of(key: Key) -> Direction? {
+  match key {
+    :up | :char('k' | 'K') => :up
+    :down | :char('j' | 'J') => :down
+    :left | :char('h' | 'H') => :left
+    :right | :char('l' | 'L') => :right
+    else => none
+  }
+}
+
+fn while_dragging(edit state: Editor, key: Key) {
+  match key {
+    :enter | :char(' ') => state.drop()
+    :escape => state.cancel()
+    else => {}
+  }
+}
+
+fn on_campus(edit state: Editor, key: Key) {
+  match key {
+    :char('b') => state.start_building()
+    :char('q') => ui.quit()
+    else => {}
+  }
+}

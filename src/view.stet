@@ -1,0 +1,66 @@
+// What the screen shows.
+import extra/term_ui as ui
+import extra/tui { Style }
+import ./drawing { Canvas }
+import ./editor { Editor }
+import ./geometry { Rect }
+import ./keys
+
+const dragged = Style { color: :yellow, bold: true }
+
+// This runs several times for each key, so it changes the state only inside a handler.
+pub fn show(edit state: Editor) {
+  map(edit state)
+  status_line(state)
+  ui.label(key_hints(state), style: Style { dim: true })
+  if state.naming is not none {
+    name_dialog(edit state)
+  } else {
+    ui.on_event(event => keys.handle(edit state, event))
+  }
+}
+
+fn map(edit state: Editor) {
+  ui.canvas((edit frame) => {
+    if frame.columns == 0 or frame.rows == 0 { return }
+    var canvas = Canvas.new(state.scroll_to_cursor(frame.columns, frame.rows))
+    for place in state.campus.places { canvas.footprint(place.footprint, Style {}) }
+    draw_drag(edit canvas, state)
+    frame.put_frame(0, 0, canvas.frame)
+    if state.naming is none {
+      frame.cursor = (state.cursor.x - canvas.area.left, state.cursor.y - canvas.area.top)
+    }
+  })
+}
+
+fn draw_drag(edit canvas: Canvas, state: Editor) {
+  drag = state.drag else return
+  match drag {
+    :building(anchor) => canvas.footprint([Rect.between(anchor, state.cursor)], dragged)
+  }
+}
+
+fn status_line(state: Editor) {
+  match state.notice {
+    some(:refused(message)) => ui.text(message, style: Style { color: :red, bold: true })
+    some(:done(message)) => ui.text(message, style: Style { color: :green })
+    none => ui.label("{state.cursor.x},{state.cursor.y}")
+  }
+}
+
+fn key_hints(state: Editor) -> Str {
+  if state.naming is not none { return "Enter accept  Esc cancel" }
+  if state.drag is not none { return "arrows drag  Enter drop  Esc cancel" }
+  "b building  q quit"
+}
+
+fn name_dialog(edit state: Editor) {
+  ui.dialog("naming", "Name", () => {
+    if ui.text_input("name", edit state.typed_name) {
+      state.notice = none
+      state.submit_name()
+    }
+
+    if ui.is_pressed(:escape) { state.cancel() }
+  })
+}

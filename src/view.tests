@@ -1,0 +1,43 @@
+// These tests type at the view, which a Session runs with no terminal.
+import ./campus { Campus }
+
+const escape = "\x1b"
+
+type Window { state: Editor, session: ui.Session, screen: Text = "" }
+
+fn Window.press(edit self, typed: Str) {
+  @session.send_keys(typed, uses_alt: false)
+  frame = @session.render((edit provider) => with ui.View = edit provider { show(edit @state) })
+  @screen = frame.text()
+}
+
+fn after(typed: Str) -> Window {
+  var window = Window { state: Editor.new(Campus {}), session: ui.Session.new((100, 24)) }
+  window.press(typed)
+  window
+}
+
+// Draws a building from 0,0 to 8,4, and leaves the cursor at 8,4.
+const gym = "bLJ\rGym\r"
+
+test "a building is dragged out and named" {
+  window = after(gym)
+  expect window.screen.contains("╔═══════╗")
+  expect window.state.campus.places.map(place => place.name) == ["Gym"]
+}
+
+test "Esc cancels a building, before or while it's named" {
+  window = after(each("bLJ", "bLJ\rGym") + escape)
+  expect window.state.campus.places.is_empty() and not window.screen.contains("╔")
+}
+
+test "a building needs a name, and ground of its own" {
+  expect after("bLJ\r  \r").screen.contains("A name needs some text")
+  expect after(gym + "bl\r").screen
+    .contains("Gym and The new building can't stand on the same ground.")
+}
+
+test "the map scrolls to follow the cursor" {
+  expect not after(gym + "H".repeat(20)).screen.contains("╔")
+  expect after(gym + "H".repeat(20) + "L".repeat(20)).screen.contains("╔═══════╗")
+}
