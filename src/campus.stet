@@ -1,23 +1,47 @@
 // What the user has drawn, and what makes a drawing valid.
-import ./geometry { Rect }
+import ./geometry { Cell, Rect, covers, is_wall }
 import ./names
 
 // All that is drawn lies on this ground. It extends on every side of the first screen, so that a
 // campus can grow in any direction.
 pub const ground = Rect { left: -1200, top: -1200, right: 1199, bottom: 1199 }
 
-pub data Place { id: Int, name: Text, footprint: List<Rect> }
+// The cases are in the order in which places get their labels.
+pub type Importance = major | normal | minor
 
-pub data Campus { places: List<Place> = [] }
+pub data Place {
+  id: Int,
+  name: Text,
+  importance: Importance = :normal,
+  footprint: List<Rect>,
+  entrances: List<Cell> = [],
+}
 
-pub type Problem = bad_name | off_the_ground | overlap(first: Text, second: Text)
+pub data Campus { places: List<Place> = [], paths: List<Rect> = [] }
+
+pub type Problem =
+  | bad_name
+  | off_the_ground
+  | overlap(first: Text, second: Text)
+  | entrance_off_wall(place: Text)
+  | wing_apart(place: Text)
 
 pub fn Problem.message(self) -> Text {
   match self {
     :bad_name => "A name needs some text, and only characters that can be printed."
     :off_the_ground => "That goes past the edge of the ground."
     :overlap(first, second) => "{first} and {second} can't stand on the same ground."
+    :entrance_off_wall(place) => "Each entrance of {place} has to be on its wall."
+    :wing_apart(place) => "All the parts of {place} have to touch."
   }
+}
+
+pub fn Campus.place(self, id: Int) -> edit Place {
+  @places.first_where(place => place.id == id) else panic("an id comes from the campus")
+}
+
+pub fn Campus.place_at(self, cell: Cell) -> read Place? {
+  @places.first_where(place => covers(place.footprint, cell))
 }
 
 pub fn Campus.unused_id(self) -> Int {
@@ -30,6 +54,19 @@ pub fn Campus.unused_id(self) -> Int {
 fn Place.validate(self) {
   if not names.is_valid(@name) { fail Problem.bad_name }
   if not @footprint.all(part => ground.encloses(part)) { fail Problem.off_the_ground }
+  if not is_connected(@footprint) { fail Problem.wing_apart(@name) }
+  if not @entrances.all(cell => is_wall(@footprint, cell)) { fail Problem.entrance_off_wall(@name) }
+}
+
+fn is_connected(parts: [Rect]) -> Bool {
+  var apart = copy parts, joined = List<Rect>()
+  joined.push(apart.pop() else return false)
+  while joined.pop() is some(part) {
+    joined.append(apart.filter(other => other.touches(part)))
+    apart.retain(other => not other.touches(part))
+  }
+
+  apart.is_empty()
 }
 
 fn Place.overlaps(self, other: Place) -> Bool {
@@ -37,6 +74,7 @@ fn Place.overlaps(self, other: Place) -> Bool {
 }
 
 pub fn Campus.validate(self) {
+  if not @paths.all(run => ground.encloses(run)) { fail Problem.off_the_ground }
   for index, place in @places {
     place.validate()
     for earlier in @places[..index] {

@@ -13,6 +13,31 @@ pub fn Canvas.put(edit self, cell: Cell, text: Str, style: Style) {
   @frame.put(cell.x - @area.left, cell.y - @area.top, text, style)
 }
 
+pub fn Canvas.path(edit self, run: Rect, style: Style) {
+  visible = run.intersection(@area) else return
+  visible.each_cell(cell => @put(cell, "░", style))
+}
+
+// An entrance is an arrow that points into its building.
+pub fn Canvas.entrance(edit self, parts: [Rect], cell: Cell, style: Style) {
+  glyph = entrance_glyph(
+    covers(parts, cell.step(:up)),
+    covers(parts, cell.step(:down)),
+    covers(parts, cell.step(:left)),
+    covers(parts, cell.step(:right)),
+  )
+  @put(cell, glyph, style)
+}
+
+// The columns say on which sides the building goes on.
+table entrance_glyph(up: Bool, down: Bool, left: Bool, right: Bool) -> Str {
+  false | true  | _     | _     => "▼"
+  true  | false | _     | _     => "▲"
+  _     | _     | false | true  => "►"
+  _     | _     | true  | false => "◄"
+  _     | _     | _     | _     => "▲"
+}
+
 pub fn Canvas.footprint(edit self, parts: [Rect], style: Style) {
   for part in parts {
     visible = part.intersection(@area) else continue

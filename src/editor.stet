@@ -1,14 +1,14 @@
 // The state of an editing session, and what each command does to it. It knows nothing of keys.
-import ./campus { Campus, ground }
+import ./campus { Campus, Importance, ground }
 import ./changes { Change }
 import ./geometry { Cell, Rect }
 import ./names
 
 // A shape that follows the cursor until it's dropped.
-pub type Drag = building(anchor: Cell)
+pub type Drag = building(anchor: Cell) | wing(id: Int, anchor: Cell) | path(start: Cell)
 
 // What the name that is being typed is for.
-pub type Naming = new_place(Rect)
+pub type Naming = new_place(Rect) | place(id: Int)
 
 pub type Notice = done(Text) | refused(Text)
 
@@ -19,6 +19,8 @@ pub type Editor {
   pub readonly naming: Naming? = none,
   pub typed_name: Text = "",
   pub notice: Notice? = none,
+  past: List<Frozen<Campus>> = [],
+  undone: List<Frozen<Campus>> = [],
   // The top left cell of the part that is on the screen.
   scroll: Cell = Cell { x: 0, y: 0 },
 }
@@ -36,7 +38,7 @@ pub fn Editor.scroll_to_cursor(edit self, columns: Int, rows: Int) -> Rect {
 // Returns the campus as it would be after a change. If that's refused, the notice says why.
 fn Editor.try_out(edit self, change: Change) -> Campus? {
   changes.apply(@campus.value, change) catch problem {
-    @notice = :refused(problem.message())
+    @refuse(problem.message())
     none
   }
 }
@@ -45,13 +47,69 @@ fn Editor.try_out(edit self, change: Change) -> Campus? {
 // go on, so that the user can correct them.
 fn Editor.commit(edit self, change: Change) {
   changed = @try_out(change) else return
-  @campus = Frozen.of(changed)
   @cancel()
+  if changed == @campus.value { return }
+  @past.push(@campus)
+  @undone.clear()
+  @set_campus(Frozen.of(changed))
+}
+
+fn Editor.set_campus(edit self, take version: Frozen<Campus>) { @campus = version }
+
+pub fn Editor.undo(edit self) {
+  earlier = @past.pop() else return @refuse("There's nothing to undo.")
+  @undone.push(@campus)
+  @set_campus(earlier)
+}
+
+pub fn Editor.redo(edit self) {
+  later = @undone.pop() else return @refuse("There's nothing to redo.")
+  @past.push(@campus)
+  @set_campus(later)
+}
+
+fn Editor.refuse(edit self, take message: Text) { @notice = :refused(message) }
+
+// Returns the id of the place that a command is about. If there's none, the notice says so.
+fn Editor.chosen_place(edit self) -> Int? {
+  id = @campus.value.place_at(@cursor)?.id
+  if id is none { @refuse("Put the cursor on a building first.") }
+  id
+}
+
+pub fn Editor.toggle_entrance(edit self) {
+  if @chosen_place() is some(id) { @commit(:toggle_entrance(id, @cursor)) }
+}
+
+pub fn Editor.set_importance(edit self, importance: Importance) {
+  if @chosen_place() is some(id) { @commit(:set_importance(id, importance)) }
+}
+
+pub fn Editor.rename(edit self) {
+  if @chosen_place() is some(id) { @ask_name(:place(id), @campus.value.place(id).name) }
+}
+
+// Removes the topmost thing under the cursor.
+pub fn Editor.remove(edit self) {
+  if @campus.value.place_at(@cursor) is some(place) {
+    is_entrance = place.entrances.has(@cursor)
+    @commit(if is_entrance { :toggle_entrance(place.id, @cursor) } else { :remove_place(place.id) })
+  } else if @campus.paths.find_last_where(run => run.has(@cursor)) is some(index) {
+    @commit(:remove_path(index))
+  } else {
+    @refuse("There's nothing here to delete.")
+  }
 }
 
 pub fn Editor.cancel(edit self) { (@drag, @naming) = (none, none) }
 
 pub fn Editor.start_building(edit self) { @drag = :building(@cursor) }
+
+pub fn Editor.start_path(edit self) { @drag = :path(@cursor) }
+
+pub fn Editor.start_wing(edit self) {
+  if @chosen_place() is some(id) { @drag = :wing(id, @cursor) }
+}
 
 pub fn Editor.drop(edit self) {
   drag = @drag else return
@@ -60,6 +118,8 @@ pub fn Editor.drop(edit self) {
       part = Rect.between(anchor, @cursor)
       if @try_out(:add_place("The new building", part)) is not none { @ask_name(:new_place(part)) }
     }
+    :wing(id, anchor) => @commit(:add_wing(id, Rect.between(anchor, @cursor)))
+    :path(start) => @commit(:add_path(start, @cursor))
   }
 }
 
@@ -72,5 +132,6 @@ pub fn Editor.submit_name(edit self) {
   naming = @naming else return
   @commit(match naming {
     :new_place(part) => :add_place(name, part)
+    :place(id) => :rename_place(id, name)
   })
 }

@@ -9,6 +9,15 @@ pub table Direction | dx: Int | dy: Int {
   right             | 1       | 0
 }
 
+pub fn Direction.opposite(self) -> Direction {
+  match self {
+    :up => :down
+    :down => :up
+    :left => :right
+    :right => :left
+  }
+}
+
 pub fn Cell.moved(self, dx: Int, dy: Int) -> Cell { Cell { x: @x + dx, y: @y + dy } }
 
 pub fn Cell.step(self, direction: Direction, count: Int = 1) -> Cell {
@@ -45,6 +54,15 @@ pub fn Rect.overlaps(self, other: Rect) -> Bool {
   @left <= other.right and other.left <= @right and @top <= other.bottom and other.top <= @bottom
 }
 
+// Rectangles that meet only at a corner don't touch.
+pub fn Rect.touches(self, other: Rect) -> Bool {
+  @grown(1, 0).overlaps(other) or @grown(0, 1).overlaps(other)
+}
+
+pub fn Rect.grown(self, columns: Size, rows: Size) -> Rect {
+  Rect { left: @left - columns, top: @top - rows, right: @right + columns, bottom: @bottom + rows }
+}
+
 pub fn Rect.intersection(self, other: Rect) -> Rect? {
   if not @overlaps(other) { return none }
   Rect {
@@ -68,6 +86,14 @@ pub fn Rect.each_cell(self, visit: fn(Cell)) {
   for y in @top..=@bottom {
     for x in @left..=@right { visit(Cell { x, y }) }
   }
+}
+
+// Returns the straight runs that join two cells with at most one bend, the longer run first.
+pub fn runs_between(start: Cell, end: Cell) -> List<Rect> {
+  if start.x == end.x or start.y == end.y { return [Rect.between(start, end)] }
+  is_wide = (end.x - start.x).abs() >= (end.y - start.y).abs()
+  bend = if is_wide { Cell { x: end.x, y: start.y } } else { Cell { x: start.x, y: end.y } }
+  [Rect.between(start, bend), Rect.between(bend, end)]
 }
 
 // A footprint is the union of its parts, which may overlap.

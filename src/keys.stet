@@ -48,6 +48,22 @@ fn while_dragging(edit state: Editor, key: Key) {
 fn on_campus(edit state: Editor, key: Key) {
   match key {
     :char('b') => state.start_building()
+    :char('w') => state.start_wing()
+    :char('p') => state.start_path()
+    :char('d') => state.toggle_entrance()
+    :char('x') | :delete => state.remove()
+    else => on_any_page(edit state, key)
+  }
+}
+
+fn on_any_page(edit state: Editor, key: Key) {
+  match key {
+    :char('n') => state.rename()
+    :char('1') => state.set_importance(:major)
+    :char('2') => state.set_importance(:normal)
+    :char('3') => state.set_importance(:minor)
+    :char('u') => state.undo()
+    :char('U') => state.redo()
     :char('q') => ui.quit()
     else => {}
   }

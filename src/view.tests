@@ -41,3 +41,31 @@ test "the map scrolls to follow the cursor" {
   expect not after(gym + "H".repeat(20)).screen.contains("╔")
   expect after(gym + "H".repeat(20) + "L".repeat(20)).screen.contains("╔═══════╗")
 }
+
+test "a place is renamed, and given an importance" {
+  expect after(gym + "nnasium\r1").screen.contains("Gymnasium (major)")
+  expect after(gym + "L1").screen.contains("Put the cursor on a building first.")
+}
+
+test "an entrance goes on a wall, and points inward" {
+  expect after(gym + "hhd").screen.contains("╚═════▲═╝")
+  expect after(gym + "hhd" + each("d", "x")).screen.contains("╚═══════╝")
+  expect after(gym + "hkd").screen.contains("Each entrance of Gym has to be on its wall.")
+}
+
+test "a wing joins its building, but can't wall up an entrance" {
+  expect after(gym + "wkkL\r").screen.contains("╚═══════════════╝")
+  expect after(gym + "kdjwkkL\r").screen.contains("Each entrance of Gym has to be on its wall.")
+}
+
+test "a path bends once, and each run is deleted by itself" {
+  expect after("pLjj\r").screen.lines()[..3] == ["░░░░░░░░░", "        ░", "        ░"]
+  expect after("pLjj\rx").screen.lines()[..2] == ["░░░░░░░░░", ""]
+}
+
+test "a deleted building comes back with undo, and goes again with redo" {
+  expect after(gym + "x").state.campus.places.is_empty()
+  expect after(gym + "xu").state.campus.value == after(gym).state.campus.value
+  expect after(gym + "xuU").state.campus.places.is_empty()
+  expect after(gym + "xu1U").screen.contains("There's nothing to redo.")
+}
