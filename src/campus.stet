@@ -17,7 +17,9 @@ pub data Place {
   entrances: List<Cell> = [],
 }
 
-pub data Campus { places: List<Place> = [], paths: List<Rect> = [] }
+pub data Edition { name: Text, crop: Rect }
+
+pub data Campus { places: List<Place> = [], paths: List<Rect> = [], editions: List<Edition> = [] }
 
 pub type Problem =
   | bad_name
@@ -25,6 +27,7 @@ pub type Problem =
   | overlap(first: Text, second: Text)
   | entrance_off_wall(place: Text)
   | wing_apart(place: Text)
+  | edition_names_alike(first: Text, second: Text)
 
 pub fn Problem.message(self) -> Text {
   match self {
@@ -33,6 +36,7 @@ pub fn Problem.message(self) -> Text {
     :overlap(first, second) => "{first} and {second} can't stand on the same ground."
     :entrance_off_wall(place) => "Each entrance of {place} has to be on its wall."
     :wing_apart(place) => "All the parts of {place} have to touch."
+    :edition_names_alike(first, second) => "{first} and {second} would be exported to one file."
   }
 }
 
@@ -73,12 +77,26 @@ fn Place.overlaps(self, other: Place) -> Bool {
   @footprint.any(part => other.footprint.any(other_part => part.overlaps(other_part)))
 }
 
+fn Edition.validate(self) {
+  if not names.is_valid(@name) { fail Problem.bad_name }
+  if not ground.encloses(@crop) { fail Problem.off_the_ground }
+}
+
 pub fn Campus.validate(self) {
   if not @paths.all(run => ground.encloses(run)) { fail Problem.off_the_ground }
   for index, place in @places {
     place.validate()
     for earlier in @places[..index] {
       if earlier.overlaps(place) { fail Problem.overlap(earlier.name, place.name) }
+    }
+  }
+
+  for index, edition in @editions {
+    edition.validate()
+    for other in @editions[..index] {
+      if names.slug(other.name) == names.slug(edition.name) {
+        fail Problem.edition_names_alike(other.name, edition.name)
+      }
     }
   }
 }

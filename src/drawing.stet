@@ -1,4 +1,5 @@
 // Turns shapes into characters.
+import unicode
 import extra/tui { Frame, Style }
 import ./geometry { Cell, Direction, Rect, covers, is_wall }
 
@@ -16,6 +17,20 @@ pub fn Canvas.put(edit self, cell: Cell, text: Str, style: Style) {
 pub fn Canvas.path(edit self, run: Rect, style: Style) {
   visible = run.intersection(@area) else return
   visible.each_cell(cell => @put(cell, "░", style))
+}
+
+// The frame's own cells are part of the crop.
+pub fn Canvas.crop_frame(edit self, crop: Rect, title: Str, style: Style) {
+  for x in crop.left..=crop.right {
+    for y in [crop.top, crop.bottom] { @put(Cell { x, y }, "╌", style) }
+  }
+
+  for y in crop.top..=crop.bottom {
+    mark = if y == crop.top or y == crop.bottom { "+" } else { "╎" }
+    for x in [crop.left, crop.right] { @put(Cell { x, y }, mark, style) }
+  }
+
+  @put(crop.top_left().moved(2, 0), unicode.truncate(title, crop.width() - 4), style)
 }
 
 // An entrance is an arrow that points into its building.

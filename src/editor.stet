@@ -5,10 +5,18 @@ import ./geometry { Cell, Rect }
 import ./names
 
 // A shape that follows the cursor until it's dropped.
-pub type Drag = building(anchor: Cell) | wing(id: Int, anchor: Cell) | path(start: Cell)
+pub type Drag =
+  | building(anchor: Cell)
+  | wing(id: Int, anchor: Cell)
+  | path(start: Cell)
+  | new_crop(anchor: Cell)
+  | moving_place(id: Int, grabbed: Cell)
+  | moving_crop(edition: Size, grabbed: Cell)
+  | sizing_part(id: Int, index: Size, anchor: Cell)
+  | sizing_crop(edition: Size, anchor: Cell)
 
 // What the name that is being typed is for.
-pub type Naming = new_place(Rect) | place(id: Int)
+pub type Naming = new_place(Rect) | place(id: Int) | new_edition(Rect) | edition(Size)
 
 pub type Notice = done(Text) | refused(Text)
 
@@ -85,13 +93,24 @@ pub fn Editor.set_importance(edit self, importance: Importance) {
   if @chosen_place() is some(id) { @commit(:set_importance(id, importance)) }
 }
 
+// Frames are drawn over buildings, so a command on a cell that has both is about the frame.
+pub fn Editor.frame_under_cursor(self) -> Size? {
+  @campus.editions.find_last_where(edition => edition.crop.has_on_edge(@cursor))
+}
+
 pub fn Editor.rename(edit self) {
-  if @chosen_place() is some(id) { @ask_name(:place(id), @campus.value.place(id).name) }
+  if @frame_under_cursor() is some(edition) {
+    @ask_name(:edition(edition), @campus.editions[edition].name)
+  } else if @chosen_place() is some(id) {
+    @ask_name(:place(id), @campus.value.place(id).name)
+  }
 }
 
 // Removes the topmost thing under the cursor.
 pub fn Editor.remove(edit self) {
-  if @campus.value.place_at(@cursor) is some(place) {
+  if @frame_under_cursor() is some(edition) {
+    @commit(:remove_edition(edition))
+  } else if @campus.value.place_at(@cursor) is some(place) {
     is_entrance = place.entrances.has(@cursor)
     @commit(if is_entrance { :toggle_entrance(place.id, @cursor) } else { :remove_place(place.id) })
   } else if @campus.paths.find_last_where(run => run.has(@cursor)) is some(index) {
@@ -111,6 +130,35 @@ pub fn Editor.start_wing(edit self) {
   if @chosen_place() is some(id) { @drag = :wing(id, @cursor) }
 }
 
+pub fn Editor.start_crop(edit self) { @drag = :new_crop(@cursor) }
+
+pub fn Editor.start_moving(edit self) {
+  if @frame_under_cursor() is some(edition) {
+    @drag = :moving_crop(edition, @cursor)
+  } else if @chosen_place() is some(id) {
+    @drag = :moving_place(id, @cursor)
+  }
+}
+
+// Takes hold of the nearest corner.
+pub fn Editor.start_sizing(edit self) {
+  if @frame_under_cursor() is some(edition) {
+    (corner, anchor) = @campus.editions[edition].crop.corners_from(@cursor)
+    (@cursor, @drag) = (corner, :sizing_crop(edition, anchor))
+  } else if @chosen_place() is some(id) {
+    parts = @campus.value.place(id).footprint
+    index =
+      parts.find_last_where(part => part.has(@cursor)) else panic("the cursor is on the place")
+    (corner, anchor) = parts[index].corners_from(@cursor)
+    (@cursor, @drag) = (corner, :sizing_part(id, index, anchor))
+  }
+}
+
+// Returns where a shape that was grabbed at this cell has been dragged to.
+pub fn Editor.dragged(self, shape: Rect, grabbed: Cell) -> Rect {
+  shape.moved(@cursor.x - grabbed.x, @cursor.y - grabbed.y)
+}
+
 pub fn Editor.drop(edit self) {
   drag = @drag else return
   match drag {
@@ -120,6 +168,14 @@ pub fn Editor.drop(edit self) {
     }
     :wing(id, anchor) => @commit(:add_wing(id, Rect.between(anchor, @cursor)))
     :path(start) => @commit(:add_path(start, @cursor))
+    :new_crop(anchor) => @ask_name(:new_edition(Rect.between(anchor, @cursor)))
+    :moving_place(id, grabbed) =>
+      @commit(:move_place(id, @cursor.x - grabbed.x, @cursor.y - grabbed.y))
+    :moving_crop(edition, grabbed) =>
+      @commit(:set_crop(edition, @dragged(@campus.editions[edition].crop, grabbed)))
+    :sizing_part(id, index, anchor) =>
+      @commit(:resize_part(id, index, Rect.between(anchor, @cursor)))
+    :sizing_crop(edition, anchor) => @commit(:set_crop(edition, Rect.between(anchor, @cursor)))
   }
 }
 
@@ -133,5 +189,7 @@ pub fn Editor.submit_name(edit self) {
   @commit(match naming {
     :new_place(part) => :add_place(name, part)
     :place(id) => :rename_place(id, name)
+    :new_edition(crop) => :add_edition(name, crop)
+    :edition(edition) => :rename_edition(edition, name)
   })
 }

@@ -46,6 +46,17 @@ pub fn Rect.has(self, cell: Cell) -> Bool {
   @left <= cell.x <= @right and @top <= cell.y <= @bottom
 }
 
+pub fn Rect.has_on_edge(self, cell: Cell) -> Bool {
+  @has(cell) and (cell.x == @left or cell.x == @right or cell.y == @top or cell.y == @bottom)
+}
+
+// Returns the corner that is nearest to `cell`, and then the one opposite it.
+pub fn Rect.corners_from(self, cell: Cell) -> (Cell, Cell) {
+  (near_x, far_x) = if cell.x - @left < @right - cell.x { (@left, @right) } else { (@right, @left) }
+  (near_y, far_y) = if cell.y - @top < @bottom - cell.y { (@top, @bottom) } else { (@bottom, @top) }
+  (Cell { x: near_x, y: near_y }, Cell { x: far_x, y: far_y })
+}
+
 pub fn Rect.encloses(self, inner: Rect) -> Bool {
   @left <= inner.left and inner.right <= @right and @top <= inner.top and inner.bottom <= @bottom
 }

@@ -50,6 +50,9 @@ fn on_campus(edit state: Editor, key: Key) {
     :char('b') => state.start_building()
     :char('w') => state.start_wing()
     :char('p') => state.start_path()
+    :char('c') => state.start_crop()
+    :char('m' | ' ') => state.start_moving()
+    :char('r') => state.start_sizing()
     :char('d') => state.toggle_entrance()
     :char('x') | :delete => state.remove()
     else => on_any_page(edit state, key)

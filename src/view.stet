@@ -32,6 +32,10 @@ fn map(edit state: Editor) {
       }
     }
 
+    for edition in state.campus.editions {
+      canvas.crop_frame(edition.crop, " {edition.name} ", Style { color: :magenta })
+    }
+
     draw_drag(edit canvas, state)
     frame.put_frame(0, 0, canvas.frame)
     if state.naming is none {
@@ -43,13 +47,26 @@ fn map(edit state: Editor) {
 fn draw_drag(edit canvas: Canvas, state: Editor) {
   drag = state.drag else return
   match drag {
-    :building(anchor) => canvas.footprint([Rect.between(anchor, state.cursor)], dragged)
+    :building(anchor) | :sizing_part(_, _, anchor) =>
+      canvas.footprint([Rect.between(anchor, state.cursor)], dragged)
     :wing(id, anchor) => {
       parts = state.campus.value.place(id).footprint + [Rect.between(anchor, state.cursor)]
       canvas.footprint(parts, dragged)
     }
     :path(start) => for run in runs_between(start, state.cursor) { canvas.path(run, dragged) }
+    :new_crop(anchor) | :sizing_crop(_, anchor) =>
+      draw_dragged_crop(edit canvas, Rect.between(anchor, state.cursor))
+    :moving_crop(edition, grabbed) =>
+      draw_dragged_crop(edit canvas, state.dragged(state.campus.editions[edition].crop, grabbed))
+    :moving_place(id, grabbed) => {
+      parts = state.campus.value.place(id).footprint
+      canvas.footprint(parts.map(part => state.dragged(part, grabbed)), dragged)
+    }
   }
+}
+
+fn draw_dragged_crop(edit canvas: Canvas, crop: Rect) {
+  canvas.crop_frame(crop, " {crop.width()}×{crop.height()} ", dragged)
 }
 
 fn status_line(state: Editor) {
@@ -61,6 +78,10 @@ fn status_line(state: Editor) {
 }
 
 fn under_cursor(state: Editor) -> Text {
+  if state.frame_under_cursor() is some(index) {
+    return "The frame of {state.campus.editions[index].name}"
+  }
+
   place = state.campus.value.place_at(state.cursor) else return ""
   "{place.name} ({place.importance.name})"
 }
@@ -68,7 +89,7 @@ fn under_cursor(state: Editor) -> Text {
 fn key_hints(state: Editor) -> Str {
   if state.naming is not none { return "Enter accept  Esc cancel" }
   if state.drag is not none { return "arrows drag  Enter drop  Esc cancel" }
-  "b building  w wing  d door  p path  n name  x delete  u undo  q quit"
+  "b building  d door  p path  c crop  m move  r resize  n name  x delete  u undo  q quit"
 }
 
 fn name_dialog(edit state: Editor) {

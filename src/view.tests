@@ -69,3 +69,35 @@ test "a deleted building comes back with undo, and goes again with redo" {
   expect after(gym + "xuU").state.campus.places.is_empty()
   expect after(gym + "xu1U").screen.contains("There's nothing to redo.")
 }
+
+// Draws a frame from -8,-4 to 16,8, around the gym, and leaves the cursor at 16,8.
+const poster = gym + "HHKKcLLLJJJ\rPoster\r"
+
+fn Window.crop(self) -> Rect { @state.campus.editions[0].crop }
+
+test "a crop frame is dragged out, moved and resized" {
+  expect after(poster).screen.contains("+╌ Poster ╌")
+  expect after(poster).crop() == Rect { left: -8, top: -4, right: 16, bottom: 8 }
+  expect after(poster + "mlj\r").crop() == Rect { left: -7, top: -3, right: 17, bottom: 9 }
+  expect after(poster + "hhrlj\r").crop() == Rect { left: -8, top: -4, right: 17, bottom: 9 }
+  expect after(poster + "mlj" + escape).crop() == after(poster).crop()
+}
+
+test "a frame is renamed and deleted" {
+  expect after(poster + "n 27\r").screen.contains("The frame of Poster 27")
+  expect after(poster + "x").state.campus.editions.is_empty()
+}
+
+test "two editions can't share a file" {
+  expect after(poster + "lcl\rposter!\r").screen
+    .contains("Poster and poster! would be exported to one file.")
+}
+
+test "entrances go along when a building is moved or resized" {
+  expect after(gym + "hhdmlj\r").screen.lines()[5] == " ╚═════▲═╝"
+  expect after(gym + "hhdrlj\r").screen.lines()[5] == "╚═════▲══╝"
+}
+
+test "a wing can't be cut off from its building" {
+  expect after(gym + "wkkL\rHrll\r").screen.contains("All the parts of Gym have to touch.")
+}
