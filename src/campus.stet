@@ -1,5 +1,5 @@
 // What the user has drawn, and what makes a drawing valid.
-import ./geometry { Cell, Rect, covers, is_wall }
+import ./geometry { Cell, Rect, Scale, covers, is_wall }
 import ./names
 
 // All that is drawn lies on this ground. It extends on every side of the first screen, so that a
@@ -17,7 +17,7 @@ pub data Place {
   entrances: List<Cell> = [],
 }
 
-pub data Edition { name: Text, crop: Rect }
+pub data Edition { name: Text, crop: Rect, scale: Scale = 1 }
 
 pub data Campus { places: List<Place> = [], paths: List<Rect> = [], editions: List<Edition> = [] }
 

@@ -24,6 +24,13 @@ pub fn Cell.step(self, direction: Direction, count: Int = 1) -> Cell {
   @moved(direction.dx * count, direction.dy * count)
 }
 
+// How many cells of the ground, across and down, make one cell of a map.
+pub type Scale = Int where 1 <= it <= 4
+
+pub fn Cell.scaled(self, scale: Scale) -> Cell {
+  Cell { x: @x.floor_div(scale), y: @y.floor_div(scale) }
+}
+
 // All four edges are part of the rectangle, so it always has at least one cell.
 pub data Rect { left: Int, top: Int, right: Int, bottom: Int } where left <= right and top <= bottom
 
@@ -91,6 +98,10 @@ pub fn Rect.nearest(self, cell: Cell) -> Cell {
 
 pub fn Rect.moved(self, dx: Int, dy: Int) -> Rect {
   Rect { left: @left + dx, top: @top + dy, right: @right + dx, bottom: @bottom + dy }
+}
+
+pub fn Rect.scaled(self, scale: Scale) -> Rect {
+  Rect.between(@top_left().scaled(scale), Cell { x: @right, y: @bottom }.scaled(scale))
 }
 
 pub fn Rect.each_cell(self, visit: fn(Cell)) {
