@@ -2,6 +2,8 @@
 import unicode
 import extra/tui { Frame, Style }
 import ./geometry { Cell, Direction, Rect, covers, is_wall }
+import ./names
+import ./sheet { Label, Sheet }
 
 // A picture of the cells in `area`. Whatever is drawn outside it is left out.
 pub type Canvas { pub readonly area: Rect, pub readonly frame: Frame }
@@ -12,6 +14,33 @@ pub fn Canvas.new(area: Rect) -> Canvas {
 
 pub fn Canvas.put(edit self, cell: Cell, text: Str, style: Style) {
   @frame.put(cell.x - @area.left, cell.y - @area.top, text, style)
+}
+
+// Labels go last, so that nothing is drawn over them. `selected` is the id of a place to highlight.
+pub fn Canvas.sheet(edit self, page: Sheet, selected: Int? = none) {
+  for run in page.paths { @path(run, Style { dim: true }) }
+  for entry in page.entries {
+    @footprint(entry.footprint, Style { color: if entry.id == selected { :cyan } else { :usual } })
+  }
+
+  for entry in page.entries {
+    for cell in entry.entrances { @entrance(entry.footprint, cell, Style { color: :green }) }
+  }
+
+  for entry in page.entries {
+    label = entry.label else continue
+    style = Style { color: :cyan, bold: entry.importance is :major, reverse: entry.id == selected }
+    @label(entry.name, label, style)
+  }
+}
+
+pub fn Canvas.label(edit self, name: Str, label: Label, style: Style) {
+  box = label.box
+  if not box.overlaps(@area) { return }
+  lines = if label.number is some(number) { ["{number}"] } else { names.wrap(name, box.height()) }
+  for row, line in lines {
+    @put(box.top_left().moved(0, row), unicode.center(line, box.width()), style)
+  }
 }
 
 pub fn Canvas.path(edit self, run: Rect, style: Style) {
@@ -34,7 +63,7 @@ pub fn Canvas.crop_frame(edit self, crop: Rect, title: Str, style: Style) {
 }
 
 // An entrance is an arrow that points into its building.
-pub fn Canvas.entrance(edit self, parts: [Rect], cell: Cell, style: Style) {
+fn Canvas.entrance(edit self, parts: [Rect], cell: Cell, style: Style) {
   glyph = entrance_glyph(
     covers(parts, cell.step(:up)),
     covers(parts, cell.step(:down)),

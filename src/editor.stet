@@ -2,7 +2,9 @@
 import ./campus { Campus, Importance, ground }
 import ./changes { Change }
 import ./geometry { Cell, Rect }
+import ./layout { lay_out }
 import ./names
+import ./sheet { Sheet }
 
 // A shape that follows the cursor until it's dropped.
 pub type Drag =
@@ -22,6 +24,8 @@ pub type Notice = done(Text) | refused(Text)
 
 pub type Editor {
   pub readonly campus: Frozen<Campus>,
+  // The sheet that is on the screen, which is laid out again after each change.
+  pub readonly page: Frozen<Sheet>,
   pub readonly cursor: Cell = Cell { x: 0, y: 0 },
   pub readonly drag: Drag? = none,
   pub readonly naming: Naming? = none,
@@ -33,7 +37,10 @@ pub type Editor {
   scroll: Cell = Cell { x: 0, y: 0 },
 }
 
-pub fn Editor.new(take drawn: Campus) -> Editor { Editor { campus: Frozen.of(drawn) } }
+pub fn Editor.new(take drawn: Campus) -> Editor {
+  page = lay_out(drawn, drawn.overview())
+  Editor { campus: Frozen.of(drawn), page: Frozen.of(page) }
+}
 
 pub fn Editor.move_cursor(edit self, to: Cell) { @cursor = ground.nearest(to) }
 
@@ -62,7 +69,10 @@ fn Editor.commit(edit self, change: Change) {
   @set_campus(Frozen.of(changed))
 }
 
-fn Editor.set_campus(edit self, take version: Frozen<Campus>) { @campus = version }
+fn Editor.set_campus(edit self, take version: Frozen<Campus>) {
+  @campus = version
+  @page = Frozen.of(lay_out(@campus.value, @campus.value.overview()))
+}
 
 pub fn Editor.undo(edit self) {
   earlier = @past.pop() else return @refuse("There's nothing to undo.")

@@ -91,6 +91,16 @@ pub fn Rect.intersection(self, other: Rect) -> Rect? {
   }
 }
 
+// Returns the smallest rectangle that encloses both.
+pub fn Rect.joined(self, other: Rect) -> Rect {
+  Rect {
+    left: min(@left, other.left),
+    top: min(@top, other.top),
+    right: max(@right, other.right),
+    bottom: max(@bottom, other.bottom),
+  }
+}
+
 // Returns the cell of this rectangle that is nearest to `cell`.
 pub fn Rect.nearest(self, cell: Cell) -> Cell {
   Cell { x: cell.x.clamp(@left, @right), y: cell.y.clamp(@top, @bottom) }

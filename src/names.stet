@@ -1,5 +1,8 @@
 // The names of places and editions.
 import unicode
+import extra/tui
+
+pub const max_lines = 3
 
 // Returns what was typed, with single spaces between its words and none around them.
 pub fn tidy(typed: Str) -> Text { unicode.words(typed).join(" ") }
@@ -18,6 +21,48 @@ pub fn slug(name: Str) -> Text {
   words.filter(word => not word.is_empty()).join("-")
 }
 
+// Breaks a name between its words into at most this many lines, as narrow as they can be.
+pub fn wrap(name: Str, line_count: Int) -> List<Text> {
+  require line_count >= 1
+
+  widest_word = width(name.split(' ').map(word => "{word}"))
+  var columns = max(widest_word, tui.display_width(name) / line_count - 1)
+  loop {
+    lines = fill_lines(name, columns)
+    if lines.size <= line_count { return lines }
+    columns += 1
+  }
+}
+
+fn fill_lines(name: Str, columns: Int) -> List<Text> {
+  var lines = List<Text>(), used = 0
+  for word in name.split(' ') {
+    word_width = tui.display_width(word)
+    if not lines.is_empty() and used + 1 + word_width <= columns {
+      lines[lines.size - 1].add(" {word}")
+      used += 1 + word_width
+    } else {
+      lines.push(word)
+      used = word_width
+    }
+  }
+
+  lines
+}
+
+// The ways to write a name on one line or more, each narrower than the one before.
+pub fn wrappings(name: Str) -> List<List<Text>> {
+  var all = List.filled_by(max_lines, index => wrap(name, index + 1))
+  all.dedup()
+  all
+}
+
+// Returns the columns that the widest of these lines takes.
+pub fn width(lines: [Text]) -> Int { lines.map(line => tui.display_width(line)).max() else 0 }
+
+expect wrappings("Gym") == [["Gym"]]
+expect wrap("School of Fine Art", 2) == ["School of", "Fine Art"]
+expect wrappings("A B Observatory") == [["A B Observatory"], ["A B", "Observatory"]]
 expect slug("../Visitor Card (été)") == "visitor-card-été"
 expect tidy("  Old \t Main ") == "Old Main"
 expect is_valid(each("Gym", "Café Zoë", "図書館", "12"))

@@ -24,14 +24,7 @@ fn map(edit state: Editor) {
   ui.canvas((edit frame) => {
     if frame.columns == 0 or frame.rows == 0 { return }
     var canvas = Canvas.new(state.scroll_to_cursor(frame.columns, frame.rows))
-    for run in state.campus.paths { canvas.path(run, Style { dim: true }) }
-    for place in state.campus.places {
-      canvas.footprint(place.footprint, Style {})
-      for cell in place.entrances {
-        canvas.entrance(place.footprint, cell, Style { color: :green })
-      }
-    }
-
+    canvas.sheet(state.page.value)
     for edition in state.campus.editions {
       canvas.crop_frame(edition.crop, " {edition.name} ", Style { color: :magenta })
     }

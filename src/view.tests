@@ -22,7 +22,7 @@ const gym = "bLJ\rGym\r"
 
 test "a building is dragged out and named" {
   window = after(gym)
-  expect window.screen.contains("╔═══════╗")
+  expect window.screen.contains("╔═══════╗") and window.screen.contains("║  Gym  ║")
   expect window.state.campus.places.map(place => place.name) == ["Gym"]
 }
 

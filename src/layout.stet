@@ -1,0 +1,17 @@
+// Makes the finished sheet for an edition. All that is shown or exported comes from here.
+import ./campus { Campus, Edition }
+import ./placer
+import ./sheet { Sheet }
+
+pub fn lay_out(drawn: Campus, edition: Edition) -> Sheet {
+  claim sheet.lists_each_place_once(result.entries, drawn, edition)
+  claim sheet.has_every_entrance(result.entrances, drawn, edition)
+
+  var page = Sheet.new(drawn, edition)
+  for index, proposal in placer.propose(page) {
+    label = proposal else continue
+    if not page.put(index, label) { panic("the placer proposed a label that breaks a rule") }
+  }
+
+  page
+}

@@ -1,0 +1,60 @@
+import ./campus { Place }
+import ./drawing
+import ./fixtures { building, campus_of, rect }
+import ./geometry { Rect, Scale }
+
+fn sheet_of(take places: List<Place>, crop: Rect, scale: Scale = 1) -> Sheet {
+  drawn = campus_of(places, crop, scale)
+  drawn.validate()
+  lay_out(drawn, drawn.editions[0])
+}
+
+fn picture(page: Sheet) -> List<Text> {
+  var canvas = drawing.Canvas.new(page.frame)
+  canvas.sheet(page)
+  canvas.frame.text().trim_end().lines().map(line => "{line}")
+}
+
+test "a name goes inside, and is wrapped if it has to be" {
+  expect picture(sheet_of([building("Old Main Hall", rect(0, 0, 12, 4))], rect(0, 0, 30, 9))) == [
+    "╔══════════╗",
+    "║ Old Main ║",
+    "║   Hall   ║",
+    "╚══════════╝",
+  ]
+}
+
+test "a name that doesn't fit goes beside, away from the entrance" {
+  page = sheet_of([building("Chapel", rect(1, 1, 4, 3), doors: [(2, 1)])], rect(0, 0, 7, 5))
+  expect picture(page) == ["", " ╔▼═╗", " ║  ║", " ╚══╝", "Chapel"]
+}
+
+test "with no room for a name there's a number, and with none for that the place is unplaced" {
+  numbered = sheet_of([building("Chapel", rect(0, 0, 3, 3))], rect(0, 0, 3, 3))
+  expect picture(numbered) == ["╔═╗", "║1║", "╚═╝"] and numbered.key() == [(1, "Chapel")]
+
+  crowded = sheet_of([building("Kiosk", rect(0, 0, 1, 1), doors: [(0, 0)])], rect(0, 0, 1, 1))
+  expect picture(crowded) == ["▲"] and crowded.unplaced().map(entry => entry.name) == ["Kiosk"]
+}
+
+test "the more important place gets the only spot" {
+  is_arts_major = each(true, false)
+  arts = building("Arts", rect(0, 1, 1, 1), if is_arts_major { :major } else { :minor })
+  page = sheet_of([arts, building("Pool", rect(5, 1, 1, 1))], rect(0, 0, 6, 2))
+  expect page.key() == [(1, if is_arts_major { "Pool" } else { "Arts" })]
+}
+
+test "a key doesn't use a number that is a building's name" {
+  page = sheet_of(
+    [building("1", rect(0, 0, 3, 3)), building("Chapel", rect(3, 0, 3, 3))],
+    rect(0, 0, 6, 3),
+  )
+  expect page.key() == [(2, "Chapel")]
+}
+
+test "wide and accented letters take the room that they need" {
+  expect picture(sheet_of([building("図書館", rect(0, 0, 8, 3))], rect(0, 0, 8, 3)))[1]
+    == "║図書館║"
+  expect picture(sheet_of([building("Cafe\u{301}", rect(0, 0, 6, 3))], rect(0, 0, 6, 3)))[1]
+    == "║Cafe\u{301}║"
+}
