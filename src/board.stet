@@ -5,7 +5,7 @@ import ./sheet { Label, Sheet }
 // At a small scale, two buildings can share a cell.
 pub type Ground = open | path | building | shared_building
 
-pub type Mark = clear | entrance | label
+pub type Mark = clear | entrance | label | pointer
 
 pub data Square { ground: Ground = :open, mark: Mark = :clear }
 
@@ -50,5 +50,11 @@ fn Board.add_footprint(edit self, parts: [Rect]) {
 }
 
 pub fn Board.add(edit self, label: Label) {
+  for cell in label.pointer { @square(cell).mark = :pointer }
   @each_square(label.box, (_, edit square) => square.mark = :label)
+}
+
+pub fn Board.remove(edit self, label: Label) {
+  for cell in label.pointer { @square(cell).mark = :clear }
+  @each_square(label.box, (_, edit square) => square.mark = :clear)
 }

@@ -24,6 +24,12 @@ pub fn Canvas.sheet(edit self, page: Sheet, selected: Int? = none) {
   }
 
   for entry in page.entries {
+    if entry.label is some(label) {
+      @pointer(entry.footprint, label.pointer, Style { color: :cyan })
+    }
+  }
+
+  for entry in page.entries {
     for cell in entry.entrances { @entrance(entry.footprint, cell, Style { color: :green }) }
   }
 
@@ -32,6 +38,44 @@ pub fn Canvas.sheet(edit self, page: Sheet, selected: Int? = none) {
     style = Style { color: :cyan, bold: entry.importance is :major, reverse: entry.id == selected }
     @label(entry.name, label, style)
   }
+}
+
+fn Canvas.pointer(edit self, parts: [Rect], cells: [Cell], style: Style) {
+  [wall, first, ..] = cells else return
+  if junction_glyph(footprint_glyph(parts, wall), first.x - wall.x, first.y - wall.y)
+      is some(glyph) {
+    @put(wall, glyph, style)
+  }
+
+  for index in 1..cells.size - 1 {
+    ends = [cells[index - 1], cells[index + 1]]
+    cell = cells[index]
+    @put(
+      cell,
+      line_glyph(ends.has(cell.step(:up)), ends.has(cell.step(:down)), ends.has(cell.step(:left))),
+      style,
+    )
+  }
+}
+
+fn junction_glyph(wall: Str, dx: Int, dy: Int) -> Str? {
+  match (wall, dx, dy) {
+    ("═", 0, -1) => "╧"
+    ("═", 0, 1) => "╤"
+    ("║", -1, 0) => "╢"
+    ("║", 1, 0) => "╟"
+    else => none
+  }
+}
+
+// A line goes on in two directions, so the fourth follows from these three.
+table line_glyph(up: Bool, down: Bool, left: Bool) -> Str {
+  true  | true  | _     => "│"
+  true  | false | true  => "┘"
+  true  | false | false => "└"
+  false | true  | true  => "┐"
+  false | true  | false => "┌"
+  false | false | _     => "─"
 }
 
 pub fn Canvas.label(edit self, name: Str, label: Label, style: Style) {

@@ -18,6 +18,12 @@ pub fn Direction.opposite(self) -> Direction {
   }
 }
 
+pub fn Direction.is_sideways(self) -> Bool { @dy == 0 }
+
+pub fn Direction.turns(self) -> [Direction; 2] {
+  if @is_sideways() { [:up, :down] } else { [:right, :left] }
+}
+
 pub fn Cell.moved(self, dx: Int, dy: Int) -> Cell { Cell { x: @x + dx, y: @y + dy } }
 
 pub fn Cell.step(self, direction: Direction, count: Int = 1) -> Cell {
@@ -53,6 +59,15 @@ pub fn Rect.has(self, cell: Cell) -> Bool {
   @left <= cell.x <= @right and @top <= cell.y <= @bottom
 }
 
+pub fn Rect.side(self, facing: Direction) -> Rect {
+  match facing {
+    :up => Rect { ..self, bottom: @top }
+    :down => Rect { ..self, top: @bottom }
+    :left => Rect { ..self, right: @left }
+    :right => Rect { ..self, left: @right }
+  }
+}
+
 pub fn Rect.has_on_edge(self, cell: Cell) -> Bool {
   @has(cell) and (cell.x == @left or cell.x == @right or cell.y == @top or cell.y == @bottom)
 }
@@ -75,6 +90,13 @@ pub fn Rect.overlaps(self, other: Rect) -> Bool {
 // Rectangles that meet only at a corner don't touch.
 pub fn Rect.touches(self, other: Rect) -> Bool {
   @grown(1, 0).overlaps(other) or @grown(0, 1).overlaps(other)
+}
+
+// In columns, where a row counts as two.
+pub fn Rect.distance_to(self, other: Rect) -> Int {
+  columns = max(0, max(@left - other.right, other.left - @right))
+  rows = max(0, max(@top - other.bottom, other.top - @bottom))
+  columns + 2 * rows
 }
 
 pub fn Rect.grown(self, columns: Size, rows: Size) -> Rect {
@@ -141,4 +163,13 @@ pub fn is_wall(parts: [Rect], cell: Cell) -> Bool {
   }
 
   false
+}
+
+// Returns the positions to try from `low` to `high`: all of a short range, and an even sample of a
+// long one, so that a large building takes no longer to label than a small one.
+pub fn samples(low: Int, high: Int, max_count: Int = 17) -> List<Int> {
+  steps = min(high - low, max_count - 1)
+  if steps < 0 { return [] }
+  if steps == 0 { return [low] }
+  List.filled_by(steps + 1, step => low + (high - low) * step / steps)
 }

@@ -58,3 +58,31 @@ test "wide and accented letters take the room that they need" {
   expect picture(sheet_of([building("Cafe\u{301}", rect(0, 0, 6, 3))], rect(0, 0, 6, 3)))[1]
     == "║Cafe\u{301}║"
 }
+
+test "a name that would touch another building goes at the end of a pointer" {
+  row = [
+    building("Art", rect(0, 3, 5, 3)),
+    building("Music Annex", rect(5, 3, 3, 3)),
+    building("Gym", rect(8, 3, 5, 3)),
+  ]
+  expect picture(sheet_of(row, rect(0, 1, 13, 5))) == [
+    " Music Annex",
+    "      │",
+    "╔═══╗╔╧╗╔═══╗",
+    "║Art║║ ║║Gym║",
+    "╚═══╝╚═╝╚═══╝",
+  ]
+}
+
+test "a pointer bends to reach open ground" {
+  row = [building("Observatory", rect(0, 1, 3, 3)), building("Gym", rect(3, 1, 12, 3))]
+  expect picture(sheet_of(row, rect(0, 0, 15, 4)))[..2] == [" ┌─Observatory", "╔╧╗╔══════════╗"]
+}
+
+test "a label moves over to make room for its neighbor's" {
+  arts = building("Arts", rect(5, 1, 4, 1), :major)
+  expect picture(sheet_of([arts], rect(0, 0, 13, 2))) == ["     Arts", "     ████"]
+
+  pool = building("Pool", rect(10, 1, 1, 1), doors: [(10, 1)])
+  expect picture(sheet_of([arts, pool], rect(0, 0, 13, 2))) == ["         Pool", "Arts ████ ▲"]
+}

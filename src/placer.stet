@@ -1,12 +1,17 @@
 // Decides where the labels of a sheet go. It only proposes: the sheet checks each one.
 import ./board { Board }
 import ./campus { Importance }
+import ./geometry { Rect }
 import ./sheet { Label, Sheet }
 import ./spots { Position, Request }
 
 // From the best to the worst.
-const name_positions: List<Position> = [:inside, :beside]
-const number_positions: List<Position> = [:inside, :beside, :over_walls]
+const name_positions: List<Position> = [:inside, :beside, :pointed_at]
+const number_positions: List<Position> = [:inside, :beside, :over_walls, :pointed_at]
+
+// How many of the nearest labels may be asked to move, for a label that has no room.
+const max_neighbors = 5
+const max_neighbor_columns = 24
 
 // `labels` has an item for each entry of the sheet.
 type Plan { grid: Board, labels: List<Label?>, last_number: Int = 0 }
@@ -25,8 +30,10 @@ pub fn propose(page: Sheet) -> List<Label?> {
   for importance in Importance.all {
     var waiting = in_reading_order.filter(index => page.entries[index].importance == importance)
     for position in name_positions {
-      waiting.retain(index => not plan.place(index, name_request(page, index), [position]))
+      waiting.retain(index => not plan.place(index, request_for(page, index), [position]))
     }
+
+    waiting.retain(index => not plan.make_room(page, index, request_for(page, index)))
 
     for index in waiting { plan.give_number(page, index, taken_numbers) }
   }
@@ -34,26 +41,71 @@ pub fn propose(page: Sheet) -> List<Label?> {
   plan.labels
 }
 
-fn name_request(page: Sheet, index: Size) -> Request {
-  Request.for_name(page.entries[index].footprint, page.entries[index].name)
+fn request_for(page: Sheet, index: Size, number: Int? = none) -> Request {
+  entry = page.entries[index]
+  if number is some(digits) { return Request.for_number(entry.footprint, digits) }
+  Request.for_name(entry.footprint, entry.name)
+}
+
+fn positions_for(request: Request) -> [Position] {
+  if request.number is none { name_positions } else { number_positions }
+}
+
+fn Plan.set(edit self, index: Size, take label: Label?) {
+  if @labels[index] is some(previous) { @grid.remove(previous) }
+  if label is some(next) { @grid.add(next) }
+  @labels[index] = label
 }
 
 // Returns false if there's no room in any of these positions.
 fn Plan.place(edit self, index: Size, request: Request, positions: [Position]) -> Bool {
   for position in positions {
-    label = spots.find(@grid, request, position) else continue
-    @grid.add(label)
-    @labels[index] = label
+    @set(index, spots.find(@grid, request, position) else continue)
     return true
   }
 
   false
 }
 
+// Places a label by moving one of its neighbors to another spot. Returns false, and leaves them all
+// where they were, if none can make way.
+fn Plan.make_room(edit self, page: Sheet, index: Size, request: Request) -> Bool {
+  for neighbor in @neighbors(request.footprint) {
+    original = copy @labels[neighbor] else panic("a neighbor has a label")
+    displaced = request_for(page, neighbor, original.number)
+    @set(neighbor, none)
+    if @place(index, request, positions_for(request)) {
+      if @place(neighbor, displaced, positions_for(displaced)) { return true }
+      @set(index, none)
+    }
+
+    @set(neighbor, original)
+  }
+
+  false
+}
+
+// Returns the entries whose labels are nearest to a footprint, and out on open ground.
+fn Plan.neighbors(self, footprint: [Rect]) -> List<Size> {
+  var found = List<(Int, Size)>()
+  for index, label in @labels {
+    box = label?.box else continue
+    distance =
+      footprint.map(part => part.distance_to(box)).min() else panic("a footprint has a part")
+    if distance <= max_neighbor_columns and not @grid.square(box.top_left()).is_built() {
+      found.push((distance, index))
+    }
+  }
+
+  found.sorted().first_items(max_neighbors).map(pair => pair.1)
+}
+
 // A number that is some building's name, as on a campus with a "Building 7" called "7", is skipped.
 fn Plan.give_number(edit self, page: Sheet, index: Size, taken_numbers: Set<Int>) {
   var number = @last_number + 1
   while taken_numbers.has(number) { number += 1 }
-  request = Request.for_number(page.entries[index].footprint, number)
-  if @place(index, request, number_positions) { @last_number = number }
+  request = request_for(page, index, number)
+  if @place(index, request, number_positions) or @make_room(page, index, request) {
+    @last_number = number
+  }
 }

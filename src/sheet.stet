@@ -7,6 +7,8 @@ pub data Label {
   box: Rect,
   // The place's number in the key, or none if the label is its name.
   number: Int? = none,
+  // The cells of a pointer line, from one on the building's wall to one in the box, or else empty.
+  pointer: List<Cell> = [],
 }
 
 // A place as it is on a sheet. It's unplaced if it has no label.

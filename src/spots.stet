@@ -1,10 +1,11 @@
 // Finds the best spot of one kind for one label. A lower cost is better.
 import ./board { Board }
-import ./geometry { Cell, Rect, covers, is_wall }
+import ./geometry { Cell, Rect, covers, is_wall, samples }
 import ./names
+import ./pointers { Route }
 import ./sheet { Label }
 
-pub type Position = inside | beside | over_walls
+pub type Position = inside | beside | over_walls | pointed_at
 
 // What a label needs: its building, and the sizes that its text can be wrapped to.
 pub data Request { footprint: List<Rect>, shapes: List<Shape>, number: Int? = none }
@@ -40,6 +41,14 @@ const near_wall_cost = 2
 type Best { label: Label? = none, cost: Int = Int.max_value() }
 
 pub fn find(grid: Board, request: Request, position: Position) -> Label? {
+  if position is :pointed_at {
+    find_with_pointer(grid, request)
+  } else {
+    find_by_parts(grid, request, position)
+  }
+}
+
+fn find_by_parts(grid: Board, request: Request, position: Position) -> Label? {
   var best = Best {}
   for whole_part in request.footprint {
     part = whole_part.intersection(grid.frame) else continue
@@ -64,13 +73,37 @@ pub fn find(grid: Board, request: Request, position: Position) -> Label? {
   best.label
 }
 
-// Returns the positions to try from `low` to `high`: all of a short range, and a sample of a long
-// one, so that a large building takes no longer than a small one.
-fn samples(low: Int, high: Int) -> List<Int> {
-  steps = min(high - low, 16)
-  if steps < 0 { return [] }
-  if steps == 0 { return [low] }
-  List.filled_by(steps + 1, step => low + (high - low) * step / steps)
+fn find_with_pointer(grid: Board, request: Request) -> Label? {
+  var best = Best {}
+  for route in pointers.short_routes(grid, request.footprint) {
+    for shape in request.shapes {
+      for choice, box in boxes_at_tip(route, shape) {
+        base_cost = route.cost + choice + (shape.height - 1) * extra_line_cost
+        if base_cost >= best.cost { continue }
+        cost = base_cost + (cost_at(grid, request, :pointed_at, box) else continue)
+        if cost >= best.cost { continue }
+        best = Best { label: Label { box, number: request.number, pointer: route.cells() }, cost }
+      }
+    }
+  }
+
+  best.label
+}
+
+// Returns the boxes that a line can end at, the best looking first.
+fn boxes_at_tip(route: Route, shape: Shape) -> [Rect; 3] {
+  (far_x, far_y) = (route.tip.x - shape.width + 1, route.tip.y - shape.height + 1)
+  if route.heading.is_sideways() {
+    x = if route.heading is :left { far_x } else { route.tip.x }
+    [
+      shape.at(x, route.tip.y - (shape.height - 1) / 2),
+      shape.at(x, route.tip.y),
+      shape.at(x, far_y),
+    ]
+  } else {
+    y = if route.heading is :up { far_y } else { route.tip.y }
+    [shape.at(route.tip.x - shape.width / 2, y), shape.at(route.tip.x, y), shape.at(far_x, y)]
+  }
 }
 
 fn Shape.at(self, x: Int, y: Int) -> Rect { Rect.at(Cell { x, y }, @width, @height) }
@@ -132,7 +165,7 @@ fn cost_of_covering(grid: Board, request: Request, position: Position, cell: Cel
   is_allowed = match position {
     :inside => square.ground is :building and not is_wall(request.footprint, cell)
     :over_walls => square.ground is :building
-    :beside => not square.is_built()
+    :beside | :pointed_at => not square.is_built()
   }
 
   if not is_allowed { return none }
@@ -156,15 +189,17 @@ fn cost_of_neighbor(
     return if is_next_in_row { none } else { near_label_cost }
   }
 
-  if position is not :beside { return 0 }
+  if position is :inside | :over_walls { return 0 }
+
+  // Another label's line would seem to point at this one.
+  if square.mark is :pointer and not square.is_built() {
+    return if is_next_in_row { none } else { near_label_cost }
+  }
 
   // A label that is as near to another building as to its own could belong to either.
   if square.is_built() and not covers(request.footprint, cell) {
-    return if columns == 0 or (rows == 0 and columns <= request.reach()) {
-      none
-    } else {
-      near_wall_cost
-    }
+    is_ambiguous = columns == 0 or (rows == 0 and columns <= request.reach())
+    return if is_ambiguous and position is :beside { none } else { near_wall_cost }
   }
 
   if square.mark is :entrance and (columns == 0 or rows == 0) { near_entrance_cost } else { 0 }
