@@ -1,6 +1,6 @@
 // Every way in which the user can change a campus.
 import ./campus { Campus, Edition, Importance, Place }
-import ./geometry { Cell, Rect, runs_between }
+import ./geometry { Cell, Rect, Scale, runs_between }
 
 pub type Change =
   | add_place(name: Text, part: Rect)
@@ -16,6 +16,7 @@ pub type Change =
   | add_edition(name: Text, crop: Rect)
   | rename_edition(edition: Size, name: Text)
   | set_crop(edition: Size, crop: Rect)
+  | set_scale(edition: Size, scale: Scale)
   | remove_edition(edition: Size)
 
 // Returns the campus as it is after the change, or fails with the Problem that it would have.
@@ -49,6 +50,7 @@ fn make(edit draft: Campus, change: Change) {
     :add_edition(name, crop) => draft.editions.push(Edition { name, crop })
     :rename_edition(edition, name) => draft.editions[edition].name = name
     :set_crop(edition, crop) => draft.editions[edition].crop = crop
+    :set_scale(edition, scale) => draft.editions[edition].scale = scale
     :remove_edition(edition) => _ = draft.editions.remove(edition)
   }
 }

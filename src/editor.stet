@@ -1,7 +1,9 @@
 // The state of an editing session, and what each command does to it. It knows nothing of keys.
+part pages
+
 import ./campus { Campus, Importance, ground }
 import ./changes { Change }
-import ./geometry { Cell, Rect }
+import ./geometry { Cell, Rect, Scale }
 import ./layout { lay_out }
 import ./names
 import ./sheet { Sheet }
@@ -24,9 +26,13 @@ pub type Notice = done(Text) | refused(Text)
 
 pub type Editor {
   pub readonly campus: Frozen<Campus>,
+  // The edition that is on the screen, or none for the page where the campus is drawn.
+  pub readonly edition: Size? = none,
   // The sheet that is on the screen, which is laid out again after each change.
   pub readonly page: Frozen<Sheet>,
   pub readonly cursor: Cell = Cell { x: 0, y: 0 },
+  // The id of the highlighted place.
+  pub readonly selected: Int? = none,
   pub readonly drag: Drag? = none,
   pub readonly naming: Naming? = none,
   pub typed_name: Text = "",
@@ -35,19 +41,13 @@ pub type Editor {
   undone: List<Frozen<Campus>> = [],
   // The top left cell of the part that is on the screen.
   scroll: Cell = Cell { x: 0, y: 0 },
+  // The cursor and the scroll to go back to from an edition.
+  left_campus_at: (Cell, Cell) = (Cell { x: 0, y: 0 }, Cell { x: 0, y: 0 }),
 }
 
 pub fn Editor.new(take drawn: Campus) -> Editor {
   page = lay_out(drawn, drawn.overview())
   Editor { campus: Frozen.of(drawn), page: Frozen.of(page) }
-}
-
-pub fn Editor.move_cursor(edit self, to: Cell) { @cursor = ground.nearest(to) }
-
-// Scrolls as little as it takes to show the cursor, and returns the cells that are then in view.
-pub fn Editor.scroll_to_cursor(edit self, columns: Int, rows: Int) -> Rect {
-  @scroll = Rect.between(@cursor.moved(1 - columns, 1 - rows), @cursor).nearest(@scroll)
-  Rect.at(@scroll, columns, rows)
 }
 
 // Returns the campus as it would be after a change. If that's refused, the notice says why.
@@ -71,7 +71,13 @@ fn Editor.commit(edit self, change: Change) {
 
 fn Editor.set_campus(edit self, take version: Frozen<Campus>) {
   @campus = version
-  @page = Frozen.of(lay_out(@campus.value, @campus.value.overview()))
+  if @edition is some(index) and index >= @campus.editions.size { return @open_page(none) }
+  @lay_out_page()
+
+  // On an edition a change can move the selected label, and the selection goes along with it.
+  still_selected = if @edition is none { none } else { @page.value.entry(@selected)?.id }
+  @move_cursor(@cursor)
+  @selected = still_selected else @selected
 }
 
 pub fn Editor.undo(edit self) {
@@ -88,30 +94,36 @@ pub fn Editor.redo(edit self) {
 
 fn Editor.refuse(edit self, take message: Text) { @notice = :refused(message) }
 
-// Returns the id of the place that a command is about. If there's none, the notice says so.
-fn Editor.chosen_place(edit self) -> Int? {
+// These two return the id of the place that a command is about, or else say that there's none.
+fn Editor.selected_place(edit self) -> Int? {
+  if @selected is none { @refuse("Put the cursor on a building or its label first.") }
+  @selected
+}
+
+fn Editor.building_under_cursor(edit self) -> Int? {
   id = @campus.value.place_at(@cursor)?.id
   if id is none { @refuse("Put the cursor on a building first.") }
   id
 }
 
 pub fn Editor.toggle_entrance(edit self) {
-  if @chosen_place() is some(id) { @commit(:toggle_entrance(id, @cursor)) }
+  if @building_under_cursor() is some(id) { @commit(:toggle_entrance(id, @cursor)) }
 }
 
 pub fn Editor.set_importance(edit self, importance: Importance) {
-  if @chosen_place() is some(id) { @commit(:set_importance(id, importance)) }
+  if @selected_place() is some(id) { @commit(:set_importance(id, importance)) }
 }
 
 // Frames are drawn over buildings, so a command on a cell that has both is about the frame.
 pub fn Editor.frame_under_cursor(self) -> Size? {
+  if @edition is not none { return none }
   @campus.editions.find_last_where(edition => edition.crop.has_on_edge(@cursor))
 }
 
 pub fn Editor.rename(edit self) {
   if @frame_under_cursor() is some(edition) {
     @ask_name(:edition(edition), @campus.editions[edition].name)
-  } else if @chosen_place() is some(id) {
+  } else if @selected_place() is some(id) {
     @ask_name(:place(id), @campus.value.place(id).name)
   }
 }
@@ -130,14 +142,17 @@ pub fn Editor.remove(edit self) {
   }
 }
 
-pub fn Editor.cancel(edit self) { (@drag, @naming) = (none, none) }
+pub fn Editor.cancel(edit self) {
+  (@drag, @naming) = (none, none)
+  if @edition is none { @move_cursor(@cursor) }
+}
 
 pub fn Editor.start_building(edit self) { @drag = :building(@cursor) }
 
 pub fn Editor.start_path(edit self) { @drag = :path(@cursor) }
 
 pub fn Editor.start_wing(edit self) {
-  if @chosen_place() is some(id) { @drag = :wing(id, @cursor) }
+  if @building_under_cursor() is some(id) { @drag = :wing(id, @cursor) }
 }
 
 pub fn Editor.start_crop(edit self) { @drag = :new_crop(@cursor) }
@@ -145,7 +160,7 @@ pub fn Editor.start_crop(edit self) { @drag = :new_crop(@cursor) }
 pub fn Editor.start_moving(edit self) {
   if @frame_under_cursor() is some(edition) {
     @drag = :moving_crop(edition, @cursor)
-  } else if @chosen_place() is some(id) {
+  } else if @building_under_cursor() is some(id) {
     @drag = :moving_place(id, @cursor)
   }
 }
@@ -155,7 +170,7 @@ pub fn Editor.start_sizing(edit self) {
   if @frame_under_cursor() is some(edition) {
     (corner, anchor) = @campus.editions[edition].crop.corners_from(@cursor)
     (@cursor, @drag) = (corner, :sizing_crop(edition, anchor))
-  } else if @chosen_place() is some(id) {
+  } else if @building_under_cursor() is some(id) {
     parts = @campus.value.place(id).footprint
     index =
       parts.find_last_where(part => part.has(@cursor)) else panic("the cursor is on the place")

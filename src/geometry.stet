@@ -55,6 +55,8 @@ pub fn Rect.width(self) -> Int { @right - @left + 1 }
 pub fn Rect.height(self) -> Int { @bottom - @top + 1 }
 pub fn Rect.top_left(self) -> Cell { Cell { x: @left, y: @top } }
 
+pub fn Rect.center(self) -> Cell { @top_left().moved(@width() / 2, @height() / 2) }
+
 pub fn Rect.has(self, cell: Cell) -> Bool {
   @left <= cell.x <= @right and @top <= cell.y <= @bottom
 }

@@ -20,6 +20,10 @@ pub fn handle(edit state: Editor, event: Event) -> Bool {
     state.move_cursor(state.cursor.step(direction, if is_stride { stride } else { 1 }))
   } else if state.drag is not none {
     while_dragging(edit state, key)
+  } else if key is :tab {
+    state.turn_page(if mods is :shift { -1 } else { 1 })
+  } else if state.edition is some(edition) {
+    on_edition(edit state, edition, key)
   } else {
     on_campus(edit state, key)
   }
@@ -53,14 +57,25 @@ fn on_campus(edit state: Editor, key: Key) {
     :char('c') => state.start_crop()
     :char('m' | ' ') => state.start_moving()
     :char('r') => state.start_sizing()
+    :char('f') => state.select_next_frame()
     :char('d') => state.toggle_entrance()
     :char('x') | :delete => state.remove()
     else => on_any_page(edit state, key)
   }
 }
 
+fn on_edition(edit state: Editor, edition: Size, key: Key) {
+  match key {
+    :char('-') => state.change_scale(edition, 1)
+    :char('+' | '=') => state.change_scale(edition, -1)
+    else => on_any_page(edit state, key)
+  }
+}
+
 fn on_any_page(edit state: Editor, key: Key) {
   match key {
+    :char(']') => state.select_next(1)
+    :char('[') => state.select_next(-1)
     :char('n') => state.rename()
     :char('1') => state.set_importance(:major)
     :char('2') => state.set_importance(:normal)

@@ -1,7 +1,7 @@
 // A sheet is one edition of the map: the places in its crop, at its scale, and their labels. The
 // rules about labels are kept here, and no other module can put a label on a sheet.
 import ./campus { Campus, Edition, Importance, Place }
-import ./geometry { Cell, Rect }
+import ./geometry { Cell, Rect, covers }
 
 pub data Label {
   box: Rect,
@@ -122,3 +122,20 @@ pub fn Sheet.key(self) -> List<(Int, Text)> {
 }
 
 pub fn Sheet.unplaced(self) -> List<Entry> { @entries.filter(entry => entry.label is none) }
+
+// The unplaced come first, then the key in order, and then those that are named.
+pub fn Sheet.listing(self) -> List<Int> {
+  List.filled_by(@entries.size, index => index).sorted_by(index => {
+    entry = @entries[index]
+    group = if entry.label is none { 0 } else if entry.label?.number is none { 2 } else { 1 }
+    (group, entry.label?.number else 0, entry.name[..])
+  })
+}
+
+pub fn Sheet.entry(self, id: Int?) -> read Entry? { @entries.first_where(entry => entry.id == id) }
+
+// Returns the id of the place whose label, or else whose footprint, is at a cell.
+pub fn Sheet.place_at(self, cell: Cell) -> Int? {
+  labeled = @entries.first_where(entry => entry.label is some(label) and label.box.has(cell))
+  labeled?.id else @entries.last_where(entry => covers(entry.footprint, cell))?.id
+}

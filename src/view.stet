@@ -1,16 +1,23 @@
 // What the screen shows.
+import unicode
 import extra/term_ui as ui
-import extra/tui { Style }
+import extra/tui { Frame, Style }
 import ./drawing { Canvas }
 import ./editor { Editor }
 import ./geometry { Rect, runs_between }
 import ./keys
+import ./sheet { Entry, Sheet }
 
 const dragged = Style { color: :yellow, bold: true }
 
 // This runs several times for each key, so it changes the state only inside a handler.
 pub fn show(edit state: Editor) {
-  map(edit state)
+  page_tabs(state)
+  ui.row(height: :fill, () => {
+    map(edit state)
+    if state.edition is not none { place_list(state) }
+  })
+
   status_line(state)
   ui.label(key_hints(state), style: Style { dim: true })
   if state.naming is not none {
@@ -20,21 +27,85 @@ pub fn show(edit state: Editor) {
   }
 }
 
+// Pages before the current one are left out when the row is too short for them.
+fn page_tabs(state: Editor) {
+  titles = [" Campus "] + state.campus.editions.map(edition => " {edition.name} 1:{edition.scale} ")
+  current = if state.edition is some(index) { index + 1 } else { 0 }
+  ui.canvas(height: :fixed(1), (edit frame) => {
+    var column =
+      min(0, frame.columns - titles[..current + 1].sum(title => tui.display_width(title)))
+    for index, title in titles {
+      frame.put(column, 0, title, Style { reverse: index == current, bold: index == current })
+      column += tui.display_width(title)
+    }
+  })
+}
+
 fn map(edit state: Editor) {
   ui.canvas((edit frame) => {
     if frame.columns == 0 or frame.rows == 0 { return }
-    var canvas = Canvas.new(state.scroll_to_cursor(frame.columns, frame.rows))
-    canvas.sheet(state.page.value)
-    for edition in state.campus.editions {
-      canvas.crop_frame(edition.crop, " {edition.name} ", Style { color: :magenta })
+    window = state.scroll_to_cursor(frame.columns, frame.rows)
+    if state.edition is none {
+      draw_campus(edit frame, window, state)
+    } else {
+      draw_edition(edit frame, window, state)
     }
 
-    draw_drag(edit canvas, state)
-    frame.put_frame(0, 0, canvas.frame)
     if state.naming is none {
-      frame.cursor = (state.cursor.x - canvas.area.left, state.cursor.y - canvas.area.top)
+      frame.cursor = (state.cursor.x - window.left, state.cursor.y - window.top)
     }
   })
+}
+
+fn draw_campus(edit frame: Frame, window: Rect, state: Editor) {
+  var canvas = Canvas.new(window)
+  canvas.sheet(state.page.value, state.selected)
+  for edition in state.campus.editions {
+    canvas.crop_frame(edition.crop, " {edition.name} ", Style { color: :magenta })
+  }
+
+  draw_drag(edit canvas, state)
+  frame.put_frame(0, 0, canvas.frame)
+}
+
+// An edition starts at the window's top left corner, and what's past its edges is dotted.
+fn draw_edition(edit frame: Frame, window: Rect, state: Editor) {
+  for row in 0..frame.rows {
+    frame.put(0, row, "·".repeat(frame.columns), Style { dim: true })
+  }
+
+  var canvas = Canvas.new(window.intersection(state.page.frame) else panic("both have the cursor"))
+  canvas.sheet(state.page.value, state.selected)
+  draw_drag(edit canvas, state)
+  frame.put_frame(0, 0, canvas.frame)
+}
+
+fn place_list(state: Editor) {
+  page = state.page.value
+  ui.panel("Key and places", width: :percent(30), () => ui.canvas((edit frame) => {
+    listing = page.listing()
+    current = listing.find_where(index => page.entries[index].id == state.selected) else 0
+    first = max(0, min(current - frame.rows / 2, listing.size - frame.rows))
+    for row, index in listing[first..].first_items(frame.rows) {
+      entry = page.entries[index]
+      style = Style {
+        color: if entry.label is none { :red } else { :usual },
+        reverse: entry.id == state.selected,
+      }
+
+      frame.put(
+        0,
+        row,
+        unicode.fit("{list_mark(entry).pad_start(3)} {entry.name}", frame.columns),
+        style,
+      )
+    }
+  }))
+}
+
+fn list_mark(entry: Entry) -> Text {
+  label = entry.label else return "!"
+  if label.number is some(number) { "{number}" } else { "" }
 }
 
 fn draw_drag(edit canvas: Canvas, state: Editor) {
@@ -66,8 +137,19 @@ fn status_line(state: Editor) {
   match state.notice {
     some(:refused(message)) => ui.text(message, style: Style { color: :red, bold: true })
     some(:done(message)) => ui.text(message, style: Style { color: :green })
-    none => ui.label("{state.cursor.x},{state.cursor.y}  {under_cursor(state)}")
+    none => ui.label("{whereabouts(state)}  {under_cursor(state)}")
   }
+}
+
+fn whereabouts(state: Editor) -> Text {
+  if state.edition is none { return "{state.cursor.x},{state.cursor.y}" }
+  page = state.page.value
+  "{page.frame.width()}×{page.frame.height()}  {tally(page)}"
+}
+
+fn tally(page: Sheet) -> Text {
+  (numbered, unplaced) = (page.key().size, page.unplaced().size)
+  "{page.entries.size - numbered - unplaced} named, {numbered} in the key, {unplaced} unplaced"
 }
 
 fn under_cursor(state: Editor) -> Text {
@@ -75,14 +157,18 @@ fn under_cursor(state: Editor) -> Text {
     return "The frame of {state.campus.editions[index].name}"
   }
 
-  place = state.campus.value.place_at(state.cursor) else return ""
-  "{place.name} ({place.importance.name})"
+  entry = state.page.value.entry(state.selected) else return ""
+  "{entry.name} ({entry.importance.name})"
 }
 
 fn key_hints(state: Editor) -> Str {
   if state.naming is not none { return "Enter accept  Esc cancel" }
   if state.drag is not none { return "arrows drag  Enter drop  Esc cancel" }
-  "b building  d door  p path  c crop  m move  r resize  n name  x delete  u undo  q quit"
+  if state.edition is not none {
+    return "[ ] places  + - scale  1 2 3 importance  Tab next page  q quit"
+  }
+
+  "b building  d door  p path  c crop  m move  r resize  Tab editions  q quit"
 }
 
 fn name_dialog(edit state: Editor) {

@@ -44,7 +44,7 @@ test "the map scrolls to follow the cursor" {
 
 test "a place is renamed, and given an importance" {
   expect after(gym + "nnasium\r1").screen.contains("Gymnasium (major)")
-  expect after(gym + "L1").screen.contains("Put the cursor on a building first.")
+  expect after(gym + "L1").screen.contains("Put the cursor on a building or its label first.")
 }
 
 test "an entrance goes on a wall, and points inward" {
@@ -59,8 +59,8 @@ test "a wing joins its building, but can't wall up an entrance" {
 }
 
 test "a path bends once, and each run is deleted by itself" {
-  expect after("pLjj\r").screen.lines()[..3] == ["░░░░░░░░░", "        ░", "        ░"]
-  expect after("pLjj\rx").screen.lines()[..2] == ["░░░░░░░░░", ""]
+  expect after("pLjj\r").screen.lines()[1..4] == ["░░░░░░░░░", "        ░", "        ░"]
+  expect after("pLjj\rx").screen.lines()[1..3] == ["░░░░░░░░░", ""]
 }
 
 test "a deleted building comes back with undo, and goes again with redo" {
@@ -94,10 +94,35 @@ test "two editions can't share a file" {
 }
 
 test "entrances go along when a building is moved or resized" {
-  expect after(gym + "hhdmlj\r").screen.lines()[5] == " ╚═════▲═╝"
-  expect after(gym + "hhdrlj\r").screen.lines()[5] == "╚═════▲══╝"
+  expect after(gym + "hhdmlj\r").screen.lines()[6] == " ╚═════▲═╝"
+  expect after(gym + "hhdrlj\r").screen.lines()[6] == "╚═════▲══╝"
 }
 
 test "a wing can't be cut off from its building" {
   expect after(gym + "wkkL\rHrll\r").screen.contains("All the parts of Gym have to touch.")
+}
+
+test "Tab goes through the editions, and back to where the cursor was" {
+  expect after(gym + "\t").screen.contains("There are no editions yet.")
+  expect after(poster + "\t").screen.contains("25×13  1 named, 0 in the key, 0 unplaced")
+  expect after(poster + "\tjj" + each("\t", "\x1b[Z")).screen == after(poster).screen
+}
+
+test "each edition is labeled by itself, at its own scale" {
+  both = poster + "HHKKnnasium\r" + "cLJ\rCard\r"
+  expect after(both + "\t").screen.contains("1 named, 0 in the key")
+  small = after(both + "\t\t-")
+  expect small.screen.contains("Card 1:2") and small.screen.contains("1 Gymnasium")
+  expect after(both + "\t+").screen.contains("The scales go from 1:1 to 1:4.")
+}
+
+test "brackets go from place to place, and f from frame to frame" {
+  two = poster + "LbLJ\rArt\rL"
+  expect after(two + "]").screen.contains("Art (normal)")
+  expect after(two + each("]]", "[")).screen.contains("Gym (normal)")
+  expect after(two + "f").screen.contains("-8,-4  The frame of Poster")
+}
+
+test "undoing the edition that is on the screen goes back to the campus" {
+  expect after(poster + "\tu").state.edition is none
 }

@@ -1,0 +1,87 @@
+// Which page is on the screen, and where the user is on it.
+part of editor
+
+// Goes through the campus and then each edition, and around again.
+pub fn Editor.turn_page(edit self, step: Int) {
+  if @campus.editions.is_empty() {
+    return @refuse("There are no editions yet. Press c to drag a crop frame.")
+  }
+
+  position = if @edition is some(index) { index + 1 } else { 0 }
+  next = (position + step).floor_mod(@campus.editions.size + 1)
+  @open_page(if next == 0 { none } else { next - 1 })
+}
+
+fn Editor.open_page(edit self, edition: Size?) {
+  if @edition is none { @left_campus_at = (@cursor, @scroll) }
+  @edition = edition
+  @lay_out_page()
+  if edition is none {
+    @scroll = @left_campus_at.1
+    @move_cursor(@left_campus_at.0)
+  } else {
+    @move_cursor(@page.frame.top_left())
+  }
+}
+
+fn Editor.lay_out_page(edit self) {
+  drawn = @campus.value
+  edition = if @edition is some(index) { drawn.editions[index] } else { drawn.overview() }
+  @page = Frozen.of(lay_out(drawn, edition))
+}
+
+// The cursor stays within these.
+fn Editor.bounds(self) -> Rect {
+  if @edition is none { ground } else { @page.frame }
+}
+
+pub fn Editor.move_cursor(edit self, to: Cell) {
+  @cursor = @bounds().nearest(to)
+  if @drag is none { @selected = @page.value.place_at(@cursor) }
+}
+
+// Scrolls as little as it takes to show the cursor, and returns the cells that are then in view.
+pub fn Editor.scroll_to_cursor(edit self, columns: Int, rows: Int) -> Rect {
+  @scroll = Rect.between(@cursor.moved(1 - columns, 1 - rows), @cursor).nearest(@scroll)
+  bounds = @bounds()
+  @scroll = Cell {
+    x: max(bounds.left, min(@scroll.x, bounds.right + 1 - columns)),
+    y: max(bounds.top, min(@scroll.y, bounds.bottom + 1 - rows)),
+  }
+
+  Rect.at(@scroll, columns, rows)
+}
+
+// Goes to the next place in the list, or the one before. This reaches a place that is hidden, too.
+pub fn Editor.select_next(edit self, step: Int) {
+  entries = @page.entries
+  listing = @page.value.listing()
+  if listing.is_empty() { return @refuse("There are no places here.") }
+  current = listing.find_where(index => entries[index].id == @selected)
+  position = (current else if step > 0 { -1 } else { 0 }) + step
+  entry = entries[listing[position.floor_mod(listing.size)]]
+  target = if @edition is not none and entry.label is some(label) {
+    label.box
+  } else {
+    entry.footprint[0]
+  }
+
+  @cursor = @bounds().nearest(target.center())
+  @selected = entry.id
+}
+
+// Goes to the top left corner of the next crop frame.
+pub fn Editor.select_next_frame(edit self) {
+  if @campus.editions.is_empty() {
+    return @refuse("There are no crop frames yet. Press c to drag one.")
+  }
+
+  next = if @frame_under_cursor() is some(index) { (index + 1) % @campus.editions.size } else { 0 }
+  @move_cursor(@campus.editions[next].crop.top_left())
+}
+
+pub fn Editor.change_scale(edit self, edition: Size, step: Int) {
+  scale = Scale.of(@campus.editions[edition].scale + step)
+    else return @refuse("The scales go from 1:1 to 1:4.")
+  @commit(:set_scale(edition, scale))
+}
