@@ -17,7 +17,12 @@ pub data Place {
   entrances: List<Cell> = [],
 }
 
-pub data Edition { name: Text, crop: Rect, scale: Scale = 1 }
+// `at` is the cell of the ground under the label's top left corner, so neither the crop nor the
+// scale moves it.
+pub data Pin { at: Cell, lines: names.LineCount = 1 }
+
+// The keys of `pins` are the ids of places.
+pub data Edition { name: Text, crop: Rect, scale: Scale = 1, pins: Map<Int, Pin> = Map() }
 
 pub data Campus { places: List<Place> = [], paths: List<Rect> = [], editions: List<Edition> = [] }
 
@@ -88,6 +93,7 @@ fn Place.overlaps(self, other: Place) -> Bool {
 fn Edition.validate(self) {
   if not names.is_valid(@name) { fail Problem.bad_name }
   if not ground.encloses(@crop) { fail Problem.off_the_ground }
+  if not @pins.all((_, pin) => ground.has(pin.at)) { fail Problem.off_the_ground }
 }
 
 pub fn Campus.validate(self) {

@@ -1,6 +1,7 @@
 // Every way in which the user can change a campus.
-import ./campus { Campus, Edition, Importance, Place }
+import ./campus { Campus, Edition, Importance, Pin, Place }
 import ./geometry { Cell, Rect, Scale, runs_between }
+import ./sheet { Obstacle, Sheet }
 
 pub type Change =
   | add_place(name: Text, part: Rect)
@@ -18,13 +19,59 @@ pub type Change =
   | set_crop(edition: Size, crop: Rect)
   | set_scale(edition: Size, scale: Scale)
   | remove_edition(edition: Size)
+  | pin(edition: Size, id: Int, pin: Pin)
+  | unpin(edition: Size, id: Int)
 
-// Returns the campus as it is after the change, or fails with the Problem that it would have.
+pub data BlockedPin { edition: Text, place: Text, obstacle: Obstacle }
+
+pub fn BlockedPin.message(self) -> Text {
+  "On {@edition}, the pinned label of {@place} would run into {@obstacle.message()}."
+}
+
+// Returns the campus as it is after the change, or fails with a Problem or a BlockedPin.
 pub fn apply(before: Campus, change: Change) -> Campus {
+  // A pin is changed only by pinning or unpinning it, or by deleting its place or its edition.
+  claim if succeeds and change is not :remove_edition(_) {
+    every index, edition in before.editions {
+      every id, pin in edition.pins {
+        result.editions[index].pins.get(id) == pin or may_change_pin(change, index, id)
+      }
+    }
+  }
+
   var after = copy before
   make(edit after, change)
   after.validate()
+
+  // Removing an edition renumbers the others, and can't get in the way of their pins.
+  if change is not :remove_edition(_) {
+    for index in 0..before.editions.size { check_pins(before, after, index, change) }
+  }
+
   after
+}
+
+spec fn may_change_pin(change: Change, edition: Int, id: Int) -> Bool {
+  match change {
+    :pin(on, of, _) | :unpin(on, of) => on == edition and of == id
+    :remove_place(removed) => removed == id
+    else => false
+  }
+}
+
+// Fails if a pinned label that was shown, or that has just been pinned, can't be shown. A pin that
+// was out of the crop doesn't count, since the user can't see it to unpin it.
+fn check_pins(before: Campus, after: Campus, index: Size, change: Change) {
+  edition = after.editions[index]
+  if edition.pins.is_empty() { return }
+  (was, page) = (Sheet.new(before, before.editions[index]), Sheet.new(after, edition))
+  for position, entry in page.entries {
+    obstacle = page.obstacle(position) else continue
+    is_new = change is :pin(on, of, _) and on == index and of == entry.id
+    if is_new or was.entry(entry.id)?.label is not none {
+      fail BlockedPin { edition: edition.name, place: entry.name, obstacle }
+    }
+  }
 }
 
 fn make(edit draft: Campus, change: Change) {
@@ -44,7 +91,10 @@ fn make(edit draft: Campus, change: Change) {
     }
     :move_place(id, dx, dy) => move_place(edit draft.place(id), dx, dy)
     :resize_part(id, index, part) => resize_part(edit draft.place(id), index, part)
-    :remove_place(id) => draft.places.retain(place => place.id != id)
+    :remove_place(id) => {
+      draft.places.retain(place => place.id != id)
+      for edit edition in draft.editions { _ = edition.pins.swap_remove(id) }
+    }
     :add_path(start, end) => draft.paths.append(runs_between(start, end))
     :remove_path(index) => _ = draft.paths.remove(index)
     :add_edition(name, crop) => draft.editions.push(Edition { name, crop })
@@ -52,6 +102,8 @@ fn make(edit draft: Campus, change: Change) {
     :set_crop(edition, crop) => draft.editions[edition].crop = crop
     :set_scale(edition, scale) => draft.editions[edition].scale = scale
     :remove_edition(edition) => _ = draft.editions.remove(edition)
+    :pin(edition, id, pin) => draft.editions[edition].pins[id] = pin
+    :unpin(edition, id) => _ = draft.editions[edition].pins.swap_remove(id)
   }
 }
 

@@ -35,7 +35,13 @@ pub fn Canvas.sheet(edit self, page: Sheet, selected: Int? = none) {
 
   for entry in page.entries {
     label = entry.label else continue
-    style = Style { color: :cyan, bold: entry.importance is :major, reverse: entry.id == selected }
+    style = Style {
+      color: :cyan,
+      bold: entry.importance is :major,
+      underline: entry.pin is not none,
+      reverse: entry.id == selected,
+    }
+
     @label(entry.name, label, style)
   }
 }

@@ -1,7 +1,7 @@
 // The state of an editing session, and what each command does to it. It knows nothing of keys.
-part pages
+part pages, pinning
 
-import ./campus { Campus, Importance, ground }
+import ./campus { Campus, Importance, Pin, ground }
 import ./changes { Change }
 import ./geometry { Cell, Rect, Scale }
 import ./layout { lay_out }
@@ -18,6 +18,7 @@ pub type Drag =
   | moving_crop(edition: Size, grabbed: Cell)
   | sizing_part(id: Int, index: Size, anchor: Cell)
   | sizing_crop(edition: Size, anchor: Cell)
+  | label(HeldLabel)
 
 // What the name that is being typed is for.
 pub type Naming = new_place(Rect) | place(id: Int) | new_edition(Rect) | edition(Size)
@@ -52,8 +53,12 @@ pub fn Editor.new(take drawn: Campus) -> Editor {
 
 // Returns the campus as it would be after a change. If that's refused, the notice says why.
 fn Editor.try_out(edit self, change: Change) -> Campus? {
-  changes.apply(@campus.value, change) catch problem {
-    @refuse(problem.message())
+  changes.apply(@campus.value, change) catch refusal {
+    @refuse(match refusal {
+      campus.Problem(problem) => problem.message()
+      changes.BlockedPin(blocked) => blocked.message()
+    })
+
     none
   }
 }
@@ -193,6 +198,7 @@ pub fn Editor.drop(edit self) {
     }
     :wing(id, anchor) => @commit(:add_wing(id, Rect.between(anchor, @cursor)))
     :path(start) => @commit(:add_path(start, @cursor))
+    :label(held) => @commit(:pin(held.edition, held.id, @pin_for(held)))
     :new_crop(anchor) => @ask_name(:new_edition(Rect.between(anchor, @cursor)))
     :moving_place(id, grabbed) =>
       @commit(:move_place(id, @cursor.x - grabbed.x, @cursor.y - grabbed.y))

@@ -24,6 +24,11 @@ pub fn Direction.turns(self) -> [Direction; 2] {
   if @is_sideways() { [:up, :down] } else { [:right, :left] }
 }
 
+// Returns true if `to` is further this way than `from` is.
+pub fn Direction.leads(self, from: Cell, to: Cell) -> Bool {
+  (to.x - from.x) * @dx + (to.y - from.y) * @dy > 0
+}
+
 pub fn Cell.moved(self, dx: Int, dy: Int) -> Cell { Cell { x: @x + dx, y: @y + dy } }
 
 pub fn Cell.step(self, direction: Direction, count: Int = 1) -> Cell {

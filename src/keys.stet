@@ -45,6 +45,7 @@ fn while_dragging(edit state: Editor, key: Key) {
   match key {
     :enter | :char(' ') => state.drop()
     :escape => state.cancel()
+    :char('w') => state.rewrap_label()
     else => {}
   }
 }
@@ -66,6 +67,8 @@ fn on_campus(edit state: Editor, key: Key) {
 
 fn on_edition(edit state: Editor, edition: Size, key: Key) {
   match key {
+    :char('p' | 'm' | ' ') => state.pick_up_label(edition)
+    :char('x') | :delete => state.unpin(edition)
     :char('-') => state.change_scale(edition, 1)
     :char('+' | '=') => state.change_scale(edition, -1)
     else => on_any_page(edit state, key)

@@ -6,6 +6,7 @@ import ./sheet { Sheet }
 pub fn lay_out(drawn: Campus, edition: Edition) -> Sheet {
   claim sheet.lists_each_place_once(result.entries, drawn, edition)
   claim sheet.has_every_entrance(result.entrances, drawn, edition)
+  claim sheet.keeps_each_pin(result.entries, edition)
 
   var page = Sheet.new(drawn, edition)
   for index, proposal in placer.propose(page) {

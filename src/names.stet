@@ -4,6 +4,8 @@ import extra/tui
 
 pub const max_lines = 3
 
+pub type LineCount = Int where 1 <= it <= max_lines
+
 // Returns what was typed, with single spaces between its words and none around them.
 pub fn tidy(typed: Str) -> Text { unicode.words(typed).join(" ") }
 

@@ -2,6 +2,7 @@
 import ./board { Board }
 import ./campus { Importance }
 import ./geometry { Rect }
+import ./pointers
 import ./sheet { Label, Sheet }
 import ./spots { Position, Request }
 
@@ -27,8 +28,12 @@ pub fn propose(page: Sheet) -> List<Label?> {
 
   taken_numbers = Set.of(page.entries.filter_map(entry => entry.name.to_int()))
 
+  plan.add_pins(page)
   for importance in Importance.all {
-    var waiting = in_reading_order.filter(index => page.entries[index].importance == importance)
+    var waiting = in_reading_order.filter(index => {
+      page.entries[index].importance == importance and page.entries[index].pin is none
+    })
+
     for position in name_positions {
       waiting.retain(index => not plan.place(index, request_for(page, index), [position]))
     }
@@ -57,6 +62,17 @@ fn Plan.set(edit self, index: Size, take label: Label?) {
   @labels[index] = label
 }
 
+// All the pinned labels go down before any of their pointers, which have to avoid them.
+fn Plan.add_pins(edit self, page: Sheet) {
+  for index, entry in page.entries { @set(index, entry.label) }
+  for index, entry in page.entries {
+    box = entry.label?.box else continue
+    if entry.footprint.any(part => part.touches(box) or part.grown(2, 0).overlaps(box)) { continue }
+    route = pointers.route_to(@grid, entry.footprint, box) else continue
+    @set(index, Label { box, pointer: route.cells() })
+  }
+}
+
 // Returns false if there's no room in any of these positions.
 fn Plan.place(edit self, index: Size, request: Request, positions: [Position]) -> Bool {
   for position in positions {
@@ -70,7 +86,7 @@ fn Plan.place(edit self, index: Size, request: Request, positions: [Position]) -
 // Places a label by moving one of its neighbors to another spot. Returns false, and leaves them all
 // where they were, if none can make way.
 fn Plan.make_room(edit self, page: Sheet, index: Size, request: Request) -> Bool {
-  for neighbor in @neighbors(request.footprint) {
+  for neighbor in @neighbors(page, request.footprint) {
     original = copy @labels[neighbor] else panic("a neighbor has a label")
     displaced = request_for(page, neighbor, original.number)
     @set(neighbor, none)
@@ -85,11 +101,12 @@ fn Plan.make_room(edit self, page: Sheet, index: Size, request: Request) -> Bool
   false
 }
 
-// Returns the entries whose labels are nearest to a footprint, and out on open ground.
-fn Plan.neighbors(self, footprint: [Rect]) -> List<Size> {
+// Returns the entries whose labels are nearest to a footprint, out on open ground and not pinned.
+fn Plan.neighbors(self, page: Sheet, footprint: [Rect]) -> List<Size> {
   var found = List<(Int, Size)>()
   for index, label in @labels {
     box = label?.box else continue
+    if page.entries[index].pin is not none { continue }
     distance =
       footprint.map(part => part.distance_to(box)).min() else panic("a footprint has a part")
     if distance <= max_neighbor_columns and not @grid.square(box.top_left()).is_built() {

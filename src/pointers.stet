@@ -6,6 +6,7 @@ import ./geometry { Cell, Direction, Rect, covers, samples }
 const row_cost = 6
 const column_cost = 3
 const bend_cost = 6
+const crossing_cost = 30
 const max_cost = 45
 
 // A line that starts at the cell `wall`, turns at `bend`, and has its label's first cell at `tip`.
@@ -50,6 +51,55 @@ pub fn short_routes(grid: Board, footprint: [Rect]) -> List<Route> {
   routes
 }
 
+// Returns the best line to a label that was pinned, however far away it is. It may cross other
+// buildings, but no label, entrance or other line.
+pub fn route_to(grid: Board, footprint: [Rect], box: Rect) -> Route? {
+  routes = starts(grid, footprint).flat_map(start => aimed_at(start, box))
+  routes.filter_map(route => priced(grid, footprint, route)).min_by(route => route.cost)
+}
+
+fn aimed_at(start: Route, box: Rect) -> List<Route> {
+  (wall, heading) = (start.wall, start.heading)
+  nearest = box.nearest(wall)
+  is_in_line = if heading.is_sideways() { nearest.y == wall.y } else { nearest.x == wall.x }
+  if is_in_line {
+    return if heading.leads(wall, nearest) { [Route { ..start, tip: nearest }] } else { [] }
+  }
+
+  bends = if heading.is_sideways() {
+    samples(box.left, box.right, 5).map(x => Cell { x, y: wall.y })
+  } else {
+    samples(box.top, box.bottom).map(y => Cell { x: wall.x, y })
+  }
+
+  bends.filter(bend => heading.leads(wall, bend)).map(bend => {
+    tip = box.nearest(bend)
+    turn = heading.turns().first_where(side => side.leads(bend, tip))
+    Route {
+      wall,
+      bend,
+      tip,
+      heading: turn else panic("the box is to one side"),
+      cost: start.cost + bend_cost,
+    }
+  })
+}
+
+// Returns the line with the cost of its cells added, or none if something is in its way.
+fn priced(grid: Board, footprint: [Rect], route: Route) -> Route? {
+  cells = route.cells()
+  var cost = route.cost
+  for index in 1..cells.size - 1 {
+    cell = cells[index]
+    square = grid.square(cell)
+    if square.mark is not :clear or covers(footprint, cell) { return none }
+    cost += if cell.y == cells[index - 1].y { column_cost } else { row_cost }
+    if square.is_built() { cost += crossing_cost }
+  }
+
+  Route { ..route, cost }
+}
+
 // Returns lines of no length, from the places on the wall where one can start. Those near the
 // middle of a side are cheaper.
 fn starts(grid: Board, footprint: [Rect]) -> List<Route> {
@@ -58,8 +108,8 @@ fn starts(grid: Board, footprint: [Rect]) -> List<Route> {
     part = whole_part.intersection(grid.frame) else continue
     for heading in Direction.all {
       side = part.side(heading)
-      for y in samples(side.top, side.bottom, 5) {
-        for x in samples(side.left, side.right, 5) {
+      for y in off_corners(side.top, side.bottom) {
+        for x in off_corners(side.left, side.right) {
           wall = Cell { x, y }
           square = grid.square(wall)
           is_usable = square.ground is :building and square.mark is :clear
@@ -74,6 +124,11 @@ fn starts(grid: Board, footprint: [Rect]) -> List<Route> {
   }
 
   routes
+}
+
+// A line from a corner looks like a stray wall, so one starts there only if the side has no middle.
+fn off_corners(low: Int, high: Int) -> List<Int> {
+  if high - low >= 2 { samples(low + 1, high - 1, 5) } else { samples(low, high) }
 }
 
 // Returns the line made one cell longer, two cells longer and so on, until something stops it.

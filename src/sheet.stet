@@ -2,6 +2,7 @@
 // rules about labels are kept here, and no other module can put a label on a sheet.
 import ./campus { Campus, Edition, Importance, Place }
 import ./geometry { Cell, Rect, covers }
+import ./names
 
 pub data Label {
   box: Rect,
@@ -18,7 +19,20 @@ pub data Entry {
   importance: Importance,
   footprint: List<Rect>,
   entrances: List<Cell>,
+  // The box that the name takes where it was pinned.
+  pin: Rect? = none,
   label: Label? = none,
+}
+
+// What keeps a pinned label from being shown.
+pub type Obstacle = edge | entrance | other_pin(Text)
+
+pub fn Obstacle.message(self) -> Text {
+  match self {
+    :edge => "the edge of the crop"
+    :entrance => "an entrance"
+    :other_pin(name) => "the pinned label of {name}"
+  }
 }
 
 pub type Sheet {
@@ -41,6 +55,17 @@ pub type Sheet {
       is_in(label.box, @frame) and every cell in @entrances { not is_under(cell, label.box) }
     }
   }
+  // A pinned place has its name at its pin, and nowhere else. It's unplaced only if that spot is
+  // over the edge, on an entrance or on another pin.
+  claim every index, entry in @entries {
+    if entry.pin is some(pin) {
+      if entry.label is some(label) {
+        label.box == pin and label.number is none
+      } else {
+        not is_free_for(index, pin, @frame, @entrances, @entries)
+      }
+    }
+  }
 
 // The claims use these, and not the methods of Rect, so that a slip in one of those can't hide.
 pub spec fn is_under(cell: Cell, box: Rect) -> Bool {
@@ -54,6 +79,20 @@ pub spec fn share_no_cell(a: Rect, b: Rect) -> Bool {
 pub spec fn is_in(box: Rect, frame: Rect) -> Bool {
   is_under(Cell { x: box.left, y: box.top }, frame)
     and is_under(Cell { x: box.right, y: box.bottom }, frame)
+}
+
+spec fn is_free_for(
+  index: Int,
+  pin: Rect,
+  frame: Rect,
+  entrances: [Cell],
+  entries: [Entry],
+) -> Bool {
+  is_in(pin, frame)
+    and (every cell in entrances { not is_under(cell, pin) })
+    and every i, other in entries {
+      if i != index and other.pin is some(other_pin) { share_no_cell(pin, other_pin) }
+    }
 }
 
 pub spec fn is_within(place: Place, crop: Rect) -> Bool {
@@ -74,19 +113,74 @@ pub spec fn has_every_entrance(entrances: [Cell], drawn: Campus, edition: Editio
   }
 }
 
-// Returns a sheet with no labels yet.
+pub spec fn keeps_each_pin(entries: [Entry], edition: Edition) -> Bool {
+  every entry in entries {
+    if edition.pins.get(entry.id) is some(pin) {
+      entry.pin is some(box) and Cell { x: box.left, y: box.top } == pin.at.scaled(edition.scale)
+    } else {
+      entry.pin is none
+    }
+  }
+}
+
+// Returns a sheet that has only its pinned labels so far.
 pub fn Sheet.new(drawn: Campus, edition: Edition) -> Sheet {
   claim lists_each_place_once(result.entries, drawn, edition)
   claim has_every_entrance(result.entrances, drawn, edition)
+  claim keeps_each_pin(result.entries, edition)
 
   scale = edition.scale
   within = drawn.places.filter(place => place.footprint.any(part => part.overlaps(edition.crop)))
-  Sheet {
-    frame: edition.crop.scaled(scale),
-    paths: drawn.paths.map(run => run.scaled(scale)),
-    entrances: drawn.places.flat_map(place => place.entrances).map(cell => cell.scaled(scale)),
-    entries: within.map(place => entry_for(place, edition)),
+  frame = edition.crop.scaled(scale)
+  entrances = drawn.places.flat_map(place => place.entrances).map(cell => cell.scaled(scale))
+  bare = within.map(place => entry_for(place, edition))
+  entries = List.filled_by(bare.size, index => {
+    Entry { ..bare[index], label: pinned_label(index, frame, entrances, bare) }
+  })
+
+  Sheet { frame, paths: drawn.paths.map(run => run.scaled(scale)), entrances, entries }
+}
+
+fn pinned_label(index: Size, frame: Rect, entrances: [Cell], entries: [Entry]) -> Label? {
+  pin = try entries[index].pin
+  if find_obstacle(index, pin, frame, entrances, entries) is none {
+    Label { box: pin }
+  } else {
+    none
   }
+}
+
+fn find_obstacle(
+  index: Size,
+  pin: Rect,
+  frame: Rect,
+  entrances: [Cell],
+  entries: [Entry],
+) -> Obstacle? {
+  claim (result is none) == is_free_for(index, pin, frame, entrances, entries)
+
+  if not frame.encloses(pin) { return :edge }
+  if entrances.any(cell => pin.has(cell)) { return :entrance }
+  for i, other in entries {
+    if i != index and other.pin is some(other_pin) and pin.overlaps(other_pin) {
+      return :other_pin(other.name)
+    }
+  }
+
+  none
+}
+
+// Returns none unless this entry is pinned where it can't be shown.
+pub fn Sheet.obstacle(self, index: Size) -> Obstacle? {
+  find_obstacle(index, try @entries[index].pin, @frame, @entrances, @entries)
+}
+
+// Returns the box that a name takes, on at most this many lines.
+pub fn name_box(name: Str, top_left: Cell, line_count: names.LineCount) -> Rect {
+  claim result.left == top_left.x and result.top == top_left.y
+
+  lines = names.wrap(name, line_count)
+  Rect.at(top_left, names.width(lines), lines.size)
 }
 
 fn entry_for(place: Place, edition: Edition) -> Entry {
@@ -96,6 +190,8 @@ fn entry_for(place: Place, edition: Edition) -> Entry {
     importance: place.importance,
     footprint: place.footprint.map(part => part.scaled(edition.scale)),
     entrances: place.entrances.map(cell => cell.scaled(edition.scale)),
+    pin: edition.pins.get(place.id)
+      .map(pin => name_box(place.name, pin.at.scaled(edition.scale), pin.lines)),
   }
 }
 
@@ -108,8 +204,12 @@ pub fn Sheet.put(edit self, index: Size, take label: Label) -> Bool {
   require index < @entries.size
 
   if not @frame.encloses(label.box) or @entrances.any(cell => label.box.has(cell)) { return false }
-  if @entries.any(entry => entry.label is some(other) and label.clashes_with(other)) {
+  if @entries[index].pin is some(pin) and (label.box != pin or label.number is not none) {
     return false
+  }
+
+  for i, entry in @entries {
+    if i != index and entry.label is some(other) and label.clashes_with(other) { return false }
   }
 
   @entries[index].label = label

@@ -6,7 +6,7 @@ import ./drawing { Canvas }
 import ./editor { Editor }
 import ./geometry { Rect, runs_between }
 import ./keys
-import ./sheet { Entry, Sheet }
+import ./sheet { Entry, Label, Sheet }
 
 const dragged = Style { color: :yellow, bold: true }
 
@@ -105,7 +105,7 @@ fn place_list(state: Editor) {
 
 fn list_mark(entry: Entry) -> Text {
   label = entry.label else return "!"
-  if label.number is some(number) { "{number}" } else { "" }
+  if label.number is some(number) { "{number}" } else if entry.pin is none { "" } else { "*" }
 }
 
 fn draw_drag(edit canvas: Canvas, state: Editor) {
@@ -122,6 +122,11 @@ fn draw_drag(edit canvas: Canvas, state: Editor) {
       draw_dragged_crop(edit canvas, Rect.between(anchor, state.cursor))
     :moving_crop(edition, grabbed) =>
       draw_dragged_crop(edit canvas, state.dragged(state.campus.editions[edition].crop, grabbed))
+    :label(held) => canvas.label(
+      held.name,
+      Label { box: state.dragged(held.box, held.grabbed) },
+      Style { ..dragged, reverse: true },
+    )
     :moving_place(id, grabbed) => {
       parts = state.campus.value.place(id).footprint
       canvas.footprint(parts.map(part => state.dragged(part, grabbed)), dragged)
@@ -158,14 +163,15 @@ fn under_cursor(state: Editor) -> Text {
   }
 
   entry = state.page.value.entry(state.selected) else return ""
-  "{entry.name} ({entry.importance.name})"
+  "{entry.name} ({entry.importance.name}{if entry.pin is none { "" } else { ", pinned" }})"
 }
 
 fn key_hints(state: Editor) -> Str {
   if state.naming is not none { return "Enter accept  Esc cancel" }
+  if state.drag is some(:label(_)) { return "arrows drag  w wrap  Enter pin  Esc cancel" }
   if state.drag is not none { return "arrows drag  Enter drop  Esc cancel" }
   if state.edition is not none {
-    return "[ ] places  + - scale  1 2 3 importance  Tab next page  q quit"
+    return "[ ] places  p pin  x unpin  + - scale  Tab next page  q quit"
   }
 
   "b building  d door  p path  c crop  m move  r resize  Tab editions  q quit"

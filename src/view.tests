@@ -1,4 +1,5 @@
 // These tests type at the view, which a Session runs with no terminal.
+import unicode
 import ./campus { Campus }
 
 const escape = "\x1b"
@@ -125,4 +126,42 @@ test "brackets go from place to place, and f from frame to frame" {
 
 test "undoing the edition that is on the screen goes back to the campus" {
   expect after(poster + "\tu").state.edition is none
+}
+
+// Pins the gym's label at 3,-2, above the building, and stays on the poster with it selected.
+const pinned = poster + "\t]pK\r"
+
+fn Window.row(self, index: Int) -> Text {
+  "{unicode.first_graphemes(@screen.lines()[index], 25).trim_end()}"
+}
+
+test "a label is dragged and pinned, gets a pointer, and is let go again" {
+  window = after(pinned)
+  expect [window.row(3), window.row(4), window.row(5)]
+    == ["           Gym", "            │", "        ╔═══╧═══╗"]
+  expect window.screen.contains("Gym (normal, pinned)") and window.screen.contains("* Gym")
+  expect after(pinned + "x").screen.contains("║  Gym  ║")
+  expect after(pinned + "xx").screen.contains("That label isn't pinned.")
+}
+
+test "a pinned label stays put when its building moves, and only on its own edition" {
+  window = after(pinned + "\t]mHjj\r\t")
+  expect window.row(3) == after(pinned).row(3) and window.row(8) == "║       ╟──┘"
+  expect after(pinned + "\t").screen.contains("║  Gym  ║")
+}
+
+test "a held label can be wrapped" {
+  window = after(pinned + "n Hall\rpw\r")
+  expect [window.row(3), window.row(4)] == ["           Gym", "           Hall"]
+}
+
+test "a label can't be pinned on an entrance or over the edge" {
+  expect after(poster + "]jjd\t]pjj\r").screen
+    .contains("the pinned label of Gym would run into an entrance.")
+  expect after(poster + "\t]pLLL\r").screen.contains("would run into the edge of the crop.")
+}
+
+test "a change that would hide a pinned label is refused" {
+  expect after(pinned + "nnasium and Pool\r").screen.contains("On Poster, the pinned label of Gym")
+  expect after(pinned + "\tfmJ\r").screen.contains("would run into the edge of the crop.")
 }

@@ -1,0 +1,41 @@
+import ./fixtures { building, campus_of, rect }
+import ./layout { lay_out }
+
+fn pin_at(id: Int, x: Int, y: Int) -> Change { :pin(0, id, Pin { at: Cell { x, y } }) }
+
+// Art is pinned at 0,0, and Gym at 10,0.
+fn pinned_pair() -> Campus {
+  halls = [building("Art", rect(0, 4, 6, 3)), building("Gym", rect(20, 4, 6, 3))]
+  apply(apply(campus_of(halls, rect(0, 0, 30, 10)), pin_at(1, 0, 0)), pin_at(2, 10, 0))
+}
+
+fn boxes(drawn: Campus) -> List<Rect?> {
+  lay_out(drawn, drawn.editions[0]).entries.map(entry => entry.label?.box)
+}
+
+test "a pin can't be made to overlap another, by a drag, a longer name or a smaller scale" {
+  change = each(pin_at(1, 8, 0), :rename_place(1, "Art Gallery"), :set_scale(0, 4))
+  expect apply(pinned_pair(), change) fails BlockedPin { obstacle: :other_pin("Gym"), .. }
+}
+
+test "an entrance can't be moved under a pin" {
+  with_door = apply(pinned_pair(), :toggle_entrance(2, Cell { x: 21, y: 4 }))
+  expect apply(with_door, :move_place(2, -10, -4)) fails BlockedPin { obstacle: :entrance, .. }
+}
+
+test "a pin stays on the same ground at another scale" {
+  expect boxes(apply(pinned_pair(), :set_scale(0, 2))) == [rect(0, 0, 3, 1), rect(5, 0, 3, 1)]
+}
+
+test "a pin waits while its place is out of the crop, and is reported if it can't come back" {
+  without_gym = apply(pinned_pair(), :set_crop(0, rect(0, 0, 8, 10)))
+  expect boxes(apply(without_gym, :set_crop(0, rect(0, 0, 30, 10)))) == boxes(pinned_pair())
+
+  without_art = apply(pinned_pair(), :set_crop(0, rect(8, 0, 22, 10)))
+  expect boxes(apply(without_art, :set_crop(0, rect(2, 0, 28, 10)))) == [none, rect(10, 0, 3, 1)]
+}
+
+test "a new place doesn't inherit the pin of a deleted one" {
+  replaced = apply(apply(pinned_pair(), :remove_place(1)), :add_place("Pool", rect(0, 4, 6, 3)))
+  expect replaced.places[1].id == 1 and replaced.editions[0].pins.keys() == [2]
+}

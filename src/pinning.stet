@@ -1,0 +1,39 @@
+// Picking up a label, to pin it.
+part of editor
+
+// `box` is where the label was when the cursor was at `grabbed`.
+pub data HeldLabel { edition: Size, id: Int, name: Text, box: Rect, grabbed: Cell }
+
+// A place that has no name on the sheet gets one at the cursor.
+pub fn Editor.pick_up_label(edit self, edition: Size) {
+  id = @selected_place() else return
+  entry = @page.value.entry(id) else panic("the selected place is on the page")
+  box = if entry.label is some(label) and label.number is none {
+    label.box
+  } else {
+    sheet.name_box(entry.name, @cursor, 1)
+  }
+
+  @cursor = box.nearest(@cursor)
+  @drag = :label(HeldLabel { edition, id, name: entry.name, box, grabbed: @cursor })
+}
+
+// Changes the label that is held to the next of the ways that its name can be wrapped.
+pub fn Editor.rewrap_label(edit self) {
+  some(:label(held)) = @drag else return
+  heights = names.wrappings(held.name).map(lines => lines.size)
+  next = heights.first_where(height => height > held.box.height()) else 1
+  @drag = :label(HeldLabel { ..held, box: sheet.name_box(held.name, held.box.top_left(), next) })
+}
+
+fn Editor.pin_for(self, held: HeldLabel) -> Pin {
+  box = @dragged(held.box, held.grabbed)
+  scale = @campus.editions[held.edition].scale
+  Pin { at: Cell { x: box.left * scale, y: box.top * scale }, lines: box.height() }
+}
+
+pub fn Editor.unpin(edit self, edition: Size) {
+  id = @selected_place() else return
+  if not @campus.editions[edition].pins.has(id) { return @refuse("That label isn't pinned.") }
+  @commit(:unpin(edition, id))
+}
