@@ -12,6 +12,11 @@ pub fn Canvas.new(area: Rect) -> Canvas {
   Canvas { area, frame: Frame.new((area.width(), area.height())) }
 }
 
+// Returns each row as text, without the spaces at its end.
+pub fn Canvas.rows(self) -> List<Text> {
+  @frame.runs().map(runs => "{runs.map(run => copy run.text).join("").trim_end()}")
+}
+
 pub fn Canvas.put(edit self, cell: Cell, text: Str, style: Style) {
   @frame.put(cell.x - @area.left, cell.y - @area.top, text, style)
 }

@@ -1,0 +1,55 @@
+import ./campus { Campus, Pin }
+import ./fixtures { building, campus_of, rect }
+import ./geometry { Cell }
+import ./layout { lay_out }
+
+fn text_of(drawn: Campus) -> Text { render("Card", lay_out(drawn, drawn.editions[0])) }
+
+test "a text map has a border, a key and the unplaced" {
+  places = [
+    building("Gym", rect(0, 0, 7, 3), doors: [(3, 2)]),
+    building("Chapel", rect(7, 0, 3, 3)),
+    building("Library", rect(10, 0, 3, 3)),
+    building("Kiosk", rect(13, 1, 1, 1), doors: [(13, 1)]),
+    building("Museum", rect(13, 0, 9, 1)),
+    building("Dining", rect(14, 1, 8, 1), :major),
+    building("Garage", rect(13, 2, 9, 1), :minor),
+  ]
+  expect text_of(campus_of(places, rect(0, 0, 22, 3))) == """
+    Card
+    ┌──────────────────────┐
+    │╔═════╗╔═╗╔═╗████4████│
+    │║ Gym ║║2║║3║▲███1████│
+    │╚══▲══╝╚═╝╚═╝████5████│
+    └──────────────────────┘
+
+    Key
+    1 Dining    4 Museum
+    2 Chapel    5 Garage
+    3 Library
+
+    Unplaced
+    - Kiosk (no room)
+
+    """
+}
+
+test "an empty crop is an empty box" {
+  expect text_of(campus_of([], rect(0, 0, 2, 2))) == "Card\n┌──┐\n│  │\n│  │\n└──┘\n"
+}
+
+test "a pin that can't be shown is reported, and not moved" {
+  var drawn = campus_of([building("Gym", rect(0, 0, 7, 3), doors: [(3, 2)])], rect(0, 0, 9, 5))
+  drawn.editions[0].pins[1] = Pin { at: Cell { x: 2, y: 2 } }
+  text = text_of(drawn)
+  expect text.ends_with("Unplaced\n- Gym (its pin runs into an entrance)\n")
+    and text.count("Gym") == 1
+}
+
+test "a label that spans two bands is whole" {
+  drawn =
+    campus_of([building("Old Main", rect(0, band_rows - 2, 6, 4))], rect(0, 0, 6, 3 * band_rows))
+  lines = text_of(drawn).lines().map(line => "{line}")
+  expect lines.size == 3 * band_rows + 3
+  expect lines[band_rows + 1..band_rows + 3] == ["│║Old ║│", "│║Main║│"]
+}
