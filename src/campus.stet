@@ -1,4 +1,5 @@
 // What the user has drawn, and what makes a drawing valid.
+import json { Json }
 import ./geometry { Cell, Rect, Scale, covers, is_wall }
 import ./names
 
@@ -26,12 +27,16 @@ pub data Edition { name: Text, crop: Rect, scale: Scale = 1, pins: Map<Int, Pin>
 
 pub data Campus { places: List<Place> = [], paths: List<Rect> = [], editions: List<Edition> = [] }
 
+pub Campus is Json { is_saved = true }
+
 pub type Problem =
   | bad_name
   | off_the_ground
   | overlap(first: Text, second: Text)
   | entrance_off_wall(place: Text)
   | wing_apart(place: Text)
+  | repeated_id(Int)
+  | stray_pin(edition: Text)
   | edition_names_alike(first: Text, second: Text)
 
 pub fn Problem.message(self) -> Text {
@@ -41,6 +46,8 @@ pub fn Problem.message(self) -> Text {
     :overlap(first, second) => "{first} and {second} can't stand on the same ground."
     :entrance_off_wall(place) => "Each entrance of {place} has to be on its wall."
     :wing_apart(place) => "All the parts of {place} have to touch."
+    :repeated_id(id) => "Two places have the id {id}."
+    :stray_pin(edition) => "{edition} has a pin for a place that doesn't exist."
     :edition_names_alike(first, second) => "{first} and {second} would be exported to one file."
   }
 }
@@ -98,8 +105,10 @@ fn Edition.validate(self) {
 
 pub fn Campus.validate(self) {
   if not @paths.all(run => ground.encloses(run)) { fail Problem.off_the_ground }
+  var ids = Set<Int>()
   for index, place in @places {
     place.validate()
+    if not ids.add(place.id) { fail Problem.repeated_id(place.id) }
     for earlier in @places[..index] {
       if earlier.overlaps(place) { fail Problem.overlap(earlier.name, place.name) }
     }
@@ -107,6 +116,7 @@ pub fn Campus.validate(self) {
 
   for index, edition in @editions {
     edition.validate()
+    if not edition.pins.all((id, _) => ids.has(id)) { fail Problem.stray_pin(edition.name) }
     for other in @editions[..index] {
       if names.slug(other.name) == names.slug(edition.name) {
         fail Problem.edition_names_alike(other.name, edition.name)

@@ -27,6 +27,8 @@ pub type Notice = done(Text) | refused(Text)
 
 pub type Editor {
   pub readonly campus: Frozen<Campus>,
+  // Goes up with each change, undo and redo.
+  pub readonly revision: Int = 0,
   // The edition that is on the screen, or none for the page where the campus is drawn.
   pub readonly edition: Size? = none,
   // The sheet that is on the screen, which is laid out again after each change.
@@ -76,6 +78,7 @@ fn Editor.commit(edit self, change: Change) {
 
 fn Editor.set_campus(edit self, take version: Frozen<Campus>) {
   @campus = version
+  @revision += 1
   if @edition is some(index) and index >= @campus.editions.size { return @open_page(none) }
   @lay_out_page()
 

@@ -1,28 +1,31 @@
-// campus-map
+// campus-map FILE
 //
 // Runs the editor on the terminal until the user quits.
 import cli
 import io
+import json
 import screen_io { ScreenIo }
+import system
 import terminal
 import extra/term_ui as ui
-import ./campus { Campus }
-import ./editor { Editor }
-import ./view
+import ./campus
+import ./session { Session }
 
-// Draws a campus, and labels its maps.
-data Options is cli.Cli {}
+// Draws a campus, and labels its maps. Changes are saved in FILE as they're made.
+data Options { file: cli.File }
+
+Options is cli.Cli { file as "FILE" }
 
 // How long the program has to finish after a signal such as SIGTERM.
 const time_to_stop = 5s
 
-// Takes over the terminal, runs the view until it ends, and then puts the terminal back.
-fn run_on_screen(edit state: Editor) -> ui.Ending {
+// Takes over the terminal, runs the session until it ends, and then puts the terminal back.
+fn run_on_screen(edit work: Session) -> ui.Ending {
   (ending, received) = terminal.full_screen(time_to_stop, screen => with ScreenIo = screen.io() {
     ui.run(
-      edit state,
+      edit work,
       ui.Options { uses_alt: false },
-      (edit draft, edit provider) => with ui.View = edit provider { view.show(edit draft) },
+      (edit draft, edit provider) => with ui.View = edit provider { draft.show() },
     )
   })
 
@@ -31,16 +34,30 @@ fn run_on_screen(edit state: Editor) -> ui.Ending {
   ending
 }
 
+fn report(message: Str) -> u8 { io.report(1, "campus-map: {system.unquoted_line(message)}") }
+
 fn main() -> u8 {
-  _ = cli.read<Options>("campus-map") catch e { return cli.report(e) }
-  var state = Editor.new(Campus {})
-  ending = run_on_screen(edit state) catch e {
-    return io.report(1, "campus-map: can't use the terminal: {e}")
+  options = cli.read<Options>("campus-map") catch e { return cli.report(e) }
+  var work = Session.open(options.file.path()) catch failure {
+    return report(match failure {
+      io.Error(error) => "can't read the campus: {error}"
+      json.Error(error) => "that file isn't a campus: {error}"
+      campus.Problem(problem) => "that campus isn't valid: {problem.message()}"
+    })
   }
 
-  // Save the user's work however it ended, but act on what they chose only after a quit.
-  match ending {
+  exit_code: u8 = match run_on_screen(edit work) {
     :quit => 0
     :interrupted => 130  // as a shell reports Ctrl-C
+  } catch e {
+    report("can't use the terminal: {e}")
   }
+
+  if work.has_unsaved_changes() { work.save() }
+  if work.save_problem is some(problem) {
+    Console.print(json.encode(work.state.campus.value))
+    return report("can't save the campus, so it's printed above: {problem}")
+  }
+
+  exit_code
 }

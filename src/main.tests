@@ -1,38 +1,135 @@
-// These tests run the real main on a fake terminal. Time is simulated, so waiting takes no time.
-import sockets { FakeSignals }
-import system { FakeEnv, FakeLog, FakeStdin, FakeStdout }
-import unix { FakeTerminal }
-
-with Env = FakeEnv.new(),
-  Log = FakeLog.new(),
-  Signals = FakeSignals.new(),
-  Stdin = FakeStdin { input: [], stays_open: true },
-  Stdout, Console = FakeStdout.new(),
-  Terminal = FakeTerminal.new()
-
-test "q quits, and the terminal is put back" {
-  // If the q were lost, the program would rightly keep running.
-  run_as_written()
-  Stdin.after(1s, "bll\rGym\r")
-  Stdin.after(2s, "q")
-  expect main() == 0 and Terminal.mode is :normal
-  expect Stdout.out.contains("███")
+// These tests run the real main on a simulated machine, with a terminal and a disk.
+import extra/tui
+import server/scenarios {
+  HostProcess, becomes_true, power_loss, read_file, run_command, set_disk_fault, start_command,
+  wait, write_file,
 }
 
-test "Ctrl-C isn't a success" {
-  run_as_written()
-  Stdin.after(1s, "\x03")
-  expect main() == 130
+fn screen(app: HostProcess) -> Text {
+  var pane = tui.Pane.new(80, 24, 0)
+  _ = pane.push(app.terminal_output().bytes)
+  pane.frame(0).text()
 }
 
-test "the terminal is put back after SIGTERM" {
-  run_as_written()  // If the signal were lost, the program would rightly keep running.
-  Signals.after(1s, :term)
-  _ = main()
-  expect Terminal.mode is :normal and Signals.exit_signal == :term
+// Types the keys, and waits for the screen to show the text.
+fn press(app: HostProcess, keys: Str, expected: Str) {
+  app.type_text(keys)
+  expect becomes_true(2s, () => screen(app).contains(expected))
 }
 
-test "it says so if there's no terminal" {
-  Terminal.attached = false
-  expect main() == 1 and Log.lines.any(line => line.contains("can't use the terminal"))
+fn open_editor() -> HostProcess {
+  app = start_command("campus.json", has_terminal: true)
+  press(app, "", "Campus")
+  app
+}
+
+fn saved_names() -> List<Text> {
+  text = read_file("campus.json") else return []
+  json.decode<campus.Campus>(text).places.map(place => place.name)
+}
+
+const gym = "bLJ\rGym\r"
+
+test "a campus is saved however the program is left, and comes back" with scenarios {
+  (keys, exit_code) = each(("q", 0), ("\x03", 130))
+  scenarios.run(main, autostart: false, () => {
+    first = open_editor()
+    first.type_text(gym + keys)
+    expect first.wait_for_exit(2s) == exit_code
+    press(open_editor(), "", "║  Gym  ║")
+  })
+}
+
+test "a signal doesn't lose the last change" with scenarios {
+  scenarios.run(main, autostart: false, () => {
+    app = open_editor()
+    press(app, gym, "║  Gym  ║")
+    app.signal(each(:term, :hup))
+    expect app.wait_for_exit(6s) is not none and saved_names() == ["Gym"]
+  })
+}
+
+test "a change is safe from a power cut within a second" with scenarios {
+  scenarios.run(main, autostart: false, () => {
+    press(open_editor(), gym, "║  Gym  ║")
+    wait(1s)
+    power_loss()
+    expect saved_names() == ["Gym"]
+  })
+}
+
+test "whatever fails during a save, the file has the old campus or the new one" with scenarios {
+  scenarios.run(main, autostart: false, () => {
+    app = open_editor()
+    press(app, gym, "║  Gym  ║")
+    wait(1s)
+    simulate(() => {
+      app.type_text("nnasium\r")
+      wait(1s)
+    })
+
+    // If the program is still running, it has had time to try again.
+    wait(1s)
+    expect saved_names() == ["Gymnasium"]
+      or (app.exit_code() is not none and saved_names() == ["Gym"])
+  })
+}
+
+test "of two windows that change one file at once, one saves and the other says that it can't"
+    with scenarios {
+  scenarios.run(main, autostart: false, () => {
+    (first, second) = (open_editor(), open_editor())
+    first.type_text(gym)
+    second.type_text("bLJ\rArt\r")
+    wait(2s)
+    (loser, lost_name) = if saved_names() == ["Gym"] { (second, "Art") } else { (first, "Gym") }
+    press(loser, "", "NOT SAVED: the file was changed by someone else")
+    loser.type_text("q")
+    expect loser.wait_for_exit(2s) == 1 and loser.stdout().contains("\"name\":\"{lost_name}\"")
+    expect saved_names() == [if lost_name == "Art" { "Gym" } else { "Art" }]
+  })
+}
+
+test "a full disk is reported, and the save is tried again" with scenarios {
+  scenarios.run(main, autostart: false, () => {
+    app = open_editor()
+    set_disk_fault(:full)
+    press(app, gym, "NOT SAVED")
+    set_disk_fault(:ok)
+    wait(1s)
+    expect saved_names() == ["Gym"] and not screen(app).contains("NOT SAVED")
+  })
+}
+
+test "a file that isn't a valid campus is refused, and left alone" with scenarios {
+  hut = `{"id":1,"name":"Hut","footprint":[{"left":0,"top":0,"right":0,"bottom":0}]}`
+  card = `"name":"Card","crop":{"left":0,"top":0,"right":9,"bottom":9}`
+  (contents, message) = each(
+    ("shopping list", "isn't a campus"),
+    (`{"trees":[]}`, "isn't a campus"),
+    ("\{\"editions\":[\{{card},\"scale\":0}]}", "isn't a campus"),
+    ("\{\"places\":[{hut},{hut}]}", "Two places have the id 1."),
+    (
+      "\{\"places\":[{hut.replace(`"right":0`, `"right":9223372036854775807`)}]}",
+      "edge of the ground",
+    ),
+    (
+      "\{\"editions\":[\{{card},\"pins\":[[7,\{\"at\":\{\"x\":0,\"y\":0}}]]}]}",
+      "Card has a pin for a place",
+    ),
+  )
+  scenarios.run(main, autostart: false, () => {
+    write_file("campus.json", contents)
+    result = run_command("campus.json")
+    expect result.exit_code == 1 and result.stderr.contains(message)
+    expect read_file("campus.json") == contents
+  })
+}
+
+test "it says so if there's no terminal, and makes no file" with scenarios {
+  scenarios.run(main, autostart: false, () => {
+    result = run_command("campus.json")
+    expect result.exit_code == 1 and result.stderr.contains("can't use the terminal")
+    expect read_file("campus.json") is none
+  })
 }
