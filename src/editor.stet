@@ -100,7 +100,7 @@ pub fn Editor.redo(edit self) {
   @set_campus(later)
 }
 
-fn Editor.refuse(edit self, take message: Text) { @notice = :refused(message) }
+pub fn Editor.refuse(edit self, take message: Text) { @notice = :refused(message) }
 
 // These two return the id of the place that a command is about, or else say that there's none.
 fn Editor.selected_place(edit self) -> Int? {

@@ -1,4 +1,4 @@
-// campus-map FILE
+// campus-map FILE [--out FOLDER]
 //
 // Runs the editor on the terminal until the user quits.
 import cli
@@ -9,12 +9,23 @@ import system
 import terminal
 import extra/term_ui as ui
 import ./campus
+import ./exports { Destination }
 import ./session { Session }
 
 // Draws a campus, and labels its maps. Changes are saved in FILE as they're made.
-data Options { file: cli.File }
+data Options {
+  file: cli.File,
+  out: cli.File?,  // export the maps to this folder, and not to ./maps
+}
 
-Options is cli.Cli { file as "FILE" }
+Options is cli.Cli { file as "FILE", out as "--out FOLDER" }
+
+fn Options.destination(self) -> Destination {
+  folder: Path = if @out is some(named) { named.path() } else { "maps" }
+  path = @file.setting().path_text()
+  file_name = path.cut_last('/').1 else path
+  Destination { folder, prefix: file_name.trim_suffix(".json") }
+}
 
 // How long the program has to finish after a signal such as SIGTERM.
 const time_to_stop = 5s
@@ -38,7 +49,7 @@ fn report(message: Str) -> u8 { io.report(1, "campus-map: {system.unquoted_line(
 
 fn main() -> u8 {
   options = cli.read<Options>("campus-map") catch e { return cli.report(e) }
-  var work = Session.open(options.file.path()) catch failure {
+  var work = Session.open(options.file.path(), options.destination()) catch failure {
     return report(match failure {
       io.Error(error) => "can't read the campus: {error}"
       json.Error(error) => "that file isn't a campus: {error}"

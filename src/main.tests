@@ -133,3 +133,24 @@ test "it says so if there's no terminal, and makes no file" with scenarios {
     expect read_file("campus.json") is none
   })
 }
+
+const two_editions = gym + "HHKKcLLLJJJ\rPoster\rHHKKcLJ\r../Visitor Card\r"
+
+test "e exports every edition" with scenarios {
+  (arguments, start) = each(("campus.json", "maps/campus"), ("2027.json --out print", "print/2027"))
+  scenarios.run(main, autostart: false, () => {
+    app = start_command(arguments, has_terminal: true)
+    press(app, "e", "There's nothing to export.")
+    press(app, two_editions + "e", "Wrote")
+    expect read_file("{start}-poster.txt") is some(poster)
+      and poster.contains("│        ║  Gym  ║        │")
+    expect read_file("{start}-visitor-card.txt") is some(card) and card.contains("│║  Gym  ║│")
+  })
+}
+
+test "an export that fails says so" with scenarios {
+  scenarios.run(main, autostart: false, () => {
+    write_file("maps", "This is a file, and not a folder.")
+    press(open_editor(), two_editions + "e", "The export didn't finish")
+  })
+}

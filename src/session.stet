@@ -3,6 +3,7 @@ import io
 import extra/term_ui as ui
 import extra/tui { Style }
 import ./editor { Editor }
+import ./exports { Destination }
 import ./storage { CampusFile }
 import ./view
 
@@ -11,17 +12,19 @@ const save_delay = 250ms
 pub type Session {
   pub readonly state: Editor,
   file: CampusFile,
+  destination: Destination,
   saved_revision: Int = 0,
   // Why the last save failed, until one succeeds.
   pub readonly save_problem: Text? = none,
 }
 
-pub fn Session.open(path: Path) -> Session {
+pub fn Session.open(path: Path, take destination: Destination) -> Session {
   (file, drawn) = storage.open(path)
-  Session { state: Editor.new(drawn), file }
+  Session { state: Editor.new(drawn), file, destination }
 }
 
 pub fn Session.show(edit self) {
+  if @state.drag is none and @state.naming is none and ui.is_pressed(:char('e')) { @export() }
   view.show(edit @state)
   if @save_problem is some(problem) {
     ui.text("NOT SAVED: {problem}", style: Style { color: :red, reverse: true })
@@ -43,4 +46,19 @@ pub fn Session.save(edit self) {
   }
 
   (@saved_revision, @save_problem) = (@state.revision, none)
+}
+
+fn Session.export(edit self) {
+  editions = @state.campus.editions
+  if editions.is_empty() {
+    return @state.refuse("There's nothing to export. Press c to drag a crop frame.")
+  }
+
+  unplaced = exports.export_all(@state.campus.value, @destination) catch e {
+    return @state.refuse("The export didn't finish: {e.unquoted()}")
+  }
+
+  files = editions.map(edition => @destination.file_name(edition)).join(", ")
+  warning = if unplaced == 0 { "" } else { " They list {unplaced} as unplaced." }
+  @state.notice = :done("Wrote {files} in {@destination.folder.display()}.{warning}")
 }

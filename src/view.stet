@@ -171,7 +171,7 @@ fn key_hints(state: Editor) -> Str {
   if state.drag is some(:label(_)) { return "arrows drag  w wrap  Enter pin  Esc cancel" }
   if state.drag is not none { return "arrows drag  Enter drop  Esc cancel" }
   if state.edition is not none {
-    return "[ ] places  p pin  x unpin  + - scale  Tab next page  q quit"
+    return "[ ] places  p pin  x unpin  + - scale  Tab page  e export  q quit"
   }
 
   "b building  d door  p path  c crop  m move  r resize  Tab editions  q quit"
