@@ -1,5 +1,5 @@
 // The state of an editing session, and what each command does to it. It knows nothing of keys.
-part pages, pinning
+part mouse, pages, pinning
 
 import ./campus { Campus, Importance, Pin, ground }
 import ./changes { Change }
@@ -40,6 +40,9 @@ pub type Editor {
   pub readonly naming: Naming? = none,
   pub typed_name: Text = "",
   pub notice: Notice? = none,
+  pub is_showing_help: Bool = false,
+  // True from a press of the mouse until it first moves.
+  may_grab: Bool = false,
   past: List<Frozen<Campus>> = [],
   undone: List<Frozen<Campus>> = [],
   // The top left cell of the part that is on the screen.

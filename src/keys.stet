@@ -1,4 +1,4 @@
-// What each key does.
+// What each key, and the mouse, does.
 import extra/term_ui as ui
 import extra/tui { Event, Key }
 import ./editor { Editor }
@@ -26,6 +26,20 @@ pub fn handle(edit state: Editor, event: Event) -> Bool {
     on_edition(edit state, edition, key)
   } else {
     on_campus(edit state, key)
+  }
+
+  true
+}
+
+pub fn handle_mouse(edit state: Editor, event: Event) -> Bool {
+  :mouse(mouse) = event else return false
+  match mouse.act {
+    :press(:left) => state.press_at(mouse.column, mouse.row)
+    :drag(:left) => state.drag_to(mouse.column, mouse.row)
+    :release(some(:left) | none) => state.drop()
+    :scroll_up => state.move_cursor(state.cursor.step(:up, stride_rows))
+    :scroll_down => state.move_cursor(state.cursor.step(:down, stride_rows))
+    else => return false
   }
 
   true
@@ -85,6 +99,7 @@ fn on_any_page(edit state: Editor, key: Key) {
     :char('3') => state.set_importance(:minor)
     :char('u') => state.undo()
     :char('U') => state.redo()
+    :char('?') => state.is_showing_help = true
     :char('q') => ui.quit()
     else => {}
   }

@@ -5,6 +5,7 @@ import extra/tui { Frame, Style }
 import ./drawing { Canvas }
 import ./editor { Editor }
 import ./geometry { Rect, runs_between }
+import ./help
 import ./keys
 import ./sheet { Entry, Label, Sheet }
 
@@ -14,7 +15,11 @@ const dragged = Style { color: :yellow, bold: true }
 pub fn show(edit state: Editor) {
   page_tabs(state)
   ui.row(height: :fill, () => {
-    map(edit state)
+    ui.column(width: :fill, () => {
+      map(edit state)
+      ui.on_event(event => keys.handle_mouse(edit state, event))
+    })
+
     if state.edition is not none { place_list(state) }
   })
 
@@ -22,6 +27,8 @@ pub fn show(edit state: Editor) {
   ui.label(key_hints(state), style: Style { dim: true })
   if state.naming is not none {
     name_dialog(edit state)
+  } else if state.is_showing_help {
+    if help.show() { state.is_showing_help = false }
   } else {
     ui.on_event(event => keys.handle(edit state, event))
   }
@@ -51,7 +58,7 @@ fn map(edit state: Editor) {
       draw_edition(edit frame, window, state)
     }
 
-    if state.naming is none {
+    if state.naming is none and not state.is_showing_help {
       frame.cursor = (state.cursor.x - window.left, state.cursor.y - window.top)
     }
   })
@@ -171,10 +178,10 @@ fn key_hints(state: Editor) -> Str {
   if state.drag is some(:label(_)) { return "arrows drag  w wrap  Enter pin  Esc cancel" }
   if state.drag is not none { return "arrows drag  Enter drop  Esc cancel" }
   if state.edition is not none {
-    return "[ ] places  p pin  x unpin  + - scale  Tab page  e export  q quit"
+    return "? help  [ ] places  p pin  x unpin  + - scale  Tab page  e export  q quit"
   }
 
-  "b building  d door  p path  c crop  m move  r resize  Tab editions  q quit"
+  "? help  b building  d door  p path  c crop  m move  Tab page  e export  q quit"
 }
 
 fn name_dialog(edit state: Editor) {

@@ -165,3 +165,34 @@ test "a change that would hide a pinned label is refused" {
   expect after(pinned + "nnasium and Pool\r").screen.contains("On Poster, the pinned label of Gym")
   expect after(pinned + "\tfmJ\r").screen.contains("would run into the edge of the crop.")
 }
+
+// Presses the left button at one column and row of the screen, and lets go at another.
+fn mouse_drag(from: (Int, Int), to: (Int, Int)) -> Text {
+  end = "{to.0 + 1};{to.1 + 1}"
+  "\x1b[<0;{from.0 + 1};{from.1 + 1}M\x1b[<32;{end}M\x1b[<0;{end}m"
+}
+
+test "the mouse draws a building, and moves it" {
+  drawn = mouse_drag((2, 2), (10, 4)) + "Gym\r"
+  expect after(drawn).state.campus.places[0].footprint
+    == [Rect { left: 2, top: 1, right: 10, bottom: 3 }]
+  expect after(drawn + mouse_drag((3, 3), (4, 5))).state.campus.places[0].footprint[0].top == 3
+}
+
+test "the mouse moves a frame by its edge, and resizes it by its corner" {
+  card = "cLLJJ\rCard\r"
+  expect after(card + mouse_drag((16, 3), (18, 4))).crop()
+    == Rect { left: 2, top: 1, right: 18, bottom: 9 }
+  expect after(card + mouse_drag((16, 9), (18, 10))).crop()
+    == Rect { left: 0, top: 0, right: 18, bottom: 9 }
+}
+
+test "the mouse pins a label, and does nothing on open ground" {
+  expect after(poster + "\t" + mouse_drag((12, 7), (12, 3))).row(3) == after(pinned).row(3)
+  expect after(poster + "\t" + mouse_drag((1, 1), (12, 7))).state.campus.editions[0].pins.is_empty()
+}
+
+test "? lists the keys, and they wait until it's closed" {
+  expect after("?").screen.contains("drag out a path")
+  expect after("?b" + escape).state.drag is none and after("?" + escape).screen == after("").screen
+}
