@@ -21,9 +21,18 @@ pub fn Canvas.put(edit self, cell: Cell, text: Str, style: Style) {
   @frame.put(cell.x - @area.left, cell.y - @area.top, text, style)
 }
 
-// Labels go last, so that nothing is drawn over them. `selected` is the id of a place to highlight.
+// `selected` is the id of a place to highlight.
 pub fn Canvas.sheet(edit self, page: Sheet, selected: Int? = none) {
+  @paths(page)
+  @places(page, selected)
+}
+
+pub fn Canvas.paths(edit self, page: Sheet) {
   for run in page.paths { @path(run, Style { dim: true }) }
+}
+
+// Labels go last, so that nothing is drawn over them.
+pub fn Canvas.places(edit self, page: Sheet, selected: Int?) {
   for entry in page.entries {
     @footprint(entry.footprint, Style { color: if entry.id == selected { :cyan } else { :usual } })
   }
@@ -110,11 +119,17 @@ pub fn Canvas.crop_frame(edit self, crop: Rect, title: Str, style: Style) {
   }
 
   for y in crop.top..=crop.bottom {
-    mark = if y == crop.top or y == crop.bottom { "+" } else { "╎" }
-    for x in [crop.left, crop.right] { @put(Cell { x, y }, mark, style) }
+    for x in [crop.left, crop.right] { @put(Cell { x, y }, "╎", style) }
   }
 
+  @crop_corners(crop, style)
   @put(crop.top_left().moved(2, 0), unicode.truncate(title, crop.width() - 4), style)
+}
+
+pub fn Canvas.crop_corners(edit self, crop: Rect, style: Style) {
+  for y in [crop.top, crop.bottom] {
+    for x in [crop.left, crop.right] { @put(Cell { x, y }, "+", style) }
+  }
 }
 
 // An entrance is an arrow that points into its building.

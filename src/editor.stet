@@ -125,9 +125,11 @@ pub fn Editor.set_importance(edit self, importance: Importance) {
   if @selected_place() is some(id) { @commit(:set_importance(id, importance)) }
 }
 
-// Frames are drawn over buildings, so a command on a cell that has both is about the frame.
+// A command is about what is drawn on top: a frame's corner, then a place, and then a frame's edge.
 pub fn Editor.frame_under_cursor(self) -> Size? {
   if @edition is not none { return none }
+  cornered = @campus.editions.find_last_where(edition => edition.crop.has_corner(@cursor))
+  if cornered is not none or @selected is not none { return cornered }
   @campus.editions.find_last_where(edition => edition.crop.has_on_edge(@cursor))
 }
 

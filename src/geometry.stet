@@ -79,6 +79,8 @@ pub fn Rect.has_on_edge(self, cell: Cell) -> Bool {
   @has(cell) and (cell.x == @left or cell.x == @right or cell.y == @top or cell.y == @bottom)
 }
 
+pub fn Rect.has_corner(self, cell: Cell) -> Bool { @corners_from(cell).0 == cell }
+
 // Returns the corner that is nearest to `cell`, and then the one opposite it.
 pub fn Rect.corners_from(self, cell: Cell) -> (Cell, Cell) {
   (near_x, far_x) = if cell.x - @left < @right - cell.x { (@left, @right) } else { (@right, @left) }

@@ -17,8 +17,11 @@ fn Editor.grab(edit self) {
   if @edition is some(edition) {
     if @selected is not none { @pick_up_label(edition) }
   } else if @frame_under_cursor() is some(edition) {
-    (corner, _) = @campus.editions[edition].crop.corners_from(@cursor)
-    if corner == @cursor { @start_sizing() } else { @start_moving() }
+    if @campus.editions[edition].crop.has_corner(@cursor) {
+      @start_sizing()
+    } else {
+      @start_moving()
+    }
   } else if @campus.value.place_at(@cursor) is not none {
     @start_moving()
   } else {

@@ -7,7 +7,10 @@ const row_cost = 6
 const column_cost = 3
 const bend_cost = 6
 const crossing_cost = 30
-const max_cost = 45
+const grazing_cost = 3
+
+// A line that cost more than this would be harder to follow than a number is to look up.
+const max_cost = 30
 
 // A line that starts at the cell `wall`, turns at `bend`, and has its label's first cell at `tip`.
 // If it's straight, `bend` is `wall`.
@@ -134,13 +137,23 @@ fn off_corners(low: Int, high: Int) -> List<Int> {
 // Returns the line made one cell longer, two cells longer and so on, until something stops it.
 fn extensions(grid: Board, start: Route) -> List<Route> {
   var routes = List<Route>(), route = start
-  while route.cost < max_cost and grid.frame.has(route.tip) {
+  while grid.frame.has(route.tip) {
     square = grid.square(route.tip)
     if square.is_built() or square.mark is not :clear { break }
+    if is_grazing(grid, route) { route.cost += grazing_cost }
     route.tip = route.tip.step(route.heading)
     route.cost += if route.heading.is_sideways() { column_cost } else { row_cost }
+    if route.cost > max_cost { break }
     routes.push(route)
   }
 
   routes
+}
+
+// A line that runs along a wall looks like part of it.
+fn is_grazing(grid: Board, route: Route) -> Bool {
+  route.heading.turns().any(side => {
+    cell = route.tip.step(side)
+    grid.frame.has(cell) and grid.square(cell).is_built()
+  })
 }

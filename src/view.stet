@@ -9,6 +9,7 @@ import ./help
 import ./keys
 import ./sheet { Entry, Label, Sheet }
 
+const crop_style = Style { color: :magenta }
 const dragged = Style { color: :yellow, bold: true }
 
 // This runs several times for each key, so it changes the state only inside a handler.
@@ -66,10 +67,13 @@ fn map(edit state: Editor) {
 
 fn draw_campus(edit frame: Frame, window: Rect, state: Editor) {
   var canvas = Canvas.new(window)
-  canvas.sheet(state.page.value, state.selected)
+  canvas.paths(state.page.value)
   for edition in state.campus.editions {
-    canvas.crop_frame(edition.crop, " {edition.name} ", Style { color: :magenta })
+    canvas.crop_frame(edition.crop, " {edition.name} ", crop_style)
   }
+
+  canvas.places(state.page.value, state.selected)
+  for edition in state.campus.editions { canvas.crop_corners(edition.crop, crop_style) }
 
   draw_drag(edit canvas, state)
   frame.put_frame(0, 0, canvas.frame)

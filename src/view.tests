@@ -196,3 +196,10 @@ test "? lists the keys, and they wait until it's closed" {
   expect after("?").screen.contains("drag out a path")
   expect after("?b" + escape).state.drag is none and after("?" + escape).screen == after("").screen
 }
+
+test "a frame's edge goes under a building, and its corner over one" {
+  crossed = gym + "hhcLJ\rCard\rf"
+  expect after(crossed).screen.contains("╚═════+═╝")
+    and after(crossed + "x").state.campus.editions.is_empty()
+  expect after(crossed + "lx").state.campus.places.is_empty()
+}
