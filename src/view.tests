@@ -1,6 +1,9 @@
 // These tests type at the view, which a Session runs with no terminal.
+import random
 import unicode
 import ./campus { Campus }
+import ./layout
+import ./text_map
 
 const escape = "\x1b"
 
@@ -202,4 +205,93 @@ test "a frame's edge goes under a building, and its corner over one" {
   expect after(crossed).screen.contains("╚═════+═╝")
     and after(crossed + "x").state.campus.editions.is_empty()
   expect after(crossed + "lx").state.campus.places.is_empty()
+}
+
+test "the screen shows the map that is exported" {
+  window = after(pinned + "\tHkkbhhj\rObservatory\r\t")
+  exported = text_map.render(
+    "Poster",
+    layout.lay_out(window.state.campus.value, window.state.campus.editions[0]),
+  )
+  expect exported.contains("Observatory")
+  for row in 0..13 {
+    expect exported.lines()[row + 2] == "│{unicode.pad_end(window.row(row + 1), 25)}│"
+  }
+}
+
+// These are mostly whole commands, since single keys at random would seldom finish one.
+const commands: List<Text> = [
+  "h",
+  "j",
+  "k",
+  "l",
+  "H",
+  "J",
+  "K",
+  "L",
+  "]",
+  "[",
+  "f",
+  "\t",
+  "\t]",
+  "\r",
+  "\x1b",
+  "?",
+  "b",
+  "bLJ\rArt\r",
+  "bl\rOld Main Hall\r",
+  "cLLJJ\rCard\r",
+  "c\rDot\r",
+  "w",
+  "wLj\r",
+  "d",
+  "]jjd",
+  "x",
+  "]x",
+  "p",
+  "pLj\r",
+  "]pk\r",
+  "]pw",
+  "m",
+  "mlj\r",
+  "r",
+  "rhk\r",
+  "n",
+  "n 図書館\r",
+  "1",
+  "3",
+  "+",
+  "-",
+  "u",
+  "U",
+  "\x1b[<0;9;6M",
+  "\x1b[<32;14;3M",
+  "\x1b[<32;90;30M",
+  "\x1b[<0;14;3m",
+]
+
+type ScreenSide = Int where 0 <= it <= 100
+
+test "after any commands the page is up to date, and undo goes back to the start" (
+  seed: u32,
+  columns: ScreenSide,
+  rows: ScreenSide,
+) {
+  var rng = random.new(seed), window = after(pinned)
+  window.session.resize((columns, rows))
+  for _ in 0..40 {
+    window.press(commands[rng.below(commands.size)])
+    drawn = window.state.campus.value
+    drawn.validate()
+    edition = if window.state.edition is some(index) {
+      drawn.editions[index]
+    } else {
+      drawn.overview()
+    }
+
+    expect window.state.page.entries == layout.lay_out(drawn, edition).entries
+  }
+
+  window.press(escape + escape + "u".repeat(window.state.revision))
+  expect window.state.campus.value == Campus {}
 }

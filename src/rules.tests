@@ -1,0 +1,197 @@
+// Checks the rules in NOTES.md as a reader of the exported text would, on generated campuses.
+import random
+import unicode
+import ./campus { Campus, Importance, Pin, Place }
+import ./changes
+import ./fixtures { campus_of, rect }
+import ./geometry { Cell, Rect, Scale, is_wall }
+import ./layout { lay_out }
+import ./text_map
+
+type Small = Int where 0 <= it <= 11
+type Seed = Int where 0 <= it <= 1_000_000
+
+// Each place's name is written in a letter of its own, so that every letter on a map has one owner.
+const letters = "ABCDEFGHIJLMNOPQRSTVWXYZ"
+
+fn letter_of(place: Place) -> Char { Char(place.name[0]) }
+
+fn random_place(edit rng: random.Rng, id: Int) -> Place {
+  words = List.filled_by(1 + rng.below(3), _ => letters[id - 1..id].repeat(1 + rng.below(7)))
+  part = rect(rng.below(48) - 24, rng.below(20) - 10, 1 + rng.below(12), 1 + rng.below(5))
+  var footprint: List<Rect> = [part]
+  if rng.below(4) == 0 {
+    footprint.push(rect(part.right, part.top, 1 + rng.below(5), 1 + rng.below(7)))
+  }
+
+  door = Cell { x: part.left + rng.below(part.width()), y: part.top }
+  importance = Importance.all[rng.below(3)]
+  Place { id, name: words.join(" "), importance, footprint, entrances: [door] }
+}
+
+// The pins are anywhere at all, as they might be in a file that was edited by hand.
+fn random_campus(seed: Seed, scale: Scale, pin_count: Small) -> Campus {
+  var rng = random.new(u64(seed))
+  crop = rect(rng.below(24) - 30, rng.below(10) - 14, 1 + rng.below(70), 1 + rng.below(30))
+  var drawn = campus_of([], crop, scale)
+  for _ in 0..letters.size {
+    drawn.places.push(random_place(edit rng, drawn.places.size + 1))
+    drawn.validate() catch _ { _ = drawn.places.pop() }
+  }
+
+  for _ in 0..3 { drawn.paths.push(rect(-24, rng.below(20) - 10, 48, 1)) }
+  for _ in 0..pin_count {
+    at = Cell { x: rng.below(48) - 24, y: rng.below(20) - 10 }
+    drawn.editions[0].pins[1 + rng.below(drawn.places.size)] = Pin { at, lines: 1 + rng.below(3) }
+  }
+
+  drawn
+}
+
+// What can be read from an exported map. The keys of `cells` are cells of the sheet.
+data Reading {
+  cells: Map<Cell, Char>,
+  numbers: List<Int>,
+  key: List<(Int, Char)>,
+  unplaced: List<Char>,
+}
+
+fn read_map(text: Str, top_left: Cell) -> Reading {
+  var reading = Reading { cells: Map(), numbers: [], key: [], unplaced: [] }
+  for row, line in text.lines()[2..] {
+    if line.starts_with("│") {
+      chars = line.char_list()
+      for column, char in chars[1..chars.size - 1] {
+        reading.cells[top_left.moved(column, row)] = char
+      }
+
+      runs = unicode.split_where(line, char => not char.is_digit())
+      reading.numbers.append(runs.filter_map(run => run.to_int()))
+    } else if line.starts_with("- ") {
+      reading.unplaced.push(Char(line[2]))
+    } else {
+      words = line.words().list()
+      for index, word in words {
+        if word.to_int() is some(number) { reading.key.push((number, Char(words[index + 1][0]))) }
+      }
+    }
+  }
+
+  reading
+}
+
+fn has_cell_in_crop(place: Place, crop: Rect) -> Bool {
+  var is_found = false
+  for part in place.footprint {
+    part.each_cell(cell => is_found = is_found or crop.has(cell))
+  }
+
+  is_found
+}
+
+fn shrunk(cell: Cell, scale: Scale) -> Cell {
+  Cell { x: (cell.x + 120) / scale - 120 / scale, y: (cell.y + 120) / scale - 120 / scale }
+}
+
+fn check_rules(drawn: Campus) {
+  edition = drawn.editions[0]
+  text = text_map.render("", lay_out(drawn, edition))
+  reading = read_map(text, shrunk(edition.crop.top_left(), edition.scale))
+
+  // Each number of the key is on the map once, and the key has no gaps.
+  expect reading.numbers.sorted() == List.filled_by(reading.key.size, index => index + 1)
+  expect reading.key.map(item => item.0).sorted() == reading.numbers.sorted()
+
+  for place in drawn.places {
+    letter = letter_of(place)
+    written = reading.cells.keys().filter(cell => reading.cells.get(cell) == letter)
+    mentions = min(written.size, 1)
+      + reading.key.count(item => item.1 == letter)
+      + reading.unplaced.count(other => other == letter)
+    if not has_cell_in_crop(place, edition.crop) {
+      expect mentions == 0
+      continue
+    }
+
+    expect mentions == 1
+
+    // If anything were drawn over a name, it would lack a letter.
+    expect written.is_empty() or written.size == place.name.replace(" ", "").size
+    for door in place.entrances {
+      if reading.cells.get(shrunk(door, edition.scale)) is some(char) {
+        expect char is '▲' | '▼' | '◄' | '►'
+      }
+    }
+
+    if edition.pins.get(place.id) is some(pin) and not reading.unplaced.has(letter) {
+      corner = shrunk(pin.at, edition.scale)
+      expect written.map(cell => cell.x).min() == corner.x
+        and written.map(cell => cell.y).min() == corner.y
+    }
+  }
+}
+
+test "the exported text keeps the rules" (seed: Seed, scale: Scale, pin_count: Small) {
+  check_rules(random_campus(seed, scale, pin_count))
+}
+
+test "a pointer joins a building to its own label, and runs under nothing" (
+  seed: Seed,
+  scale: Scale,
+  pin_count: Small,
+) {
+  drawn = random_campus(seed, scale, pin_count)
+  page = lay_out(drawn, drawn.editions[0])
+  labels = page.entries.filter_map(entry => copy entry.label)
+  var used = Set<Cell>()
+  for entry in page.entries {
+    label = entry.label else continue
+    [wall, .., tip] = label.pointer else continue
+    expect is_wall(entry.footprint, wall) and label.box.has(tip)
+    for index, cell in label.pointer[..label.pointer.size - 1] {
+      next = label.pointer[index + 1]
+      expect (next.x - cell.x).abs() + (next.y - cell.y).abs() == 1
+      expect used.add(cell)
+        and not page.entrances.has(cell)
+        and not labels.any(other => other.box.has(cell))
+    }
+  }
+}
+
+test "a label that isn't pinned covers no other building" (seed: Seed, scale: Scale) {
+  drawn = random_campus(seed, scale, 0)
+  page = lay_out(drawn, drawn.editions[0])
+  for entry in page.entries {
+    box = entry.label?.box else continue
+    expect page.entries.all(
+      other => other.id == entry.id or not other.footprint.any(part => part.overlaps(box))
+    )
+  }
+}
+
+test "a change that's allowed hides no pinned label whose place is still in the crop" (
+  seed: Seed,
+  scale: Scale,
+  dx: Small,
+  dy: Small,
+) {
+  before = random_campus(seed, 1, 6)
+  was = lay_out(before, before.editions[0])
+  place = before.places[seed % before.places.size]
+  crop = before.editions[0].crop.moved(dx - 5, dy - 5)
+  tries: List<changes.Change> = [
+    :move_place(place.id, dx - 5, dy - 5),
+    :rename_place(place.id, place.name + place.name),
+    :set_crop(0, crop),
+    :set_scale(0, scale),
+  ]
+  for change in tries {
+    after = changes.apply(before, change) catch _ { continue }
+    check_rules(after)
+    for entry in lay_out(after, after.editions[0]).entries {
+      if entry.pin is not none and was.entry(entry.id)?.label is not none {
+        expect entry.label is not none
+      }
+    }
+  }
+}
