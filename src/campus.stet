@@ -60,13 +60,17 @@ pub fn Campus.place_at(self, cell: Cell) -> read Place? {
   @places.first_where(place => covers(place.footprint, cell))
 }
 
-// The edition that is shown while drawing: all of the campus at full size, with room around it.
-pub fn Campus.overview(self) -> Edition {
-  shapes = @places.flat_map(place => place.footprint) + @paths
+// Returns the smallest rectangle around all that is drawn.
+pub fn Campus.bounds(self) -> Rect {
+  shapes =
+    @places.flat_map(place => place.footprint) + @paths + @editions.map(edition => edition.crop)
   var bounds = shapes.first() else Rect { left: 0, top: 0, right: 0, bottom: 0 }
   for shape in shapes { bounds = bounds.joined(shape) }
-  Edition { name: "Campus", crop: bounds.grown(40, 8) }
+  bounds
 }
+
+// The edition that is shown while drawing: all of the campus at full size, with room around it.
+pub fn Campus.overview(self) -> Edition { Edition { name: "Campus", crop: @bounds().grown(40, 8) } }
 
 pub fn Campus.unused_id(self) -> Int {
   used = Set.of(@places.map(place => place.id))

@@ -53,7 +53,10 @@ pub type Editor {
 
 pub fn Editor.new(take drawn: Campus) -> Editor {
   page = lay_out(drawn, drawn.overview())
-  Editor { campus: Frozen.of(drawn), page: Frozen.of(page) }
+  start = drawn.bounds().top_left()
+  var state = Editor { campus: Frozen.of(drawn), page: Frozen.of(page), scroll: start }
+  state.move_cursor(start)
+  state
 }
 
 // Returns the campus as it would be after a change. If that's refused, the notice says why.

@@ -295,3 +295,10 @@ test "after any commands the page is up to date, and undo goes back to the start
   window.press(escape + escape + "u".repeat(window.state.revision))
   expect window.state.campus.value == Campus {}
 }
+
+test "a campus opens at its top left corner, with the place there selected" {
+  far_away = after("HHHHKK" + gym).state.campus.value
+  var window = Window { state: Editor.new(far_away), session: ui.Session.new((100, 24)) }
+  window.press("")
+  expect window.row(1) == "╔═══════╗" and window.screen.contains("-32,-8  Gym (normal)")
+}
