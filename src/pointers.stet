@@ -7,7 +7,7 @@ const row_cost = 6
 const column_cost = 3
 const bend_cost = 6
 const crossing_cost = 30
-const grazing_cost = 3
+const grazing_cost = 5
 
 // A line that cost more than this would be harder to follow than a number is to look up.
 const max_cost = 30
@@ -140,7 +140,7 @@ fn extensions(grid: Board, start: Route) -> List<Route> {
   while grid.frame.has(route.tip) {
     square = grid.square(route.tip)
     if square.is_built() or square.mark is not :clear { break }
-    if is_grazing(grid, route) { route.cost += grazing_cost }
+    route.cost += cost_of_sides(grid, route) else break
     route.tip = route.tip.step(route.heading)
     route.cost += if route.heading.is_sideways() { column_cost } else { row_cost }
     if route.cost > max_cost { break }
@@ -150,10 +150,17 @@ fn extensions(grid: Board, start: Route) -> List<Route> {
   routes
 }
 
-// A line that runs along a wall looks like part of it.
-fn is_grazing(grid: Board, route: Route) -> Bool {
-  route.heading.turns().any(side => {
+// A line that runs along a wall or another line looks like part of it. One that passes right by
+// the end of a label would seem to point at that label, so then this returns none.
+fn cost_of_sides(grid: Board, route: Route) -> Int? {
+  var cost = 0
+  for side in Direction.all {
     cell = route.tip.step(side)
-    grid.frame.has(cell) and grid.square(cell).is_built()
-  })
+    if not grid.frame.has(cell) or cell == route.wall { continue }
+    square = grid.square(cell)
+    if square.mark is :label and side.is_sideways() { return none }
+    if square.is_built() or square.mark is not :clear { cost += grazing_cost }
+  }
+
+  cost
 }
