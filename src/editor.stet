@@ -47,6 +47,8 @@ pub type Editor {
   undone: List<Frozen<Campus>> = [],
   // The top left cell of the part that is on the screen.
   scroll: Cell = Cell { x: 0, y: 0 },
+  // True from a jump of the cursor until the screen has caught up with it.
+  has_jumped: Bool = false,
   // The cursor and the scroll to go back to from an edition.
   left_campus_at: (Cell, Cell) = (Cell { x: 0, y: 0 }, Cell { x: 0, y: 0 }),
 }

@@ -41,7 +41,12 @@ pub fn Editor.move_cursor(edit self, to: Cell) {
 }
 
 // Scrolls as little as it takes to show the cursor, and returns the cells that are then in view.
+// A jump to somewhere out of view brings that to the middle.
 pub fn Editor.scroll_to_cursor(edit self, columns: Int, rows: Int) -> Rect {
+  if replace(edit @has_jumped, false) and not Rect.at(@scroll, columns, rows).has(@cursor) {
+    @scroll = @cursor.moved(-columns / 2, -rows / 2)
+  }
+
   @scroll = Rect.between(@cursor.moved(1 - columns, 1 - rows), @cursor).nearest(@scroll)
   bounds = @bounds()
   @scroll = Cell {
@@ -67,7 +72,7 @@ pub fn Editor.select_next(edit self, step: Int) {
   }
 
   @cursor = @bounds().nearest(target.center())
-  @selected = entry.id
+  (@selected, @has_jumped) = (entry.id, true)
 }
 
 // Goes to the top left corner of the next crop frame.
@@ -78,6 +83,7 @@ pub fn Editor.select_next_frame(edit self) {
 
   next = if @frame_under_cursor() is some(index) { (index + 1) % @campus.editions.size } else { 0 }
   @move_cursor(@campus.editions[next].crop.top_left())
+  @has_jumped = true
 }
 
 pub fn Editor.change_scale(edit self, edition: Size, step: Int) {

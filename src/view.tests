@@ -302,3 +302,9 @@ test "a campus opens at its top left corner, with the place there selected" {
   window.press("")
   expect window.row(1) == "╔═══════╗" and window.screen.contains("-32,-8  Gym (normal)")
 }
+
+test "a jump brings a distant place into view whole" {
+  var window = after(gym + "L".repeat(30))
+  window.press("]")
+  expect window.screen.contains("╔═══════╗") and window.screen.contains("╚═══════╝")
+}
