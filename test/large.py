@@ -1,0 +1,94 @@
+#!/usr/bin/env python3
+"""Opens a crowded campus that spans the whole ground, changes it, and checks what's exported."""
+import collections
+import fcntl
+import json
+import os
+import pty
+import random
+import re
+import signal
+import struct
+import subprocess
+import termios
+import time
+
+PLACES_ACROSS, PLACES_DOWN = 40, 50
+
+
+def rect(left, top, width, height):
+    return {"left": left, "top": top, "right": left + width - 1, "bottom": top + height - 1}
+
+
+def name_for(number):
+    return "Hall N" + "".join(chr(ord("a") + int(digit)) for digit in f"{number:04}")
+
+
+def make_campus():
+    rng = random.Random(1)
+    parts = [rect(-1200, -1200, 600, 600), rect(1199, 1199, 1, 1)]
+    for row in range(PLACES_DOWN):
+        for column in range(PLACES_ACROSS):
+            parts.append(rect(column * 18, row * 8, rng.randint(3, 15), rng.randint(2, 6)))
+
+    places = [
+        {
+            "id": number,
+            "name": name_for(number),
+            "importance": rng.choice(["major", "normal", "minor"]),
+            "footprint": [part],
+            "entrances": [{"x": (part["left"] + part["right"]) // 2, "y": part["bottom"]}],
+        }
+        for number, part in enumerate(parts)
+    ]
+    ground = rect(-1200, -1200, 2400, 2400)
+    editions = [{"name": f"Scale {scale}", "crop": ground, "scale": scale} for scale in (1, 2, 3, 4)]
+    return {"places": places, "editions": editions}
+
+
+def press(keys, expected):
+    start, output = time.monotonic(), b""
+    os.write(keyboard, keys.encode() + b"\x0c")  # Ctrl-L repaints, so each word comes whole.
+    while expected.encode() not in output:
+        output += os.read(keyboard, 1 << 16)
+    print(f"{keys!r} took {time.monotonic() - start:.2f} s")
+
+
+signal.alarm(120)  # Ends the script if the program never shows what it waits for.
+campus = make_campus()
+with open("large.json", "w") as file:
+    json.dump(campus, file)
+
+keyboard, terminal = pty.openpty()
+fcntl.ioctl(terminal, termios.TIOCSWINSZ, struct.pack("4H", 50, 160, 0, 0))
+program = subprocess.Popen([os.environ["PROGRAM"], "large.json"], stdin=terminal, stdout=terminal)
+os.close(terminal)
+try:
+    press("", "quit")
+    press("]]]n\x15Visitor Center\r", "Center")
+    press("\t", "2400×2400")
+    press("\t\t", "800×800")
+    press("e", "Wrote")
+    os.write(keyboard, b"q")
+    try:
+        while os.read(keyboard, 1 << 16):
+            pass
+    except OSError:
+        pass  # On Linux, this is how a read says that the program has closed the terminal.
+    assert program.wait() == 0
+finally:
+    program.kill()
+
+with open("large.json") as file:
+    names = [place["name"] for place in json.load(file)["places"]]
+assert names.count("Visitor Center") == 1
+
+for scale in (1, 2, 3, 4):
+    with open(f"maps/large-scale-{scale}.txt", encoding="utf-8") as file:
+        text = file.read()
+    mentions = collections.Counter(re.findall(r"N[a-j]{4}|Center", text))
+    assert mentions == collections.Counter(name.split()[1] for name in names), scale
+    assert sum(text.count(arrow) for arrow in "▲▼◄►") == len(names), scale
+    unplaced = text.count("(no room)")
+    print(f"1:{scale} has {unplaced} unplaced")
+    assert scale > 2 or unplaced == 0
