@@ -86,3 +86,12 @@ test "a label moves over to make room for its neighbor's" {
   pool = building("Pool", rect(10, 1, 1, 1), doors: [(10, 1)])
   expect picture(sheet_of([arts, pool], rect(0, 0, 13, 2))) == ["         Pool", "Arts ████ ▲"]
 }
+
+test "a name gives way to a number to keep its neighbor on the map, unless it's a major place's" {
+  kiosk = building("Kiosk", rect(0, 0, 1, 1), :minor, doors: [(0, 0)])
+  shared_out = sheet_of([kiosk, building("Arts", rect(6, 0, 4, 1))], rect(0, 0, 10, 1))
+  expect picture(shared_out) == ["▲1   2████"] and shared_out.key() == [(1, "Kiosk"), (2, "Arts")]
+
+  kept = sheet_of([kiosk, building("Arts", rect(6, 0, 4, 1), :major)], rect(0, 0, 10, 1))
+  expect picture(kept) == ["▲Arts─████"] and kept.unplaced().size == 1
+}

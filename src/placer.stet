@@ -15,18 +15,21 @@ const max_neighbors = 5
 const max_neighbor_columns = 24
 
 // `labels` has an item for each entry of the sheet.
-type Plan { grid: Board, labels: List<Label?>, last_number: Int = 0 }
+type Plan { grid: Board, labels: List<Label?>, numeric_names: Set<Int>, last_number: Int = 0 }
 
 // Returns a label, or none, for each entry. The places of one importance are all dealt with before
-// any of the next, and get their numbers in reading order.
+// any of the next.
 pub fn propose(page: Sheet) -> List<Label?> {
-  var plan = Plan { grid: Board.new(page), labels: List.filled_by(page.entries.size, _ => none) }
+  var plan = Plan {
+    grid: Board.new(page),
+    labels: List.filled_by(page.entries.size, _ => none),
+    numeric_names: Set.of(page.entries.filter_map(entry => entry.name.to_int())),
+  }
+
   in_reading_order = List.filled_by(page.entries.size, index => index).sorted_by(index => {
     part = page.entries[index].footprint[0]
     (part.top, part.left)
   })
-
-  taken_numbers = Set.of(page.entries.filter_map(entry => entry.name.to_int()))
 
   plan.add_pins(page)
   for importance in Importance.all {
@@ -40,7 +43,7 @@ pub fn propose(page: Sheet) -> List<Label?> {
 
     waiting.retain(index => not plan.make_room(page, index, request_for(page, index)))
 
-    for index in waiting { plan.give_number(page, index, taken_numbers) }
+    for index in waiting { plan.give_number(page, index) }
   }
 
   plan.labels
@@ -83,21 +86,33 @@ fn Plan.place(edit self, index: Size, request: Request, positions: [Position]) -
   false
 }
 
-// Places a label by moving one of its neighbors to another spot. Returns false, and leaves them all
-// where they were, if none can make way.
+// Places a label by moving one of its neighbors to another spot. Returns false if none can move.
 fn Plan.make_room(edit self, page: Sheet, index: Size, request: Request) -> Bool {
   for neighbor in @neighbors(page, request.footprint) {
-    original = copy @labels[neighbor] else panic("a neighbor has a label")
-    displaced = request_for(page, neighbor, original.number)
-    @set(neighbor, none)
-    if @place(index, request, positions_for(request)) {
-      if @place(neighbor, displaced, positions_for(displaced)) { return true }
-      @set(index, none)
-    }
-
-    @set(neighbor, original)
+    moved = request_for(page, neighbor, @labels[neighbor]?.number)
+    if @place_both(index, request, neighbor, moved) { return true }
   }
 
+  false
+}
+
+// Lifts the neighbor's label, places the entry, and then places the neighbor again. If either has
+// no room, this returns false and leaves the plan as it was.
+fn Plan.place_both(
+  edit self,
+  index: Size,
+  request: Request,
+  neighbor: Size,
+  displaced: Request,
+) -> Bool {
+  original = copy @labels[neighbor]
+  @set(neighbor, none)
+  if @place(index, request, positions_for(request)) {
+    if @place(neighbor, displaced, positions_for(displaced)) { return true }
+    @set(index, none)
+  }
+
+  @set(neighbor, original)
   false
 }
 
@@ -117,12 +132,37 @@ fn Plan.neighbors(self, page: Sheet, footprint: [Rect]) -> List<Size> {
   found.sorted().first_items(max_neighbors).map(pair => pair.1)
 }
 
-// A number that is some building's name, as on a campus with a "Building 7" called "7", is skipped.
-fn Plan.give_number(edit self, page: Sheet, index: Size, taken_numbers: Set<Int>) {
-  var number = @last_number + 1
-  while taken_numbers.has(number) { number += 1 }
+// A number that is some building's name, as on a campus with a building called "7", is skipped.
+fn Plan.number_after(self, previous: Int) -> Int {
+  var number = previous + 1
+  while @numeric_names.has(number) { number += 1 }
+  number
+}
+
+fn Plan.give_number(edit self, page: Sheet, index: Size) {
+  number = @number_after(@last_number)
   request = request_for(page, index, number)
   if @place(index, request, number_positions) or @make_room(page, index, request) {
     @last_number = number
+    return
   }
+
+  // Two numbers are better than one name and a place that isn't on the map.
+  next_number = @number_after(number)
+  for neighbor in @neighbors(page, request.footprint) {
+    if @labels[neighbor]?.number is not none { continue }
+    if not yields_name(page.entries[neighbor].importance, page.entries[index].importance) {
+      continue
+    }
+
+    if @place_both(index, request, neighbor, request_for(page, neighbor, next_number)) {
+      @last_number = next_number
+      return
+    }
+  }
+}
+
+// A major place gives up its name only for another major place.
+fn yields_name(named: Importance, crowded_out: Importance) -> Bool {
+  named is not :major or crowded_out is :major
 }
