@@ -39,6 +39,10 @@ pub fn apply(before: Campus, change: Change) -> Campus {
     }
   }
 
+  claim if succeeds and change is :pin(index, id, pin) {
+    result.editions[index].pins.get(id) == pin
+  }
+
   var after = copy before
   make(edit after, change)
   after.validate()

@@ -39,3 +39,10 @@ test "a new place doesn't inherit the pin of a deleted one" {
   replaced = apply(apply(pinned_pair(), :remove_place(1)), :add_place("Pool", rect(0, 4, 6, 3)))
   expect replaced.places[1].id == 1 and replaced.editions[0].pins.keys() == [2]
 }
+
+test "a pin that is already blocked doesn't stand in the way of other changes" {
+  var blocked = pinned_pair()
+  blocked.editions[0].pins[1] = Pin { at: Cell { x: -1, y: 0 } }
+  expect apply(blocked, :rename_place(2, "Pool")).places[1].name == "Pool"
+  expect boxes(apply(blocked, :unpin(0, 1)))[0] == rect(1, 5, 3, 1)
+}

@@ -1,7 +1,10 @@
+import unicode
+import extra/tui
 import ./campus { Place }
 import ./drawing
 import ./fixtures { building, campus_of, rect }
-import ./geometry { Rect, Scale }
+import ./geometry { Cell, Rect, Scale }
+import ./names
 
 fn sheet_of(take places: List<Place>, crop: Rect, scale: Scale = 1) -> Sheet {
   drawn = campus_of(places, crop, scale)
@@ -94,4 +97,37 @@ test "a name gives way to a number to keep its neighbor on the map, unless it's 
 
   kept = sheet_of([kiosk, building("Arts", rect(6, 0, 4, 1), :major)], rect(0, 0, 10, 1))
   expect picture(kept) == ["▲Arts─████"] and kept.unplaced().size == 1
+}
+
+// Letters whose widths are easy to get wrong, alone or together.
+const odd_letters: List<Text> = [
+  "a",
+  " ",
+  "図",
+  "\u{301}",
+  "\u{200c}",
+  "\u{200d}",
+  "\u{fe0f}",
+  "❤",
+  "👩",
+  "🏽",
+  "🇳",
+  "ि",
+  "क्",
+  "ᄀ",
+  "ᅡ",
+  "ب",
+]
+
+test "any name is drawn whole, and within its box" (picks: List<u8>, line_count: names.LineCount) {
+  name = names.tidy("a" + picks.map(pick => odd_letters[pick % odd_letters.size]).join(""))
+  if not names.is_valid(name) { return }
+  box = sheet.name_box(name, Cell { x: 1, y: 0 }, line_count)
+  var canvas = drawing.Canvas.new(box.grown(1, 0))
+  box.grown(1, 0).each_cell(cell => canvas.put(cell, "#", tui.Style {}))
+  canvas.label(name, sheet.Label { box }, tui.Style {})
+  rows = canvas.rows()
+  expect rows.all(row => row.starts_with("#") and row.ends_with("#") and row.count("#") == 2)
+  expect rows.all(row => unicode.display_width(row) == box.width() + 2)
+  expect names.tidy(rows.join(" ").replace("#", " ")) == name
 }

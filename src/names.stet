@@ -4,16 +4,31 @@ import extra/tui
 
 pub const max_lines = 3
 
+// A cell of a tui.Frame drops any marks past this many characters.
+const max_chars_in_cell = 16
+
 pub type LineCount = Int where 1 <= it <= max_lines
 
 // Returns what was typed, with single spaces between its words and none around them.
 pub fn tidy(typed: Str) -> Text { unicode.words(typed).join(" ") }
 
-// A word that began with a combining mark would attach itself to the map cell before it.
 pub fn is_valid(name: Str) -> Bool {
-  name.chars.all(char => unicode.is_printable(char))
-    and name.split(' ')
-      .all(word => word.chars.first() is some(first) and unicode.char_width(first) > 0)
+  name.chars.all(char => unicode.is_printable(char) or is_joiner(char))
+    and name.split(' ').all(word => is_drawn_whole(word))
+}
+
+// These are invisible, but Persian, Indic scripts and emoji are spelled with them.
+fn is_joiner(char: Char) -> Bool { char is '\u{200c}' | '\u{200d}' }
+
+// A mark with no letter to sit on would be lost, or would attach itself to the map cell before it.
+fn is_drawn_whole(word: Str) -> Bool {
+  not word.is_empty()
+    and unicode.grapheme_count(" {word} ") == unicode.grapheme_count(word) + 2
+    and unicode.graphemes(word).all(letter => {
+      letter.chars.first() is some(first)
+        and unicode.char_width(first) > 0
+        and letter.char_count() <= max_chars_in_cell
+    })
 }
 
 // Returns the form of a name that goes in a file's name.
@@ -65,7 +80,11 @@ pub fn width(lines: [Text]) -> Int { lines.map(line => tui.display_width(line)).
 expect wrappings("Gym") == [["Gym"]]
 expect wrap("School of Fine Art", 2) == ["School of", "Fine Art"]
 expect wrappings("A B Observatory") == [["A B Observatory"], ["A B", "Observatory"]]
+expect not is_valid("a" + "ि".repeat(16))
 expect slug("../Visitor Card (été)") == "visitor-card-été"
 expect tidy("  Old \t Main ") == "Old Main"
 expect is_valid(each("Gym", "Café Zoë", "図書館", "12"))
-expect not is_valid(each("", " Gym", "Old  Main", "A\nB", "\x1b[2J", "A \u{301}B"))
+
+expect not is_valid(
+  each("", " Gym", "Old  Main", "A\nB", "\x1b[2J", "A \u{301}B", "a\u{1161}", "a 🏽")
+)
