@@ -12,3 +12,19 @@
 4. Every place within a crop is named on the map, numbered in its key or reported as unplaced, exactly once.
 5. The exported map is the one that I saw on the screen.
 6. My drawing isn't lost: a slip can be undone, and a crash or a second window doesn't spoil the file.
+
+## Other rules
+- The ground runs from -1200 to 1199 each way, and a new campus starts at 0,0.
+- Two buildings can't overlap, a building's parts have to touch, and an entrance has to be on a wall.
+- Names can be of any length, and two places can share one. A name with a character that can't be drawn is refused.
+- Major places are labeled first, then normal ones, then minor ones. A name is wrapped to at most three lines, and never shortened.
+- A label that isn't pinned covers no other building, but may cover a path. A number may cover its own building's wall.
+- A name gives way to a number if that keeps a neighbor on the map, but a major place gives way only to another major one.
+- Numbers start at 1 on each edition, and skip any number that is a place's name there.
+- A pin belongs to one edition, and holds the label's top left corner to the ground. Moving the building, the crop or the scale doesn't move it.
+- A pinned label may cover a building. It gets a pointer if a line with one bend can reach it.
+- A pin is kept while its place is out of the crop. If it has no room when the place comes back, or in a file edited by hand, the place is reported as unplaced, with the reason.
+- Two editions can't have names that differ only in case or punctuation, since they would share a file. An export replaces its earlier file, and leaves those of renamed or deleted editions.
+- If someone else changes the campus file, it isn't overwritten. The screen says NOT SAVED, and whatever is still unsaved at the end is printed as JSON, with exit code 1.
+- A campus file that is damaged is refused and left as it is.
+- Undo goes back to the start of the session, and no further.
