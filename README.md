@@ -50,7 +50,7 @@ For every campus and edition that is laid out:
 
 ## What's checked at run time
 
-No two labels share a cell or a number, and none covers an entrance or crosses the crop's edge. The search for positions isn't proved. Every label that it proposes goes through a check, which is proved to keep those rules, and a label that failed it would cancel that command with an error.
+No two labels share a cell or a number, and none covers an entrance or crosses the crop's edge. The search for positions isn't proved. Every label that it proposes goes through a check, which is proved to keep those rules, and a label that failed it would cause a panic, and never be shown or exported.
 
 ## What's only tested
 
