@@ -38,7 +38,14 @@ pub fn Cell.step(self, direction: Direction, count: Int = 1) -> Cell {
 // How many cells of the ground, across and down, make one cell of a map.
 pub type Scale = Int where 1 <= it <= 4
 
+// Whether a column or a row of the ground is one of those that make up a column or a row of a map.
+pub spec fn falls_in(on_ground: Int, on_map: Int, scale: Int) -> Bool {
+  on_map * scale <= on_ground and on_ground < (on_map + 1) * scale
+}
+
 pub fn Cell.scaled(self, scale: Scale) -> Cell {
+  claim falls_in(@x, result.x, scale) and falls_in(@y, result.y, scale)
+
   Cell { x: @x.floor_div(scale), y: @y.floor_div(scale) }
 }
 
@@ -141,7 +148,17 @@ pub fn Rect.moved(self, dx: Int, dy: Int) -> Rect {
   Rect { left: @left + dx, top: @top + dy, right: @right + dx, bottom: @bottom + dy }
 }
 
+// Whether `on_map` has just those cells of a map that show some part of `on_ground`.
+pub spec fn is_to_scale(on_map: Rect, on_ground: Rect, scale: Int) -> Bool {
+  falls_in(on_ground.left, on_map.left, scale)
+    and falls_in(on_ground.top, on_map.top, scale)
+    and falls_in(on_ground.right, on_map.right, scale)
+    and falls_in(on_ground.bottom, on_map.bottom, scale)
+}
+
 pub fn Rect.scaled(self, scale: Scale) -> Rect {
+  claim is_to_scale(result, self, scale)
+
   Rect.between(@top_left().scaled(scale), Cell { x: @right, y: @bottom }.scaled(scale))
 }
 

@@ -1,11 +1,14 @@
 // Makes the finished sheet for an edition. All that is shown or exported comes from here.
 import ./campus { Campus, Edition }
+import ./geometry { is_to_scale }
 import ./placer
 import ./sheet { Sheet }
 
 pub fn lay_out(drawn: Campus, edition: Edition) -> Sheet {
+  claim is_to_scale(result.frame, edition.crop, edition.scale)
   claim sheet.lists_each_place_once(result.entries, drawn, edition)
   claim sheet.has_every_entrance(result.entrances, drawn, edition)
+  claim sheet.has_no_other_entrance(result.entrances, drawn, edition)
   claim sheet.keeps_each_pin(result.entries, edition)
 
   var page = Sheet.new(drawn, edition)

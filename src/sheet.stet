@@ -1,7 +1,7 @@
 // A sheet is one edition of the map: the places in its crop, at its scale, and their labels. The
 // rules about labels are kept here, and no other module can put a label on a sheet.
 import ./campus { Campus, Edition, Importance, Place }
-import ./geometry { Cell, Rect, covers }
+import ./geometry { Cell, Rect, covers, is_to_scale }
 import ./names
 
 pub data Label {
@@ -102,14 +102,31 @@ pub spec fn is_within(place: Place, crop: Rect) -> Bool {
 // Each place that has a cell in the crop has one entry, and there are no others.
 pub spec fn lists_each_place_once(entries: [Entry], drawn: Campus, edition: Edition) -> Bool {
   within = drawn.places.filter(place => is_within(place, edition.crop))
-  entries.size == within.size and every i in 0..within.size {
-    entries[i].id == within[i].id and entries[i].name == within[i].name
-  }
+  entries.size == within.size
+    and every i in 0..within.size { stands_for(entries[i], within[i], edition.scale) }
+}
+
+pub spec fn stands_for(entry: Entry, place: Place, scale: geometry.Scale) -> Bool {
+  entry.id == place.id
+    and entry.name == place.name
+    and entry.importance == place.importance
+    and entry.entrances == place.entrances.map(cell => cell.scaled(scale))
+    and entry.footprint.size == place.footprint.size
+    and every i, part in place.footprint { is_to_scale(entry.footprint[i], part, scale) }
 }
 
 pub spec fn has_every_entrance(entrances: [Cell], drawn: Campus, edition: Edition) -> Bool {
   every place in drawn.places {
     every cell in place.entrances { entrances.has(cell.scaled(edition.scale)) }
+  }
+}
+
+// An entrance that wasn't drawn could be an excuse to leave a pinned label off.
+pub spec fn has_no_other_entrance(entrances: [Cell], drawn: Campus, edition: Edition) -> Bool {
+  every on_map in entrances {
+    any place in drawn.places {
+      any cell in place.entrances { cell.scaled(edition.scale) == on_map }
+    }
   }
 }
 
@@ -125,8 +142,10 @@ pub spec fn keeps_each_pin(entries: [Entry], edition: Edition) -> Bool {
 
 // Returns a sheet that has only its pinned labels so far.
 pub fn Sheet.new(drawn: Campus, edition: Edition) -> Sheet {
+  claim is_to_scale(result.frame, edition.crop, edition.scale)
   claim lists_each_place_once(result.entries, drawn, edition)
   claim has_every_entrance(result.entrances, drawn, edition)
+  claim has_no_other_entrance(result.entrances, drawn, edition)
   claim keeps_each_pin(result.entries, edition)
 
   scale = edition.scale
