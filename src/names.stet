@@ -41,6 +41,8 @@ pub fn slug(name: Str) -> Text {
 // Breaks a name between its words into at most this many lines, as narrow as they can be.
 pub fn wrap(name: Str, line_count: Int) -> List<Text> {
   require line_count >= 1
+  claim 1 <= result.size <= line_count
+  claim result.join(" ") == name
 
   widest_word = width(name.split(' ').map(word => "{word}"))
   var columns = max(widest_word, tui.display_width(name) / line_count - 1)
@@ -52,8 +54,14 @@ pub fn wrap(name: Str, line_count: Int) -> List<Text> {
 }
 
 fn fill_lines(name: Str, columns: Int) -> List<Text> {
+  claim result.size >= 1 and result.join(" ") == name
+
   var lines = List<Text>(), used = 0
-  for word in name.split(' ') {
+  words = name.split(' ').list()
+  proof parts_rejoin(name, words, " ")
+  for done, word in words {
+    invariant lines.is_empty() == (done == 0) and lines.join(" ") == words[..done].join(" ")
+
     word_width = tui.display_width(word)
     if not lines.is_empty() and used + 1 + word_width <= columns {
       lines[lines.size - 1].add(" {word}")
@@ -75,7 +83,11 @@ pub fn wrappings(name: Str) -> List<List<Text>> {
 }
 
 // Returns the columns that the widest of these lines takes.
-pub fn width(lines: [Text]) -> Int { lines.map(line => tui.display_width(line)).max() else 0 }
+pub fn width(lines: [Text]) -> Int {
+  claim every line in lines { tui.display_width(line) <= result }
+
+  lines.map(line => tui.display_width(line)).max() else 0
+}
 
 expect wrappings("Gym") == [["Gym"]]
 expect wrap("School of Fine Art", 2) == ["School of", "Fine Art"]
