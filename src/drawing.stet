@@ -2,7 +2,6 @@
 import unicode
 import extra/tui { Frame, Style }
 import ./geometry { Cell, Direction, Rect, covers, is_wall }
-import ./names
 import ./sheet { Label, Sheet }
 
 // A picture of the cells in `area`. Whatever is drawn outside it is left out.
@@ -101,8 +100,7 @@ table line_glyph(up: Bool, down: Bool, left: Bool) -> Str {
 pub fn Canvas.label(edit self, name: Str, label: Label, style: Style) {
   box = label.box
   if not box.overlaps(@area) { return }
-  lines = if label.number is some(number) { ["{number}"] } else { names.wrap(name, box.height()) }
-  for row, line in lines {
+  for row, line in label.lines(name) {
     @put(box.top_left().moved(0, row), unicode.center(line, box.width()), style)
   }
 }

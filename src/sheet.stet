@@ -1,5 +1,6 @@
 // A sheet is one edition of the map: the places in its crop, at its scale, and their labels. The
 // rules about labels are kept here, and no other module can put a label on a sheet.
+import extra/tui
 import ./campus { Campus, Edition, Importance, Place }
 import ./geometry { Cell, Rect, covers, is_to_scale }
 import ./names
@@ -10,6 +11,13 @@ pub data Label {
   number: Int? = none,
   // The cells of a pointer line, from one on the building's wall to one in the box, or else empty.
   pointer: List<Cell> = [],
+}
+
+// Returns the lines that are drawn in the box, for a place with this name.
+pub fn Label.lines(self, name: Str) -> List<Text> {
+  claim if @number is some(number) { result == ["{number}"] } else { result.join(" ") == name }
+
+  if @number is some(number) { ["{number}"] } else { names.wrap(name, @box.height()) }
 }
 
 // A place as it is on a sheet. It's unplaced if it has no label.
@@ -55,6 +63,10 @@ pub type Sheet {
       is_in(label.box, @frame) and every cell in @entrances { not is_under(cell, label.box) }
     }
   }
+  // Every label's text fits in its box, so what holds for the boxes holds for the text.
+  claim every entry in @entries {
+    if entry.label is some(label) { has_room_for(label.lines(entry.name), label.box) }
+  }
   // A pinned place has its name at its pin, and nowhere else. It's unplaced only if that spot is
   // over the edge, on an entrance or on another pin.
   claim every index, entry in @entries {
@@ -79,6 +91,12 @@ pub spec fn share_no_cell(a: Rect, b: Rect) -> Bool {
 pub spec fn is_in(box: Rect, frame: Rect) -> Bool {
   is_under(Cell { x: box.left, y: box.top }, frame)
     and is_under(Cell { x: box.right, y: box.bottom }, frame)
+}
+
+// tui.display_width is how many columns a line takes when it's drawn.
+pub spec fn has_room_for(lines: [Text], box: Rect) -> Bool {
+  box.top + lines.size - 1 <= box.bottom
+    and every line in lines { box.left + tui.display_width(line) - 1 <= box.right }
 }
 
 spec fn is_free_for(
@@ -197,9 +215,11 @@ pub fn Sheet.obstacle(self, index: Size) -> Obstacle? {
 // Returns the box that a name takes, on at most this many lines.
 pub fn name_box(name: Str, top_left: Cell, line_count: names.LineCount) -> Rect {
   claim result.left == top_left.x and result.top == top_left.y
+  claim has_room_for(Label { box: result }.lines(name), result)
 
-  lines = names.wrap(name, line_count)
-  Rect.at(top_left, names.width(lines), lines.size)
+  // A label is wrapped to its box's height, which may be less than `line_count`.
+  height = names.wrap(name, line_count).size
+  Rect.at(top_left, names.width(names.wrap(name, height)), height)
 }
 
 fn entry_for(place: Place, edition: Edition) -> Entry {
@@ -223,6 +243,7 @@ pub fn Sheet.put(edit self, index: Size, take label: Label) -> Bool {
   require index < @entries.size
 
   if not @frame.encloses(label.box) or @entrances.any(cell => label.box.has(cell)) { return false }
+  if names.width(label.lines(@entries[index].name)) > label.box.width() { return false }
   if @entries[index].pin is some(pin) and (label.box != pin or label.number is not none) {
     return false
   }

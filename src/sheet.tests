@@ -30,3 +30,18 @@ test "a label is refused on another label, on an entrance, over the edge or with
   expect page.put(1, Label { box: rect(26, 0, 4, 1) })
   expect page.key() == [(1, "West")] and page.unplaced().is_empty()
 }
+
+test "a label is refused if its box is too small for its name or its number" {
+  var page = two_halls(rect(-6, 0, 36, 10))
+  expect not page.put(
+    0,
+    each(
+      Label { box: rect(5, 3, 3, 1) },
+      Label { box: rect(5, 3, 3, 2) },
+      Label { box: rect(5, 3, 1, 1), number: 10 },
+    ),
+  )
+
+  expect page.put(0, Label { box: rect(5, 3, 4, 1) })
+  expect page.put(1, Label { box: rect(5, 5, 2, 1), number: 10 })
+}
