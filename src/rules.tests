@@ -50,14 +50,14 @@ fn random_campus(seed: Seed, scale: Scale, pin_count: Small) -> Campus {
 
 // What can be read from an exported map. The keys of `cells` are cells of the sheet.
 data Reading {
-  cells: Map<Cell, Char>,
-  numbers: List<Int>,
-  key: List<(Int, Char)>,
-  unplaced: List<Char>,
+  cells: Map<Cell, Char> = Map(),
+  numbers: List<Int> = [],
+  key: List<(Int, Text)> = [],
+  unplaced: List<Text> = [],
 }
 
 fn read_map(text: Str, top_left: Cell) -> Reading {
-  var reading = Reading { cells: Map(), numbers: [], key: [], unplaced: [] }
+  var reading = Reading {}
   for row, line in text.lines()[2..] {
     if line.starts_with("│") {
       chars = line.char_list()
@@ -67,17 +67,28 @@ fn read_map(text: Str, top_left: Cell) -> Reading {
 
       runs = unicode.split_where(line, char => not char.is_digit())
       reading.numbers.append(runs.filter_map(run => run.to_int()))
-    } else if line.starts_with("- ") {
-      reading.unplaced.push(Char(line[2]))
+    } else if line.strip_prefix("- ") is some(report) {
+      reading.unplaced.push(report.cut_text(" (").0)
     } else {
-      words = line.words().list()
-      for index, word in words {
-        if word.to_int() is some(number) { reading.key.push((number, Char(words[index + 1][0]))) }
+      for item in line.split_text("  ") {
+        (digits, some(name)) = item.trim().cut(' ') else continue
+        reading.key.push((digits.to_int() else panic("an item of the key has no number"), name))
       }
     }
   }
 
   reading
+}
+
+// Returns the words in a box, as they're read from left to right and from top to bottom.
+fn Reading.words_in(self, box: Rect) -> Text {
+  var text = ""
+  box.each_cell(cell => {
+    text.push_char(@cells.get(cell) else panic("the box goes off the map"))
+    if cell.x == box.right { text.push(' ') }
+  })
+
+  text.words().list().join(" ")
 }
 
 fn has_cell_in_crop(place: Place, crop: Rect) -> Bool {
@@ -95,19 +106,36 @@ fn shrunk(cell: Cell, scale: Scale) -> Cell {
 
 fn check_rules(drawn: Campus) {
   edition = drawn.editions[0]
-  text = text_map.render("", lay_out(drawn, edition))
-  reading = read_map(text, shrunk(edition.crop.top_left(), edition.scale))
+  page = lay_out(drawn, edition)
+  top_left = shrunk(edition.crop.top_left(), edition.scale)
+  reading = read_map(text_map.render("", page), top_left)
+
+  // The map is the whole crop, and no more.
+  bottom_right = shrunk(Cell { x: edition.crop.right, y: edition.crop.bottom }, edition.scale)
+  frame = Rect.between(top_left, bottom_right)
+  expect reading.cells.size == frame.width() * frame.height()
+  expect reading.cells.all((cell, _) => frame.has(cell))
+
+  // Each label's box holds its place's name, or the number that the key gives for that name.
+  for entry in page.entries {
+    words = reading.words_in(entry.label?.box else continue)
+    expect words == entry.name or (words.to_int() is some(n) and reading.key.has((n, entry.name)))
+  }
 
   // Each number of the key is on the map once, and the key has no gaps.
   expect reading.numbers.sorted() == List.filled_by(reading.key.size, index => index + 1)
   expect reading.key.map(item => item.0).sorted() == reading.numbers.sorted()
 
+  within = drawn.places.filter(place => has_cell_in_crop(place, edition.crop))
+  expect reading.unplaced.all(name => within.any(place => place.name == name))
+  expect reading.key.all(item => within.any(place => place.name == item.1))
+
   for place in drawn.places {
     letter = letter_of(place)
     written = reading.cells.keys().filter(cell => reading.cells.get(cell) == letter)
     mentions = min(written.size, 1)
-      + reading.key.count(item => item.1 == letter)
-      + reading.unplaced.count(other => other == letter)
+      + reading.key.count(item => item.1 == place.name)
+      + reading.unplaced.count(other => other == place.name)
     if not has_cell_in_crop(place, edition.crop) {
       expect mentions == 0
       continue
@@ -123,7 +151,7 @@ fn check_rules(drawn: Campus) {
       }
     }
 
-    if edition.pins.get(place.id) is some(pin) and not reading.unplaced.has(letter) {
+    if edition.pins.get(place.id) is some(pin) and not reading.unplaced.has(place.name) {
       corner = shrunk(pin.at, edition.scale)
       expect written.map(cell => cell.x).min() == corner.x
         and written.map(cell => cell.y).min() == corner.y

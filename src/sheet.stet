@@ -258,6 +258,15 @@ pub fn Sheet.put(edit self, index: Size, take label: Label) -> Bool {
 
 // The entries that go by a number, in the order of their numbers.
 pub fn Sheet.key(self) -> List<(Int, Text)> {
+  // Each entry that has a number is in the key under it, and the key has nothing else.
+  claim every entry in @entries {
+    if entry.label?.number is some(number) {
+      any item in result { item.0 == number and item.1 == entry.name }
+    }
+  }
+
+  claim result.size == @entries.count(entry => entry.label?.number is not none)
+
   @entries.filter_map(entry => (try entry.label?.number, copy entry.name)).sorted()
 }
 

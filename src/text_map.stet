@@ -49,6 +49,12 @@ fn key_rows(key: [(Int, Text)], width: Int) -> List<Text> {
 }
 
 fn unplaced_rows(page: Sheet) -> List<Text> {
+  // There's a row for each place that has no label, and it begins with the place's whole name.
+  claim result.size == page.entries.count(entry => entry.label is none)
+  claim every i, entry in page.entries.filter(entry => entry.label is none) {
+    result[i].starts_with("- {entry.name} (")
+  }
+
   var rows = List<Text>()
   for index, entry in page.entries {
     if entry.label is not none { continue }
