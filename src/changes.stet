@@ -30,12 +30,25 @@ pub fn BlockedPin.message(self) -> Text {
 
 // Returns the campus as it is after the change, or fails with a Problem or a BlockedPin.
 pub fn apply(before: Campus, change: Change) -> Campus {
-  // A pin is changed only by pinning or unpinning it, or by deleting its place or its edition.
+  // A pin comes, goes or moves only if it's pinned or unpinned, or its place is deleted.
   claim if succeeds and change is not :remove_edition(_) {
     every index, edition in before.editions {
-      every id, pin in edition.pins {
-        result.editions[index].pins.get(id) == pin or may_change_pin(change, index, id)
+      every id: Int {
+        result.editions[index].pins.get(id) == edition.pins.get(id)
+          or may_change_pin(change, index, id)
       }
+    }
+  }
+
+  // Deleting an edition takes away nothing else, so the others keep their pins.
+  claim if succeeds and change is :remove_edition(index) {
+    identical(result, Campus { ..before, editions: before.editions.without(index) })
+  }
+
+  // No change loses or alters a place that it isn't about.
+  claim if succeeds {
+    every place in before.places {
+      result.places.has(place) or may_change_place(change, place.id)
     }
   }
 
@@ -59,6 +72,19 @@ spec fn may_change_pin(change: Change, edition: Int, id: Int) -> Bool {
   match change {
     :pin(on, of, _) | :unpin(on, of) => on == edition and of == id
     :remove_place(removed) => removed == id
+    else => false
+  }
+}
+
+spec fn may_change_place(change: Change, id: Int) -> Bool {
+  match change {
+    :add_wing(of, _)
+      | :rename_place(of, _)
+      | :set_importance(of, _)
+      | :toggle_entrance(of, _)
+      | :move_place(of, _, _)
+      | :resize_part(of, _, _)
+      | :remove_place(of) => of == id
     else => false
   }
 }

@@ -46,3 +46,20 @@ test "a pin that is already blocked doesn't stand in the way of other changes" {
   expect apply(blocked, :rename_place(2, "Pool")).places[1].name == "Pool"
   expect boxes(apply(blocked, :unpin(0, 1)))[0] == rect(1, 5, 3, 1)
 }
+
+// Art is pinned at 0,0 on Card, at 0,1 on Flyer, and at 0,2 on Poster.
+fn three_editions() -> Campus {
+  var drawn = pinned_pair()
+  for index, name in ["Flyer", "Poster"] {
+    drawn = apply(drawn, :add_edition(name, rect(0, 0, 30, 10)))
+    drawn = apply(drawn, :pin(index + 1, 1, Pin { at: Cell { x: 0, y: index + 1 } }))
+  }
+
+  drawn
+}
+
+test "deleting an edition leaves the others their pins" {
+  (removed, rows) = each((0, [1, 2]), (1, [0, 2]), (2, [0, 1]))
+  left = apply(three_editions(), :remove_edition(removed)).editions
+  expect left.filter_map(edition => edition.pins.get(1)?.at.y) == rows
+}
