@@ -1,6 +1,7 @@
 // Every way in which the user can change a campus.
 import ./campus { Campus, Edition, Importance, Pin, Place }
 import ./geometry { Cell, Rect, Scale, runs_between }
+import ./layout { lay_out }
 import ./sheet { Obstacle, Sheet }
 
 pub type Change =
@@ -56,6 +57,23 @@ pub fn apply(before: Campus, change: Change) -> Campus {
     result.editions[index].pins.get(id) == pin
   }
 
+  // On no edition does a change hide a pinned label whose place is still in the crop.
+  claim if succeeds and change is not :remove_edition(_) {
+    every index, edition in before.editions {
+      if lay_out(before, edition) returns was
+          and lay_out(result, result.editions[index]) returns page {
+        hides_no_pin(was, page)
+      }
+    }
+  }
+
+  // A label that has just been pinned is shown.
+  claim if succeeds
+      and change is :pin(index, id, _)
+      and lay_out(result, result.editions[index]) returns page {
+    is_shown_if_listed(page, id)
+  }
+
   var after = copy before
   make(edit after, change)
   after.validate()
@@ -89,18 +107,67 @@ spec fn may_change_place(change: Change, id: Int) -> Bool {
   }
 }
 
+spec fn hides_no_pin(was: Sheet, page: Sheet) -> Bool {
+  every earlier in was.entries {
+    every entry in page.entries {
+      if earlier.id == entry.id
+          and earlier.pin is not none
+          and earlier.label is not none
+          and entry.pin is not none {
+        entry.label is not none
+      }
+    }
+  }
+}
+
+spec fn is_shown_if_listed(page: Sheet, id: Int) -> Bool {
+  every entry in page.entries {
+    if entry.id == id { entry.label is not none }
+  }
+}
+
 // Fails if a pinned label that was shown, or that has just been pinned, can't be shown. A pin that
 // was out of the crop doesn't count, since the user can't see it to unpin it.
 fn check_pins(before: Campus, after: Campus, index: Size, change: Change) {
+  require index < before.editions.size and index < after.editions.size
+  claim if succeeds
+      and lay_out(before, before.editions[index]) returns earlier
+      and lay_out(after, after.editions[index]) returns later {
+    hides_no_pin(earlier, later)
+  }
+
+  claim if succeeds
+      and change is :pin(on, id, _)
+      and on == index
+      and after.editions[index].pins.has(id)
+      and lay_out(after, after.editions[index]) returns later {
+    is_shown_if_listed(later, id)
+  }
+
+  // It refuses only if some pinned label can't be shown.
+  claim if fails and lay_out(after, after.editions[index]) returns later {
+    any entry in later.entries { entry.pin is not none and entry.label is none }
+  }
+
   edition = after.editions[index]
   if edition.pins.is_empty() { return }
   (was, page) = (Sheet.new(before, before.editions[index]), Sheet.new(after, edition))
   for position, entry in page.entries {
     obstacle = page.obstacle(position) else continue
     is_new = change is :pin(on, of, _) and on == index and of == entry.id
-    if is_new or was.entry(entry.id)?.label is not none {
+    if is_new or was.entries.any(earlier => earlier.id == entry.id and earlier.label is not none) {
       fail BlockedPin { edition: edition.name, place: entry.name, obstacle }
     }
+  }
+
+  prove hides_no_pin(was, page)
+  prove if lay_out(before, before.editions[index]) returns earlier {
+    sheet.shows_same_pins(earlier, was)
+  }
+
+  prove if lay_out(after, edition) returns later { sheet.shows_same_pins(later, page) }
+  prove if change is :pin(on, id, _) and on == index and edition.pins.has(id) {
+    is_shown_if_listed(page, id)
   }
 }
 

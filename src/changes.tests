@@ -1,5 +1,4 @@
 import ./fixtures { building, campus_of, rect }
-import ./layout { lay_out }
 
 fn pin_at(id: Int, x: Int, y: Int) -> Change { :pin(0, id, Pin { at: Cell { x, y } }) }
 
@@ -62,4 +61,15 @@ test "deleting an edition leaves the others their pins" {
   (removed, rows) = each((0, [1, 2]), (1, [0, 2]), (2, [0, 1]))
   left = apply(three_editions(), :remove_edition(removed)).editions
   expect left.filter_map(edition => edition.pins.get(1)?.at.y) == rows
+}
+
+test "a change can't hide a pinned label on any one edition" {
+  (index, name) = each((0, "Card"), (1, "Flyer"), (2, "Poster"))
+  narrowed = apply(three_editions(), :set_crop(index, rect(0, 0, 5, 10)))
+  expect apply(narrowed, :rename_place(1, "Arts")) succeeds
+  expect apply(narrowed, :rename_place(1, "Artist")) fails BlockedPin {
+    edition: name,
+    place: "Artist",
+    obstacle: :edge,
+  }
 }

@@ -11,8 +11,13 @@ pub fn lay_out(drawn: Campus, edition: Edition) -> Sheet {
   claim sheet.has_no_other_entrance(result.entrances, drawn, edition)
   claim sheet.keeps_each_pin(result.entries, edition)
 
+  // The search for positions has no say in which pinned labels are shown.
+  claim sheet.shows_same_pins(result, Sheet.new(drawn, edition))
+
   var page = Sheet.new(drawn, edition)
   for index, proposal in placer.propose(page) {
+    invariant sheet.shows_same_pins(page, Sheet.new(drawn, edition))
+
     label = proposal else continue
     if not page.put(index, label) { panic("the placer proposed a label that breaks a rule") }
   }

@@ -67,15 +67,12 @@ pub type Sheet {
   claim every entry in @entries {
     if entry.label is some(label) { has_room_for(label.lines(entry.name), label.box) }
   }
-  // A pinned place has its name at its pin, and nowhere else. It's unplaced only if that spot is
+  // A pinned place has its name at its pin, and nowhere else. It's unplaced just when that spot is
   // over the edge, on an entrance or on another pin.
   claim every index, entry in @entries {
     if entry.pin is some(pin) {
-      if entry.label is some(label) {
-        label.box == pin and label.number is none
-      } else {
-        not is_free_for(index, pin, @frame, @entrances, @entries)
-      }
+      (entry.label is not none) == is_free_for(index, pin, @frame, @entrances, @entries)
+        and if entry.label is some(label) { label.box == pin and label.number is none }
     }
   }
 
@@ -155,6 +152,14 @@ pub spec fn keeps_each_pin(entries: [Entry], edition: Edition) -> Bool {
     } else {
       entry.pin is none
     }
+  }
+}
+
+pub spec fn shows_same_pins(a: Sheet, b: Sheet) -> Bool {
+  a.entries.size == b.entries.size and every i, entry in a.entries {
+    entry.id == b.entries[i].id
+      and entry.pin == b.entries[i].pin
+      and if entry.pin is not none { (entry.label is none) == (b.entries[i].label is none) }
   }
 }
 
@@ -241,11 +246,14 @@ fn Label.clashes_with(self, other: Label) -> Bool {
 // Gives a label to an entry. Returns false, and changes nothing, if that would break a rule.
 pub fn Sheet.put(edit self, index: Size, take label: Label) -> Bool {
   require index < @entries.size
+  claim shows_same_pins(self, old self)
 
   if not @frame.encloses(label.box) or @entrances.any(cell => label.box.has(cell)) { return false }
   if names.width(label.lines(@entries[index].name)) > label.box.width() { return false }
-  if @entries[index].pin is some(pin) and (label.box != pin or label.number is not none) {
-    return false
+  if @entries[index].pin is some(pin) {
+    if @entries[index].label is none or label.box != pin or label.number is not none {
+      return false
+    }
   }
 
   for i, entry in @entries {

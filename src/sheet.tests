@@ -45,3 +45,21 @@ test "a label is refused if its box is too small for its name or its number" {
   expect page.put(0, Label { box: rect(5, 3, 4, 1) })
   expect page.put(1, Label { box: rect(5, 5, 2, 1), number: 10 })
 }
+
+test "a pinned place takes no label but its name at its pin, and none if its pin is blocked" {
+  var drawn = campus_of(
+    [building("West", rect(0, 2, 8, 4)), building("East", rect(20, 2, 8, 4))],
+    rect(0, 0, 30, 10),
+  )
+  drawn.editions[0].pins[1] = campus.Pin { at: Cell { x: 0, y: 0 } }
+  var page = Sheet.new(drawn, drawn.editions[0])
+  expect not page.put(
+    0,
+    each(Label { box: rect(1, 0, 4, 1) }, Label { box: rect(0, 0, 4, 1), number: 1 }),
+  )
+  expect page.put(0, Label { box: rect(0, 0, 4, 1) })
+
+  drawn.editions[0].pins[2] = campus.Pin { at: Cell { x: 3, y: 0 } }
+  page = Sheet.new(drawn, drawn.editions[0])
+  expect not page.put(0, Label { box: rect(0, 0, 4, 1) })
+}
