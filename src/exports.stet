@@ -10,16 +10,41 @@ pub data Destination { folder: Path, prefix: Text }
 
 // Writes a file for each edition, and returns how many places were unplaced on them altogether.
 pub fn export_all(drawn: Campus, to: Destination) -> Int {
+  // Each file is the text of its edition's own layout, pins and all, and no edition is left out.
+  claim before io.save(path, text, _) {
+    io.save.calls.size < drawn.editions.size
+      and is_export_of(drawn, drawn.editions[io.save.calls.size], to, path, text)
+  }
+
+  claim if succeeds {
+    io.save.calls.size == drawn.editions.size and io.save never failed
+  }
+
+  claim never uses files except [io.make_folders, io.save]
+
   io.make_folders(to.folder)
   var unplaced = 0
   for edition in drawn.editions {
     page = lay_out(drawn, edition)
-    io.save("{to.folder}/{to.file_name(edition)}", text_map.render(edition.name, page))
+    io.save(to.path(edition), text_map.render(edition.name, page))
     unplaced += page.unplaced().size
   }
 
   unplaced
 }
+
+spec fn is_export_of(
+  drawn: Campus,
+  edition: Edition,
+  to: Destination,
+  path: Path,
+  text: [u8],
+) -> Bool {
+  identical(path, to.path(edition))
+    and text == text_map.render(edition.name, lay_out(drawn, edition)).bytes
+}
+
+fn Destination.path(self, edition: Edition) -> Path { "{@folder}/{@file_name(edition)}" }
 
 pub fn Destination.file_name(self, edition: Edition) -> Text {
   "{@prefix}-{names.slug(edition.name)}.txt"

@@ -148,6 +148,40 @@ test "e exports every edition" with scenarios {
   })
 }
 
+// Returns whether the edition on the screen is, row for row, the map in an exported file.
+fn shows_map_of(app: HostProcess, file: Str) -> Bool {
+  text = read_file(file) else return false
+  rows = text.lines().filter_map(line => (try line.strip_prefix("│")).strip_suffix("│"))
+  shown = screen(app)
+  on_screen = shown.lines()[1..=rows.size].map(line => "{line.cut_text("·").0}")
+  on_screen == rows.map(row => "{row}")
+}
+
+test "each file has its own edition's pins and scale, as on the screen" with scenarios {
+  scenarios.run(main, autostart: false, () => {
+    app = open_editor()
+    press(app, gym + "HHKKcLLLJJJ\rPoster\rlfcLLLJJJ\rCard\re", "Wrote")
+    press(app, "\t]pK\r\t-]phhhhh\r", "pinned")
+    press(app, "e", "Wrote")
+    press(app, "\t\t", "25×13")
+    expect shows_map_of(app, "maps/campus-poster.txt")
+    expect read_file("maps/campus-poster.txt")?.lines()[4] == "│           Gym           │"
+
+    press(app, "\t", "13×7")
+    expect shows_map_of(app, "maps/campus-card.txt")
+    expect read_file("maps/campus-card.txt")?.lines()[5] == "│Gym ║   ║    │"
+  })
+}
+
+test "an export says how many places were unplaced, on all the editions together" with scenarios {
+  scenarios.run(main, autostart: false, () => {
+    app = open_editor()
+    press(app, "b\rKiosk\rdc\rDot\rc\rSpot\re", "They list 2 as unplaced.")
+    expect read_file("maps/campus-spot.txt")
+      == "Spot\n┌─┐\n│▲│\n└─┘\n\nUnplaced\n- Kiosk (no room)\n"
+  })
+}
+
 test "an export that fails says so" with scenarios {
   scenarios.run(main, autostart: false, () => {
     write_file("maps", "This is a file, and not a folder.")

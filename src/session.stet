@@ -49,6 +49,8 @@ pub fn Session.save(edit self) {
 }
 
 fn Session.export(edit self) {
+  claim before exports.export_all(drawn, _) { identical(drawn, old @state.campus.value) }
+
   editions = @state.campus.editions
   if editions.is_empty() {
     return @state.refuse("There's nothing to export. Press c to drag a crop frame.")
