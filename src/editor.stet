@@ -52,11 +52,18 @@ pub type Editor {
   // The cursor and the scroll to go back to from an edition.
   left_campus_at: (Cell, Cell) = (Cell { x: 0, y: 0 }, Cell { x: 0, y: 0 }),
 }
+  // The page is never out of date, and an edition's is laid out just as it is for an export.
+  claim if @edition is some(index) {
+    index < @campus.editions.size
+      and identical(@page.value, lay_out(@campus.value, @campus.editions[index]))
+  } else {
+    identical(@page.value, lay_out(@campus.value, @campus.value.overview()))
+  }
 
 pub fn Editor.new(take drawn: Campus) -> Editor {
-  page = lay_out(drawn, drawn.overview())
+  page = page_for(drawn, none)
   start = drawn.bounds().top_left()
-  var state = Editor { campus: Frozen.of(drawn), page: Frozen.of(page), scroll: start }
+  var state = Editor { campus: Frozen.of(drawn), page, scroll: start }
   state.move_cursor(start)
   state
 }
@@ -85,10 +92,9 @@ fn Editor.commit(edit self, change: Change) {
 }
 
 fn Editor.set_campus(edit self, take version: Frozen<Campus>) {
-  @campus = version
   @revision += 1
-  if @edition is some(index) and index >= @campus.editions.size { return @open_page(none) }
-  @lay_out_page()
+  if @edition is some(index) and index >= version.editions.size { return @open_page(version, none) }
+  (@page, @campus) = (page_for(version.value, @edition), version)
 
   // On an edition a change can move the selected label, and the selection goes along with it.
   still_selected = if @edition is none { none } else { @page.value.entry(@selected)?.id }

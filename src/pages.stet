@@ -9,13 +9,12 @@ pub fn Editor.turn_page(edit self, step: Int) {
 
   position = if @edition is some(index) { index + 1 } else { 0 }
   next = (position + step).floor_mod(@campus.editions.size + 1)
-  @open_page(if next == 0 { none } else { next - 1 })
+  @open_page(@campus, if next == 0 { none } else { next - 1 })
 }
 
-fn Editor.open_page(edit self, edition: Size?) {
+fn Editor.open_page(edit self, take version: Frozen<Campus>, edition: Size?) {
   if @edition is none { @left_campus_at = (@cursor, @scroll) }
-  @edition = edition
-  @lay_out_page()
+  (@page, @campus, @edition) = (page_for(version.value, edition), version, edition)
   if edition is none {
     @scroll = @left_campus_at.1
     @move_cursor(@left_campus_at.0)
@@ -24,10 +23,10 @@ fn Editor.open_page(edit self, edition: Size?) {
   }
 }
 
-fn Editor.lay_out_page(edit self) {
-  drawn = @campus.value
-  edition = if @edition is some(index) { drawn.editions[index] } else { drawn.overview() }
-  @page = Frozen.of(lay_out(drawn, edition))
+fn page_for(drawn: Campus, edition: Size?) -> Frozen<Sheet> {
+  Frozen.of(
+    lay_out(drawn, if edition is some(index) { drawn.editions[index] } else { drawn.overview() })
+  )
 }
 
 // The cursor stays within these.
