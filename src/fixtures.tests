@@ -1,5 +1,6 @@
-// Short ways to write a campus in a test.
-import ./campus { Campus, Edition, Importance, Place }
+// Short ways to write a campus in a test, or to generate one.
+import random
+import ./campus { Campus, Edition, Importance, Pin, Place }
 import ./geometry { Cell, Rect, Scale }
 
 pub fn rect(x: Int, y: Int, width: Int, height: Int) -> Rect {
@@ -25,4 +26,42 @@ pub fn building(
 pub fn campus_of(take places: List<Place>, crop: Rect, scale: Scale = 1) -> Campus {
   for index in 0..places.size { places[index].id = index + 1 }
   Campus { places, editions: [Edition { name: "Card", crop, scale }] }
+}
+
+pub type Small = Int where 0 <= it <= 11
+pub type Seed = Int where 0 <= it <= 1_000_000
+
+// Each place's name is written in a letter of its own, so that every letter on a map has one owner.
+const letters = "ABCDEFGHIJLMNOPQRSTVWXYZ"
+
+fn random_place(edit rng: random.Rng, id: Int) -> Place {
+  words = List.filled_by(1 + rng.below(3), _ => letters[id - 1..id].repeat(1 + rng.below(7)))
+  part = rect(rng.below(48) - 24, rng.below(20) - 10, 1 + rng.below(12), 1 + rng.below(5))
+  var footprint: List<Rect> = [part]
+  if rng.below(4) == 0 {
+    footprint.push(rect(part.right, part.top, 1 + rng.below(5), 1 + rng.below(7)))
+  }
+
+  door = Cell { x: part.left + rng.below(part.width()), y: part.top }
+  importance = Importance.all[rng.below(3)]
+  Place { id, name: words.join(" "), importance, footprint, entrances: [door] }
+}
+
+// The pins are anywhere at all, as they might be in a file that was edited by hand.
+pub fn random_campus(seed: Seed, scale: Scale, pin_count: Small) -> Campus {
+  var rng = random.new(u64(seed))
+  crop = rect(rng.below(24) - 30, rng.below(10) - 14, 1 + rng.below(70), 1 + rng.below(30))
+  var drawn = campus_of([], crop, scale)
+  for _ in 0..letters.size {
+    drawn.places.push(random_place(edit rng, drawn.places.size + 1))
+    drawn.validate() catch _ { _ = drawn.places.pop() }
+  }
+
+  for _ in 0..3 { drawn.paths.push(rect(-24, rng.below(20) - 10, 48, 1)) }
+  for _ in 0..pin_count {
+    at = Cell { x: rng.below(48) - 24, y: rng.below(20) - 10 }
+    drawn.editions[0].pins[1 + rng.below(drawn.places.size)] = Pin { at, lines: 1 + rng.below(3) }
+  }
+
+  drawn
 }

@@ -1,52 +1,13 @@
 // Checks the rules in NOTES.md as a reader of the exported text would, on generated campuses.
-import random
 import unicode
-import ./campus { Campus, Importance, Pin, Place }
+import ./campus { Campus, Place }
 import ./changes
-import ./fixtures { campus_of, rect }
+import ./fixtures { Seed, Small, random_campus }
 import ./geometry { Cell, Rect, Scale, is_wall }
 import ./layout { lay_out }
 import ./text_map
 
-type Small = Int where 0 <= it <= 11
-type Seed = Int where 0 <= it <= 1_000_000
-
-// Each place's name is written in a letter of its own, so that every letter on a map has one owner.
-const letters = "ABCDEFGHIJLMNOPQRSTVWXYZ"
-
 fn letter_of(place: Place) -> Char { Char(place.name[0]) }
-
-fn random_place(edit rng: random.Rng, id: Int) -> Place {
-  words = List.filled_by(1 + rng.below(3), _ => letters[id - 1..id].repeat(1 + rng.below(7)))
-  part = rect(rng.below(48) - 24, rng.below(20) - 10, 1 + rng.below(12), 1 + rng.below(5))
-  var footprint: List<Rect> = [part]
-  if rng.below(4) == 0 {
-    footprint.push(rect(part.right, part.top, 1 + rng.below(5), 1 + rng.below(7)))
-  }
-
-  door = Cell { x: part.left + rng.below(part.width()), y: part.top }
-  importance = Importance.all[rng.below(3)]
-  Place { id, name: words.join(" "), importance, footprint, entrances: [door] }
-}
-
-// The pins are anywhere at all, as they might be in a file that was edited by hand.
-fn random_campus(seed: Seed, scale: Scale, pin_count: Small) -> Campus {
-  var rng = random.new(u64(seed))
-  crop = rect(rng.below(24) - 30, rng.below(10) - 14, 1 + rng.below(70), 1 + rng.below(30))
-  var drawn = campus_of([], crop, scale)
-  for _ in 0..letters.size {
-    drawn.places.push(random_place(edit rng, drawn.places.size + 1))
-    drawn.validate() catch _ { _ = drawn.places.pop() }
-  }
-
-  for _ in 0..3 { drawn.paths.push(rect(-24, rng.below(20) - 10, 48, 1)) }
-  for _ in 0..pin_count {
-    at = Cell { x: rng.below(48) - 24, y: rng.below(20) - 10 }
-    drawn.editions[0].pins[1 + rng.below(drawn.places.size)] = Pin { at, lines: 1 + rng.below(3) }
-  }
-
-  drawn
-}
 
 // What can be read from an exported map. The keys of `cells` are cells of the sheet.
 data Reading {

@@ -2,21 +2,23 @@
 import random
 import unicode
 import ./campus { Campus }
+import ./fixtures { Seed, Small, random_campus }
+import ./geometry { Scale }
 import ./layout
 import ./text_map
 
 const escape = "\x1b"
 
-type Window { state: Editor, session: ui.Session, screen: Text = "" }
+type Window { state: Editor, session: ui.Session, screen: Text = "", cursor: (Int, Int)? = none }
 
 fn Window.press(edit self, typed: Str) {
   @session.send_keys(typed, uses_alt: false)
   frame = @session.render((edit provider) => with ui.View = edit provider { show(edit @state) })
-  @screen = frame.text()
+  (@screen, @cursor) = (frame.text(), frame.cursor)
 }
 
-fn after(typed: Str) -> Window {
-  var window = Window { state: Editor.new(Campus {}), session: ui.Session.new((100, 24)) }
+fn after(typed: Str, take drawn: Campus = Campus {}) -> Window {
+  var window = Window { state: Editor.new(drawn), session: ui.Session.new((100, 24)) }
   window.press(typed)
   window
 }
@@ -217,6 +219,41 @@ test "the screen shows the map that is exported" {
   for row in 0..13 {
     expect exported.lines()[row + 2] == "│{unicode.pad_end(window.row(row + 1), 25)}│"
   }
+}
+
+test "wherever it's scrolled to, the screen shows that part of the exported map" (
+  seed: Seed,
+  scale: Scale,
+  pin_count: Small,
+) {
+  // The export is drawn in bands of 64 rows, and this makes two of them meet among the buildings.
+  var drawn = random_campus(seed, scale, pin_count)
+  drawn.editions[0].crop = Rect { left: -30, top: -64 * scale, right: 40, bottom: 20 }
+  page = layout.lay_out(drawn, drawn.editions[0])
+  exported = text_map.render("", page)
+  map_rows = exported.lines()[2..].map(line => line.trim_prefix("│").char_list())
+
+  var window = after("\t", drawn)
+  window.session.resize((30, 12))
+  for keys in ["]", "]", "[[[", "LLJ", "HKK"] {
+    window.press(keys)
+    (column, row) = window.cursor else panic("the cursor is hidden")
+    left = window.state.cursor.x - page.frame.left - column
+    top = window.state.cursor.y - page.frame.top - (row - 1)
+
+    // The map has 21 of the columns, and all the rows but the first and the last two.
+    width = min(21, page.frame.width())
+    for index, line in window.screen.lines()[1..10] {
+      expect line.char_list()[..width] == map_rows[top + index][left..left + width]
+    }
+  }
+}
+
+test "the list beside an edition has the key's numbers, and marks the unplaced" {
+  window = after("blljj\rChapel\rlkkbjj\rKiosk\rdkdkdjjchhhkk\rCard\r\t")
+  expect window.screen.lines()[2].contains("│  ! Kiosk")
+    and window.screen.lines()[3].contains("│  1 Chapel")
+  expect window.screen.contains("0 named, 1 in the key, 1 unplaced")
 }
 
 // These are mostly whole commands, since single keys at random would seldom finish one.
