@@ -59,6 +59,15 @@ pub type Editor {
   } else {
     identical(@page.value, lay_out(@campus.value, @campus.value.overview()))
   }
+  // No change goes unnoticed by the code that saves.
+  claim every pub method {
+    @revision > old @revision or (@revision == old @revision and identical(@campus, old @campus))
+  }
+  // A command either keeps the campus that it found, for undo, or leaves the history as it was.
+  claim every pub method except [undo, redo] {
+    (identical(@past, old @past + [old @campus]) and @undone.is_empty())
+      or identical((@past, @campus, @undone), (old @past, old @campus, old @undone))
+  }
 
 pub fn Editor.new(take drawn: Campus) -> Editor {
   page = page_for(drawn, none)
@@ -102,13 +111,21 @@ fn Editor.set_campus(edit self, take version: Frozen<Campus>) {
   @selected = still_selected else @selected
 }
 
+// Every version of the campus that undo and redo can reach, from the oldest to the newest.
+spec fn Editor.versions(self) -> [Frozen<Campus>] { @past + [@campus] + @undone.reversed() }
+
 pub fn Editor.undo(edit self) {
+  claim identical(@versions(), (old self).versions()) and @past.size == max(0, (old @past).size - 1)
+
   earlier = @past.pop() else return @refuse("There's nothing to undo.")
   @undone.push(@campus)
   @set_campus(earlier)
 }
 
 pub fn Editor.redo(edit self) {
+  claim identical(@versions(), (old self).versions())
+    and @undone.size == max(0, (old @undone).size - 1)
+
   later = @undone.pop() else return @refuse("There's nothing to redo.")
   @past.push(@campus)
   @set_campus(later)
