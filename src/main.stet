@@ -11,6 +11,10 @@ import extra/term_ui as ui
 import ./campus
 import ./exports { Destination }
 import ./session { Session }
+import ./storage
+
+// Nothing else touches a file, so these functions' claims cover all that is written.
+claim never uses files except [storage.open, storage.CampusFile.save, exports.export_all]
 
 // Draws a campus, and labels its maps. Changes are saved in FILE as they're made.
 data Options {

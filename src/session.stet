@@ -36,6 +36,14 @@ pub fn Session.show(edit self) {
 pub fn Session.has_unsaved_changes(self) -> Bool { @saved_revision != @state.revision }
 
 pub fn Session.save(edit self) {
+  // The campus that is being edited is saved, or else the user is told and it's still unsaved.
+  claim before storage.CampusFile.save(_, drawn) { identical(drawn, old @state.campus.value) }
+  claim if storage.CampusFile.save returned _ {
+    @save_problem is none and not @has_unsaved_changes()
+  } else {
+    @save_problem is not none and @saved_revision == old @saved_revision
+  }
+
   @file.save(@state.campus.value) catch failure {
     @save_problem = match failure {
       storage.ChangedElsewhere(_) => "the file was changed by someone else"

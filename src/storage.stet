@@ -15,6 +15,8 @@ pub data ChangedElsewhere {}
 
 // A missing file is an empty campus. A damaged one fails, and is left as it is.
 pub fn open(path: Path) -> (CampusFile, Campus) {
+  claim never uses files except [files.read]
+
   bytes = io.read(path) catch io.Error { reason: :missing, .. } {
     return (CampusFile { path, known: none }, Campus {})
   }
@@ -26,6 +28,10 @@ pub fn open(path: Path) -> (CampusFile, Campus) {
 
 // Fails with ChangedElsewhere, and writes nothing, if someone else has saved the file meanwhile.
 pub fn CampusFile.save(edit self, drawn: Campus) {
+  // io.update replaces a file whole or not at all, and takes turns with other windows.
+  claim never uses files except [io.update]
+  claim if succeeds { io.update returned _ }
+
   bytes = copy "{json.pretty(json.encode(drawn))}\n".bytes
   io.update(@path, found => {
     if found is some(contents) and not @is_ours(contents) { fail ChangedElsewhere {} }

@@ -1,0 +1,57 @@
+import system { FakeDisk }
+import ./campus { Edition, Pin }
+import ./fixtures { Seed, Small, building, campus_of, random_campus, rect }
+import ./geometry { Cell, Scale }
+
+with Fs, Disk, FileInfo, FileControl = FakeDisk.new()
+
+const path: Path = "campus.json"
+
+fn campus_with(name: Str) -> Campus {
+  campus_of([building(name, rect(0, 0, 5, 3))], rect(0, 0, 9, 9))
+}
+
+test "all of a campus comes back from its file" (seed: Seed, scale: Scale, pin_count: Small) {
+  var drawn = random_campus(seed, scale, pin_count)
+  drawn.places[0].name = `"Zoë's" \\ 図書館`
+  drawn.editions.push(Edition { name: "Poster", crop: campus.ground })
+  drawn.editions[1].pins[1] = Pin { at: Cell { x: -1200, y: 1199 }, lines: 3 }
+
+  var file = open(path).0
+  file.save(drawn)
+  expect open(path).1 == drawn
+}
+
+test "someone else's save is never overwritten, however often ours is tried" {
+  var ours = open(path).0
+  if each(false, true) { ours.save(campus_with("Art")) }
+  var theirs = open(path).0
+  theirs.save(campus_with("Gym"))
+
+  for _ in 0..2 {
+    expect ours.save(campus_with("Pool")) fails ChangedElsewhere {}
+  }
+
+  expect open(path).1 == campus_with("Gym")
+}
+
+test "someone else's save isn't overwritten even if it goes back to an earlier one of ours" {
+  var ours = open(path).0
+  for name in ["Art", "Gym"] { ours.save(campus_with(name)) }
+  var theirs = open(path).0
+  theirs.save(campus_with("Art"))
+  expect ours.save(campus_with("Pool")) fails ChangedElsewhere {}
+}
+
+test "after a save that may have failed, the next one isn't taken for someone else's" {
+  var file = open(path).0
+  file.save(campus_with("Art"))
+  simulate(() => file.save(campus_with("Gym")) catch io.Error(_) {})
+  file.save(campus_with("Pool"))
+  expect open(path).1 == campus_with("Pool")
+}
+
+test "a file that can't be read isn't taken for an empty campus" {
+  io.make_folders(path)
+  expect open(path) fails io.Error { .. }
+}
