@@ -107,7 +107,19 @@ fn Edition.validate(self) {
   if not @pins.all((_, pin) => ground.has(pin.at)) { fail Problem.off_the_ground }
 }
 
+// Pins and labels go by the ids of places, and exported files by the slugs of editions' names.
+pub spec fn Campus.is_unambiguous(self) -> Bool {
+  (every i, place in @places {
+    every j in 0..i { @places[j].id != place.id }
+  })
+    and every i, edition in @editions {
+      every j in 0..i { names.slug(@editions[j].name) != names.slug(edition.name) }
+    }
+}
+
 pub fn Campus.validate(self) {
+  claim if succeeds { @is_unambiguous() }
+
   if not @paths.all(run => ground.encloses(run)) { fail Problem.off_the_ground }
   var ids = Set<Int>()
   for index, place in @places {

@@ -31,6 +31,9 @@ pub fn BlockedPin.message(self) -> Text {
 
 // Returns the campus as it is after the change, or fails with a Problem or a BlockedPin.
 pub fn apply(before: Campus, change: Change) -> Campus {
+  // No change makes a campus that would be refused when its file is opened.
+  claim if succeeds { result.validate() returns _ and result.is_unambiguous() }
+
   // A pin comes, goes or moves only if it's pinned or unpinned, or its place is deleted.
   claim if succeeds and change is not :remove_edition(_) {
     every index, edition in before.editions {

@@ -16,6 +16,7 @@ pub data ChangedElsewhere {}
 // A missing file is an empty campus. A damaged one fails, and is left as it is.
 pub fn open(path: Path) -> (CampusFile, Campus) {
   claim never uses files except [files.read]
+  claim if succeeds { result.1.is_unambiguous() }
 
   bytes = io.read(path) catch io.Error { reason: :missing, .. } {
     return (CampusFile { path, known: none }, Campus {})

@@ -1,0 +1,57 @@
+import ./fixtures { building, campus_of, rect }
+
+// Gym stands on 0,0 to 4,2.
+fn with_gym() -> Campus {
+  campus_of([building("Gym", rect(0, 0, 5, 3))], rect(0, 0, 9, 9))
+}
+
+type Thing = place | path | crop | pin
+
+fn with_thing_at(thing: Thing, at: Cell) -> Campus {
+  var drawn = with_gym()
+  match thing {
+    :place => drawn.places[0].footprint = [Rect.at(at, 1, 1)]
+    :path => drawn.paths.push(Rect.at(at, 1, 1))
+    :crop => drawn.editions[0].crop = Rect.at(at, 1, 1)
+    :pin => drawn.editions[0].pins[1] = Pin { at }
+  }
+
+  drawn
+}
+
+test "everything may reach the edge of the ground, and nothing may pass it" {
+  (thing, way) = (each(Thing.all), each(geometry.Direction.all))
+  edge = Cell { x: 0, y: 0 }.step(way, if way is :up | :left { 1200 } else { 1199 })
+  expect with_thing_at(thing, edge).validate() succeeds
+  expect with_thing_at(thing, edge.step(way)).validate() fails :off_the_ground
+}
+
+test "two buildings may share a name and stand wall to wall, but not share a cell" {
+  var drawn = with_gym()
+  drawn.places.push(Place { id: 2, name: "Gym", footprint: [rect(5, 2, 2, 2)] })
+  expect drawn.validate() succeeds
+
+  drawn.places[each(0, 1)].footprint.push(rect(4, 2, 2, 1))
+  expect drawn.validate() fails :overlap("Gym", "Gym")
+}
+
+test "a building has at least one part, and a corner doesn't join two" {
+  var drawn = with_gym()
+  drawn.places[0].footprint = [rect(0, 0, 2, 2), rect(4, 2, 2, 2), rect(2, 1, 2, 2)]
+  expect drawn.validate() succeeds
+
+  drawn.places[0].footprint = each([], [rect(0, 0, 2, 2), rect(2, 2, 2, 2)])
+  expect drawn.validate() fails :wing_apart("Gym")
+}
+
+test "an entrance can't be inside its building or outside it" {
+  var drawn = with_gym()
+  drawn.places[0].entrances = [Cell { x: 4, y: 1 }, Cell { x: each(3, 5), y: 1 }]
+  expect drawn.validate() fails :entrance_off_wall("Gym")
+}
+
+test "an edition needs a name that can be drawn" {
+  var drawn = with_gym()
+  drawn.editions[0].name = each("", "Card\nKey")
+  expect drawn.validate() fails :bad_name
+}
