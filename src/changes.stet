@@ -60,6 +60,19 @@ pub fn apply(before: Campus, change: Change) -> Campus {
     result.editions[index].pins.get(id) == pin
   }
 
+  // Nor does it alter another edition's name, crop or scale, or lose another path.
+  claim if succeeds and change is not :remove_edition(_) {
+    every index, edition in before.editions {
+      may_change_edition(change, index) or is_framed_alike(result.editions[index], edition)
+    }
+  }
+
+  claim if succeeds and change is :remove_path(index) {
+    result.paths == before.paths.without(index)
+  }
+
+  claim if succeeds and change is not :remove_path(_) { before.paths.is_prefix_of(result.paths) }
+
   // On no edition does a change hide a pinned label whose place is still in the crop.
   claim if succeeds and change is not :remove_edition(_) {
     every index, edition in before.editions {
@@ -108,6 +121,17 @@ spec fn may_change_place(change: Change, id: Int) -> Bool {
       | :remove_place(of) => of == id
     else => false
   }
+}
+
+spec fn may_change_edition(change: Change, index: Int) -> Bool {
+  match change {
+    :rename_edition(of, _) | :set_crop(of, _) | :set_scale(of, _) => of == index
+    else => false
+  }
+}
+
+spec fn is_framed_alike(a: Edition, b: Edition) -> Bool {
+  a.name == b.name and a.crop == b.crop and a.scale == b.scale
 }
 
 spec fn hides_no_pin(was: Sheet, page: Sheet) -> Bool {

@@ -73,3 +73,35 @@ test "a change can't hide a pinned label on any one edition" {
     obstacle: :edge,
   }
 }
+
+test "a deleted place takes its pins off every edition" {
+  left = apply(three_editions(), :remove_place(1)).editions
+  expect left.map(edition => edition.pins.keys()) == [[2], [], []]
+}
+
+// Hall stands on 0,0 to 6,4.
+fn hall_with(doors: [(Int, Int)]) -> Campus {
+  campus_of([building("Hall", rect(0, 0, 7, 5), doors: doors)], rect(0, 0, 30, 10))
+}
+
+fn doors_of(drawn: Campus) -> List<(Int, Int)> {
+  drawn.places[0].entrances.map(cell => (cell.x, cell.y))
+}
+
+test "one entrance is added or removed, and the others stay" {
+  hall = hall_with([(0, 2), (6, 2)])
+  expect doors_of(apply(hall, :toggle_entrance(1, Cell { x: 0, y: 2 }))) == [(6, 2)]
+  expect doors_of(apply(hall, :toggle_entrance(1, Cell { x: 3, y: 0 }))) == [(0, 2), (6, 2), (3, 0)]
+}
+
+test "an entrance goes along with any wall of the part that is resized, and with no other" {
+  winged = apply(hall_with([(0, 2), (6, 2), (3, 0), (3, 4)]), :add_wing(1, rect(7, 4, 4, 3)))
+  hall = apply(winged, :toggle_entrance(1, Cell { x: 10, y: 4 }))
+  expect doors_of(apply(hall, :resize_part(1, 0, rect(-1, -2, 9, 8))))
+    == [(-1, 2), (7, 2), (3, -2), (3, 5), (10, 4)]
+}
+
+test "two entrances become one when their walls meet" {
+  expect doors_of(apply(hall_with([(0, 2), (6, 2)]), :resize_part(1, 0, rect(0, 0, 1, 5))))
+    == [(0, 2)]
+}
