@@ -1,8 +1,8 @@
 // These tests type at the view, which a Session runs with no terminal.
 import random
 import unicode
-import ./campus { Campus }
-import ./fixtures { Seed, Small, random_campus }
+import ./campus { Campus, Edition }
+import ./fixtures { Seed, Small, building, campus_of, random_campus, rect }
 import ./geometry { Scale }
 import ./layout
 import ./text_map
@@ -50,6 +50,8 @@ test "the map scrolls to follow the cursor" {
 
 test "a place is renamed, and given an importance" {
   expect after(gym + "nnasium\r1").screen.contains("Gymnasium (major)")
+  expect after(gym + "3").screen.contains("Gym (minor)")
+  expect after(gym + "32").screen.contains("Gym (normal)")
   expect after(gym + "L1").screen.contains("Put the cursor on a building or its label first.")
 }
 
@@ -74,6 +76,11 @@ test "a deleted building comes back with undo, and goes again with redo" {
   expect after(gym + "xu").state.campus.value == after(gym).state.campus.value
   expect after(gym + "xuU").state.campus.places.is_empty()
   expect after(gym + "xu1U").screen.contains("There's nothing to redo.")
+}
+
+test "a command that changes nothing takes no step of undo, and keeps redo" {
+  expect after(gym + "m\ru").state.campus.places.is_empty()
+  expect after(gym + "1u2U").screen.contains("Gym (major)")
 }
 
 // Draws a frame from -8,-4 to 16,8, around the gym, and leaves the cursor at 16,8.
@@ -169,6 +176,48 @@ test "a label can't be pinned on an entrance or over the edge" {
 test "a change that would hide a pinned label is refused" {
   expect after(pinned + "nnasium and Pool\r").screen.contains("On Poster, the pinned label of Gym")
   expect after(pinned + "\tfmJ\r").screen.contains("would run into the edge of the crop.")
+}
+
+// Adds a second frame, from -16,-8 to 24,12, and leaves the cursor at 24,12.
+const poster_and_card = poster + "HHHHKKKKcLLLLLJJJJJ\rCard\r"
+
+test "a command on the second frame changes that edition, and not the first" {
+  [first, card] = after(poster_and_card).state.campus.editions else panic("there are two")
+  (keys, changed) = each(
+    ("ml\r", Edition { ..card, crop: card.crop.moved(1, 0) }),
+    ("rl\r", Edition { ..card, crop: Rect { ..card.crop, right: 25 } }),
+    ("ns\r", Edition { ..card, name: "Cards" }),
+    ("\t\t-", Edition { ..card, scale: 2 }),
+  )
+  expect after(poster_and_card + keys).state.campus.editions == [first, changed]
+  expect after(poster_and_card + "x").state.campus.editions == [first]
+}
+
+test "a label is unpinned on one edition, and stays pinned on the other" {
+  editions = after(poster_and_card + "\t]pK\r\t]pJ\rx").state.campus.editions
+  expect editions.map(edition => edition.pins.keys()) == [[1], []]
+}
+
+test "a label is pinned just where it's dropped, at any scale and on either side of 0,0" {
+  (smaller, drag) = (each("", "-", "--", "---"), each("hhhkk", "llj"))
+  var window = after(poster_and_card + "\t\t" + smaller + "]p" + drag)
+  some(:label(held)) = window.state.drag else panic("no label is held")
+  dropped = window.state.dragged(held.box, held.grabbed)
+  window.press("\r")
+  expect window.state.drag is none and window.state.page.entries[0].pin == dropped
+}
+
+test "a place that has only a number is pinned by its whole name, from the cursor" {
+  places = [
+    building("Chapel", rect(5, 0, 3, 3)),
+    building("Gym", rect(8, 0, 5, 3)),
+    building("Art", rect(0, 0, 5, 3)),
+  ]
+  var window = after("\t[", campus_of(places, rect(0, 0, 13, 3)))
+  expect window.screen.contains("║Art║║1║║Gym║") and window.screen.contains("Chapel (normal)")
+  window.press("pj\r")
+  expect window.state.page.entries[0].label?.box == rect(6, 2, 6, 1)
+  expect window.screen.contains("╚═══╝╚Chapel╝") and window.screen.contains("3 named, 0 in the key")
 }
 
 // Presses the left button at one column and row of the screen, and lets go at another.
