@@ -55,6 +55,38 @@ test "a key doesn't use a number that is a building's name" {
   expect page.key() == [(2, "Chapel")]
 }
 
+test "that holds for names that are in a row, and for a name that gives way to a number" {
+  numeric: List<Place> = [building("2", rect(10, 0, 1, 1)), building("3", rect(14, 0, 1, 1))]
+  kiosk = building("Kiosk", rect(0, 0, 1, 1), :minor, doors: [(0, 0)])
+  page = sheet_of(numeric + [kiosk, building("Arts", rect(6, 0, 4, 1))], rect(0, 0, 19, 1))
+  expect page.key() == [(1, "Kiosk"), (4, "Arts")]
+}
+
+test "a name takes three lines if it has to, and a number sooner than four" {
+  three = sheet_of([building("Old Art Lab", rect(0, 0, 5, 6))], rect(0, 0, 5, 6))
+  expect picture(three)[1..4] == ["║Old║", "║Art║", "║Lab║"]
+
+  four = sheet_of([building("Old Art Lab Two", rect(0, 0, 5, 6))], rect(0, 0, 5, 6))
+  expect four.key() == [(1, "Old Art Lab Two")]
+}
+
+test "a name may cover a path" {
+  var drawn = campus_of([building("Gym", rect(1, 1, 3, 1))], rect(0, 0, 5, 2))
+  drawn.paths.push(rect(0, 0, 5, 1))
+  expect picture(lay_out(drawn, drawn.editions[0])) == ["░Gym░", " ███"]
+}
+
+test "a pinned label may cover a building, and its pointer may cross one" {
+  row = [
+    building("Gym", rect(0, 0, 1, 1)),
+    building("X", rect(4, 0, 1, 1)),
+    building("Y", rect(8, 0, 5, 1)),
+  ]
+  var drawn = campus_of(row, rect(0, 0, 20, 1))
+  drawn.editions[0].pins[1] = campus.Pin { at: Cell { x: 9, y: 0 } }
+  expect picture(lay_out(drawn, drawn.editions[0]))[0].starts_with("█────────Gym█")
+}
+
 test "wide and accented letters take the room that they need" {
   expect picture(sheet_of([building("図書館", rect(0, 0, 8, 3))], rect(0, 0, 8, 3)))[1]
     == "║図書館║"
@@ -97,6 +129,9 @@ test "a name gives way to a number to keep its neighbor on the map, unless it's 
 
   kept = sheet_of([kiosk, building("Arts", rect(6, 0, 4, 1), :major)], rect(0, 0, 10, 1))
   expect picture(kept) == ["▲Arts─████"] and kept.unplaced().size == 1
+
+  majors = [Place { ..kiosk, importance: :major }, building("Arts", rect(6, 0, 4, 1), :major)]
+  expect sheet_of(majors, rect(0, 0, 10, 1)).key() == [(1, "Kiosk"), (2, "Arts")]
 }
 
 // Letters whose widths are easy to get wrong, alone or together.

@@ -94,6 +94,7 @@ expect wrap("School of Fine Art", 2) == ["School of", "Fine Art"]
 expect wrappings("A B Observatory") == [["A B Observatory"], ["A B", "Observatory"]]
 expect not is_valid("a" + "ि".repeat(16))
 expect slug("../Visitor Card (été)") == "visitor-card-été"
+expect slug("E\u{301}te\u{301}") == slug("Été")
 expect tidy("  Old \t Main ") == "Old Main"
 expect is_valid(each("Gym", "Café Zoë", "図書館", "12"))
 
