@@ -42,9 +42,10 @@ fn random_place(edit rng: random.Rng, id: Int) -> Place {
     footprint.push(rect(part.right, part.top, 1 + rng.below(5), 1 + rng.below(7)))
   }
 
-  door = Cell { x: part.left + rng.below(part.width()), y: part.top }
+  var entrances: List<Cell> = [Cell { x: part.left + rng.below(part.width()), y: part.top }]
+  if rng.below(3) == 0 { entrances.push_unique(Cell { x: part.left, y: part.bottom }) }
   importance = Importance.all[rng.below(3)]
-  Place { id, name: words.join(" "), importance, footprint, entrances: [door] }
+  Place { id, name: words.join(" "), importance, footprint, entrances }
 }
 
 // The pins are anywhere at all, as they might be in a file that was edited by hand.

@@ -173,6 +173,18 @@ test "each file has its own edition's pins and scale, as on the screen" with sce
   })
 }
 
+test "an export replaces its own file, and leaves that of a renamed edition" with scenarios {
+  scenarios.run(main, autostart: false, () => {
+    write_file("plans/2027.json", "\{}")
+    write_file("maps/2027-card.txt", "last week's map")
+    app = start_command("plans/2027.json", has_terminal: true)
+    press(app, "c\rCard\re", "Wrote 2027-card.txt")
+    press(app, "ns\re", "Wrote 2027-cards.txt")
+    expect read_file("maps/2027-card.txt") == "Card\n┌─┐\n│ │\n└─┘\n"
+    expect read_file("maps/2027-cards.txt") == "Cards\n┌─┐\n│ │\n└─┘\n"
+  })
+}
+
 test "an export says how many places were unplaced, on all the editions together" with scenarios {
   scenarios.run(main, autostart: false, () => {
     app = open_editor()

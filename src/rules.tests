@@ -5,6 +5,7 @@ import ./changes
 import ./fixtures { Seed, Small, random_campus }
 import ./geometry { Cell, Rect, Scale, is_wall }
 import ./layout { lay_out }
+import ./sheet { Entry }
 import ./text_map
 
 fn letter_of(place: Place) -> Char { Char(place.name[0]) }
@@ -65,15 +66,25 @@ fn shrunk(cell: Cell, scale: Scale) -> Cell {
   Cell { x: (cell.x + 120) / scale - 120 / scale, y: (cell.y + 120) / scale - 120 / scale }
 }
 
+fn shrunk_rect(area: Rect, scale: Scale) -> Rect {
+  Rect.between(
+    shrunk(area.top_left(), scale),
+    shrunk(Cell { x: area.right, y: area.bottom }, scale),
+  )
+}
+
+fn is_drawn_at(entry: Entry, cell: Cell) -> Bool {
+  entry.footprint.any(part => part.has(cell))
+    or (entry.label is some(label) and (label.box.has(cell) or label.pointer.has(cell)))
+}
+
 fn check_rules(drawn: Campus) {
   edition = drawn.editions[0]
   page = lay_out(drawn, edition)
-  top_left = shrunk(edition.crop.top_left(), edition.scale)
-  reading = read_map(text_map.render("", page), top_left)
+  frame = shrunk_rect(edition.crop, edition.scale)
+  reading = read_map(text_map.render("", page), frame.top_left())
 
   // The map is the whole crop, and no more.
-  bottom_right = shrunk(Cell { x: edition.crop.right, y: edition.crop.bottom }, edition.scale)
-  frame = Rect.between(top_left, bottom_right)
   expect reading.cells.size == frame.width() * frame.height()
   expect reading.cells.all((cell, _) => frame.has(cell))
 
@@ -86,6 +97,14 @@ fn check_rules(drawn: Campus) {
   // Each number of the key is on the map once, and the key has no gaps.
   expect reading.numbers.sorted() == List.filled_by(reading.key.size, index => index + 1)
   expect reading.key.map(item => item.0).sorted() == reading.numbers.sorted()
+
+  // A path shows wherever there's no building, label or pointer, and the rest of the ground is
+  // blank.
+  for cell, char in reading.cells {
+    if page.entries.any(entry => is_drawn_at(entry, cell)) { continue }
+    is_path = drawn.paths.any(run => shrunk_rect(run, edition.scale).has(cell))
+    expect char == if is_path { '░' } else { ' ' }
+  }
 
   within = drawn.places.filter(place => has_cell_in_crop(place, edition.crop))
   expect reading.unplaced.all(name => within.any(place => place.name == name))

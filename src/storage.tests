@@ -49,6 +49,11 @@ test "after a save that may have failed, the next one isn't taken for someone el
   simulate(() => file.save(campus_with("Gym")) catch io.Error(_) {})
   file.save(campus_with("Pool"))
   expect open(path).1 == campus_with("Pool")
+
+  // Now that a save has succeeded, what the failed one tried to write is no longer ours.
+  var theirs = open(path).0
+  theirs.save(campus_with("Gym"))
+  expect file.save(campus_with("Art")) fails ChangedElsewhere {}
 }
 
 test "a file that can't be read isn't taken for an empty campus" {

@@ -53,3 +53,32 @@ test "a label that spans two bands is whole" {
   expect lines.size == 3 * band_rows + 3
   expect lines[band_rows + 1..band_rows + 3] == ["│║Old ║│", "│║Main║│"]
 }
+
+test "a title or a name that is wider than the map is written in full, for each place that has it" {
+  name = "The Whitcombe Center for the Study of Almost Everything"
+  places = [
+    building(name, rect(0, 0, 3, 3)),
+    building(name, rect(3, 0, 3, 3)),
+    building(name, rect(6, 1, 1, 1), doors: [(6, 1)]),
+  ]
+  drawn = campus_of(places, rect(0, 1, 7, 1))
+  expect render("Visitor Card for the Fall of 2027", lay_out(drawn, drawn.editions[0])) == """
+    Visitor Card for the Fall of 2027
+    ┌───────┐
+    │║1║║2║▲│
+    └───────┘
+
+    Key
+    1 {name}
+    2 {name}
+
+    Unplaced
+    - {name} (no room)
+
+    """
+}
+
+test "the border is straight beside wide and accented letters" {
+  places = [building("図書館", rect(0, 0, 8, 3)), building("Cafe\u{301}", rect(8, 0, 6, 3))]
+  expect text_of(campus_of(places, rect(0, 1, 16, 1))).lines()[2] == "│║図書館║║Cafe\u{301}║  │"
+}
