@@ -166,3 +166,15 @@ test "any name is drawn whole, and within its box" (picks: List<u8>, line_count:
   expect rows.all(row => unicode.display_width(row) == box.width() + 2)
   expect names.tidy(rows.join(" ").replace("#", " ")) == name
 }
+
+// The placer sizes its boxes by `wrappings`. If one came out wider when drawn, the sheet would
+// refuse it, and the layout would panic.
+test "a name wraps the same way at the height of its box" (words: List<(u8, u8)>) {
+  name = names.tidy(
+    words
+      .map(((pick, count)) => "a" + odd_letters[pick % odd_letters.size].repeat(count % 9))
+      .join(" ")
+  )
+  if not names.is_valid(name) { return }
+  for lines in names.wrappings(name) { expect names.wrap(name, lines.size) == lines }
+}

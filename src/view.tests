@@ -215,7 +215,9 @@ test "a place that has only a number is pinned by its whole name, from the curso
   ]
   var window = after("\t[", campus_of(places, rect(0, 0, 13, 3)))
   expect window.screen.contains("║Art║║1║║Gym║") and window.screen.contains("Chapel (normal)")
-  window.press("pj\r")
+  window.press("p")
+  expect window.state.drag is some(:label(held)) and held.box == rect(6, 1, 6, 1)
+  window.press("j\r")
   expect window.state.page.entries[0].label?.box == rect(6, 2, 6, 1)
   expect window.screen.contains("╚═══╝╚Chapel╝") and window.screen.contains("3 named, 0 in the key")
 }
