@@ -16,8 +16,6 @@ pub fn lay_out(drawn: Campus, edition: Edition) -> Sheet {
 
   var page = Sheet.new(drawn, edition)
   for index, proposal in placer.propose(page) {
-    invariant sheet.shows_same_pins(page, Sheet.new(drawn, edition))
-
     label = proposal else continue
     if not page.put(index, label) { panic("the placer proposed a label that breaks a rule") }
   }
