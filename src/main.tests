@@ -1,4 +1,5 @@
 // These tests run the real main on a simulated machine, with a terminal and a disk.
+import sim
 import extra/tui
 import server/scenarios {
   HostProcess, becomes_true, power_loss, read_file, run_command, set_disk_fault, start_command,
@@ -63,6 +64,9 @@ test "whatever fails during a save, the file has the old campus or the new one" 
     app = open_editor()
     press(app, gym, "║  Gym  ║")
     wait(1s)
+
+    // Otherwise the simulator may pause a healthy save for longer than this test waits.
+    sim.set_max_delay(20ms)
     simulate(() => {
       app.type_text("nnasium\r")
       wait(1s)
