@@ -44,6 +44,10 @@ pub fn apply(before: Campus, change: Change) -> Campus {
     }
   }
 
+  claim if succeeds and change is :pin(index, id, pin) {
+    result.editions[index].pins.get(id) == pin
+  }
+
   // Deleting an edition takes away nothing else, so the others keep their pins.
   claim if succeeds and change is :remove_edition(index) {
     identical(result, Campus { ..before, editions: before.editions.without(index) })
@@ -54,10 +58,6 @@ pub fn apply(before: Campus, change: Change) -> Campus {
     every place in before.places {
       result.places.has(place) or may_change_place(change, place.id)
     }
-  }
-
-  claim if succeeds and change is :pin(index, id, pin) {
-    result.editions[index].pins.get(id) == pin
   }
 
   // Nor does it alter another edition's name, crop or scale, or lose another path.
@@ -187,6 +187,7 @@ fn check_pins(before: Campus, after: Campus, index: Size, change: Change) {
     }
   }
 
+  // These sheets have only their pinned labels, and the finished ones show the same pins.
   prove hides_no_pin(was, page)
   prove if lay_out(before, before.editions[index]) returns earlier {
     sheet.shows_same_pins(earlier, was)
