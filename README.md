@@ -42,24 +42,40 @@ The mouse also drags buildings, labels, frames and their corners. In an edition'
 
 ## What's proved
 
-For every campus and edition that is laid out:
+These hold for every campus, whenever the layout or the command finishes. That it does finish, without a panic, is only tested.
 
-- Each place with a cell in the crop is on that edition's list exactly once, and no other place is. It has one label, which is its name or a number, or else it's unplaced.
-- A pinned place's label is its name, and starts at its pin. It's left off only if it would cross the crop's edge, an entrance or another pin.
-- No change alters a pin, apart from pinning or unpinning that label, or deleting its place. Deleting an edition is left out of this claim.
+**Layouts**
+- An edition's frame is its crop at its scale, and its buildings and entrances are the campus's at that scale.
+- Each place with a cell in the crop is on that edition's list exactly once, and no other place is. It has one label, which is its whole name or a number, or else it's unplaced.
+- The key has one item for each numbered place, with its number and its name, and the unplaced list has one row for each place with no label. Setting them out under the map is only tested.
+- A pinned place's label is its name, starts at its pin, and has a box that is large enough. It's left off exactly when that box would cross the crop's edge, an entrance or another pin.
+
+**Changes**
+- A pin comes, goes or moves only when that label is pinned or unpinned on that edition, or its place or its edition is deleted. Deleting an edition changes nothing else.
+- No change hides a pinned label, on any edition, while it's still pinned and its place is in the crop.
+- No change loses or alters a place, a path or an edition's name, crop or scale, other than the one that it's about.
+- No change makes a campus that fails the validation that a file gets when it's opened. No two places have one id, and no two editions' names have the same form in a file's name.
+- Each change keeps the campus that it found, for undo. Undo and redo go one step, and lose no version. A new change drops what could have been redone.
+
+These don't say that a change is accepted, or that a key makes the change that you meant. Both are only tested.
+
+**The screen and the files**
+- The page that the editor holds is always the layout of the current campus. An export that finishes has saved, for each edition, the text of that same layout. Turning a layout into the screen and into text is only tested.
+- Every change, undo and redo advances the count that saving watches. A save is of the current campus, and if it fails, the campus stays marked as unsaved, with the reason.
+- Only opening, saving and exporting touch a file, and the campus is saved only by an update that replaces it whole. What is in the file, and when it's written, are only tested.
 
 ## What's checked at run time
 
-No two labels share a cell or a number, and none covers an entrance or crosses the crop's edge. The search for positions isn't proved. Every label that it proposes goes through a check, which is proved to keep those rules, and a label that failed it would cause a panic, and never be shown or exported.
+No two labels share a cell or a number, none covers an entrance or crosses the crop's edge, and each one's text fits in its box. The search for positions isn't proved. Every label that it proposes goes through a check, which is proved to keep those rules, and a label that failed it would cause a panic, and never be shown or exported. Text is measured by the terminal library's `display_width`, which the proofs take on trust.
 
 ## What's only tested
 
-- That the text is drawn within its label's box, and that the key and the unplaced list are written out in full. Tests read all four of the spec's rules back from the exported text of generated campuses.
-- The arithmetic of scales, and that a change which would hide a pinned label is refused.
-- That the search finds good positions. It's greedy, so a crowded map may number a place, or leave it unplaced, where a better arrangement exists.
-- Pointer lines, keys, the mouse, undo, and that the screen matches the export.
-- Saving, under simulated crashes, power cuts, full disks and a second window.
-- Size: with 2,000 buildings, a change is laid out in under a second.
+- That a label's lines are drawn within its box, and that the title, the paths, the key and the unplaced list are written out in full. Tests read all four of the spec's rules back from the exported text of generated campuses.
+- That the screen matches the export, wherever it's scrolled to, and the names of the exported files.
+- That the search finds good positions, and follows NOTES.md on importance, numbers and other buildings. It's greedy, so a crowded map may number a place, or leave it unplaced, where a better arrangement exists.
+- Pointer lines, keys, the mouse, what each change does to the thing that it's about, and which drawings and names are valid.
+- That a campus comes back whole from its file, and saving under simulated crashes, power cuts, full disks and a second window.
+- Size: a campus of 2,000 buildings goes through the built program. A change to it takes under a second, which the test prints but doesn't enforce.
 
 ## Where things are
 
