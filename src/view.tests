@@ -248,6 +248,26 @@ test "the mouse pins a label, and does nothing on open ground" {
   expect after(poster + "\t" + mouse_drag((1, 1), (12, 7))).state.campus.editions[0].pins.is_empty()
 }
 
+// Presses and lets go of the left button, without moving.
+fn click(at: (Int, Int)) -> Text {
+  "\x1b[<0;{at.0 + 1};{at.1 + 1}M\x1b[<0;{at.0 + 1};{at.1 + 1}m"
+}
+
+test "a drag that begins on the tabs, the list or the dots moves nothing" {
+  (clicked, from) = each(
+    (gym + click((2, 2)), (20, 0)),
+    (poster + "\t" + click((12, 7)), (75, 3)),
+    (gym + "cHK\rCard\r\t", (4, 15)),
+  )
+  expect after(clicked + mouse_drag(from, (3, 2))).state.campus.value
+    == after(clicked).state.campus.value
+}
+
+test "a drag doesn't move a building behind a dialog" {
+  window = after(gym + "\x1b[<0;3;3M" + each("n", "?") + "\x1b[<32;20;4M\x1b[<0;20;4m")
+  expect window.state.campus.value == after(gym).state.campus.value
+}
+
 test "? lists the keys, and they wait until it's closed" {
   expect after("?").screen.contains("drag out a path")
   expect after("?b" + escape).state.drag is none and after("?" + escape).screen == after("").screen
