@@ -404,6 +404,39 @@ test "after any commands the page is up to date, and undo goes back to the start
   expect window.state.campus.value == Campus {}
 }
 
+// What a slip of the mouse could spoil.
+fn Window.work(self) -> (Campus, editor.Drag?, editor.Naming?, Text) {
+  (@state.campus.value, @state.drag, @state.naming, @state.typed_name)
+}
+
+test "after any commands, the mouse acts only from a press on the map, and not behind a dialog" (
+  seed: u32,
+) {
+  var rng = random.new(seed), window = after(pinned)
+  for _ in 0..20 {
+    window.press(commands[rng.below(commands.size)])
+    to = (rng.below(30), 1 + rng.below(14))
+    was = window.work()
+    if window.state.naming is not none or window.state.is_showing_help {
+      // The button may still be down from before the dialog opened.
+      window.press("\x1b[<32;{to.0 + 1};{to.1 + 1}M\x1b[<0;{to.0 + 1};{to.1 + 1}m")
+      expect window.work() == was
+      continue
+    }
+
+    // The tabs and the status line, and on an edition the list and the dots.
+    var off_the_map: List<(Int, Int)> = [(to.0, 0), (to.0, 22)]
+    if window.state.edition is not none {
+      off_the_map.push((75, to.1))
+      if window.state.page.frame.height() < 20 { off_the_map.push((to.0, 20)) }
+    }
+
+    window.press(mouse_drag(off_the_map[rng.below(off_the_map.size)], to))
+    expect window.work() == was
+    window.press(["", click(to), "\x1b[<0;{to.0 + 1};{to.1 + 1}M?"][rng.below(3)])
+  }
+}
+
 test "a campus opens at its top left corner, with the place there selected" {
   far_away = after("HHHHKK" + gym).state.campus.value
   var window = Window { state: Editor.new(far_away), session: ui.Session.new((100, 24)) }
