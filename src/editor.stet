@@ -41,8 +41,7 @@ pub type Editor {
   pub typed_name: Text = "",
   pub notice: Notice? = none,
   pub is_showing_help: Bool = false,
-  // True from a press of the mouse until it first moves.
-  may_grab: Bool = false,
+  press: Press? = none,
   past: List<Frozen<Campus>> = [],
   undone: List<Frozen<Campus>> = [],
   // The top left cell of the part that is on the screen.
@@ -130,6 +129,8 @@ pub fn Editor.redo(edit self) {
   @past.push(@campus)
   @set_campus(later)
 }
+
+pub fn Editor.has_dialog(self) -> Bool { @naming is not none or @is_showing_help }
 
 pub fn Editor.refuse(edit self, take message: Text) { @notice = :refused(message) }
 

@@ -10,6 +10,9 @@ const stride_rows = 4
 
 // Returns false for an event that is left to the terminal library, such as Ctrl-C.
 pub fn handle(edit state: Editor, event: Event) -> Bool {
+  // The map takes its own presses, so this one is somewhere else.
+  if event is :mouse(mouse) and mouse.act is :press(_) { state.forget_press() }
+
   :key(key, mods) = event else return false
   if mods is not :plain | :shift { return false }
 
@@ -33,10 +36,17 @@ pub fn handle(edit state: Editor, event: Event) -> Bool {
 
 pub fn handle_mouse(edit state: Editor, event: Event) -> Bool {
   :mouse(mouse) = event else return false
+
+  // A dialog doesn't hold back the rest of a drag that began before it opened.
+  if state.has_dialog() {
+    state.forget_press()
+    return false
+  }
+
   match mouse.act {
     :press(:left) => state.press_at(mouse.column, mouse.row)
     :drag(:left) => state.drag_to(mouse.column, mouse.row)
-    :release(some(:left) | none) => state.drop()
+    :release(some(:left) | none) => state.release()
     :scroll_up => state.move_cursor(state.cursor.step(:up, stride_rows))
     :scroll_down => state.move_cursor(state.cursor.step(:down, stride_rows))
     else => return false

@@ -59,7 +59,7 @@ fn map(edit state: Editor) {
       draw_edition(edit frame, window, state)
     }
 
-    if state.naming is none and not state.is_showing_help {
+    if not state.has_dialog() {
       frame.cursor = (state.cursor.x - window.left, state.cursor.y - window.top)
     }
   })

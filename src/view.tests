@@ -417,7 +417,7 @@ test "after any commands, the mouse acts only from a press on the map, and not b
     window.press(commands[rng.below(commands.size)])
     to = (rng.below(30), 1 + rng.below(14))
     was = window.work()
-    if window.state.naming is not none or window.state.is_showing_help {
+    if window.state.has_dialog() {
       // The button may still be down from before the dialog opened.
       window.press("\x1b[<32;{to.0 + 1};{to.1 + 1}M\x1b[<0;{to.0 + 1};{to.1 + 1}m")
       expect window.work() == was
