@@ -87,6 +87,19 @@ test "a pinned label may cover a building, and its pointer may cross one" {
   expect picture(lay_out(drawn, drawn.editions[0]))[0].starts_with("█────────Gym█")
 }
 
+test "a pinned label gets its pointer from a corner, if an entrance is in the middle of the wall" {
+  var drawn = campus_of([building("Gym", rect(0, 3, 3, 3), doors: [(1, 3)])], rect(0, 0, 9, 6))
+  drawn.editions[0].pins[1] = campus.Pin { at: Cell { x: 0, y: 0 } }
+  expect picture(lay_out(drawn, drawn.editions[0]))[..4] == ["Gym", "│", "│", "╔▼╗"]
+}
+
+test "a pinned label gets a pointer if it's beside only a wing that the crop leaves out" {
+  var drawn = campus_of([building("Gym", rect(0, 0, 3, 4))], rect(0, 0, 12, 3))
+  drawn.places[0].footprint.push(rect(0, 3, 12, 3))
+  drawn.editions[0].pins[1] = campus.Pin { at: Cell { x: 8, y: 2 } }
+  expect lay_out(drawn, drawn.editions[0]).entries[0].label?.pointer.last() == Cell { x: 8, y: 2 }
+}
+
 test "wide and accented letters take the room that they need" {
   expect picture(sheet_of([building("図書館", rect(0, 0, 8, 3))], rect(0, 0, 8, 3)))[1]
     == "║図書館║"
