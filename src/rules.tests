@@ -3,9 +3,9 @@ import unicode
 import ./campus { Campus, Place }
 import ./changes
 import ./fixtures { Seed, Small, random_campus }
-import ./geometry { Cell, Rect, Scale, is_wall }
+import ./geometry { Cell, Direction, Rect, Scale, covers, is_wall }
 import ./layout { lay_out }
-import ./sheet { Entry }
+import ./sheet { Entry, Sheet }
 import ./text_map
 
 fn letter_of(place: Place) -> Char { Char(place.name[0]) }
@@ -163,6 +163,51 @@ test "a pointer joins a building to its own label, and runs under nothing" (
         and not page.entrances.has(cell)
         and not labels.any(other => other.box.has(cell))
     }
+  }
+}
+
+// Pinned labels and their pointers go down first, so only they and the entrances can be in the way.
+fn is_free(page: Sheet, cell: Cell) -> Bool {
+  page.frame.has(cell) and not page.entrances.has(cell) and page.entries.all(entry => {
+    if entry.pin is none { return true }
+    label = entry.label else return true
+    not label.box.has(cell) and not label.pointer.has(cell)
+  })
+}
+
+// Whether a line that goes on from this cell can end on a wall that is the place's alone.
+fn can_reach(page: Sheet, entry: Entry, from: Cell, heading: Direction, may_bend: Bool) -> Bool {
+  cell = from.step(heading)
+  if not is_free(page, cell) { return false }
+  if covers(entry.footprint, cell) {
+    return page.entries.count(other => covers(other.footprint, cell)) == 1
+  }
+
+  can_reach(page, entry, cell, heading, may_bend)
+    or (may_bend and heading.turns().any(turn => can_reach(page, entry, cell, turn, false)))
+}
+
+test "a pinned label has a pointer, unless it's by its building or no line can reach that" (
+  seed: Seed,
+  scale: Scale,
+  pin_count: Small,
+) {
+  drawn = random_campus(seed, scale, pin_count)
+  page = lay_out(drawn, drawn.editions[0])
+  for entry in page.entries {
+    label = entry.label else continue
+    if entry.pin is none or not label.pointer.is_empty() { continue }
+    var is_by_building = false, is_in_reach = false
+    label.box.each_cell(cell => {
+      for (dx, dy) in [(0, -1), (0, 1), (-2, 0), (-1, 0), (0, 0), (1, 0), (2, 0)] {
+        near = cell.moved(dx, dy)
+        if page.frame.has(near) and covers(entry.footprint, near) { is_by_building = true }
+      }
+
+      if Direction.all.any(way => can_reach(page, entry, cell, way, true)) { is_in_reach = true }
+    })
+
+    expect is_by_building or not is_in_reach
   }
 }
 
