@@ -70,7 +70,8 @@ fn Plan.add_pins(edit self, page: Sheet) {
   for index, entry in page.entries { @set(index, entry.label) }
   for index, entry in page.entries {
     box = entry.label?.box else continue
-    if entry.footprint.any(part => part.touches(box) or part.grown(2, 0).overlaps(box)) { continue }
+    shown = entry.footprint.filter_map(part => part.intersection(page.frame))
+    if shown.any(part => part.touches(box) or part.grown(2, 0).overlaps(box)) { continue }
     route = pointers.route_to(@grid, entry.footprint, box) else continue
     @set(index, Label { box, pointer: route.cells() })
   }

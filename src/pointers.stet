@@ -29,10 +29,20 @@ pub fn Route.cells(self) -> List<Cell> {
   cells
 }
 
+// A quick search tries only a few of the cells along each wall and each label.
+type Search = quick | exhaustive
+
+fn Search.positions(self, low: Int, high: Int) -> List<Int> {
+  match self {
+    :quick => samples(low, high, 5)
+    :exhaustive => List.filled_by(high - low + 1, offset => low + offset)
+  }
+}
+
 // Returns the short lines that can be drawn from a footprint over open ground and paths.
 pub fn short_routes(grid: Board, footprint: [Rect]) -> List<Route> {
   var routes = List<Route>()
-  for start in starts(grid, footprint) {
+  for start in starts(grid, footprint, :quick) {
     stems = extensions(grid, start)
     routes.extend(stems)
     for stem in stems {
@@ -54,14 +64,18 @@ pub fn short_routes(grid: Board, footprint: [Rect]) -> List<Route> {
   routes
 }
 
-// Returns the best line to a label that was pinned, however far away it is. It may cross other
-// buildings, but no label, entrance or other line.
+// Returns a line to a label that was pinned, however far away it is, if there's any. It may cross
+// other buildings, but no label, entrance or other line.
 pub fn route_to(grid: Board, footprint: [Rect], box: Rect) -> Route? {
-  routes = starts(grid, footprint).flat_map(start => aimed_at(start, box))
+  best_route(grid, footprint, box, :quick) else best_route(grid, footprint, box, :exhaustive)
+}
+
+fn best_route(grid: Board, footprint: [Rect], box: Rect, search: Search) -> Route? {
+  routes = starts(grid, footprint, search).flat_map(start => aimed_at(start, box, search))
   routes.filter_map(route => priced(grid, footprint, route)).min_by(route => route.cost)
 }
 
-fn aimed_at(start: Route, box: Rect) -> List<Route> {
+fn aimed_at(start: Route, box: Rect, search: Search) -> List<Route> {
   (wall, heading) = (start.wall, start.heading)
   nearest = box.nearest(wall)
   is_in_line = if heading.is_sideways() { nearest.y == wall.y } else { nearest.x == wall.x }
@@ -70,9 +84,9 @@ fn aimed_at(start: Route, box: Rect) -> List<Route> {
   }
 
   bends = if heading.is_sideways() {
-    samples(box.left, box.right, 5).map(x => Cell { x, y: wall.y })
+    search.positions(box.left, box.right).map(x => Cell { x, y: wall.y })
   } else {
-    samples(box.top, box.bottom).map(y => Cell { x: wall.x, y })
+    search.positions(box.top, box.bottom).map(y => Cell { x: wall.x, y })
   }
 
   bends.filter(bend => heading.leads(wall, bend)).map(bend => {
@@ -105,14 +119,14 @@ fn priced(grid: Board, footprint: [Rect], route: Route) -> Route? {
 
 // Returns lines of no length, from the places on the wall where one can start. Those near the
 // middle of a side are cheaper.
-fn starts(grid: Board, footprint: [Rect]) -> List<Route> {
+fn starts(grid: Board, footprint: [Rect], search: Search) -> List<Route> {
   var routes = List<Route>()
   for whole_part in footprint {
     part = whole_part.intersection(grid.frame) else continue
     for heading in Direction.all {
       side = part.side(heading)
-      for y in off_corners(side.top, side.bottom) {
-        for x in off_corners(side.left, side.right) {
+      for y in search.along_wall(side.top, side.bottom) {
+        for x in search.along_wall(side.left, side.right) {
           wall = Cell { x, y }
           square = grid.square(wall)
           is_usable = square.ground is :building and square.mark is :clear
@@ -129,9 +143,14 @@ fn starts(grid: Board, footprint: [Rect]) -> List<Route> {
   routes
 }
 
-// A line from a corner looks like a stray wall, so one starts there only if the side has no middle.
-fn off_corners(low: Int, high: Int) -> List<Int> {
-  if high - low >= 2 { samples(low + 1, high - 1, 5) } else { samples(low, high) }
+// A line from a corner looks like a stray wall, so a quick search starts one there only if the side
+// has no middle.
+fn Search.along_wall(self, low: Int, high: Int) -> List<Int> {
+  if self is :quick and high - low >= 2 {
+    @positions(low + 1, high - 1)
+  } else {
+    @positions(low, high)
+  }
 }
 
 // Returns the line made one cell longer, two cells longer and so on, until something stops it.
