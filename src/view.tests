@@ -136,6 +136,14 @@ test "brackets go from place to place, and f from frame to frame" {
   expect after(two + "f").screen.contains("-8,-4  The frame of Poster")
 }
 
+test "f gets to each frame, even if a card has the same crop as the poster" {
+  crops = poster + "LLcLJ\rNorth\r" + "fcLLLJJJ\rCard\rl"
+  expect after(crops).state.campus.editions[2].crop == after(crops).crop()
+
+  (keys, name) = each(("f", "Poster"), ("ff", "North"), ("fff", "Card"), ("ffff", "Poster"))
+  expect after(crops + keys).screen.contains("The frame of {name}")
+}
+
 test "undoing the edition that is on the screen goes back to the campus" {
   expect after(poster + "\tu").state.edition is none
 }
