@@ -144,6 +144,42 @@ test "f gets to each frame, even if a card has the same crop as the poster" {
   expect after(crops + keys).screen.contains("The frame of {name}")
 }
 
+// The corners are on so coarse a grid that most of these frames have one in common, or all four.
+fn frames_from(picks: [u8]) -> List<Edition> {
+  List.filled_by(picks.size, index => {
+    pick = Int(picks[index])
+    (width, height) = (1 + pick / 4 % 3 * 12, 1 + pick / 12 % 3 * 4)
+    Edition { name: "No {index}", crop: rect(pick % 2 * 12, pick / 2 % 2 * 4, width, height) }
+  })
+}
+
+test "f goes through all the frames, and a command is then about the one that it came to" (
+  picks: [u8; 4],
+  extra_presses: Small,
+) {
+  frames = frames_from(picks)
+  var window = after("Hf" + "f".repeat(extra_presses), Campus { editions: frames })
+  index = extra_presses % frames.size
+  frame = frames[index]
+  expect window.screen.contains("The frame of {frame.name}")
+  expect frame.crop.width() == 1 or window.screen.contains(" {frame.name} ╌")
+
+  var expected = copy frames
+  for (keys, changed) in [
+    ("ns\r", Edition { ..frame, name: "{frame.name}s" }),
+    ("mL\r", Edition { ..frame, name: "{frame.name}s", crop: frame.crop.moved(8, 0) }),
+    ("mH\r", Edition { ..frame, name: "{frame.name}s" }),
+  ] {
+    window.press(keys)
+    expected[index] = changed
+    expect window.state.campus.editions == expected
+  }
+
+  window.press("x")
+  _ = expected.remove(index)
+  expect window.state.campus.editions == expected
+}
+
 test "undoing the edition that is on the screen goes back to the campus" {
   expect after(poster + "\tu").state.edition is none
 }
