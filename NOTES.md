@@ -24,6 +24,7 @@
 - A pin belongs to one edition, and holds the label's top left corner to the ground. Moving the building, the crop or the scale doesn't move it.
 - A pinned label may cover a building. Unless it's right by its own, it gets a pointer if a line with one bend can reach it past the entrances, the other pinned labels and their pointers. A line doesn't start from a cell that two buildings share at that scale.
 - A pin is kept while its place is out of the crop. If it has no room when the place comes back, or in a file edited by hand, the place is reported as unplaced, with the reason.
+- Where frames meet, a command is about the one that `f` last went to, or else the newest.
 - Two editions can't have names that differ only in case or punctuation, since they would share a file. An export replaces its earlier file, and leaves those of renamed or deleted editions.
 - If someone else changes the campus file, it isn't overwritten. The screen says NOT SAVED, and whatever is still unsaved at the end is printed as JSON, with exit code 1.
 - A campus file that is damaged is refused and left as it is.

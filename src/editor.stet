@@ -41,6 +41,8 @@ pub type Editor {
   pub typed_name: Text = "",
   pub notice: Notice? = none,
   pub is_showing_help: Bool = false,
+  // The edition whose frame f last went to. It lies on top of the others.
+  raised_frame: Size? = none,
   press: Press? = none,
   past: List<Frozen<Campus>> = [],
   undone: List<Frozen<Campus>> = [],
@@ -101,6 +103,7 @@ fn Editor.commit(edit self, change: Change) {
 
 fn Editor.set_campus(edit self, take version: Frozen<Campus>) {
   @revision += 1
+  if version.editions.size != @campus.editions.size { @raised_frame = none }
   if @edition is some(index) and index >= version.editions.size { return @open_page(version, none) }
   (@page, @campus) = (page_for(version.value, @edition), version)
 
@@ -154,12 +157,21 @@ pub fn Editor.set_importance(edit self, importance: Importance) {
   if @selected_place() is some(id) { @commit(:set_importance(id, importance)) }
 }
 
+// Returns the positions of the editions, from the lowest frame to the one on top.
+pub fn Editor.stacked_frames(self) -> List<Int> {
+  List.filled_by(@campus.editions.size, index => index).sorted_by(index => index == @raised_frame)
+}
+
+fn Editor.top_frame_where(self, is_hit: fn(Rect) -> Bool) -> Size? {
+  try @stacked_frames().last_where(index => is_hit(@campus.editions[index].crop))
+}
+
 // A command is about what is drawn on top: a frame's corner, then a place, and then a frame's edge.
 pub fn Editor.frame_under_cursor(self) -> Size? {
   if @edition is not none { return none }
-  cornered = @campus.editions.find_last_where(edition => edition.crop.has_corner(@cursor))
+  cornered = @top_frame_where(crop => crop.has_corner(@cursor))
   if cornered is not none or @selected is not none { return cornered }
-  @campus.editions.find_last_where(edition => edition.crop.has_on_edge(@cursor))
+  @top_frame_where(crop => crop.has_on_edge(@cursor))
 }
 
 pub fn Editor.rename(edit self) {

@@ -74,7 +74,7 @@ pub fn Editor.select_next(edit self, step: Int) {
   (@selected, @has_jumped) = (entry.id, true)
 }
 
-// Goes to the top left corner of the next crop frame.
+// Goes to the top left corner of the next crop frame, and raises it over any other that is there.
 pub fn Editor.select_next_frame(edit self) {
   if @campus.editions.is_empty() {
     return @refuse("There are no crop frames yet. Press c to drag one.")
@@ -82,7 +82,7 @@ pub fn Editor.select_next_frame(edit self) {
 
   next = if @frame_under_cursor() is some(index) { (index + 1) % @campus.editions.size } else { 0 }
   @move_cursor(@campus.editions[next].crop.top_left())
-  @has_jumped = true
+  (@raised_frame, @has_jumped) = (next, true)
 }
 
 pub fn Editor.change_scale(edit self, edition: Size, step: Int) {

@@ -68,7 +68,8 @@ fn map(edit state: Editor) {
 fn draw_campus(edit frame: Frame, window: Rect, state: Editor) {
   var canvas = Canvas.new(window)
   canvas.paths(state.page.value)
-  for edition in state.campus.editions {
+  for index in state.stacked_frames() {
+    edition = state.campus.editions[index]
     canvas.crop_frame(edition.crop, " {edition.name} ", crop_style)
   }
 
