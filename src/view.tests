@@ -251,6 +251,12 @@ test "a label is pinned just where it's dropped, at any scale and on either side
   expect window.state.drag is none and window.state.page.entries[0].pin == dropped
 }
 
+test "a card can be made larger again after a label is pinned in its top row" {
+  drawn = campus_of([building("Gym", rect(9, 12, 21, 9))], rect(2, 2, 40, 28), 3)
+  window = after("\t]pKk\r+", drawn)
+  expect window.screen.contains("Card 1:2") and window.row(1).contains("Gym")
+}
+
 test "a place that has only a number is pinned by its whole name, from the cursor" {
   places = [
     building("Chapel", rect(5, 0, 3, 3)),
