@@ -1,7 +1,7 @@
 // The state of an editing session, and what each command does to it. It knows nothing of keys.
 part mouse, pages, pinning
 
-import ./campus { Campus, Importance, Pin, ground }
+import ./campus { Campus, Edition, Importance, Pin, ground }
 import ./changes { Change }
 import ./geometry { Cell, Rect, Scale }
 import ./layout { lay_out }
@@ -247,7 +247,10 @@ pub fn Editor.drop(edit self) {
     }
     :wing(id, anchor) => @commit(:add_wing(id, Rect.between(anchor, @cursor)))
     :path(start) => @commit(:add_path(start, @cursor))
-    :label(held) => @commit(:pin(held.edition, held.id, @pin_for(held)))
+    :label(held) => {
+      pin = pin_for(@dragged(held.box, held.grabbed), @campus.editions[held.edition])
+      @commit(:pin(held.edition, held.id, pin))
+    }
     :new_crop(anchor) => @ask_name(:new_edition(Rect.between(anchor, @cursor)))
     :moving_place(id, grabbed) =>
       @commit(:move_place(id, @cursor.x - grabbed.x, @cursor.y - grabbed.y))

@@ -26,9 +26,16 @@ pub fn Editor.rewrap_label(edit self) {
   @drag = :label(HeldLabel { ..held, box: sheet.name_box(held.name, held.box.top_left(), next) })
 }
 
-fn Editor.pin_for(self, held: HeldLabel) -> Pin {
-  box = @dragged(held.box, held.grabbed)
-  scale = @campus.editions[held.edition].scale
+// Returns the pin for a label that is dropped in this box of an edition's map.
+fn pin_for(box: Rect, edition: Edition) -> Pin {
+  claim result.at.scaled(edition.scale) == box.top_left() and result.lines == box.height()
+
+  // A label that starts on the map is pinned within the crop, so it does at every other scale too.
+  claim if sheet.is_under(box.top_left(), edition.crop.scaled(edition.scale)) {
+    sheet.is_under(result.at, edition.crop)
+  }
+
+  scale = edition.scale
   Pin { at: Cell { x: box.left * scale, y: box.top * scale }, lines: box.height() }
 }
 
