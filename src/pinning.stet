@@ -30,13 +30,16 @@ pub fn Editor.rewrap_label(edit self) {
 fn pin_for(box: Rect, edition: Edition) -> Pin {
   claim result.at.scaled(edition.scale) == box.top_left() and result.lines == box.height()
 
-  // A label that starts on the map is pinned within the crop, so it does at every other scale too.
+  // A label that starts on the map is pinned within the crop, so it starts on the map at
+  // every other scale too.
   claim if sheet.is_under(box.top_left(), edition.crop.scaled(edition.scale)) {
     sheet.is_under(result.at, edition.crop)
   }
 
+  // A cell at the map's edge may show ground on both sides of the crop's edge.
   scale = edition.scale
-  Pin { at: Cell { x: box.left * scale, y: box.top * scale }, lines: box.height() }
+  shown = Rect.at(Cell { x: box.left * scale, y: box.top * scale }, scale, scale)
+  Pin { at: shown.nearest(edition.crop.top_left()), lines: box.height() }
 }
 
 pub fn Editor.unpin(edit self, edition: Size) {
