@@ -22,6 +22,12 @@ test "an entrance can't be moved under a pin" {
   expect apply(with_door, :move_place(2, -10, -4)) fails BlockedPin { obstacle: :entrance, .. }
 }
 
+test "a pin isn't refused for the entrance of a building that isn't on the map" {
+  halls = [building("Art", rect(-4, 0, 5, 3), doors: [(0, 0)]), building("Gym", rect(20, 4, 6, 3))]
+  drawn = campus_of(halls, rect(1, 0, 30, 10), 2)
+  expect boxes(apply(drawn, pin_at(2, 1, 0))) == [rect(0, 0, 3, 1)]
+}
+
 test "a pin stays on the same ground at another scale" {
   expect boxes(apply(pinned_pair(), :set_scale(0, 2))) == [rect(0, 0, 3, 1), rect(5, 0, 3, 1)]
 }
