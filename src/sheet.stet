@@ -136,11 +136,12 @@ pub spec fn has_every_entrance(entrances: [Cell], drawn: Campus, edition: Editio
   }
 }
 
-// An entrance that wasn't drawn could be an excuse to leave a pinned label off.
+// An entrance that isn't drawn on the map could be an excuse to leave a pinned label off.
 pub spec fn has_no_other_entrance(entrances: [Cell], drawn: Campus, edition: Edition) -> Bool {
   every on_map in entrances {
     any place in drawn.places {
-      any cell in place.entrances { cell.scaled(edition.scale) == on_map }
+      is_within(place, edition.crop)
+        and any cell in place.entrances { cell.scaled(edition.scale) == on_map }
     }
   }
 }
