@@ -132,7 +132,9 @@ pub spec fn stands_for(entry: Entry, place: Place, scale: geometry.Scale) -> Boo
 
 pub spec fn has_every_entrance(entrances: [Cell], drawn: Campus, edition: Edition) -> Bool {
   every place in drawn.places {
-    every cell in place.entrances { entrances.has(cell.scaled(edition.scale)) }
+    if is_within(place, edition.crop) {
+      every cell in place.entrances { entrances.has(cell.scaled(edition.scale)) }
+    }
   }
 }
 
@@ -173,15 +175,32 @@ pub fn Sheet.new(drawn: Campus, edition: Edition) -> Sheet {
   claim keeps_each_pin(result.entries, edition)
 
   scale = edition.scale
-  within = drawn.places.filter(place => place.footprint.any(part => part.overlaps(edition.crop)))
+  within = drawn.places.filter(place => is_shown(place, edition))
   frame = edition.crop.scaled(scale)
-  entrances = drawn.places.flat_map(place => place.entrances).map(cell => cell.scaled(scale))
+  entrances = entrances_on(drawn, edition)
   bare = within.map(place => entry_for(place, edition))
   entries = List.filled_by(bare.size, index => {
     Entry { ..bare[index], label: pinned_label(index, frame, entrances, bare) }
   })
 
   Sheet { frame, paths: drawn.paths.map(run => run.scaled(scale)), entrances, entries }
+}
+
+fn is_shown(place: Place, edition: Edition) -> Bool {
+  place.footprint.any(part => part.overlaps(edition.crop))
+}
+
+fn entrances_on(drawn: Campus, edition: Edition) -> List<Cell> {
+  claim has_every_entrance(result, drawn, edition)
+  claim has_no_other_entrance(result, drawn, edition)
+
+  var entrances = List<Cell>()
+  for place in drawn.places {
+    if not is_shown(place, edition) { continue }
+    for cell in place.entrances { entrances.push(cell.scaled(edition.scale)) }
+  }
+
+  entrances
 }
 
 fn pinned_label(index: Size, frame: Rect, entrances: [Cell], entries: [Entry]) -> Label? {
