@@ -211,6 +211,11 @@ test "a held label can be wrapped" {
   expect [window.row(3), window.row(4)] == ["           Gym", "           Hall"]
 }
 
+test "a label that has just been wrapped can be dragged to the edge of the map" {
+  drawn = campus_of([building("School of Fine Art", rect(0, 0, 22, 3))], rect(0, 0, 30, 10))
+  expect after("\t]pwwJLLLL\r", drawn).state.page.entries[0].pin == rect(23, 5, 7, 3)
+}
+
 test "a label can't be pinned on an entrance or over the edge" {
   expect after(poster + "]jjd\t]pjj\r").screen
     .contains("the pinned label of Gym would run into an entrance.")
