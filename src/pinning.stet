@@ -1,8 +1,10 @@
 // Picking up a label, to pin it.
 part of editor
 
-// `box` is where the label was when the cursor was at `grabbed`.
+// `box` is where the label was when the cursor was at `grabbed`. The cursor can't leave the map, so
+// only a label that is held by one of its own cells can be dragged to every part of it.
 pub data HeldLabel { edition: Size, id: Int, name: Text, box: Rect, grabbed: Cell }
+  where box.has(grabbed)
 
 // A place that has no name on the sheet gets one at the cursor.
 pub fn Editor.pick_up_label(edit self, edition: Size) {
