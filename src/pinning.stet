@@ -25,7 +25,10 @@ pub fn Editor.rewrap_label(edit self) {
   some(:label(held)) = @drag else return
   heights = names.wrappings(held.name).map(lines => lines.size)
   next = heights.first_where(height => height > held.box.height()) else 1
-  @drag = :label(HeldLabel { ..held, box: sheet.name_box(held.name, held.box.top_left(), next) })
+  box = sheet.name_box(held.name, @dragged(held.box, held.grabbed).top_left(), next)
+  grabbed = box.nearest(@cursor)
+  @drag = :label(HeldLabel { ..held, box, grabbed })
+  @move_cursor(grabbed)
 }
 
 // Returns the pin for a label that is dropped in this box of an edition's map.
