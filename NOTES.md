@@ -2,6 +2,7 @@
 
 ## Open questions about the spec
 - **What gives way when a change collides with a pin?** A longer name, a new entrance or a moved crop can leave a pinned label no room. The change is refused, and the message names the label to unpin.
+- **Which gives way when a place comes back into a crop, and another label has been pinned on its pin's spot?** Neither. The change is refused until the label that is shown is unpinned or moved. A pin that is left off keeps its spot from other pins, too. The alternative is to let the place back, and report it as unplaced.
 - **Is a building that the crop cuts through "within" it?** Yes, if any of its cells is.
 - **Is a small card only a small crop?** No. Each edition also has a scale, so that a card can show the whole campus.
 
@@ -23,7 +24,7 @@
 - Numbers start at 1 on each edition, and skip any number that is a place's name there.
 - A pin belongs to one edition, and holds the label's top left corner to the ground. Moving the building, the crop or the scale doesn't move it.
 - A pinned label may cover a building. Unless it's right by its own, it gets a pointer if a line with one bend can reach it past the entrances, the other pinned labels and their pointers. A line doesn't start from a cell that two buildings share at that scale.
-- A pin is kept while its place is out of the crop. If it has no room when the place comes back, or in a file edited by hand, the place is reported as unplaced, with the reason.
+- A pin is kept while its place is out of the crop. If it has no room when the place comes back, or in a file edited by hand, the place is reported as unplaced, with the reason. But a place can't come back while its pin is under a pinned label that is shown.
 - Where frames meet, a command is about the one that `f` last went to, or else the newest.
 - Two editions can't have names that differ only in case or punctuation, since they would share a file. An export replaces its earlier file, and leaves those of renamed or deleted editions.
 - If someone else changes the campus file, it isn't overwritten. The screen says NOT SAVED, and whatever is still unsaved at the end is printed as JSON, with exit code 1.

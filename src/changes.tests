@@ -40,6 +40,14 @@ test "a pin waits while its place is out of the crop, and is reported if it can'
   expect boxes(apply(without_art, :set_crop(0, rect(2, 0, 28, 10)))) == [none, rect(10, 0, 3, 1)]
 }
 
+test "a place can't come back into the crop while its pin is under one that is shown" {
+  without_gym = apply(pinned_pair(), :set_crop(0, rect(0, 0, 18, 10)))
+  taken = apply(without_gym, pin_at(1, 11, 0))
+  widen: Change = :set_crop(0, rect(0, 0, 30, 10))
+  expect apply(taken, widen) fails BlockedPin { place: "Art", obstacle: :other_pin("Gym"), .. }
+  expect boxes(apply(apply(taken, :unpin(0, 1)), widen))[1] == rect(10, 0, 3, 1)
+}
+
 test "a new place doesn't inherit the pin of a deleted one" {
   replaced = apply(apply(pinned_pair(), :remove_place(1)), :add_place("Pool", rect(0, 4, 6, 3)))
   expect replaced.places[1].id == 1 and replaced.editions[0].pins.keys() == [2]
