@@ -45,13 +45,14 @@ The mouse also drags buildings, labels, frames and their corners. In an edition'
 These hold for every campus, whenever the layout or the command finishes. That it does finish, without a panic, is only tested.
 
 **Layouts**
-- An edition's frame is its crop at its scale, and its buildings and entrances are the campus's at that scale.
+- An edition's frame is its crop at its scale, and it has the buildings in that crop at that scale, with their entrances and no others.
 - Each place with a cell in the crop is on that edition's list exactly once, and no other place is. It has one label, which is its whole name or a number, or else it's unplaced.
 - The key has one item for each numbered place, with its number and its name, and the unplaced list has one row for each place with no label. Setting them out under the map is only tested.
-- A pinned place's label is its name, starts at its pin, and has a box that is large enough. It's left off exactly when that box would cross the crop's edge, an entrance or another pin.
+- A pinned place's label is its name, starts at its pin, and has a box that is large enough. It's left off exactly when that box would cross the crop's edge, an entrance or another pin, even one that is itself left off. That the box is no larger than the name needs is only tested.
 
 **Changes**
 - A pin comes, goes or moves only when that label is pinned or unpinned on that edition, or its place or its edition is deleted. Deleting an edition changes nothing else.
+- The pin that is worked out for a label dropped on the map is at that cell, and on ground within the crop.
 - No change hides a pinned label, on any edition, while it's still pinned and its place is in the crop.
 - No change loses or alters a place, a path or an edition's name, crop or scale, other than the one that it's about.
 - No change makes a campus that fails the validation that a file gets when it's opened. No two places have one id, and no two editions' names have the same form in a file's name.
@@ -73,7 +74,8 @@ No two labels share a cell or a number, none covers an entrance or crosses the c
 - That a label's lines are drawn within its box, and that the title, the paths, the key and the unplaced list are written out in full. Tests read all four of the spec's rules back from the exported text of generated campuses.
 - That the screen matches the export, wherever it's scrolled to, and the names of the exported files.
 - That the search finds good positions, and follows NOTES.md on importance, numbers and other buildings. It's greedy, so a crowded map may number a place, or leave it unplaced, where a better arrangement exists.
-- Pointer lines, keys, the mouse, what each change does to the thing that it's about, and which drawings and names are valid.
+- Pointer lines, and that a pinned label gets one wherever a line can reach it.
+- Keys, the mouse, what each change does to the thing that it's about, and which drawings and names are valid.
 - That a campus comes back whole from its file, and saving under simulated crashes, power cuts, full disks and a second window.
 - Size: a campus of 2,000 buildings goes through the built program. A change to it takes under a second, which the test prints but doesn't enforce.
 
