@@ -1,13 +1,8 @@
 # Notes
 
 ## Open questions about the spec
-- **What gives way when a change collides with a pin?** A longer name, a new entrance or a moved crop can leave a pinned label no room. The change is refused, and the message names the label to unpin.
-- **Which gives way when a place comes back into a crop, and another label has been pinned on its pin's spot?** Neither. The change is refused until the label that is shown is unpinned or moved. A pin that is left off keeps its spot from other pins, too. The alternative is to let the place back, and report it as unplaced.
-- **Is a building that the crop cuts through "within" it?** Yes, if any of its cells is.
-- **Is a small card only a small crop?** No. Each edition also has a scale, so that a card can show the whole campus.
 - **Where should work go that can't be saved?** It's printed at the end, and the screen says NOT SAVED until then. If the terminal's window is closed instead, that work is lost. The alternative is a rescue file in the export folder.
-- **May one campus's export replace another's?** Yes, without a warning, if their files have one name: 2027/campus.json and 2028/campus.json both export to maps/campus-poster.txt, unless `--out` differs. The alternative is to export beside the campus file.
-- **How far apart must labels be?** One space, or the next row, if there's no better spot. So a crowded card can read "Old Main Observatory", and the "1" of a wrapped "Lot 1" can look like a key's number. More room would mean fewer names on a card.
+- **How far apart must labels be?** One space, or the next row, if there's no better spot. So a crowded card can read "Old Main Observatory". More room would mean fewer names on a card.
 - **Should `x` on a label, on the campus page, delete the path under it?** It does, though the status line names the label's place. The alternative is to refuse, and then a short path under a label couldn't be deleted.
 
 ## Rules that must always hold
@@ -22,16 +17,19 @@
 - The ground runs from -1200 to 1199 each way, and a new campus starts at 0,0.
 - Two buildings can't overlap, a building's parts have to touch, and an entrance has to be on a wall.
 - A place's name can be of any length, and two places can share one. A name with a character that can't be drawn is refused.
-- Major places are labeled first, then normal ones, then minor ones. A name is wrapped to at most three lines, and never shortened.
+- A building is within a crop if any of its cells is. Each edition has a scale as well as a crop, so that a card can show the whole campus.
+- Major places are labeled first, then normal ones, then minor ones. A name is wrapped to at most three lines, and never shortened. It may break at any space, even one before a number, as in "Lot 1".
 - A label that isn't pinned covers no other building, but may cover a path. A number may cover its own building's wall.
 - A name gives way to a number if that keeps a neighbor on the map, but a major place gives way only to another major one.
 - Numbers start at 1 on each edition, and skip any number that is a place's name there.
 - A pin belongs to one edition, and holds the label's top left corner to the ground. Moving the building, the crop or the scale doesn't move it.
 - A pinned label may cover a building. Unless it's right by its own, it gets a pointer if a line with one bend can reach it past the entrances, the other pinned labels and their pointers. A line doesn't start from a cell that two buildings share at that scale.
-- A pin is kept while its place is out of the crop. If it has no room when the place comes back, or in a file edited by hand, the place is reported as unplaced, with the reason. But a place can't come back while its pin is under a pinned label that is shown.
+- A pin is kept while its place is out of the crop. If it has no room when the place comes back, or in a file edited by hand, the place is reported as unplaced, with the reason. A pin that is left off still keeps its spot from other pins.
+- A change that would hide a pinned label is refused, and the message names that label. So a place can't come back into a crop while its pin is under a pinned label that is shown.
 - A drag of the mouse does nothing unless it began on the map, and nothing while a dialog is open.
 - Where frames meet, a command is about the one that `f` last went to, or else the newest.
 - Two editions can't have names that differ only in case or punctuation, since they would share a file. An export stops, and says so, at an edition whose name is too long for a file's (about 240 bytes). An export replaces its earlier file, and leaves those of renamed or deleted editions.
+- Campus files of one name in different folders share their exports' names, so one's export replaces the other's without a warning.
 - If someone else changes the campus file, it isn't overwritten. The screen says NOT SAVED, and whatever is still unsaved at the end is printed as JSON, with exit code 1.
 - A campus file that is damaged is refused and left as it is.
 - Undo goes back to the start of the session, and no further.

@@ -28,7 +28,9 @@ A full-screen terminal program. Draw a campus, drag a crop frame for each editio
     cp examples/campus.json 2027.json
     tmp/main 2027.json
 
-Press Tab twice for the visitor card, `-` to shrink it, and `e` to export. That writes the map above to maps/2027-visitor-card.txt, and the poster beside it. `--out FOLDER` exports somewhere else. Name a file that doesn't exist to start an empty campus. Changes are saved as you make them.
+Press Tab twice for the visitor card, `-` to shrink it, and `e` to export. That writes the map above to maps/2027-visitor-card.txt, and the poster beside it. Name a file that doesn't exist to start an empty campus. Changes are saved as you make them.
+
+`--out FOLDER` exports somewhere else. Campus files of one name in different folders share their exports' names: 2027/campus.json and 2028/campus.json both write maps/campus-poster.txt. Give each its own `--out` to keep them apart.
 
 `?` lists the keys. To draw something, press its key, move the cursor, and press Enter, or Esc to cancel.
 
