@@ -3,6 +3,8 @@ import random
 import ./campus { Campus, Edition, Importance, Pin, Place }
 import ./geometry { Cell, Rect, Scale }
 
+pub const example_file: [u8] = embed "../examples/campus.json"
+
 pub fn rect(x: Int, y: Int, width: Int, height: Int) -> Rect {
   Rect.at(Cell { x, y }, width, height)
 }

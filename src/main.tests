@@ -3,8 +3,9 @@ import sim
 import extra/tui
 import server/scenarios {
   HostProcess, becomes_true, power_loss, read_file, run_command, set_disk_fault, start_command,
-  wait, write_file,
+  main_host, wait, write_file,
 }
+import ./fixtures { example_file }
 
 fn screen(app: HostProcess) -> Text {
   var pane = tui.Pane.new(80, 24, 0)
@@ -24,8 +25,8 @@ fn open_editor() -> HostProcess {
   app
 }
 
-fn saved_names() -> List<Text> {
-  text = read_file("campus.json") else return []
+fn saved_names(file: Str = "campus.json") -> List<Text> {
+  text = read_file(file) else return []
   json.decode<campus.Campus>(text).places.map(place => place.name)
 }
 
@@ -93,6 +94,77 @@ test "of two windows that change one file at once, one saves and the other says 
     expect saved_names() == [if lost_name == "Art" { "Gym" } else { "Art" }]
   })
 }
+
+fn rename(app: HostProcess, name: Str, new_name: Str) {
+  while not screen(app).contains("  {name} (") {
+    app.type_text("]")
+    wait(10ms)
+  }
+
+  press(app, "n\x15{new_name}\r", "  {new_name} (")
+}
+
+// Opens the example in two windows, renames a building in each, and returns the one that can't
+// save.
+fn second_window(options: Str = "") -> HostProcess {
+  write_file("2027.json", example_file)
+  first = start_command("2027.json", has_terminal: true)
+  second = start_command("2027.json{options}", has_terminal: true)
+  press(first, "", "Campus")
+  press(second, "", "Campus")
+  rename(first, "Gym", "Arena")
+  wait(1s)
+  rename(second, "Chapel", "Hall")
+  press(second, "", "NOT SAVED")
+  second
+}
+
+fn has_names(file: Str, names: [Str]) -> Bool { names.all(name => saved_names(file).has(name)) }
+
+fn files_in_maps() -> List<Text> {
+  paths = main_host().edit_disk(disk => disk.files.keys())
+  paths.filter_map(path => "{try path.strip_prefix("maps/")}").sorted()
+}
+
+test "work that can't be saved is in a rescue file, even if the terminal is closed at once"
+    with scenarios {
+  is_name_taken = each(false, true)
+  rescue = if is_name_taken { "2027-unsaved-2.json" } else { "2027-unsaved.json" }
+  scenarios.run(main, autostart: false, () => {
+    if is_name_taken { write_file("maps/2027-unsaved.json", "last week's work") }
+    app = second_window()
+    expect screen(app).lines().any(line => line.starts_with("NOT SAVED") and line.contains(rescue))
+    rename(app, "Bookstore", "Shop")
+    app.signal(:hup)
+    expect app.wait_for_exit(6s) is not none
+
+    expect has_names("2027.json", ["Arena", "Chapel", "Bookstore"])
+    expect has_names("maps/{rescue}", ["Gym", "Hall", "Shop"])
+    if is_name_taken {
+      expect read_file("maps/2027-unsaved.json") == "last week's work"
+      expect files_in_maps() == [rescue, "2027-unsaved.json"]
+    } else {
+      expect files_in_maps() == [rescue]
+    }
+
+    press(start_command("maps/{rescue}", has_terminal: true), "", "Old Main")
+  })
+}
+
+test "if no rescue file can be written either, it says so, and prints the campus" with scenarios {
+  scenarios.run(main, autostart: false, () => {
+    write_file("plain", "This is a file, and not a folder.")
+    app = second_window(" --out plain")
+    press(app, "", "someone else. No rescue file could be written")
+    app.type_text("q")
+    expect app.wait_for_exit(2s) == 1 and app.stdout().contains(`"name":"Hall"`)
+    expect last_words(app) == "{cannot_save}the file was changed by someone else"
+  })
+}
+
+const cannot_save = "campus-map: can't save the campus, so it's printed above: "
+
+fn last_words(app: HostProcess) -> Text { "{app.stderr().trim()}" }
 
 test "a full disk is reported, and the save is tried again" with scenarios {
   scenarios.run(main, autostart: false, () => {
