@@ -1,9 +1,10 @@
 // These tests run the real main on a simulated machine, with a terminal and a disk.
+import file_details
 import sim
 import extra/tui
 import server/scenarios {
   HostProcess, becomes_true, power_loss, read_file, run_command, set_disk_fault, start_command,
-  main_host, wait, write_file,
+  main_host, remove_file, wait, write_file,
 }
 import ./fixtures { example_file }
 
@@ -165,6 +166,75 @@ test "if no rescue file can be written either, it says so, and prints the campus
 const cannot_save = "campus-map: can't save the campus, so it's printed above: "
 
 fn last_words(app: HostProcess) -> Text { "{app.stderr().trim()}" }
+
+type SharedFile = campus | first_rescue | second_rescue
+
+table SharedFile.path(self) -> Str {
+  :campus        => "campus.json"
+  :first_rescue  => "maps/campus-unsaved.json"
+  :second_rescue => "maps/campus-unsaved-2.json"
+}
+
+// What can happen to a campus that is open in two windows.
+type Step =
+  | draw(in_first: Bool)
+  | someone_writes(SharedFile)
+  | someone_deletes(SharedFile)
+  | someone_protects(SharedFile)
+  | draw_on_full_disk(in_first: Bool)
+
+// Draws one more building, and adds its name to those of the window.
+fn draw(app: HostProcess, edit names: List<Text>, name: Str) {
+  press(app, "Lb\r{name}\r", "  {name} (")
+  names.push(name)
+}
+
+fn is_in_some_file(names: [Text]) -> Bool {
+  files = files_in_maps().map(name => "maps/{name}") + ["campus.json"]
+  files.any(file => file.ends_with(".json") and saved_names(file) == names)
+}
+
+test "whatever happens to the files, no window's work is lost and nobody's file is replaced" (
+  steps: [Step?; 8],
+) with scenarios {
+  scenarios.run(main, autostart: false, () => {
+    apps = [open_editor(), open_editor()]
+    var work = [List<Text>(), List<Text>()], theirs = Map<Text, Text>()
+    for index, step in steps {
+      match step else continue {
+        :draw(in_first) | :draw_on_full_disk(in_first) => {
+          window = if in_first { 0 } else { 1 }
+          if step is some(:draw_on_full_disk(_)) { set_disk_fault(:full, optional: true) }
+          draw(apps[window], edit work[window], "Hall {index}")
+          wait(400ms)
+          set_disk_fault(:ok)
+          wait(400ms)
+          expect is_in_some_file(work[window])
+        }
+        :someone_writes(file) => {
+          theirs[file.path()] = "\{}" + " ".repeat(index)
+          write_file(file.path(), "\{}" + " ".repeat(index))
+        }
+        :someone_deletes(file) => {
+          _ = theirs.swap_remove(file.path())
+          remove_file(file.path())
+        }
+        :someone_protects(file) => if read_file(file.path()) is not none {
+          main_host().run_function(() => file_details.chmod(system.any_path(file.path()), 0o444))
+        }
+      }
+    }
+
+    for window, app in apps {
+      draw(app, edit work[window], "Last {window}")
+      app.signal(:hup)
+    }
+
+    expect apps.all(app => app.wait_for_exit(6s) is not none)
+    expect work.all(names => is_in_some_file(names))
+    expect theirs.all((path, text) => read_file(path) == text)
+  })
+}
 
 test "a full disk is reported, and the save is tried again" with scenarios {
   scenarios.run(main, autostart: false, () => {
