@@ -1,7 +1,6 @@
 # Notes
 
 ## Open questions about the spec
-- **Where should work go that can't be saved?** It's printed at the end, and the screen says NOT SAVED until then. If the terminal's window is closed instead, that work is lost. The alternative is a rescue file in the export folder.
 - **How far apart must labels be?** One space, or the next row, if there's no better spot. So a crowded card can read "Old Main Observatory". More room would mean fewer names on a card.
 - **Should `x` on a label, on the campus page, delete the path under it?** It does, though the status line names the label's place. The alternative is to refuse, and then a short path under a label couldn't be deleted.
 
@@ -12,6 +11,7 @@
 4. Every place within a crop is named on the map, numbered in its key or reported as unplaced, exactly once.
 5. The exported map is the one that I saw on the screen.
 6. My drawing isn't lost: a slip can be undone, and a crash or a second window doesn't spoil the file.
+7. While either the campus file or a rescue file can be written, closing the terminal loses none of my work, and nobody else's file is replaced.
 
 ## Other rules
 - The ground runs from -1200 to 1199 each way, and a new campus starts at 0,0.
@@ -30,6 +30,8 @@
 - Where frames meet, a command is about the one that `f` last went to, or else the newest.
 - Two editions can't have names that differ only in case or punctuation, since they would share a file. An export stops, and says so, at an edition whose name is too long for a file's (about 240 bytes). An export replaces its earlier file, and leaves those of renamed or deleted editions.
 - Campus files of one name in different folders share their exports' names, so one's export replaces the other's without a warning.
-- If someone else changes the campus file, it isn't overwritten. The screen says NOT SAVED, and whatever is still unsaved at the end is printed as JSON, with exit code 1.
+- If someone else changes the campus file, it isn't overwritten.
+- While the campus file can't be saved, for any reason, each save goes to a rescue file instead. The NOT SAVED line names that file, or says that none could be written. Whatever is still unsaved at the end is printed as JSON, with exit code 1, and the message names the rescue file if it's up to date.
+- A run keeps to one rescue file, and writes it again if it's deleted. If someone else changes it, protects it or puts something in its place, the run goes on in the first free name. Once saves work again, the rescue file is left as it was. A run whose saves all work writes none.
 - A campus file that is damaged is refused and left as it is.
 - Undo goes back to the start of the session, and no further.

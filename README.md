@@ -32,6 +32,8 @@ Press Tab twice for the visitor card, `-` to shrink it, and `e` to export. That 
 
 `--out FOLDER` exports somewhere else. Campus files of one name in different folders share their exports' names: 2027/campus.json and 2028/campus.json both write maps/campus-poster.txt. Give each its own `--out` to keep them apart.
 
+If the campus can't be saved, as when another window has changed its file, the screen says NOT SAVED, and your work is kept in a rescue file in the export folder. For 2027.json that is 2027-unsaved.json, or if that name is taken, the first free one of 2027-unsaved-2.json, 2027-unsaved-3.json and so on. Open it like any other campus. The program never deletes it.
+
 `?` lists the keys. To draw something, press its key, move the cursor, and press Enter, or Esc to cancel.
 
 | Where | Keys |
@@ -65,7 +67,8 @@ These don't say that a change is accepted, or that a key makes the change that y
 **The screen and the files**
 - The page that the editor holds is always the layout of the current campus. An export that finishes has saved, for each edition, the text of that same layout. Turning a layout into the screen and into text is only tested.
 - Every change, undo and redo advances the count that saving watches. A save is of the current campus, and if it fails, the campus stays marked as unsaved, with the reason.
-- Only opening, saving and exporting touch a file, and the campus is saved only by an update that replaces it whole. What is in the file, and when it's written, are only tested.
+- A save tries to put that same campus in a rescue file exactly when the campus file couldn't be saved, and the work is marked as rescued exactly when that succeeded.
+- Only opening, saving, rescuing and exporting touch a file. The campus file and a rescue file are written only by an update that replaces them whole. What is in them, and when they're written, are only tested.
 
 ## What's checked at run time
 
@@ -79,6 +82,7 @@ No two labels share a cell or a number, none covers an entrance or crosses the c
 - Pointer lines, and that a pinned label gets one wherever a line can reach it.
 - Keys, the mouse, what each change does to the thing that it's about, and which drawings and names are valid.
 - That a campus comes back whole from its file, and saving under simulated crashes, power cuts, full disks and a second window.
+- A rescue file's name, that it replaces nobody's file, and that closing the terminal loses no work. Tests run two windows while others write, delete and protect their files.
 - Size: a campus of 2,000 buildings goes through the built program. A change to it takes under a second, which the test prints but doesn't enforce.
 
 ## Where things are

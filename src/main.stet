@@ -14,12 +14,17 @@ import ./session { Session }
 import ./storage
 
 // Nothing else touches a file, so these functions' claims cover all that is written.
-claim never uses files except [storage.open, storage.CampusFile.save, exports.export_all]
+claim never uses files except [
+  storage.open,
+  storage.CampusFile.save,
+  storage.RescueFile.save,
+  exports.export_all,
+]
 
 // Draws a campus, and labels its maps. Changes are saved in FILE as they're made.
 data Options {
   file: cli.File,
-  out: cli.File?,  // export the maps to this folder, and not to ./maps
+  out: cli.File?,  // put the maps, and any rescue file, here and not in ./maps
 }
 
 Options is cli.Cli { file as "FILE", out as "--out FOLDER" }
@@ -71,7 +76,8 @@ fn main() -> u8 {
   if work.has_unsaved_changes() { work.save() }
   if work.save_problem is some(problem) {
     Console.print(json.encode(work.state.campus.value))
-    return report("can't save the campus, so it's printed above: {problem}")
+    why = if problem.rescue is :kept(_, _) { problem.message() } else { problem.reason }
+    return report("can't save the campus, so it's printed above: {why}")
   }
 
   exit_code

@@ -163,6 +163,60 @@ test "if no rescue file can be written either, it says so, and prints the campus
   })
 }
 
+test "the last message names the rescue file only if that is up to date" with scenarios {
+  (fills_up, goes_on) = (each(false, true), each(false, true))
+  scenarios.run(main, autostart: false, () => {
+    app = second_window(" --out print")
+    if fills_up { set_disk_fault(:full, optional: true) }
+    if goes_on { rename(app, "Bookstore", "Shop") }
+    app.type_text("q")
+    expect app.wait_for_exit(2s) == 1 and app.stdout().contains(`"name":"Hall"`)
+
+    is_up_to_date = not (fills_up and goes_on)
+    rescued = if is_up_to_date { ". Rescued as 2027-unsaved.json in print." } else { "" }
+    expect last_words(app) == "{cannot_save}the file was changed by someone else{rescued}"
+    expect saved_names("print/2027-unsaved.json").has("Shop") == (goes_on and not fills_up)
+  })
+}
+
+test "a rescue file that is changed in another window is left to that one" with scenarios {
+  scenarios.run(main, autostart: false, () => {
+    app = second_window()
+    other = start_command("maps/2027-unsaved.json", has_terminal: true)
+    press(other, "", "Campus")
+    rename(other, "Hall", "Temple")
+    press(app, "", "Rescued as 2027-unsaved-2.json")
+    power_loss()
+    expect has_names("maps/2027-unsaved.json", ["Temple"])
+    expect has_names("maps/2027-unsaved-2.json", ["Hall"])
+  })
+}
+
+test "a rescue file is left as it is once saves work again" with scenarios {
+  scenarios.run(main, autostart: false, () => {
+    app = open_editor()
+    write_file("campus.json", "someone else's")
+    press(app, gym, "Rescued as campus-unsaved.json")
+    remove_file("campus.json")
+    app.type_text("nnasium\rq")
+    expect app.wait_for_exit(2s) == 0 and saved_names() == ["Gymnasium"]
+    expect saved_names("maps/campus-unsaved.json") == ["Gym"]
+  })
+}
+
+test "a run whose saves work writes no rescue file, even if it's closed during one" with scenarios {
+  delay = Duration.from_ms(each(0..10) * 100)
+  scenarios.run(main, autostart: false, () => {
+    app = open_editor()
+    set_disk_fault(:slow(300ms))
+    press(app, gym, "║  Gym  ║")
+    wait(delay)
+    app.signal(:hup)
+    expect app.wait_for_exit(6s) is not none and saved_names() == ["Gym"]
+    expect not main_host().edit_disk(disk => disk.is_folder("maps"))
+  })
+}
+
 const cannot_save = "campus-map: can't save the campus, so it's printed above: "
 
 fn last_words(app: HostProcess) -> Text { "{app.stderr().trim()}" }

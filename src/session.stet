@@ -4,30 +4,44 @@ import extra/term_ui as ui
 import extra/tui { Style }
 import ./editor { Editor }
 import ./exports { Destination }
-import ./storage { CampusFile }
+import ./storage { CampusFile, RescueFile }
 import ./view
 
 const save_delay = 250ms
 
+// Why the campus file can't be saved, and what became of the work.
+pub data SaveProblem { reason: Text, rescue: Rescue }
+
+pub type Rescue = kept(file_name: Text, folder: Text) | failed(reason: Text)
+
+pub fn SaveProblem.message(self) -> Text {
+  match @rescue {
+    :kept(file_name, folder) => "{@reason}. Rescued as {file_name} in {folder}."
+    :failed(reason) => "{@reason}. No rescue file could be written ({reason})."
+  }
+}
+
 pub type Session {
   pub readonly state: Editor,
   file: CampusFile,
+  rescue_file: RescueFile,
   destination: Destination,
   saved_revision: Int = 0,
   // Why the last save failed, until one succeeds.
-  pub readonly save_problem: Text? = none,
+  pub readonly save_problem: SaveProblem? = none,
 }
 
 pub fn Session.open(path: Path, take destination: Destination) -> Session {
   (file, drawn) = storage.open(path)
-  Session { state: Editor.new(drawn), file, destination }
+  rescue_file = RescueFile.new(destination.folder, destination.prefix)
+  Session { state: Editor.new(drawn), file, rescue_file, destination }
 }
 
 pub fn Session.show(edit self) {
   if @state.drag is none and @state.naming is none and ui.is_pressed(:char('e')) { @export() }
   view.show(edit @state)
   if @save_problem is some(problem) {
-    ui.text("NOT SAVED: {problem}", style: Style { color: :red, reverse: true })
+    ui.text("NOT SAVED: {problem.message()}", style: Style { color: :red, reverse: true })
   }
 
   if @has_unsaved_changes() and ui.every("save", save_delay) { @save() }
@@ -44,16 +58,32 @@ pub fn Session.save(edit self) {
     @save_problem is not none and @saved_revision == old @saved_revision
   }
 
+  // The same campus goes to the rescue file, just when its own file can't be saved.
+  claim before storage.RescueFile.save(_, drawn) {
+    storage.CampusFile.save failed and identical(drawn, old @state.campus.value)
+  }
+
+  claim storage.CampusFile.save returned _ or storage.RescueFile.save called
+
+  // The user is told of a rescue file just when this campus went into it.
+  claim (@save_problem?.rescue is some(:kept(_, _))) == storage.RescueFile.save returned _
+
   @file.save(@state.campus.value) catch failure {
-    @save_problem = match failure {
+    reason = match failure {
       storage.ChangedElsewhere(_) => "the file was changed by someone else"
       io.Error(error) => "{error.unquoted()}"
     }
 
+    @save_problem = SaveProblem { reason, rescue: @rescue() }
     return
   }
 
   (@saved_revision, @save_problem) = (@state.revision, none)
+}
+
+fn Session.rescue(edit self) -> Rescue {
+  file_name = @rescue_file.save(@state.campus.value) catch e { return :failed(e.unquoted()) }
+  :kept(file_name, @destination.folder.display())
 }
 
 fn Session.export(edit self) {

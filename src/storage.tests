@@ -1,3 +1,5 @@
+import file_details
+import sim
 import system { FakeDisk }
 import ./campus { Edition, Pin }
 import ./fixtures { Seed, Small, building, campus_of, random_campus, rect }
@@ -59,4 +61,56 @@ test "after a save that may have failed, the next one isn't taken for someone el
 test "a file that can't be read isn't taken for an empty campus" {
   io.make_folders(path)
   expect open(path) fails io.Error { .. }
+}
+
+test "a rescue file takes the first name that nothing has, and then keeps it" {
+  io.make_folders("maps/2027-unsaved.json")
+  io.save("maps/2027-unsaved-2.json", "")
+  file_details.make_symlink("nowhere", "maps/2027-unsaved-3.json")
+  io.save("maps/2027-unsaved-5.json", "")
+  var rescue = RescueFile.new("maps", "2027")
+  expect rescue.save(campus_with("Art")) == "2027-unsaved-4.json"
+
+  io.remove("maps/2027-unsaved-2.json")
+  expect rescue.save(campus_with("Gym")) == "2027-unsaved-4.json"
+  expect open("maps/2027-unsaved-4.json").1 == campus_with("Gym")
+}
+
+test "a rescue file comes back if it's deleted, and not over what takes its place" {
+  var rescue = RescueFile.new("maps", "2027")
+  _ = rescue.save(campus_with("Art"))
+  io.remove_tree("maps")
+  expect rescue.save(campus_with("Art")) == "2027-unsaved.json"
+  expect open("maps/2027-unsaved.json").1 == campus_with("Art")
+
+  io.remove("maps/2027-unsaved.json")
+  if each(false, true) {
+    io.make_folders("maps/2027-unsaved.json")
+  } else {
+    file_details.make_symlink("nowhere", "maps/2027-unsaved.json")
+  }
+
+  expect rescue.save(campus_with("Art")) == "2027-unsaved-2.json"
+}
+
+test "a run has one rescue file, however many tries fail" {
+  var rescue = RescueFile.new("maps", "2027")
+  simulate(
+    () => for name in ["Art", "Gym"] {
+      _ = rescue.save(campus_with(name)) catch _ {}
+    }
+  )
+  expect rescue.save(campus_with("Art")) == "2027-unsaved.json"
+
+  Disk.restart(Sim.below(9))
+  expect open("maps/2027-unsaved.json").1 == campus_with("Art")
+}
+
+test "a run goes back to its rescue file when the folder can be written again" {
+  var rescue = RescueFile.new("maps", "2027")
+  _ = rescue.save(campus_with("Art"))
+  file_details.chmod("maps", 0o555)
+  expect rescue.save(campus_with("Gym")) fails io.Error { reason: :denied, .. }
+  file_details.chmod("maps", 0o755)
+  expect rescue.save(campus_with("Gym")) == "2027-unsaved.json"
 }
