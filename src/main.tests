@@ -217,6 +217,22 @@ test "a run whose saves work writes no rescue file, even if it's closed during o
   })
 }
 
+test "work is rescued if another window has stopped in the middle of a save" with scenarios {
+  scenarios.run(main, autostart: false, () => {
+    (stopped, app) = (open_editor(), open_editor())
+    set_disk_fault(:slow(1s))
+    press(stopped, "bLJ\rArt\r", "║  Art  ║")
+    wait(500ms)
+    stopped.signal(:stop)
+    set_disk_fault(:ok)
+
+    press(app, gym, "║  Gym  ║")
+    app.signal(:hup)
+    expect app.wait_for_exit(6s) is not none
+    expect saved_names("maps/campus-unsaved.json") == ["Gym"]
+  })
+}
+
 const cannot_save = "campus-map: can't save the campus, so it's printed above: "
 
 fn last_words(app: HostProcess) -> Text { "{app.stderr().trim()}" }
