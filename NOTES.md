@@ -30,7 +30,7 @@
 - Where frames meet, a command is about the one that `f` last went to, or else the newest.
 - Two editions can't have names that differ only in case or punctuation, since they would share a file. An export stops, and says so, at an edition whose name is too long for a file's (about 240 bytes). An export replaces its earlier file, and leaves those of renamed or deleted editions.
 - Campus files of one name in different folders share their exports' names, so one's export replaces the other's without a warning.
-- If someone else changes the campus file, it isn't overwritten.
+- If someone else changes the campus file, it isn't overwritten. A save that has waited a second for another window's counts as failed, and is tried again.
 - While the campus file can't be saved, for any reason, each save goes to a rescue file instead. The NOT SAVED line names that file, or says that none could be written. Whatever is still unsaved at the end is printed as JSON, with exit code 1, and the message names the rescue file if it's up to date.
 - A run keeps to one rescue file, and writes it again if it's deleted. If someone else changes it, protects it or puts something in its place, the run goes on in the first free name. Once saves work again, the rescue file is left as it was. A run whose saves all work writes none.
 - A campus file that is damaged is refused and left as it is.

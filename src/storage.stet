@@ -3,6 +3,9 @@ import io
 import json
 import ./campus { Campus }
 
+// A window that has stopped in the middle of a save keeps its turn, and mustn't hold up a rescue.
+const max_wait_for_turn = 1s
+
 pub type CampusFile {
   path: Path,
   // What this program last read or wrote, or none if there was no file.
@@ -39,7 +42,7 @@ pub fn CampusFile.save(edit self, drawn: Campus) {
 }
 
 fn CampusFile.write(edit self, bytes: [u8]) {
-  io.update(@path, found => {
+  io.update(@path, wait: max_wait_for_turn, found => {
     if found is some(contents) and not @is_ours(contents) { fail ChangedElsewhere {} }
     copy bytes
   }) catch io.Error(error) {
