@@ -1,10 +1,13 @@
+import json
 import unicode
 import extra/tui
-import ./campus { Place }
+import ./campus { Campus, Place }
 import ./drawing
-import ./fixtures { building, campus_of, rect }
+import ./fixtures { building, campus_of, example_file, rect }
 import ./geometry { Cell, Rect, Scale }
+import ./changes
 import ./names
+import ./text_map
 
 fn sheet_of(take places: List<Place>, crop: Rect, scale: Scale = 1) -> Sheet {
   drawn = campus_of(places, crop, scale)
@@ -145,6 +148,42 @@ test "a name gives way to a number to keep its neighbor on the map, unless it's 
 
   majors = [Place { ..kiosk, importance: :major }, building("Arts", rect(6, 0, 4, 1), :major)]
   expect sheet_of(majors, rect(0, 0, 10, 1)).key() == [(1, "Kiosk"), (2, "Arts")]
+}
+
+// Art and Gym have room for their names only in the top row. Each pin is an id and a column there.
+fn art_and_gym(pins: [(Int, Int)]) -> Sheet {
+  places = [building("Art", rect(1, 1, 3, 2), :major), building("Gym", rect(5, 1, 3, 2))]
+  var drawn = campus_of(places, rect(1, 0, 7, 3))
+  for (id, x) in pins {
+    drawn = changes.apply(drawn, :pin(0, id, campus.Pin { at: Cell { x, y: 0 } }))
+  }
+
+  lay_out(drawn, drawn.editions[0])
+}
+
+test "a number is better than a name that is one space from another" {
+  page = art_and_gym([])
+  expect picture(page)[0] == "Art  1" and page.key() == [(1, "Gym")]
+}
+
+test "a label keeps its distance from a pinned one, but two pinned ones can be close" {
+  page = art_and_gym([(2, 5)])
+  expect picture(page)[0] == " 1  Gym" and page.key() == [(1, "Art")]
+  expect picture(art_and_gym([(1, 1), (2, 5)]))[0] == "Art Gym"
+  expect picture(art_and_gym([(2, 5), (1, 2)]))[0] == " ArtGym"
+}
+
+test "the example's smallest card keeps two names apart, and its larger maps name every place" {
+  drawn = json.decode<Campus>(example_file)
+  for edition in drawn.editions {
+    page = lay_out(drawn, edition)
+    expect page.entries.size == 14 and page.key().is_empty() and page.unplaced().is_empty()
+  }
+
+  small = lay_out(drawn, campus.Edition { ..drawn.editions[1], scale: 3 })
+  text = text_map.render("", small)
+  expect not text.contains("Old Main Observatory") and not text.contains("Observatory Old Main")
+  for place in drawn.places { expect text.count(place.name.cut(' ').0) == 1 }
 }
 
 // Letters whose widths are easy to get wrong, alone or together.
