@@ -2,7 +2,7 @@
 import unicode
 import ./campus { Campus, Place }
 import ./changes
-import ./fixtures { Seed, Small, random_campus }
+import ./fixtures { Seed, Small, random_campus, rect }
 import ./geometry { Cell, Direction, Rect, Scale, covers, is_wall }
 import ./layout { lay_out }
 import ./sheet { Entry, Sheet }
@@ -78,6 +78,29 @@ fn is_drawn_at(entry: Entry, cell: Cell) -> Bool {
     or (entry.label is some(label) and (label.box.has(cell) or label.pointer.has(cell)))
 }
 
+const dividers = "║═╔╗╚╝█╧╤╢╟▲▼◄►░"
+
+// Whether these two characters of a map can be close: they're of one name, or both of numbers, or
+// both of names that were pinned.
+fn may_be_close(drawn: Campus, chars: [Char; 2]) -> Bool {
+  pinned = drawn.places.filter(place => drawn.editions[0].pins.has(place.id))
+  chars[0] == chars[1]
+    or chars.all(char => char.is_digit())
+    or chars.all(char => pinned.any(place => letter_of(place) == char))
+}
+
+fn check_names_are_apart(drawn: Campus, reading: Reading) {
+  text = reading.cells.filter((_, char) => char is 'A'..='Z' | '0'..='9')
+  for cell, char in text {
+    if text.get(cell.moved(1, 0)) is some(next) {
+      expect may_be_close(drawn, [char, next])
+    } else if text.get(cell.moved(2, 0)) is some(next) {
+      between = reading.cells.get(cell.moved(1, 0)) else panic("the map has a hole")
+      expect may_be_close(drawn, [char, next]) or dividers.contains("{between}")
+    }
+  }
+}
+
 fn check_rules(drawn: Campus) {
   edition = drawn.editions[0]
   page = lay_out(drawn, edition)
@@ -93,6 +116,8 @@ fn check_rules(drawn: Campus) {
     words = reading.words_in(entry.label?.box else continue)
     expect words == entry.name or (words.to_int() is some(n) and reading.key.has((n, entry.name)))
   }
+
+  check_names_are_apart(drawn, reading)
 
   // Each number of the key is on the map once, and the key has no gaps.
   expect reading.numbers.sorted() == List.filled_by(reading.key.size, index => index + 1)
@@ -141,6 +166,22 @@ fn check_rules(drawn: Campus) {
 
 test "the exported text keeps the rules" (seed: Seed, scale: Scale, pin_count: Small) {
   check_rules(random_campus(seed, scale, pin_count))
+}
+
+// Short names fit in many spots, so they often meet. Buildings and pointers hide some of the paths
+// that would part them.
+test "names are kept apart on a crowded map" (seed: Seed, pin_count: Small) {
+  var drawn = random_campus(seed, 1, pin_count)
+  for edit place in drawn.places {
+    place.name = place.name.words().map(word => word.first_bytes(1 + seed % 4)).join(" ")
+  }
+
+  for x in -24..32 by 2 + seed % 11 { drawn.paths.push(rect(x, -10, 1, 24)) }
+  drawn.editions[0].crop = rect(-24, -10, 56, 24)
+  for scale in 1..=4 {
+    drawn.editions[0].scale = scale
+    check_rules(drawn)
+  }
 }
 
 test "a pointer joins a building to its own label, and runs under nothing" (
