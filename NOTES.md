@@ -1,7 +1,6 @@
 # Notes
 
 ## Open questions about the spec
-- **How far apart must labels be?** One space, or the next row, if there's no better spot. So a crowded card can read "Old Main Observatory". More room would mean fewer names on a card.
 - **Should `x` on a label, on the campus page, delete the path under it?** It does, though the status line names the label's place. The alternative is to refuse, and then a short path under a label couldn't be deleted.
 
 ## Rules that must always hold
@@ -12,6 +11,7 @@
 5. The exported map is the one that I saw on the screen.
 6. My drawing isn't lost: a slip can be undone, and a crash or a second window doesn't spoil the file.
 7. While either the campus file or a rescue file can be written, closing the terminal loses none of my work, and nobody else's file is replaced.
+8. A name never runs together with another label on its row, unless I pinned both.
 
 ## Other rules
 - The ground runs from -1200 to 1199 each way, and a new campus starts at 0,0.
@@ -20,6 +20,8 @@
 - A building is within a crop if any of its cells is. Each edition has a scale as well as a crop, so that a card can show the whole campus.
 - Major places are labeled first, then normal ones, then minor ones. A name is wrapped to at most three lines, and never shortened. It may break at any space, even one before a number, as in "Lot 1".
 - A label that isn't pinned covers no other building, but may cover a path. A number may cover its own building's wall.
+- On any row, a name and another label have at least two cells between their text, or one that shows a wall, an entrance or a path. A place gets a number sooner than a name that is closer. Two numbers may be one space apart, and labels may be on neighboring rows. The crop frames that are drawn over the campus page don't count.
+- That distance is kept from a pinned label too, by moving the other one. Two pinned labels may be as close as they were put, and no pin or other change is refused because of it.
 - A name gives way to a number if that keeps a neighbor on the map, but a major place gives way only to another major one.
 - Numbers start at 1 on each edition, and skip any number that is a place's name there.
 - A pin belongs to one edition, and holds the label's top left corner to the ground. Moving the building, the crop or the scale doesn't move it.

@@ -4,8 +4,8 @@ A full-screen terminal program. Draw a campus, drag a crop frame for each editio
 
     Visitor Card
     ┌───────────────────────────────────┐
-    │          Old Main Observatory─╔═╗ │
-    │   ╔═════╗  ╔══════╗  ╔══════╗ ╚▲╝ │
+    │       Old Main─┐  Observatory─╔═╗ │
+    │   ╔═════╗  ╔═══╧══╗  ╔══════╗ ╚▲╝ │
     │   ║     ║  ║      ║  ║      ║     │
     │   ║ ╔╤▲═╝  ╚═══▲══╝  ╚═▲╤╗  ║  Gym│
     │   ║ ◄└─Whitcombe╔2     ░│►  ║╔══╗ │

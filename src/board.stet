@@ -1,13 +1,22 @@
 // The placer's working copy of a sheet, cell by cell, so that it can judge a spot quickly.
-import ./geometry { Cell, Rect, covers }
+import ./geometry { Cell, Rect, covers, is_wall }
 import ./sheet { Label, Sheet }
 
 // At a small scale, two buildings can share a cell.
 pub type Ground = open | path | building | shared_building
 
-pub type Mark = clear | entrance | label | pointer
+// `margin` is a blank cell of a label's box, beside one of its shorter lines.
+pub type Mark = clear | entrance | name | number | margin | pointer
 
-pub data Square { ground: Ground = :open, mark: Mark = :clear }
+// Where buildings share a cell, `is_wall` is about the one that is drawn last.
+pub data Square { ground: Ground = :open, is_wall: Bool = false, mark: Mark = :clear }
+
+pub fn Square.is_label(self) -> Bool { @mark is :name | :number | :margin }
+
+// Whether it shows a wall, an entrance or a path.
+pub fn Square.shows_divider(self) -> Bool {
+  @mark is :entrance or (@mark is :clear and (@is_wall or @ground is :path))
+}
 
 pub fn Square.is_built(self) -> Bool { @ground is :building | :shared_building }
 
@@ -45,13 +54,19 @@ fn Board.add_footprint(edit self, parts: [Rect]) {
     @each_square(part, (cell, edit square) => {
       if covers(parts[..index], cell) { return }
       square.ground = if square.is_built() { :shared_building } else { :building }
+      square.is_wall = part.has_on_edge(cell) and is_wall(parts, cell)
     })
   }
 }
 
-pub fn Board.add(edit self, label: Label) {
+pub fn Board.add(edit self, label: Label, name: Str) {
   for cell in label.pointer { @square(cell).mark = :pointer }
-  @each_square(label.box, (_, edit square) => square.mark = :label)
+  @each_square(label.box, (_, edit square) => square.mark = :margin)
+  for text in label.text_rows(name) {
+    @each_square(text, (_, edit square) => {
+      square.mark = if label.number is none { :name } else { :number }
+    })
+  }
 }
 
 pub fn Board.remove(edit self, label: Label) {

@@ -186,6 +186,40 @@ test "the example's smallest card keeps two names apart, and its larger maps nam
   for place in drawn.places { expect text.count(place.name.cut(' ').0) == 1 }
 }
 
+test "one cell is enough if it shows a path, a wall or an entrance" {
+  places = [building("Art", rect(0, 1, 3, 1)), building("Gym", rect(4, 1, 3, 1))]
+  var drawn = campus_of(places, rect(0, 0, 7, 2))
+  drawn.editions[0].pins[1] = campus.Pin { at: Cell { x: 0, y: 0 } }
+  drawn.paths.push(rect(3, 0, 1, 1))
+  expect picture(lay_out(drawn, drawn.editions[0]))[0] == "Art░Gym"
+
+  drawn.places[1].footprint = [rect(3, -1, 5, 3)]
+  drawn.editions[0].crop = rect(0, 0, 8, 2)
+  drawn.paths.clear()
+  expect picture(lay_out(drawn, drawn.editions[0]))[0] == "Art║Gym║"
+
+  drawn.places[1].entrances.push(Cell { x: 3, y: 0 })
+  expect picture(lay_out(drawn, drawn.editions[0]))[0] == "Art►Gym║"
+}
+
+test "a path doesn't part two names if a building's blank floor hides it" {
+  places = [building("Art", rect(0, 2, 3, 1)), building("Gym", rect(-1, -1, 9, 3))]
+  var drawn = campus_of(places, rect(0, 0, 7, 3))
+  drawn.editions[0].pins[1] = campus.Pin { at: Cell { x: 0, y: 0 } }
+  drawn.paths.push(rect(3, 0, 1, 1))
+  expect picture(lay_out(drawn, drawn.editions[0]))[0] == "Art  1"
+}
+
+test "two numbers can be one space apart" {
+  places = [building("Arts", rect(0, 1, 1, 1)), building("Pool", rect(2, 1, 1, 1))]
+  expect picture(sheet_of(places, rect(0, 0, 3, 2)))[0] == "1 2"
+}
+
+test "the distance is from a wrapped name's text on that row, and not from its longest line" {
+  places = [building("Music Lab", rect(0, 2, 5, 1), :major), building("Gym", rect(6, 2, 3, 1))]
+  expect picture(sheet_of(places, rect(0, 0, 9, 3)))[..2] == ["Music", " Lab  Gym"]
+}
+
 // Letters whose widths are easy to get wrong, alone or together.
 const odd_letters: List<Text> = [
   "a",

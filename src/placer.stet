@@ -38,7 +38,7 @@ pub fn propose(page: Sheet) -> List<Label?> {
     })
 
     for position in name_positions {
-      waiting.retain(index => not plan.place(index, request_for(page, index), [position]))
+      waiting.retain(index => not plan.place(page, index, request_for(page, index), [position]))
     }
 
     waiting.retain(index => not plan.make_room(page, index, request_for(page, index)))
@@ -59,28 +59,34 @@ fn positions_for(request: Request) -> [Position] {
   if request.number is none { name_positions } else { number_positions }
 }
 
-fn Plan.set(edit self, index: Size, take label: Label?) {
+fn Plan.set(edit self, page: Sheet, index: Size, take label: Label?) {
   if @labels[index] is some(previous) { @grid.remove(previous) }
-  if label is some(next) { @grid.add(next) }
+  if label is some(next) { @grid.add(next, page.entries[index].name) }
   @labels[index] = label
 }
 
 // All the pinned labels go down before any of their pointers, which have to avoid them.
 fn Plan.add_pins(edit self, page: Sheet) {
-  for index, entry in page.entries { @set(index, entry.label) }
+  for index, entry in page.entries { @set(page, index, entry.label) }
   for index, entry in page.entries {
     box = entry.label?.box else continue
     shown = entry.footprint.filter_map(part => part.intersection(page.frame))
     if shown.any(part => part.touches(box) or part.grown(2, 0).overlaps(box)) { continue }
     route = pointers.route_to(@grid, entry.footprint, box) else continue
-    @set(index, Label { box, pointer: route.cells() })
+    @set(page, index, Label { box, pointer: route.cells() })
   }
 }
 
 // Returns false if there's no room in any of these positions.
-fn Plan.place(edit self, index: Size, request: Request, positions: [Position]) -> Bool {
+fn Plan.place(
+  edit self,
+  page: Sheet,
+  index: Size,
+  request: Request,
+  positions: [Position],
+) -> Bool {
   for position in positions {
-    @set(index, spots.find(@grid, request, position) else continue)
+    @set(page, index, spots.find(@grid, request, position) else continue)
     return true
   }
 
@@ -91,7 +97,7 @@ fn Plan.place(edit self, index: Size, request: Request, positions: [Position]) -
 fn Plan.make_room(edit self, page: Sheet, index: Size, request: Request) -> Bool {
   for neighbor in @neighbors(page, request.footprint) {
     moved = request_for(page, neighbor, @labels[neighbor]?.number)
-    if @place_both(index, request, neighbor, moved) { return true }
+    if @place_both(page, index, request, neighbor, moved) { return true }
   }
 
   false
@@ -101,19 +107,20 @@ fn Plan.make_room(edit self, page: Sheet, index: Size, request: Request) -> Bool
 // no room, this returns false and leaves the plan as it was.
 fn Plan.place_both(
   edit self,
+  page: Sheet,
   index: Size,
   request: Request,
   neighbor: Size,
   displaced: Request,
 ) -> Bool {
   original = copy @labels[neighbor]
-  @set(neighbor, none)
-  if @place(index, request, positions_for(request)) {
-    if @place(neighbor, displaced, positions_for(displaced)) { return true }
-    @set(index, none)
+  @set(page, neighbor, none)
+  if @place(page, index, request, positions_for(request)) {
+    if @place(page, neighbor, displaced, positions_for(displaced)) { return true }
+    @set(page, index, none)
   }
 
-  @set(neighbor, original)
+  @set(page, neighbor, original)
   false
 }
 
@@ -143,7 +150,7 @@ fn Plan.number_after(self, previous: Int) -> Int {
 fn Plan.give_number(edit self, page: Sheet, index: Size) {
   number = @number_after(@last_number)
   request = request_for(page, index, number)
-  if @place(index, request, number_positions) or @make_room(page, index, request) {
+  if @place(page, index, request, number_positions) or @make_room(page, index, request) {
     @last_number = number
     return
   }
@@ -156,7 +163,7 @@ fn Plan.give_number(edit self, page: Sheet, index: Size) {
       continue
     }
 
-    if @place_both(index, request, neighbor, request_for(page, neighbor, next_number)) {
+    if @place_both(page, index, request, neighbor, request_for(page, neighbor, next_number)) {
       @last_number = next_number
       return
     }

@@ -177,7 +177,7 @@ fn cost_of_sides(grid: Board, route: Route) -> Int? {
     cell = route.tip.step(side)
     if not grid.frame.has(cell) or cell == route.wall { continue }
     square = grid.square(cell)
-    if square.mark is :label and side.is_sideways() { return none }
+    if square.is_label() and side.is_sideways() { return none }
     if square.is_built() or square.mark is not :clear { cost += grazing_cost }
   }
 

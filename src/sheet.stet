@@ -20,6 +20,15 @@ pub fn Label.lines(self, name: Str) -> List<Text> {
   if @number is some(number) { ["{number}"] } else { names.wrap(name, @box.height()) }
 }
 
+// Returns the cells that each line's text takes. It's centered, and the rest of the box is blank.
+pub fn Label.text_rows(self, name: Str) -> List<Rect> {
+  lines = @lines(name)
+  List.filled_by(lines.size, row => {
+    width = tui.display_width(lines[row])
+    Rect.at(@box.top_left().moved((@box.width() - width) / 2, row), width, 1)
+  })
+}
+
 // A place as it is on a sheet. It's unplaced if it has no label.
 pub data Entry {
   id: Int,

@@ -1,6 +1,6 @@
 // Finds the best spot of one kind for one label. A lower cost is better.
 import ./board { Board }
-import ./geometry { Cell, Rect, covers, is_wall, samples }
+import ./geometry { Cell, Direction, Rect, covers, is_wall, samples }
 import ./names
 import ./pointers { Route }
 import ./sheet { Label }
@@ -10,21 +10,28 @@ pub type Position = inside | beside | over_walls | pointed_at
 // What a label needs: its building, and the sizes that its text can be wrapped to.
 pub data Request { footprint: List<Rect>, shapes: List<Shape>, number: Int? = none }
 
-pub data Shape { width: Int, height: Int }
+// `text_rows` are the cells of its text, when its top left corner is at 0,0.
+pub data Shape { width: Int, height: Int, text_rows: List<Rect> }
 
 pub fn Request.for_name(footprint: [Rect], name: Str) -> Request {
-  shapes =
-    names.wrappings(name).map(lines => Shape { width: names.width(lines), height: lines.size })
+  shapes = names.wrappings(name).map(lines => {
+    box = Rect.at(origin, names.width(lines), lines.size)
+    Shape { width: box.width(), height: box.height(), text_rows: Label { box }.text_rows(name) }
+  })
+
   Request { footprint: copy footprint, shapes }
 }
 
 pub fn Request.for_number(footprint: [Rect], number: Int) -> Request {
+  width = "{number}".size
   Request {
     footprint: copy footprint,
-    shapes: [Shape { width: "{number}".size, height: 1 }],
+    shapes: [Shape { width, height: 1, text_rows: [Rect.at(origin, width, 1)] }],
     number,
   }
 }
+
+const origin = Cell { x: 0, y: 0 }
 
 // How many columns away a building can be, and still seem to own the label.
 fn Request.reach(self) -> Size {
@@ -62,7 +69,7 @@ fn find_by_parts(grid: Board, request: Request, position: Position) -> Label? {
       for box in boxes {
         base_cost = off_center(box, part) + (shape.height - 1) * extra_line_cost
         if base_cost >= best.cost { continue }
-        cost = base_cost + (cost_at(grid, request, position, box) else continue)
+        cost = base_cost + (cost_at(grid, request, position, shape, box) else continue)
         if cost < best.cost {
           best = Best { label: Label { box, number: request.number }, cost }
         }
@@ -80,7 +87,7 @@ fn find_with_pointer(grid: Board, request: Request) -> Label? {
       for choice, box in boxes_at_tip(route, shape) {
         base_cost = route.cost + choice + (shape.height - 1) * extra_line_cost
         if base_cost >= best.cost { continue }
-        cost = base_cost + (cost_at(grid, request, :pointed_at, box) else continue)
+        cost = base_cost + (cost_at(grid, request, :pointed_at, shape, box) else continue)
         if cost >= best.cost { continue }
         best = Best { label: Label { box, number: request.number, pointer: route.cells() }, cost }
       }
@@ -141,7 +148,7 @@ fn off_center(box: Rect, part: Rect) -> Int {
 }
 
 // Returns none if the label can't go in this box.
-fn cost_at(grid: Board, request: Request, position: Position, box: Rect) -> Int? {
+fn cost_at(grid: Board, request: Request, position: Position, shape: Shape, box: Rect) -> Int? {
   if not grid.frame.encloses(box) { return none }
   around = box.grown(2, 1).intersection(grid.frame) else panic("the box is in the frame")
   var total = 0
@@ -156,7 +163,23 @@ fn cost_at(grid: Board, request: Request, position: Position, box: Rect) -> Int?
     }
   }
 
+  if shape.text_rows.any(text => runs_together(grid, request, text.moved(box.left, box.top))) {
+    return none
+  }
+
   total
+}
+
+// A name and another label read as one if there's just one cell between their text, unless that
+// shows a wall, an entrance or a path.
+fn runs_together(grid: Board, request: Request, text: Rect) -> Bool {
+  [Direction.left, Direction.right].any(side => {
+    between = text.side(side).top_left().step(side)
+    beyond = between.step(side)
+    if not grid.frame.has(beyond) or grid.square(between).shows_divider() { return false }
+    mark = grid.square(beyond).mark
+    mark is :name or (mark is :number and request.number is none)
+  })
 }
 
 fn cost_of_covering(grid: Board, request: Request, position: Position, cell: Cell) -> Int? {
@@ -185,7 +208,7 @@ fn cost_of_neighbor(
   is_next_in_row = rows == 0 and columns == 1
 
   // Two labels that touched would read as one.
-  if square.mark is :label {
+  if square.is_label() {
     return if is_next_in_row { none } else { near_label_cost }
   }
 
