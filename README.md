@@ -74,9 +74,11 @@ These don't say that a change is accepted, or that a key makes the change that y
 
 No two labels share a cell or a number, none covers an entrance or crosses the crop's edge, and each one's text fits in its box. The search for positions isn't proved. Every label that it proposes goes through a check, which is proved to keep those rules, and a label that failed it would cause a panic, and never be shown or exported. Text is measured by the terminal library's `display_width`, which the proofs take on trust.
 
+No name runs together with another label on its row, unless both are pinned. Each finished layout goes through a check, which is proved to keep that rule, and one that failed it would cause a panic. That the check knows where text is drawn, and which cells show a wall, an entrance or a path, is only tested.
+
 ## What's only tested
 
-- That a label's lines are drawn within its box, and that the title, the paths, the key and the unplaced list are written out in full. Tests read all four of the spec's rules back from the exported text of generated campuses.
+- That a label's lines are drawn within its box, and that the title, the paths, the key and the unplaced list are written out in full. Tests read all four of the spec's rules, and the distance between labels, back from the exported text of generated campuses.
 - That the screen matches the export, wherever it's scrolled to, and the names of the exported files.
 - That the search finds good positions, and follows NOTES.md on importance, numbers and other buildings. It's greedy, so a crowded map may number a place, or leave it unplaced, where a better arrangement exists.
 - Pointer lines, and that a pinned label gets one wherever a line can reach it.

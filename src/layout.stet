@@ -10,6 +10,7 @@ pub fn lay_out(drawn: Campus, edition: Edition) -> Sheet {
   claim sheet.has_every_entrance(result.entrances, drawn, edition)
   claim sheet.has_no_other_entrance(result.entrances, drawn, edition)
   claim sheet.keeps_each_pin(result.entries, edition)
+  claim sheet.keeps_names_apart(result)
 
   // The search for positions has no say in which pinned labels are shown.
   claim sheet.shows_same_pins(result, Sheet.new(drawn, edition))
@@ -20,5 +21,6 @@ pub fn lay_out(drawn: Campus, edition: Edition) -> Sheet {
     if not page.put(index, label) { panic("the placer proposed a label that breaks a rule") }
   }
 
+  if not page.are_names_apart() { panic("the placer proposed labels that run together") }
   page
 }

@@ -2,7 +2,7 @@
 // rules about labels are kept here, and no other module can put a label on a sheet.
 import extra/tui
 import ./campus { Campus, Edition, Importance, Place }
-import ./geometry { Cell, Rect, covers, is_to_scale }
+import ./geometry { Cell, Rect, covers, is_to_scale, is_wall }
 import ./names
 
 pub data Label {
@@ -291,6 +291,74 @@ pub fn Sheet.put(edit self, index: Size, take label: Label) -> Bool {
 
   @entries[index].label = label
   true
+}
+
+// On each row, a name and another label have two cells between their text, or one that shows a
+// wall, an entrance or a path. Two names that are both pinned needn't.
+pub spec fn keeps_names_apart(page: Sheet) -> Bool {
+  every i, a in page.entries {
+    every j, b in page.entries {
+      if i != j
+          and a.label is some(first)
+          and b.label is some(second)
+          and (first.number is none or second.number is none)
+          and (a.pin is none or b.pin is none) {
+        every left in first.text_rows(a.name) {
+          every right in second.text_rows(b.name) {
+            if left.top == right.top and left.left <= right.left {
+              right.left - left.right > 2
+                or (right.left - left.right == 2 and page.shows_divider(left.right + 1, left.top))
+            }
+          }
+        }
+      }
+    }
+  }
+}
+
+// This is for a finished sheet, since a later label's pointer could hide what parts two others.
+pub fn Sheet.are_names_apart(self) -> Bool {
+  claim if result { keeps_names_apart(self) }
+
+  for i, a in @entries {
+    first = a.label else continue
+    reach = first.box.grown(2, 0)
+    for j, b in @entries {
+      second = b.label else continue
+      if i == j or not reach.overlaps(second.box) { continue }
+      if first.number is not none and second.number is not none { continue }
+      if a.pin is not none and b.pin is not none { continue }
+      if @runs_into(first.text_rows(a.name), second.text_rows(b.name)) { return false }
+    }
+  }
+
+  true
+}
+
+// Whether some line of one label would be read on into a line of another, to its right.
+fn Sheet.runs_into(self, lines: [Rect], others: [Rect]) -> Bool {
+  lines.any(line => others.any(next => {
+    if line.top != next.top or next.left < line.left { return false }
+    gap = next.left - line.right - 1
+    gap < 1 or (gap == 1 and not @shows_divider(line.right + 1, line.top))
+  }))
+}
+
+// Whether the map shows a wall, an entrance or a path here. What is drawn on top comes first.
+fn Sheet.shows_divider(self, x: Int, y: Int) -> Bool {
+  cell = Cell { x, y }
+  if @entrances.has(cell) { return true }
+  if @entries.any(entry => entry.label is some(label) and label.hides(cell)) { return false }
+  if @entries.last_where(entry => covers(entry.footprint, cell)) is some(built) {
+    return is_wall(built.footprint, cell)
+  }
+
+  covers(@paths, cell)
+}
+
+// A wall still shows where a pointer starts from it.
+fn Label.hides(self, cell: Cell) -> Bool {
+  @box.has(cell) or (@pointer.has(cell) and @pointer[0] != cell)
 }
 
 // The entries that go by a number, in the order of their numbers.

@@ -63,3 +63,22 @@ test "a pinned place takes no label but its name at its pin, and none if its pin
   page = Sheet.new(drawn, drawn.editions[0])
   expect not page.put(0, Label { box: rect(0, 0, 4, 1) })
 }
+
+test "two names are apart with two cells between them, or with one that shows a path" {
+  var drawn = campus_of(
+    [building("West", rect(0, 2, 5, 4)), building("East", rect(20, 2, 8, 4))],
+    rect(0, 0, 30, 10),
+  )
+  (x, has_path, is_crossed) = (each(4, 5, 6), each(false, true), each(false, true))
+  if has_path { drawn.paths.push(rect(0, 0, 30, 1)) }
+  var page = Sheet.new(drawn, drawn.editions[0])
+  line: List<Cell> = [
+    Cell { x: 4, y: 2 },
+    Cell { x: 4, y: 1 },
+    Cell { x: 4, y: 0 },
+    Cell { x: 3, y: 0 },
+  ]
+  expect page.put(0, Label { box: rect(0, 0, 4, 1), pointer: if is_crossed { line } else { [] } })
+  expect page.put(1, Label { box: rect(x, 0, 4, 1) })
+  expect page.are_names_apart() == (x == 6 or (x == 5 and has_path and not is_crossed))
+}
