@@ -71,6 +71,33 @@ test "a path bends once, and each run is deleted by itself" {
   expect after("pLjj\rx").screen.lines()[1..3] == ["░░░░░░░░░", ""]
 }
 
+// The chapel is among paths, and its label covers the first of them, from 15,4 to 20,4.
+fn chapel_on_path() -> Campus {
+  chapel = building("Chapel", rect(10, 4, 4, 1), doors: [(12, 4)])
+  paths: List<Rect> = [rect(0, 4, 24, 1), rect(0, 3, 20, 1), rect(0, 5, 20, 1)]
+  Campus { ..campus_of([chapel], rect(0, 0, 30, 10)), paths }
+}
+
+const to_label = "JLL"
+const question = "A path is under this label. Press x again to delete the path."
+
+test "x asks before it deletes a path that is under a label" {
+  drawn = chapel_on_path()
+  x = each("x", "\x1b[3~")
+  var window = after(to_label, drawn)
+  expect window.screen.contains("░Chapel░") and window.screen.contains("16,4  Chapel (normal)")
+  for keys in [x, escape + x] {
+    window.press(keys)
+    expect window.screen.contains(question) and window.state.campus.value == drawn
+  }
+
+  window.press(x)
+  expect window.state.campus.value == Campus { ..drawn, paths: drawn.paths[1..] }
+  expect not window.screen.contains(question)
+  window.press("u")
+  expect window.state.campus.value == drawn
+}
+
 test "a deleted building comes back with undo, and goes again with redo" {
   expect after(gym + "x").state.campus.places.is_empty()
   expect after(gym + "xu").state.campus.value == after(gym).state.campus.value
