@@ -182,8 +182,17 @@ pub fn Editor.rename(edit self) {
   }
 }
 
+spec fn Editor.is_on_label(self) -> Bool {
+  any entry in @page.entries {
+    entry.label is some(label) and sheet.is_under(@cursor, label.box)
+  }
+}
+
 // Removes the topmost thing under the cursor.
 pub fn Editor.remove(edit self) {
+  // It takes no path away while the cursor is on a label.
+  claim if (old self).is_on_label() { (old @campus).paths.is_prefix_of(@campus.paths) }
+
   if @frame_under_cursor() is some(edition) {
     @commit(:remove_edition(edition))
   } else if @campus.value.place_at(@cursor) is some(place) {

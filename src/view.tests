@@ -460,6 +460,24 @@ const commands: List<Text> = [
   "\x1b[<0;14;3m",
 ]
 
+// Ctrl-A, Ctrl-L, F1, a paste, the wheel, and clicks on the label, on the tabs and with the right
+// button.
+fn other_input() -> List<Text> {
+  ["\x01", "\x0c", "\x1bOP", "\x1b[200~x\x1b[201~", "\x1b[<65;9;6M\x1b[<64;9;6M"]
+    + [click((16, 5)), click((40, 0)), "\x1b[<2;17;6M\x1b[<2;17;6m"]
+}
+
+test "after anything but x, it's as if the question hadn't been asked" {
+  keys =
+    each(commands.filter(keys => keys != "x" and not keys.starts_with("\x1b[<")) + other_input())
+  var asked = after(to_label + "x", chapel_on_path()), plain = after(to_label, chapel_on_path())
+  for typed in [keys, "x"] {
+    asked.press(typed)
+    plain.press(typed)
+    expect asked.screen == plain.screen and asked.work() == plain.work()
+  }
+}
+
 type ScreenSide = Int where 0 <= it <= 100
 
 test "after any commands the page is up to date, and undo goes back to the start" (
