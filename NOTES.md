@@ -1,8 +1,5 @@
 # Notes
 
-## Open questions about the spec
-- **Should `x` on a label, on the campus page, delete the path under it?** It does, though the status line names the label's place. The alternative is to refuse, and then a short path under a label couldn't be deleted.
-
 ## Rules that must always hold
 1. No label overlaps another.
 2. No label covers an entrance.
@@ -29,6 +26,7 @@
 - A pin is kept while its place is out of the crop. If it has no room when the place comes back, or in a file edited by hand, the place is reported as unplaced, with the reason. A pin that is left off still keeps its spot from other pins.
 - A change that would hide a pinned label is refused, and the message names that label. So a place can't come back into a crop while its pin is under a pinned label that is shown.
 - A drag of the mouse does nothing unless it began on the map, and nothing while a dialog is open.
+- Where `x` would delete a path and the cursor is on a label, it changes nothing, and asks. If the very next key is `x`, the path is deleted. Any other key, a paste, a click or a move of the cursor by the mouse drops the question and does its usual job. The Delete key counts as `x`, both times.
 - Where frames meet, a command is about the one that `f` last went to, or else the newest.
 - Two editions can't have names that differ only in case or punctuation, since they would share a file. An export stops, and says so, at an edition whose name is too long for a file's (about 240 bytes). An export replaces its earlier file, and leaves those of renamed or deleted editions.
 - Campus files of one name in different folders share their exports' names, so one's export replaces the other's without a warning.

@@ -42,6 +42,8 @@ If the campus can't be saved, as when another window has changed its file, the s
 | The campus | `b` building, `w` wing, `d` entrance, `p` path, `c` crop frame, `f` next frame, `m` move, `r` resize, `x` delete |
 | An edition | `p` drags a label and pins it (`w` wraps it meanwhile), `x` unpins it, `+` `-` change the scale from 1:1 to 1:4 |
 
+If a label hides the path that `x` would delete, it asks first, and a second `x` deletes it.
+
 The mouse also drags buildings, labels, frames and their corners. In an edition's list of places, `*` is pinned and `!` is unplaced.
 
 ## What's proved
@@ -60,6 +62,7 @@ These hold for every campus, whenever the layout or the command finishes. That i
 - No change hides a pinned label, on any edition, while it's still pinned and its place is in the crop.
 - No change loses or alters a place, a path or an edition's name, crop or scale, other than the one that it's about.
 - No change makes a campus that fails the validation that a file gets when it's opened. No two places have one id, and no two editions' names have the same form in a file's name.
+- The command that `x` first runs takes no path away while the cursor is on a label. Asking, and deleting the path at the second `x`, are only tested.
 - Each change keeps the campus that it found, for undo. Undo and redo go one step, and lose no version. A new change drops what could have been redone.
 
 These don't say that a change is accepted, or that a key makes the change that you meant. Both are only tested.

@@ -3,7 +3,7 @@ part mouse, pages, pinning
 
 import ./campus { Campus, Edition, Importance, Pin, ground }
 import ./changes { Change }
-import ./geometry { Cell, Rect, Scale }
+import ./geometry { Cell, Rect, Scale, covers }
 import ./layout { lay_out }
 import ./names
 import ./sheet { Sheet }
@@ -23,7 +23,8 @@ pub type Drag =
 // What the name that is being typed is for.
 pub type Naming = new_place(Rect) | place(id: Int) | new_edition(Rect) | edition(Size)
 
-pub type Notice = done(Text) | refused(Text)
+// `path_question` asks whether to delete the path under a label. It stands only while it's shown.
+pub type Notice = done(Text) | refused(Text) | path_question
 
 pub type Editor {
   pub readonly campus: Frozen<Campus>,
@@ -188,7 +189,7 @@ spec fn Editor.is_on_label(self) -> Bool {
   }
 }
 
-// Removes the topmost thing under the cursor.
+// Removes the topmost thing under the cursor, or asks first if that's a path that a label hides.
 pub fn Editor.remove(edit self) {
   // It takes no path away while the cursor is on a label.
   claim if (old self).is_on_label() { (old @campus).paths.is_prefix_of(@campus.paths) }
@@ -198,11 +199,24 @@ pub fn Editor.remove(edit self) {
   } else if @campus.value.place_at(@cursor) is some(place) {
     is_entrance = place.entrances.has(@cursor)
     @commit(if is_entrance { :toggle_entrance(place.id, @cursor) } else { :remove_place(place.id) })
-  } else if @campus.paths.find_last_where(run => run.has(@cursor)) is some(index) {
-    @commit(:remove_path(index))
+  } else if @page.value.labeled_at(@cursor) is not none and covers(@campus.paths, @cursor) {
+    @notice = :path_question
   } else {
-    @refuse("There's nothing here to delete.")
+    @remove_path()
   }
+}
+
+pub fn Editor.remove_path(edit self) {
+  index = @campus.paths.find_last_where(run => run.has(@cursor))
+    else return @refuse("There's nothing here to delete.")
+  @commit(:remove_path(index))
+}
+
+// Returns whether the question was being asked.
+pub fn Editor.drop_question(edit self) -> Bool {
+  was_asked = @notice is some(:path_question)
+  if was_asked { @notice = none }
+  was_asked
 }
 
 pub fn Editor.cancel(edit self) {

@@ -30,6 +30,13 @@ pub fn campus_of(take places: List<Place>, crop: Rect, scale: Scale = 1) -> Camp
   Campus { places, editions: [Edition { name: "Card", crop, scale }] }
 }
 
+// The chapel is among paths, and its label covers the first of them, from 15,4 to 20,4.
+pub fn chapel_on_path() -> Campus {
+  chapel = building("Chapel", rect(10, 4, 4, 1), doors: [(12, 4)])
+  paths: List<Rect> = [rect(0, 4, 24, 1), rect(0, 3, 20, 1), rect(0, 5, 20, 1)]
+  Campus { ..campus_of([chapel], rect(0, 0, 30, 10)), paths }
+}
+
 pub type Small = Int where 0 <= it <= 11
 pub type Seed = Int where 0 <= it <= 1_000_000
 

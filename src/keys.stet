@@ -11,7 +11,15 @@ const stride_rows = 4
 // Returns false for an event that is left to the terminal library, such as Ctrl-C.
 pub fn handle(edit state: Editor, event: Event) -> Bool {
   // The map takes its own presses, so this one is somewhere else.
-  if event is :mouse(mouse) and mouse.act is :press(_) { state.forget_press() }
+  is_press = event is :mouse(mouse) and mouse.act is :press(_)
+  if is_press { state.forget_press() }
+
+  // Only the very next key can answer the question, and x again means yes.
+  was_asked = (is_press or event is :key(_, _) | :paste(_)) and state.drop_question()
+  if was_asked and event is :key(:char('x') | :delete, :plain) {
+    state.remove_path()
+    return true
+  }
 
   :key(key, mods) = event else return false
   if mods is not :plain | :shift { return false }

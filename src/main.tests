@@ -6,7 +6,7 @@ import server/scenarios {
   HostProcess, becomes_true, power_loss, read_file, run_command, set_disk_fault, start_command,
   main_host, remove_file, wait, write_file,
 }
-import ./fixtures { example_file }
+import ./fixtures { chapel_on_path, example_file }
 
 fn screen(app: HostProcess) -> Text {
   var pane = tui.Pane.new(80, 24, 0)
@@ -407,6 +407,16 @@ test "an export says how many places were unplaced, on all the editions together
     press(app, "b\rKiosk\rdc\rDot\rc\rSpot\re", "They list 2 as unplaced.")
     expect read_file("maps/campus-spot.txt")
       == "Spot\n┌─┐\n│▲│\n└─┘\n\nUnplaced\n- Kiosk (no room)\n"
+  })
+}
+
+test "an export drops the question about a path, as any other key does" with scenarios {
+  scenarios.run(main, autostart: false, () => {
+    write_file("campus.json", json.encode(chapel_on_path()))
+    app = open_editor()
+    press(app, "JLLx", "A path is under this label.")
+    press(app, "e", "Wrote")
+    press(app, "x", "A path is under this label.")
   })
 }
 

@@ -35,6 +35,7 @@ fn Editor.bounds(self) -> Rect {
 }
 
 pub fn Editor.move_cursor(edit self, to: Cell) {
+  _ = @drop_question()
   @cursor = @bounds().nearest(to)
   if @drag is none { @selected = @page.value.place_at(@cursor) }
 }

@@ -388,8 +388,12 @@ pub fn Sheet.listing(self) -> List<Int> {
 
 pub fn Sheet.entry(self, id: Int?) -> read Entry? { @entries.first_where(entry => entry.id == id) }
 
+// Returns the id of the place whose label is at a cell.
+pub fn Sheet.labeled_at(self, cell: Cell) -> Int? {
+  @entries.first_where(entry => entry.label is some(label) and label.box.has(cell))?.id
+}
+
 // Returns the id of the place whose label, or else whose footprint, is at a cell.
 pub fn Sheet.place_at(self, cell: Cell) -> Int? {
-  labeled = @entries.first_where(entry => entry.label is some(label) and label.box.has(cell))
-  labeled?.id else @entries.last_where(entry => covers(entry.footprint, cell))?.id
+  @labeled_at(cell) else @entries.last_where(entry => covers(entry.footprint, cell))?.id
 }

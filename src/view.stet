@@ -154,6 +154,10 @@ fn status_line(state: Editor) {
   match state.notice {
     some(:refused(message)) => ui.text(message, style: Style { color: :red, bold: true })
     some(:done(message)) => ui.text(message, style: Style { color: :green })
+    some(:path_question) => ui.text(
+      "A path is under this label. Press x again to delete the path.",
+      style: Style { color: :yellow, bold: true },
+    )
     none => ui.label("{whereabouts(state)}  {under_cursor(state)}")
   }
 }

@@ -2,7 +2,7 @@
 import random
 import unicode
 import ./campus { Campus, Edition }
-import ./fixtures { Seed, Small, building, campus_of, random_campus, rect }
+import ./fixtures { Seed, Small, building, campus_of, chapel_on_path, random_campus, rect }
 import ./geometry { Scale }
 import ./layout
 import ./text_map
@@ -71,13 +71,6 @@ test "a path bends once, and each run is deleted by itself" {
   expect after("pLjj\rx").screen.lines()[1..3] == ["░░░░░░░░░", ""]
 }
 
-// The chapel is among paths, and its label covers the first of them, from 15,4 to 20,4.
-fn chapel_on_path() -> Campus {
-  chapel = building("Chapel", rect(10, 4, 4, 1), doors: [(12, 4)])
-  paths: List<Rect> = [rect(0, 4, 24, 1), rect(0, 3, 20, 1), rect(0, 5, 20, 1)]
-  Campus { ..campus_of([chapel], rect(0, 0, 30, 10)), paths }
-}
-
 const to_label = "JLL"
 const question = "A path is under this label. Press x again to delete the path."
 
@@ -96,6 +89,15 @@ test "x asks before it deletes a path that is under a label" {
   expect not window.screen.contains(question)
   window.press("u")
   expect window.state.campus.value == drawn
+}
+
+test "x doesn't ask about a path that is in sight, or on a label with no path under it" {
+  expect after("Jllx", chapel_on_path()).state.campus.paths.size == 2
+
+  var window = after("bll\rChapel\rlll")
+  expect window.screen.contains("5,0  Chapel (normal)")
+  window.press("x")
+  expect window.screen.contains("There's nothing here to delete.")
 }
 
 test "a deleted building comes back with undo, and goes again with redo" {
