@@ -1,5 +1,8 @@
 #!/usr/bin/env python3
-"""Opens a crowded campus that spans the whole ground, changes it, and checks what's exported."""
+"""Opens a crowded campus that spans the whole ground, changes it, and checks what's exported.
+
+Then it closes the terminal on a change that can't be saved, and checks what's rescued.
+"""
 import collections
 import fcntl
 import json
@@ -46,6 +49,20 @@ def make_campus():
     return {"places": places, "editions": editions}
 
 
+def open_editor():
+    keyboard, terminal = pty.openpty()
+    fcntl.ioctl(terminal, termios.TIOCSWINSZ, struct.pack("4H", 50, 160, 0, 0))
+    command = [os.environ["PROGRAM"], "large.json"]
+    program = subprocess.Popen(command, stdin=terminal, stdout=terminal)
+    os.close(terminal)
+    return keyboard, program
+
+
+def names_in(path):
+    with open(path) as file:
+        return [place["name"] for place in json.load(file)["places"]]
+
+
 def press(keys, expected):
     start, output = time.monotonic(), b""
     os.write(keyboard, keys.encode() + b"\x0c")  # Ctrl-L repaints, so each word comes whole.
@@ -59,10 +76,7 @@ campus = make_campus()
 with open("large.json", "w") as file:
     json.dump(campus, file)
 
-keyboard, terminal = pty.openpty()
-fcntl.ioctl(terminal, termios.TIOCSWINSZ, struct.pack("4H", 50, 160, 0, 0))
-program = subprocess.Popen([os.environ["PROGRAM"], "large.json"], stdin=terminal, stdout=terminal)
-os.close(terminal)
+keyboard, program = open_editor()
 try:
     press("", "quit")
     press("]]]n\x15Visitor Center\r", "Center")
@@ -79,8 +93,7 @@ try:
 finally:
     program.kill()
 
-with open("large.json") as file:
-    names = [place["name"] for place in json.load(file)["places"]]
+names = names_in("large.json")
 assert names.count("Visitor Center") == 1
 
 for scale in (1, 2, 3, 4):
@@ -92,3 +105,21 @@ for scale in (1, 2, 3, 4):
     unplaced = text.count("(no room)")
     print(f"1:{scale} has {unplaced} unplaced")
     assert scale > 2 or unplaced == 0
+
+assert not os.path.exists("maps/large-unsaved.json")
+keyboard, program = open_editor()
+try:
+    press("", "quit")
+    with open("large.json", "w") as file:
+        file.write("{}")
+    press("]]n\x15Annex\r", "large-unsaved.json")
+    press("]n\x15Shop\r", "Shop")
+    os.close(keyboard)
+    program.wait()
+finally:
+    program.kill()
+
+rescued = names_in("maps/large-unsaved.json")
+assert len(rescued) == len(names) and {"Annex", "Shop"} <= set(rescued)
+with open("large.json") as file:
+    assert file.read() == "{}"
