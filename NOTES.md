@@ -18,7 +18,7 @@
 - Major places are labeled first, then normal ones, then minor ones. A name is wrapped to at most three lines, and never shortened. It may break at any space, even one before a number, as in "Lot 1".
 - A label that isn't pinned covers no other building, but may cover a path. A number may cover its own building's wall.
 - On any row, a name and another label have at least two cells between their text, or one that shows a wall, an entrance or a path. A place gets a number sooner than a name that is closer. Two numbers may be one space apart, and labels may be on neighboring rows. The crop frames that are drawn over the campus page don't count.
-- That distance is kept from a pinned label too, by moving the other one. Two pinned labels may be as close as they were put, and no pin or other change is refused because of it.
+- A label that isn't pinned keeps that distance from a pinned one too. Two pinned labels may be as close as they were put, and no pin or other change is refused because of it.
 - A name gives way to a number if that keeps a neighbor on the map, but a major place gives way only to another major one.
 - Numbers start at 1 on each edition, and skip any number that is a place's name there.
 - A pin belongs to one edition, and holds the label's top left corner to the ground. Moving the building, the crop or the scale doesn't move it.

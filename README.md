@@ -62,7 +62,7 @@ These hold for every campus, whenever the layout or the command finishes. That i
 - No change hides a pinned label, on any edition, while it's still pinned and its place is in the crop.
 - No change loses or alters a place, a path or an edition's name, crop or scale, other than the one that it's about.
 - No change makes a campus that fails the validation that a file gets when it's opened. No two places have one id, and no two editions' names have the same form in a file's name.
-- The command that `x` first runs takes no path away while the cursor is on a label. Asking, and deleting the path at the second `x`, are only tested.
+- Deleting what is under the cursor takes no path from under a label. That `x` asks instead, and that only a second `x` then deletes the path, is only tested.
 - Each change keeps the campus that it found, for undo. Undo and redo go one step, and lose no version. A new change drops what could have been redone.
 
 These don't say that a change is accepted, or that a key makes the change that you meant. Both are only tested.
@@ -92,4 +92,4 @@ No name runs together with another label on its row, unless both are pinned. Eac
 
 ## Where things are
 
-In src/, campus.stet is the drawing and changes.stet edits it. sheet.stet holds the rules for labels, placer.stet, spots.stet and pointers.stet search for positions, and layout.stet joins the two. drawing.stet and text_map.stet make the text. editor.stet, keys.stet and view.stet are the screen, and session.stet joins it to the files. NOTES.md has the decisions that the spec left open.
+In src/, campus.stet is the drawing and changes.stet edits it. sheet.stet holds the rules for labels, placer.stet, spots.stet and pointers.stet search for positions, and layout.stet joins the two. drawing.stet and text_map.stet make the text. editor.stet, keys.stet and view.stet are the screen, and session.stet joins it to the files, which are in storage.stet and exports.stet. NOTES.md has the decisions that the spec left open.
