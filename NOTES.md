@@ -4,11 +4,13 @@
 1. No label overlaps another.
 2. No label covers an entrance.
 3. A label that I pinned stays where I put it.
-4. Every place within a crop is named on the map, numbered in its key or reported as unplaced, exactly once.
+4. Every place within a crop is named on the map, numbered in its key or directory, or reported as unplaced, exactly once. Only an entry of a directory that has a number counts as numbered.
 5. The exported map is the one that I saw on the screen.
 6. My drawing isn't lost: a slip can be undone, and a crash or a second window doesn't spoil the file.
 7. While either the campus file or a rescue file can be written, closing the terminal loses none of my work, and nobody else's file is replaced.
 8. A name never runs together with another label on its row, unless I pinned both.
+9. A directory lists each place in the crop exactly once, with a square in which its building stands on that map.
+10. Numbers rise down a directory, and each is on the map exactly once, for that place.
 
 ## Other rules
 - The ground runs from -1200 to 1199 each way, and a new campus starts at 0,0.
@@ -21,6 +23,13 @@
 - A label that isn't pinned keeps that distance from a pinned one too. Two pinned labels may be as close as they were put, and no pin or other change is refused because of it.
 - A name gives way to a number if that keeps a neighbor on the map, but a major place gives way only to another major one.
 - Numbers start at 1 on each edition, and skip any number that is a place's name there.
+- Each edition has its own grid and directory, which start off, and its own count of the directory's columns, from 1 to 9, which starts at 2. The count is kept while the directory is off, and can't be changed then.
+- The grid's squares are 10 columns by 5 rows of the map at its scale, from its top left. A leftover of under 5 columns, or under 3 rows, joins the square before it, if there is one. They're lettered across (A to Z, then AA, AB…) and numbered down from 1. The marks go on the frame, and never on the map.
+- A place's square is the one with most of the cells that its building covers on that map, wherever its label is. A tie goes to the earlier letter, and then the lower number.
+- A directory replaces the key, and the unplaced list still follows it. With no places there's none. Its entries run down each column in turn, in the fewest rows that will do.
+- A directory is alphabetical, ignoring case and accents, with runs of digits compared by value. A space comes before a digit, and a digit before a letter. Names that tie go by square, letter first, and then in the order drawn.
+- With a directory, the numbers are given out again in its order. If all have one digit, only those digits change on the map. Otherwise labels that aren't pinned may shift to make room, and a place goes unplaced for this only as a last resort.
+- With a directory, the edition's page shows the letters and numbers along the map's top and left wherever it's scrolled, its list of places follows the directory, and its status line gives the size of the whole exported page.
 - A pin belongs to one edition, and holds the label's top left corner to the ground. Moving the building, the crop or the scale doesn't move it.
 - A pinned label may cover a building. Unless it's right by its own, it gets a pointer if a line with one bend can reach it past the entrances, the other pinned labels and their pointers. A line doesn't start from a cell that two buildings share at that scale.
 - A pin is kept while its place is out of the crop. If it has no room when the place comes back, or in a file edited by hand, the place is reported as unplaced, with the reason. A pin that is left off still keeps its spot from other pins.
