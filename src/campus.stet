@@ -22,8 +22,17 @@ pub data Place {
 // scale moves it.
 pub data Pin { at: Cell, lines: names.LineCount = 1 }
 
-// The keys of `pins` are the ids of places.
-pub data Edition { name: Text, crop: Rect, scale: Scale = 1, pins: Map<Int, Pin> = Map() }
+pub type ColumnCount = Int where 1 <= it <= 9
+
+// The keys of `pins` are the ids of places. An edition that has a directory has a grid too.
+pub data Edition {
+  name: Text,
+  crop: Rect,
+  scale: Scale = 1,
+  pins: Map<Int, Pin> = Map(),
+  has_directory: Bool = false,
+  directory_columns: ColumnCount = 2,
+}
 
 pub data Campus { places: List<Place> = [], paths: List<Rect> = [], editions: List<Edition> = [] }
 

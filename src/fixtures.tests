@@ -1,6 +1,6 @@
 // Short ways to write a campus in a test, or to generate one.
 import random
-import ./campus { Campus, Edition, Importance, Pin, Place }
+import ./campus { Campus, ColumnCount, Edition, Importance, Pin, Place }
 import ./geometry { Cell, Rect, Scale }
 
 pub const example_file: [u8] = embed "../examples/campus.json"
@@ -28,6 +28,23 @@ pub fn building(
 pub fn campus_of(take places: List<Place>, crop: Rect, scale: Scale = 1) -> Campus {
   for index in 0..places.size { places[index].id = index + 1 }
   Campus { places, editions: [Edition { name: "Card", crop, scale }] }
+}
+
+// Turns on the first edition's grid and directory.
+pub fn with_directory(take drawn: Campus, columns: ColumnCount = 2) -> Campus {
+  (drawn.editions[0].has_directory, drawn.editions[0].directory_columns) = (true, columns)
+  drawn
+}
+
+// Four named places on a map of two squares by two.
+pub fn gym_and_lots() -> Campus {
+  places = [
+    building("Gym", rect(1, 1, 7, 3)),
+    building("Lot 10", rect(16, 1, 8, 3)),
+    building("école", rect(7, 6, 8, 3)),
+    building("Lot 2", rect(16, 6, 8, 3)),
+  ]
+  campus_of(places, rect(0, 0, 24, 11))
 }
 
 // The chapel is among paths, and its label covers the first of them, from 15,4 to 20,4.

@@ -2,6 +2,7 @@
 // rules about labels are kept here, and no other module can put a label on a sheet.
 import extra/tui
 import ./campus { Campus, Edition, Importance, Place }
+import ./directory { Directory }
 import ./geometry { Cell, Rect, covers, is_to_scale, is_wall }
 import ./names
 
@@ -57,6 +58,8 @@ pub type Sheet {
   pub readonly paths: List<Rect>,
   pub readonly entrances: List<Cell>,
   pub readonly entries: List<Entry>,
+  // A sheet has a grid just when it has a directory.
+  pub readonly directory: Directory?,
 }
   // No two labels share a cell or a number.
   claim every i in 0..@entries.size {
@@ -192,7 +195,17 @@ pub fn Sheet.new(drawn: Campus, edition: Edition) -> Sheet {
     Entry { ..bare[index], label: pinned_label(index, frame, entrances, bare) }
   })
 
-  Sheet { frame, paths: drawn.paths.map(run => run.scaled(scale)), entrances, entries }
+  Sheet {
+    frame,
+    paths: drawn.paths.map(run => run.scaled(scale)),
+    entrances,
+    entries,
+    directory: if edition.has_directory {
+      Directory(entries, frame, edition.directory_columns)
+    } else {
+      none
+    },
+  }
 }
 
 fn is_shown(place: Place, edition: Edition) -> Bool {

@@ -1,11 +1,13 @@
-// An edition as plain text: its title, its map, its key, and the places that had no room.
+// An edition as plain text: its title, its map, its key or directory, and the places that had no
+// room.
 import unicode
+import ./directory { Directory }
 import ./drawing { Canvas }
 import ./geometry { Rect }
 import ./names
 import ./sheet { Sheet }
 
-const key_gutter = 3
+const gutter = 3
 
 // A large map is drawn this many rows at a time, since a drawn cell takes far more memory than its
 // text does.
@@ -16,10 +18,23 @@ pub fn render(title: Str, page: Sheet) -> Text {
   var lines: List<Text> = [title, "┌{"─".repeat(width)}┐"]
   lines.append(map_rows(page).map(row => "│{unicode.pad_end(row, width)}│"))
   lines.push("└{"─".repeat(width)}┘")
-
-  if not page.key().is_empty() { lines.append(["", "Key"] + key_rows(page.key(), width + 2)) }
-  if not page.unplaced().is_empty() { lines.append(["", "Unplaced"] + unplaced_rows(page)) }
+  lines.append(lists(page))
   lines.join("\n") + "\n"
+}
+
+// The lines that go under the map.
+fn lists(page: Sheet) -> List<Text> {
+  var lines = List<Text>()
+  if page.directory is some(listed) {
+    if not listed.items.is_empty() {
+      lines.append(["", "Directory"] + directory_rows(page, listed))
+    }
+  } else if not page.key().is_empty() {
+    lines.append(["", "Key"] + key_rows(page.key(), page.frame.width() + 2))
+  }
+
+  if not page.unplaced().is_empty() { lines.append(["", "Unplaced"] + unplaced_rows(page)) }
+  lines
 }
 
 fn map_rows(page: Sheet) -> List<Text> {
@@ -38,14 +53,34 @@ fn map_rows(page: Sheet) -> List<Text> {
 fn key_rows(key: [(Int, Text)], width: Int) -> List<Text> {
   digits = names.width(key.map(((number, _)) => "{number}"))
   items = key.map(((number, name)) => "{"{number}".pad_start(digits)} {name}")
-  column_width = names.width(items) + key_gutter
-  row_count = items.size.ceil_div(max(1, (width + key_gutter) / column_width))
+  column_width = names.width(items) + gutter
+  row_count = items.size.ceil_div(max(1, (width + gutter) / column_width))
   var rows = List.filled(row_count, Text())
   for index, item in items {
     rows[index % row_count].add(unicode.pad_end(item, column_width))
   }
 
   rows.map(row => "{row.trim_end()}")
+}
+
+// The directory runs down each column in turn, and each column is as wide as it needs to be.
+fn directory_rows(page: Sheet, listed: Directory) -> List<Text> {
+  var rows = List.filled(listed.items.size.ceil_div(listed.columns), Text())
+  for column in directory_entries(page, listed).chunks(rows.size) {
+    column_width = names.width(column) + gutter
+    for row, text in column { rows[row].add(unicode.pad_end(text, column_width)) }
+  }
+
+  rows.map(row => "{row.trim_end()}")
+}
+
+fn directory_entries(page: Sheet, listed: Directory) -> List<Text> {
+  numbers = page.entries.map(entry => if entry.label?.number is some(n) { "{n} " } else { "" })
+  number_width = names.width(numbers)
+  listed.items.map(item => {
+    number = numbers[item.index].pad_start(number_width)
+    "{number}{page.entries[item.index].name} ({item.square.name()})"
+  })
 }
 
 fn unplaced_rows(page: Sheet) -> List<Text> {

@@ -1,5 +1,5 @@
 import ./campus { Campus, Pin }
-import ./fixtures { building, campus_of, rect }
+import ./fixtures { building, campus_of, gym_and_lots, rect, with_directory }
 import ./geometry { Cell }
 import ./layout { lay_out }
 
@@ -81,4 +81,31 @@ test "a title or a name that is wider than the map is written in full, for each 
 test "the border is straight beside wide and accented letters" {
   places = [building("図書館", rect(0, 0, 8, 3)), building("Cafe\u{301}", rect(8, 0, 6, 3))]
   expect text_of(campus_of(places, rect(0, 1, 16, 1))).lines()[2] == "│║図書館║║Cafe\u{301}║  │"
+}
+
+fn directory_of(drawn: Campus, columns: campus.ColumnCount) -> Text {
+  "{text_of(with_directory(drawn, columns)).cut_text("┘\n\nDirectory\n").1 else panic("there's none")}"
+}
+
+test "a directory runs down its columns, in the fewest rows that will do" {
+  drawn = gym_and_lots()
+  expect directory_of(drawn, 1) == "école (B2)\nGym (A1)\nLot 2 (B2)\nLot 10 (B1)\n"
+  expect directory_of(drawn, each(2, 3)) == "école (B2)   Lot 2 (B2)\nGym (A1)     Lot 10 (B1)\n"
+  expect directory_of(drawn, each(4, 9)) == "école (B2)   Gym (A1)   Lot 2 (B2)   Lot 10 (B1)\n"
+}
+
+test "a directory has the named, the numbered and the unplaced, and lines up beside wide letters" {
+  places = [
+    building("A図書館", rect(0, 0, 9, 3)),
+    building("Chapel", rect(9, 0, 3, 3)),
+    building("Kiosk", rect(12, 1, 1, 1), doors: [(12, 1)]),
+  ]
+  expect directory_of(campus_of(places, rect(0, 1, 13, 1)), 2) == """
+      A図書館 (A1)     Kiosk (A1)
+    1 Chapel (A1)
+
+    Unplaced
+    - Kiosk (no room)
+
+    """
 }
