@@ -21,6 +21,11 @@ pub fn Axis.last_cell(self, square: Int) -> Int {
   if square == @count() - 1 { @length - 1 } else { @first_cell(square + 1) - 1 }
 }
 
+// Whether a square starts at this cell, other than the first.
+pub fn Axis.is_boundary(self, cell: Int) -> Bool {
+  cell > 0 and cell == @first_cell(@square_at(cell))
+}
+
 pub data GridSquare { column: Int, row: Int }
 
 pub fn GridSquare.name(self) -> Text { column_name(@column) + row_name(@row) }

@@ -5,6 +5,7 @@ import ./directory { Directory }
 import ./drawing { Canvas }
 import ./geometry { Rect }
 import ./names
+import ./rulers
 import ./sheet { Sheet }
 
 const gutter = 3
@@ -14,12 +15,32 @@ const gutter = 3
 const band_rows = 64
 
 pub fn render(title: Str, page: Sheet) -> Text {
-  width = page.frame.width()
-  var lines: List<Text> = [title, "┌{"─".repeat(width)}┐"]
-  lines.append(map_rows(page).map(row => "│{unicode.pad_end(row, width)}│"))
-  lines.push("└{"─".repeat(width)}┘")
+  var lines: List<Text> = [title]
+  lines.append(framed_map(page))
   lines.append(lists(page))
   lines.join("\n") + "\n"
+}
+
+fn framed_map(page: Sheet) -> List<Text> {
+  frame = page.frame
+  rule = "─".repeat(frame.width())
+  (top, left) = if page.directory is none {
+    ("┌{rule}", List.filled(frame.height(), Text("│")))
+  } else {
+    (rulers.top(frame, frame), rulers.left(frame, frame))
+  }
+
+  var lines: List<Text> = ["{top}┐"]
+  for index, row in map_rows(page) {
+    lines.push("{left[index]}{unicode.pad_end(row, frame.width())}│")
+  }
+
+  lines.push("{" ".repeat(indent(page))}└{rule}┘")
+  lines
+}
+
+fn indent(page: Sheet) -> Int {
+  if page.directory is none { 0 } else { rulers.indent(page.frame) }
 }
 
 // The lines that go under the map.

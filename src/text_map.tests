@@ -109,3 +109,49 @@ test "a directory has the named, the numbered and the unplaced, and lines up bes
 
     """
 }
+
+test "the grid's marks go on the frame" {
+  expect text_of(with_directory(gym_and_lots())) == """
+    Card
+     ┌─────A────┬──────B──────┐
+     │                        │
+     │ ╔═════╗        ╔══════╗│
+    1│ ║ Gym ║        ║Lot 10║│
+     │ ╚═════╝        ╚══════╝│
+     │                        │
+     ├                        │
+     │       ╔══════╗ ╔══════╗│
+     │       ║école ║ ║Lot 2 ║│
+    2│       ╚══════╝ ╚══════╝│
+     │                        │
+     │                        │
+     └────────────────────────┘
+
+    Directory
+    école (B2)   Lot 2 (B2)
+    Gym (A1)     Lot 10 (B1)
+
+    """
+}
+
+test "with no places there's a grid, however small, but no directory" {
+  expect text_of(with_directory(campus_of([], rect(-3, -3, 1, 1)))) == "Card\n ┌A┐\n1│ │\n └─┘\n"
+}
+
+test "a large map has squares of two letters, and its numbers are right-aligned" {
+  text =
+    text_of(with_directory(campus_of([building("Gym", rect(271, 51, 6, 3))], rect(0, 0, 280, 55))))
+  lines = text.lines()
+  expect lines[1].starts_with("  ┌─────A────┬────B────┬")
+    and lines[1].ends_with("┬────Z────┬────AA───┬────AB───┐")
+  expect lines[4].starts_with(" 1│ ") and lines[52].starts_with("  ├ ")
+  expect lines[54].starts_with("11│ ") and lines[57].starts_with("  └─")
+  expect text.ends_with("Directory\nGym (AB11)\n")
+}
+
+test "a place's square doesn't go by its label" {
+  var drawn = campus_of([building("Gym", rect(9, 0, 1, 15))], rect(0, 0, 30, 15))
+  drawn.places[0].footprint.push(rect(9, 14, 21, 1))
+  if each(false, true) { drawn.editions[0].pins[1] = Pin { at: Cell { x: 0, y: 0 } } }
+  expect directory_of(drawn, 2) == "Gym (B3)\n"
+}
