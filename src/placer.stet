@@ -1,6 +1,9 @@
 // Decides where the labels of a sheet go. It only proposes: the sheet checks each one.
+part renumbering
+
 import ./board { Board }
 import ./campus { Importance }
+import ./directory { Directory }
 import ./geometry { Rect }
 import ./pointers
 import ./sheet { Label, Sheet }
@@ -46,6 +49,7 @@ pub fn propose(page: Sheet) -> List<Label?> {
     for index in waiting { plan.give_number(page, index) }
   }
 
+  if page.directory is some(listed) { plan.renumber(page, listed) }
   plan.labels
 }
 

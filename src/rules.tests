@@ -2,7 +2,7 @@
 import unicode
 import ./campus { Campus, Place }
 import ./changes
-import ./fixtures { Seed, Small, random_campus, rect }
+import ./fixtures { Seed, Small, random_campus, rect, with_directory }
 import ./geometry { Cell, Direction, Rect, Scale, covers, is_wall }
 import ./layout { lay_out }
 import ./sheet { Entry, Sheet }
@@ -16,22 +16,51 @@ data Reading {
   numbers: List<Int> = [],
   key: List<(Int, Text)> = [],
   unplaced: List<Text> = [],
+  directory: List<Listed> = [],
+}
+
+data Listed { number: Int?, name: Text, square: Text }
+
+// Reads down each column in turn.
+fn read_directory(rows: [Str]) -> List<Listed> {
+  var columns = List.filled(9, List<Listed>())
+  for row in rows {
+    for column, item in row.trim_suffix(")").split(')').list() {
+      (entry, some(square)) = item.trim().cut_text(" (") else panic("an entry has no square")
+      (first_word, rest) = entry.cut(' ')
+      number = first_word.to_int()
+      columns[column].push(Listed {
+        number,
+        name: if number is none { entry } else { rest else "" },
+        square,
+      })
+    }
+  }
+
+  columns.flat_map(column => column)
 }
 
 fn read_map(text: Str, top_left: Cell) -> Reading {
   var reading = Reading {}
+  for section in text.split_text("\n\n") {
+    rows = section.strip_prefix("Directory\n") else continue
+    reading.directory = read_directory(rows.lines())
+    reading.key = reading.directory.filter_map(listed => (try listed.number, copy listed.name))
+  }
+
+  indent = text.lines()[1].cut_text("┌").0.size
   for row, line in text.lines()[2..] {
-    if line.starts_with("│") {
-      chars = line.char_list()
+    if line.ends_with("│") {
+      chars = line[indent..].char_list()
       for column, char in chars[1..chars.size - 1] {
         reading.cells[top_left.moved(column, row)] = char
       }
 
-      runs = unicode.split_where(line, char => not char.is_digit())
+      runs = unicode.split_where(line[indent..], char => not char.is_digit())
       reading.numbers.append(runs.filter_map(run => run.to_int()))
     } else if line.strip_prefix("- ") is some(report) {
       reading.unplaced.push(report.cut_text(" (").0)
-    } else {
+    } else if reading.directory.is_empty() {
       for item in line.split_text("  ") {
         (digits, some(name)) = item.trim().cut(' ') else continue
         reading.key.push((digits.to_int() else panic("an item of the key has no number"), name))
@@ -101,11 +130,41 @@ fn check_names_are_apart(drawn: Campus, reading: Reading) {
   }
 }
 
+// Finds a square by the marks on the frame, as a visitor would.
+fn area_of(square: Str, text: Str, frame: Rect) -> Rect {
+  top = (text.lines()[1].cut_text("┌").1 else panic("there's no frame")).trim_suffix("┐")
+  spans = top.split_text("┬").list()
+  column = spans.find_where(span => span.contains(square[..1])) else panic("no such letter")
+  left = spans[..column].sum(span => span.char_count() + 1) - 1
+  right = left + spans[column].char_count()
+
+  rows = text.lines()[2..2 + frame.height()].map(line => "{line}")
+  marked =
+    rows.find_where(row => row.trim().starts_with("{square[1..]}│")) else panic("no such number")
+  first = rows[..marked].find_last_where(row => row.trim().starts_with("├")) else 0
+  below = rows[marked..].find_where(row => row.trim().starts_with("├")) else rows.size - marked
+  Rect.between(
+    frame.top_left().moved(max(left, 0), first),
+    frame.top_left().moved(right, marked + below - 1),
+  )
+}
+
+fn check_directory(within: [Place], scale: Scale, text: Str, frame: Rect, reading: Reading) {
+  expect reading.directory.map(listed => listed.name) == within.map(place => place.name).sorted()
+  expect reading.key.map(item => item.0).is_sorted()
+  for listed in reading.directory {
+    place = within.first_where(place => place.name == listed.name) else panic("it's listed")
+    area = area_of(listed.square, text, frame)
+    expect place.footprint.any(part => shrunk_rect(part, scale).overlaps(area))
+  }
+}
+
 fn check_rules(drawn: Campus) {
   edition = drawn.editions[0]
   page = lay_out(drawn, edition)
   frame = shrunk_rect(edition.crop, edition.scale)
-  reading = read_map(text_map.render("", page), frame.top_left())
+  text = text_map.render("", page)
+  reading = read_map(text, frame.top_left())
 
   // The map is the whole crop, and no more.
   expect reading.cells.size == frame.width() * frame.height()
@@ -132,6 +191,7 @@ fn check_rules(drawn: Campus) {
   }
 
   within = drawn.places.filter(place => has_cell_in_crop(place, edition.crop))
+  if edition.has_directory { check_directory(within, edition.scale, text, frame, reading) }
   expect reading.unplaced.all(name => within.any(place => place.name == name))
   expect reading.key.all(item => within.any(place => place.name == item.1))
 
@@ -168,6 +228,40 @@ test "the exported text keeps the rules" (seed: Seed, scale: Scale, pin_count: S
   check_rules(random_campus(seed, scale, pin_count))
 }
 
+test "so does one with a directory" (seed: Seed, scale: Scale, pin_count: Small) {
+  check_rules(with_directory(random_campus(seed, scale, pin_count), 1 + seed % 9))
+}
+
+// Long names on a map of the whole campus leave most places with a number.
+fn numbered_campus(seed: Seed, scale: Scale, pin_count: Small) -> Campus {
+  var drawn = random_campus(seed, scale, pin_count)
+  for edit place in drawn.places {
+    if not drawn.editions[0].pins.has(place.id) { place.name = place.name.repeat(5) }
+  }
+
+  drawn.editions[0].crop = rect(-30, -14, 68, 32)
+  with_directory(drawn)
+}
+
+test "and so does one whose numbers have two digits" (seed: Seed, scale: Scale, pin_count: Small) {
+  check_rules(numbered_campus(seed, scale, pin_count / 4))
+}
+
+test "if all the numbers have one digit, a directory changes only those digits" (
+  seed: Seed,
+  scale: Scale,
+  pin_count: Small,
+) {
+  drawn = random_campus(seed, scale, pin_count)
+  plain = lay_out(drawn, drawn.editions[0])
+  if plain.key().size > 9 { return }
+  for index, entry in lay_out(drawn, with_directory(drawn).editions[0]).entries {
+    was = plain.entries[index].label
+    expect entry.label?.box == was?.box and entry.label?.pointer == was?.pointer
+    expect (entry.label?.number is none) == (was?.number is none)
+  }
+}
+
 // Short names fit in many spots, so they often meet. Buildings and pointers hide some of the paths
 // that would part them.
 test "names are kept apart on a crowded map" (seed: Seed, pin_count: Small) {
@@ -189,7 +283,7 @@ test "a pointer joins a building to its own label, and runs under nothing" (
   scale: Scale,
   pin_count: Small,
 ) {
-  drawn = random_campus(seed, scale, pin_count)
+  drawn = each(random_campus(seed, scale, pin_count), numbered_campus(seed, scale, pin_count / 4))
   page = lay_out(drawn, drawn.editions[0])
   labels = page.entries.filter_map(entry => copy entry.label)
   var used = Set<Cell>()
@@ -253,7 +347,7 @@ test "a pinned label has a pointer, unless it's by its building or no line can r
 }
 
 test "a label that isn't pinned covers no other building" (seed: Seed, scale: Scale) {
-  drawn = random_campus(seed, scale, 0)
+  drawn = each(random_campus(seed, scale, 0), numbered_campus(seed, scale, 0))
   page = lay_out(drawn, drawn.editions[0])
   for entry in page.entries {
     box = entry.label?.box else continue

@@ -1,5 +1,6 @@
+import json
 import ./campus { Campus, Pin }
-import ./fixtures { building, campus_of, gym_and_lots, rect, with_directory }
+import ./fixtures { building, campus_of, example_file, gym_and_lots, rect, with_directory }
 import ./geometry { Cell }
 import ./layout { lay_out }
 
@@ -154,4 +155,45 @@ test "a place's square doesn't go by its label" {
   drawn.places[0].footprint.push(rect(9, 14, 21, 1))
   if each(false, true) { drawn.editions[0].pins[1] = Pin { at: Cell { x: 0, y: 0 } } }
   expect directory_of(drawn, 2) == "Gym (B3)\n"
+}
+
+fn visitor_card(scale: geometry.Scale, has_directory: Bool) -> Text {
+  drawn = json.decode<Campus>(example_file)
+  render("Visitor Card", lay_out(drawn, campus.Edition {
+    ..drawn.editions[1],
+    scale,
+    has_directory,
+  }))
+}
+
+test "the example's card has its numbers in the order of its directory" {
+  text = visitor_card(3, true)
+  expect text.lines()[1] == " ┌─────A────┬────B────┬────C────┬─D──┐"
+  expect text.lines()[11] == " │ 2  4   ╚╝ 1╚══╝░ ╚════╝└─Bookstore│"
+  expect text.ends_with("""
+    Directory
+    1 Admissions (B2)   6 Health Center (C2)
+    2 Ames Hall (A2)      Observatory (D1)
+    3 Bell Tower (B1)     Old Main (B1)
+    4 Birch Hall (A2)   7 Post Office (C2)
+      Bookstore (C2)      Science Center (C1)
+    5 Chapel (A2)         Student Union (C2)
+      Gym (D1)            Whitcombe Library (A1)
+
+    """)
+
+  for row, line in visitor_card(3, false).lines()[2..12] {
+    (was, now) = (line.char_list()[1..], text.lines()[2 + row].char_list()[2..])
+    for column, char in was {
+      expect now[column] == char or (now[column].is_digit() and char.is_digit())
+    }
+  }
+}
+
+test "a place that has no room is in the directory with no number, and in the unplaced list" {
+  text = visitor_card(4, true)
+  rows = (text.cut_text("Directory\n").1 else panic("it's on")).lines()
+  expect rows[..4].map(row => "{row.cut(')').0})")
+    == ["1 Admissions (B2)", "2 Ames Hall (A2)", "  Bell Tower (B1)", "3 Birch Hall (A2)"]
+  expect text.ends_with(")\n\nUnplaced\n- Bell Tower (no room)\n")
 }
