@@ -92,3 +92,19 @@ pub fn random_campus(seed: Seed, scale: Scale, pin_count: Small) -> Campus {
 
   drawn
 }
+
+// 48 buildings, eight across, each somewhere on a lot of this size. Their names are in no order.
+pub fn town(seed: Seed, scale: Scale, lot_width: Int = 20, lot_height: Int = 10) -> Campus {
+  var rng = random.new(u64(seed))
+  places = List.filled_by(48, index => {
+    (width, height) = (3 + rng.below(lot_width - 4), 2 + rng.below(lot_height - 3))
+    x = index % 8 * lot_width + rng.below(lot_width - width)
+    y = index / 8 * lot_height + rng.below(lot_height - height)
+    first = rng.below(letters.size)
+    name = letters[first..first + 1] + "abcdefghij"[..2 + rng.below(8)] + ["", " Hall"][index % 2]
+    doors = [(x + rng.below(width), y + height - 1)]
+    building(name, rect(x, y, width, height), Importance.all[rng.below(3)], doors)
+  })
+
+  campus_of(places, rect(0, 0, 8 * lot_width, 6 * lot_height), scale)
+}

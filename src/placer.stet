@@ -1,5 +1,5 @@
 // Decides where the labels of a sheet go. It only proposes: the sheet checks each one.
-part renumbering
+part renumbering, shifting
 
 import ./board { Board }
 import ./campus { Importance }
@@ -17,8 +17,15 @@ const number_positions: List<Position> = [:inside, :beside, :over_walls, :pointe
 const max_neighbors = 5
 const max_neighbor_columns = 24
 
-// `labels` has an item for each entry of the sheet.
-type Plan { grid: Board, labels: List<Label?>, numeric_names: Set<Int>, last_number: Int = 0 }
+type Plan {
+  grid: Board,
+  // There's an item for each entry of the sheet.
+  labels: List<Label?>,
+  numeric_names: Set<Int>,
+  last_number: Int = 0,
+  // Each entry that has been set, with the label that it had before.
+  history: List<(Size, Label?)> = [],
+}
 
 // Returns a label, or none, for each entry. The places of one importance are all dealt with before
 // any of the next.
@@ -64,9 +71,19 @@ fn positions_for(request: Request) -> [Position] {
 }
 
 fn Plan.set(edit self, page: Sheet, index: Size, take label: Label?) {
+  previous = @exchange(page, index, label)
+  @history.push((index, previous))
+}
+
+// Undoes all that was set since the history had this size.
+fn Plan.go_back(edit self, page: Sheet, size: Size) {
+  for (index, label) in reverse @history.split_off(size) { _ = @exchange(page, index, label) }
+}
+
+fn Plan.exchange(edit self, page: Sheet, index: Size, take label: Label?) -> Label? {
   if @labels[index] is some(previous) { @grid.remove(previous) }
   if label is some(next) { @grid.add(next, page.entries[index].name) }
-  @labels[index] = label
+  replace(edit @labels[index], label)
 }
 
 // All the pinned labels go down before any of their pointers, which have to avoid them.

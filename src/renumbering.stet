@@ -2,27 +2,39 @@
 // until all the labels are down, so this starts from the map as it would be with a key.
 part of placer
 
-// A place whose label is too narrow for the number that it has to have.
-type Misfit { index: Size, number: Int }
-
 fn Plan.renumber(edit self, page: Sheet, listed: Directory) {
-  while @deal_numbers(page, listed).first() is some(misfit) {
-    request = request_for(page, misfit.index, misfit.number)
-    @set(page, misfit.index, none)
-    _ = @place(page, misfit.index, request, number_positions)
-      or @make_room(page, misfit.index, request)
+  labeled = listed.items
+    .map(item => item.index)
+    .filter(index => @labels[index] is not none)
+    .sorted_by(index => Int(page.entries[index].importance))
+  loop {
+    misfits = @deal_numbers(page, listed)
+    index = labeled.first_where(index => misfits.has(index)) else break
+    @set(page, index, none)
+    _ = @find_room(page, listed, index, misfits)
+  }
+
+  // Labels have moved, and numbers have dropped, since these lost their room. Each that finds some
+  // takes it only from less important places, so this comes to an end.
+  var has_changed = true
+  while has_changed {
+    has_changed = false
+    for index in labeled {
+      if @labels[index] is none and @find_room(page, listed, index, []) { has_changed = true }
+    }
   }
 }
 
-// Writes each number that fits where its place's old one is, and returns the rest.
-fn Plan.deal_numbers(edit self, page: Sheet, listed: Directory) -> List<Misfit> {
-  var misfits = List<Misfit>(), number = 0
+// Writes each number that fits where its place's old one is. Returns the misfits, which are the
+// entries whose labels are too narrow for theirs.
+fn Plan.deal_numbers(edit self, page: Sheet, listed: Directory) -> List<Size> {
+  var misfits = List<Size>(), number = 0
   for item in listed.items {
     label = @labels[item.index] else continue
     if label.number is none { continue }
     number = @number_after(number)
     if "{number}".size > label.box.width() {
-      misfits.push(Misfit { index: item.index, number })
+      misfits.push(item.index)
     } else if label.number != number {
       @set(page, item.index, renumbered(label, number, page.entries[item.index].footprint))
     }
@@ -38,4 +50,15 @@ fn renumbered(label: Label, number: Int, footprint: [Rect]) -> Label {
   anchor = label.pointer.last() else box.nearest(part.center())
   left = min(anchor.x, box.right - width + 1)
   Label { ..label, box: Rect { ..box, left, right: left + width - 1 }, number }
+}
+
+// Returns the number that an entry would have among those that are numbered now.
+fn Plan.number_for(self, listed: Directory, index: Size) -> Int {
+  var number = @number_after(0)
+  for item in listed.items {
+    if item.index == index { break }
+    if @labels[item.index]?.number is not none { number = @number_after(number) }
+  }
+
+  number
 }

@@ -1,0 +1,171 @@
+// Makes room for a number that has grown by a digit. It tries much harder than `make_room`, since
+// the place had a label, and shouldn't lose it to the directory.
+part of placer
+
+// How many of the nearest labels are tried alone and in pairs.
+const max_blockers = 6
+
+// How long a chain of labels may move, each for the one before it.
+const max_chain = 3
+
+// What may be asked of the labels that are in the way, from the least to the most.
+type Concession = move | take_number | leave_map
+
+// `importance` is that of the place that needs room, and `chain` is the entries placed so far.
+type Search { importance: Importance, concession: Concession, length: Int, chain: List<Size> = [] }
+
+// Gives an entry its number, asking as little of the others as will do. It leaves no misfits but
+// those that are known. If it returns false, the plan is as it was.
+fn Plan.find_room(edit self, page: Sheet, listed: Directory, index: Size, known: [Size]) -> Bool {
+  @history.clear()
+  request = request_for(page, index, @number_for(listed, index))
+  for concession in Concession.all {
+    for length in 1..=max_chain {
+      search = Search { importance: page.entries[index].importance, concession, length }
+      if @shift(page, listed, index, request, search)
+          and @widen_others(page, listed, known, search) {
+        return true
+      }
+
+      @go_back(page, 0)
+    }
+  }
+
+  false
+}
+
+// One more number raises those after it, and one of them may then need another digit.
+fn Plan.widen_others(
+  edit self,
+  page: Sheet,
+  listed: Directory,
+  known: [Size],
+  search: Search,
+) -> Bool {
+  while @deal_numbers(page, listed).first_where(index => not known.has(index)) is some(index) {
+    @set(page, index, none)
+    if not @resettle(page, listed, index, @number_for(listed, index), search) { return false }
+  }
+
+  true
+}
+
+// Places a label, and then any that it displaces. If it returns false, the plan is as it was.
+fn Plan.shift(
+  edit self,
+  page: Sheet,
+  listed: Directory,
+  index: Size,
+  request: Request,
+  search: Search,
+) -> Bool {
+  if @place(page, index, request, positions_for(request)) { return true }
+  if search.chain.size == search.length { return false }
+  (start, next) = (@history.size, Search { ..search, chain: search.chain + [index] })
+  var groups = @groups_to_lift(page, index, request, search)
+  while not groups.is_empty() {
+    group = groups.remove(0)
+    displaced = group.map(other => (other, @labels[other]?.number))
+    for other in group { @set(page, other, none) }
+    if @place(page, index, request, positions_for(request)) {
+      if displaced.all(((other, number)) => @resettle(page, listed, other, number, next)) {
+        return true
+      }
+
+      // This group makes room, so there's no need to lift more along with it.
+      groups.retain(larger => not group.all(other => larger.has(other)))
+    }
+
+    @go_back(page, start)
+  }
+
+  false
+}
+
+// Finds another spot for a label that was lifted, or has it give way if the search allows that.
+fn Plan.resettle(
+  edit self,
+  page: Sheet,
+  listed: Directory,
+  index: Size,
+  number: Int?,
+  search: Search,
+) -> Bool {
+  importance = page.entries[index].importance
+  if @shift(page, listed, index, request_for(page, index, number), search) { return true }
+
+  // A number could push another place off the map, so one that is left off tries for that later.
+  if search.may_leave_off(importance) { return true }
+  if search.concession is :move or number is not none { return false }
+  yields_name(importance, search.importance)
+    and @shift(page, listed, index, request_for(page, index, @number_for(listed, index)), search)
+}
+
+fn Search.may_leave_off(self, importance: Importance) -> Bool {
+  @concession is :leave_map and Int(importance) > Int(@importance)
+}
+
+// Returns the sets of labels that might make room if they were lifted, the smallest first.
+fn Plan.groups_to_lift(
+  edit self,
+  page: Sheet,
+  index: Size,
+  request: Request,
+  search: Search,
+) -> List<List<Size>> {
+  near = @movable_near(page, request.footprint).filter(other => not search.chain.has(other))
+  var groups = List<List<Size>>()
+  nearest = near.first_items(max_blockers)
+  for other in nearest { groups.push([other]) }
+  for position, other in nearest {
+    for nearer in nearest[..position] { groups.push([nearer, other]) }
+  }
+
+  if @in_the_way(page, index, request, near) is some(group) { groups.push(group) }
+  lesser = near.filter(other => search.may_leave_off(page.entries[other].importance))
+  if not lesser.is_empty() and @in_the_way(page, index, request, lesser) is some(group) {
+    groups.push(group)
+  }
+
+  groups
+}
+
+// Returns those of these labels that crowd the spot that an entry would take without any of them,
+// or none if it would have no room even then.
+fn Plan.in_the_way(
+  edit self,
+  page: Sheet,
+  index: Size,
+  request: Request,
+  others: [Size],
+) -> List<Size>? {
+  start = @history.size
+  for other in others { @set(page, other, none) }
+  _ = @place(page, index, request, positions_for(request))
+  spot = copy @labels[index]
+  @go_back(page, start)
+
+  areas = areas_of(try spot).map(area => area.grown(2, 1))
+  others.filter(other => {
+    @labels[other] is some(label)
+      and areas_of(label).any(area => areas.any(own => own.overlaps(area)))
+  })
+}
+
+fn areas_of(label: Label) -> List<Rect> {
+  label.pointer.map(cell => Rect.at(cell, 1, 1)) + [label.box]
+}
+
+// Returns the entries that aren't pinned and whose labels are near a footprint, the nearest first.
+fn Plan.movable_near(self, page: Sheet, footprint: [Rect]) -> List<Size> {
+  var found = List<(Int, Size)>()
+  for index, proposal in @labels {
+    label = proposal else continue
+    if page.entries[index].pin is not none { continue }
+    if not footprint.any(part => part.distance_to(label.box) <= max_neighbor_columns) { continue }
+    distances = areas_of(label).flat_map(area => footprint.map(part => part.distance_to(area)))
+    found.push((distances.min() else panic("a footprint has a part"), index))
+  }
+
+  found.sorted().map(pair => pair.1)
+}
