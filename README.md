@@ -40,7 +40,7 @@ If the campus can't be saved, as when another window has changed its file, the s
 |-|-|
 | Everywhere | arrows or `hjkl` move (further with Shift), Tab turns the page, `]` `[` go from place to place, `n` renames, `1` `2` `3` make a place major, normal or minor, `u` `U` undo and redo, `e` exports, `q` quits |
 | The campus | `b` building, `w` wing, `d` entrance, `p` path, `c` crop frame, `f` next frame, `m` move, `r` resize, `x` delete |
-| An edition | `p` drags a label and pins it (`w` wraps it meanwhile), `x` unpins it, `+` `-` change the scale from 1:1 to 1:4 |
+| An edition | `p` drags a label and pins it (`w` wraps it meanwhile), `x` unpins it, `+` `-` change the scale from 1:1 to 1:4, `g` turns the grid and directory on or off, `>` `<` give the directory one column more or fewer |
 
 If a label hides the path that `x` would delete, it asks first, and a second `x` deletes it.
 

@@ -1,5 +1,5 @@
 // Every way in which the user can change a campus.
-import ./campus { Campus, Edition, Importance, Pin, Place }
+import ./campus { Campus, ColumnCount, Edition, Importance, Pin, Place }
 import ./geometry { Cell, Rect, Scale, runs_between }
 import ./layout { lay_out }
 import ./sheet { Obstacle, Sheet }
@@ -19,6 +19,8 @@ pub type Change =
   | rename_edition(edition: Size, name: Text)
   | set_crop(edition: Size, crop: Rect)
   | set_scale(edition: Size, scale: Scale)
+  | toggle_directory(edition: Size)
+  | set_directory_columns(edition: Size, columns: ColumnCount)
   | remove_edition(edition: Size)
   | pin(edition: Size, id: Int, pin: Pin)
   | unpin(edition: Size, id: Int)
@@ -226,6 +228,9 @@ fn make(edit draft: Campus, change: Change) {
     :rename_edition(edition, name) => draft.editions[edition].name = name
     :set_crop(edition, crop) => draft.editions[edition].crop = crop
     :set_scale(edition, scale) => draft.editions[edition].scale = scale
+    :toggle_directory(edition) =>
+      draft.editions[edition].has_directory = not draft.editions[edition].has_directory
+    :set_directory_columns(edition, columns) => draft.editions[edition].directory_columns = columns
     :remove_edition(edition) => _ = draft.editions.remove(edition)
     :pin(edition, id, pin) => draft.editions[edition].pins[id] = pin
     :unpin(edition, id) => _ = draft.editions[edition].pins.swap_remove(id)

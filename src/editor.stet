@@ -1,7 +1,7 @@
 // The state of an editing session, and what each command does to it. It knows nothing of keys.
 part mouse, pages, pinning
 
-import ./campus { Campus, Edition, Importance, Pin, ground }
+import ./campus { Campus, ColumnCount, Edition, Importance, Pin, ground }
 import ./changes { Change }
 import ./geometry { Cell, Rect, Scale, covers }
 import ./layout { lay_out }

@@ -103,6 +103,9 @@ fn on_edition(edit state: Editor, edition: Size, key: Key) {
     :char('x') | :delete => state.unpin(edition)
     :char('-') => state.change_scale(edition, 1)
     :char('+' | '=') => state.change_scale(edition, -1)
+    :char('g') => state.toggle_directory(edition)
+    :char('>') => state.change_directory_columns(edition, 1)
+    :char('<') => state.change_directory_columns(edition, -1)
     else => on_any_page(edit state, key)
   }
 }

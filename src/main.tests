@@ -6,7 +6,7 @@ import server/scenarios {
   HostProcess, becomes_true, power_loss, read_file, run_command, set_disk_fault, start_command,
   main_host, remove_file, wait, write_file,
 }
-import ./fixtures { chapel_on_path, example_file }
+import ./fixtures { chapel_on_path, example_file, gym_and_lots }
 
 fn screen(app: HostProcess) -> Text {
   var pane = tui.Pane.new(80, 24, 0)
@@ -387,6 +387,38 @@ test "each file has its own edition's pins and scale, as on the screen" with sce
     expect shows_map_of(app, "maps/campus-card.txt")
     expect read_file("maps/campus-card.txt")?.lines()[5] == "│Gym ║   ║    │"
   })
+}
+
+test "a directory is exported, saved with its columns, and undone, on its own edition"
+    with scenarios {
+  var drawn = gym_and_lots()
+  drawn.editions.push(campus.Edition { ..drawn.editions[0], name: "Poster" })
+  scenarios.run(main, autostart: false, () => {
+    write_file("campus.json", json.encode(drawn))
+    first = open_editor()
+    press(first, "\t", "24×11")
+    plain = exported(first, "")
+    two_rows = exported(first, "g")
+    expect two_rows[0].ends_with("Directory\nécole (B2)   Lot 2 (B2)\nGym (A1)     Lot 10 (B1)\n")
+    expect exported(first, ">") == two_rows and two_rows[1] == plain[1]
+    one_row = exported(first, ">")
+    expect one_row[0].ends_with("Directory\nécole (B2)   Gym (A1)   Lot 2 (B2)   Lot 10 (B1)\n")
+    expect exported(first, "g") == plain and one_row[1] == plain[1]
+    press(first, "<", "The directory is off.")
+    first.type_text("q")
+    expect first.wait_for_exit(2s) == 0
+
+    second = open_editor()
+    expect exported(second, "\tg") == one_row
+    expect exported(second, "u") == plain
+  })
+}
+
+// Types the keys, and returns what is then exported for Card and for Poster.
+fn exported(app: HostProcess, keys: Str) -> List<Text> {
+  press(app, "{keys}h", " named, ")
+  press(app, "e", "Wrote")
+  ["card", "poster"].map(name => read_file("maps/campus-{name}.txt") else panic("it was written"))
 }
 
 test "an export replaces its own file, and leaves that of a renamed edition" with scenarios {

@@ -271,6 +271,37 @@ test "a command on the second frame changes that edition, and not the first" {
   expect after(poster_and_card + "x").state.campus.editions == [first]
 }
 
+fn Window.directories(self) -> List<(Bool, Int)> {
+  @state.campus.editions.map(edition => (edition.has_directory, edition.directory_columns))
+}
+
+test "g, > and < set one edition's directory, and are undone a step at a time" {
+  var window = after(poster_and_card + "g>\t\t")
+  steps = [(false, 2), (true, 2), (true, 3), (true, 4), (true, 3), (false, 3), (true, 3)]
+  for index, key in ["", "g", ">", ">", "<", "g", "g"] {
+    window.press(key)
+    expect window.directories() == [(false, 2), steps[index]]
+  }
+
+  for step in reverse steps[..6] {
+    window.press("u")
+    expect window.directories() == [(false, 2), step]
+  }
+}
+
+test "> and < are refused past 9 and 1, and while the directory is off" {
+  (keys, refused, settings, message) = each(
+    ("g>>>>>>>", ">", (true, 9), "A directory has from 1 to 9 columns."),
+    ("g<", "<", (true, 1), "A directory has from 1 to 9 columns."),
+    ("", ">", (false, 2), "The directory is off."),
+    ("gg", "<", (false, 2), "The directory is off."),
+  )
+  var window = after(poster + "\t" + keys)
+  expect window.directories() == [settings] and not window.screen.contains(message)
+  window.press(refused)
+  expect window.directories() == [settings] and window.screen.contains(message)
+}
+
 test "a label is unpinned on one edition, and stays pinned on the other" {
   editions = after(poster_and_card + "\t]pK\r\t]pJ\rx").state.campus.editions
   expect editions.map(edition => edition.pins.keys()) == [[1], []]
@@ -354,6 +385,9 @@ test "a drag doesn't move a building behind a dialog" {
 
 test "? lists the keys, and they wait until it's closed" {
   expect after("?").screen.contains("drag out a path")
+  expect ["g             turn the grid", "> <           give the directory", "The mouse drags"].all(
+    line => after("?").screen.contains(line)
+  )
   expect after("?b" + escape).state.drag is none and after("?" + escape).screen == after("").screen
 }
 
@@ -454,6 +488,10 @@ const commands: List<Text> = [
   "3",
   "+",
   "-",
+  "g",
+  "\tg",
+  ">",
+  "<",
   "u",
   "U",
   "\x1b[<0;9;6M",
