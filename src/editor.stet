@@ -6,6 +6,7 @@ import ./changes { Change }
 import ./geometry { Cell, Rect, Scale, covers }
 import ./layout { lay_out }
 import ./names
+import ./rulers
 import ./sheet { Sheet }
 
 // A shape that follows the cursor until it's dropped.

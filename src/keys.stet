@@ -51,9 +51,10 @@ pub fn handle_mouse(edit state: Editor, event: Event) -> Bool {
     return false
   }
 
+  (left, top) = state.margins()
   match mouse.act {
-    :press(:left) => state.press_at(mouse.column, mouse.row)
-    :drag(:left) => state.drag_to(mouse.column, mouse.row)
+    :press(:left) => state.press_at(mouse.column - left, mouse.row - top)
+    :drag(:left) => state.drag_to(mouse.column - left, mouse.row - top)
     :release(some(:left) | none) => state.release()
     :scroll_up => state.move_cursor(state.cursor.step(:up, stride_rows))
     :scroll_down => state.move_cursor(state.cursor.step(:down, stride_rows))

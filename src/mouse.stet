@@ -7,7 +7,7 @@ type Press = may_grab | holding
 // The column and row are counted from the map's top left corner on the screen.
 pub fn Editor.press_at(edit self, column: Int, row: Int) {
   cell = @scroll.moved(column, row)
-  if not @bounds().has(cell) { return @forget_press() }
+  if column < 0 or row < 0 or not @bounds().has(cell) { return @forget_press() }
   @notice = none
   @move_cursor(cell)
   @press = if @drag is none { :may_grab } else { :holding }

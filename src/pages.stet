@@ -34,6 +34,11 @@ fn Editor.bounds(self) -> Rect {
   if @edition is none { ground } else { @page.frame }
 }
 
+// How many columns left of the map, and rows above it, the grid's marks take on the screen.
+pub fn Editor.margins(self) -> (Size, Size) {
+  if @page.directory is none { (0, 0) } else { (rulers.indent(@page.frame) + 1, 1) }
+}
+
 pub fn Editor.move_cursor(edit self, to: Cell) {
   _ = @drop_question()
   @cursor = @bounds().nearest(to)

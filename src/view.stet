@@ -7,6 +7,7 @@ import ./editor { Editor }
 import ./geometry { Rect, runs_between }
 import ./help
 import ./keys
+import ./rulers
 import ./sheet { Entry, Label, Sheet }
 
 const crop_style = Style { color: :magenta }
@@ -51,8 +52,9 @@ fn page_tabs(state: Editor) {
 
 fn map(edit state: Editor) {
   ui.canvas((edit frame) => {
-    if frame.columns == 0 or frame.rows == 0 { return }
-    window = state.scroll_to_cursor(frame.columns, frame.rows)
+    (left, top) = state.margins()
+    if frame.columns <= left or frame.rows <= top { return }
+    window = state.scroll_to_cursor(frame.columns - left, frame.rows - top)
     if state.edition is none {
       draw_campus(edit frame, window, state)
     } else {
@@ -60,7 +62,7 @@ fn map(edit state: Editor) {
     }
 
     if not state.has_dialog() {
-      frame.cursor = (state.cursor.x - window.left, state.cursor.y - window.top)
+      frame.cursor = (left + state.cursor.x - window.left, top + state.cursor.y - window.top)
     }
   })
 }
@@ -89,7 +91,14 @@ fn draw_edition(edit frame: Frame, window: Rect, state: Editor) {
   var canvas = Canvas.new(window.intersection(state.page.frame) else panic("both have the cursor"))
   canvas.sheet(state.page.value, state.selected)
   draw_drag(edit canvas, state)
-  frame.put_frame(0, 0, canvas.frame)
+  (left, top) = state.margins()
+  frame.put_frame(left, top, canvas.frame)
+  if state.page.directory is not none { draw_rulers(edit frame, state.page.frame, canvas.area) }
+}
+
+fn draw_rulers(edit frame: Frame, whole: Rect, in_view: Rect) {
+  frame.put(0, 0, rulers.top(whole, in_view), Style {})
+  for row, marks in rulers.left(whole, in_view) { frame.put(0, 1 + row, marks, Style {}) }
 }
 
 fn place_list(state: Editor) {
