@@ -390,8 +390,10 @@ pub fn Sheet.key(self) -> List<(Int, Text)> {
 
 pub fn Sheet.unplaced(self) -> List<Entry> { @entries.filter(entry => entry.label is none) }
 
-// The unplaced come first, then the key in order, and then those that are named.
+// Without a directory to follow, the unplaced come first, then the key in order, and then those
+// that are named.
 pub fn Sheet.listing(self) -> List<Int> {
+  if @directory is some(listed) { return listed.items.map(item => Int(item.index)) }
   List.filled_by(@entries.size, index => index).sorted_by(index => {
     entry = @entries[index]
     group = if entry.label is none { 0 } else if entry.label?.number is none { 2 } else { 1 }

@@ -21,6 +21,13 @@ pub fn render(title: Str, page: Sheet) -> Text {
   lines.join("\n") + "\n"
 }
 
+// Returns the columns and the rows that `render` takes, without drawing the map.
+pub fn page_size(title: Str, page: Sheet) -> (Int, Int) {
+  below = lists(page)
+  map_width = indent(page) + page.frame.width() + 2
+  (max(map_width, names.width(below + [Text(title)])), 1 + page.frame.height() + 2 + below.size)
+}
+
 fn framed_map(page: Sheet) -> List<Text> {
   frame = page.frame
   rule = "─".repeat(frame.width())

@@ -9,6 +9,7 @@ import ./help
 import ./keys
 import ./rulers
 import ./sheet { Entry, Label, Sheet }
+import ./text_map
 
 const crop_style = Style { color: :magenta }
 const dragged = Style { color: :yellow, bold: true }
@@ -114,12 +115,18 @@ fn place_list(state: Editor) {
         reverse: entry.id == state.selected,
       }
 
-      frame.put(
-        0,
-        row,
-        unicode.fit("{list_mark(entry).pad_start(3)} {entry.name}", frame.columns),
-        style,
+      // A long name is cut short, and not its square.
+      square = if page.directory is some(listed) {
+        " ({listed.items[first + row].square.name()})"
+      } else {
+        ""
+      }
+
+      name = unicode.truncate(
+        "{list_mark(entry).pad_start(3)} {entry.name}",
+        frame.columns - square.size,
       )
+      frame.put(0, row, unicode.fit(name + square, frame.columns), style)
     }
   }))
 }
@@ -172,9 +179,15 @@ fn status_line(state: Editor) {
 }
 
 fn whereabouts(state: Editor) -> Text {
-  if state.edition is none { return "{state.cursor.x},{state.cursor.y}" }
+  edition = state.edition else return "{state.cursor.x},{state.cursor.y}"
   page = state.page.value
-  "{page.frame.width()}×{page.frame.height()}  {tally(page)}"
+  (width, height) = if page.directory is none {
+    (page.frame.width(), page.frame.height())
+  } else {
+    text_map.page_size(state.campus.editions[edition].name, page)
+  }
+
+  "{width}×{height}  {tally(page)}"
 }
 
 fn tally(page: Sheet) -> Text {

@@ -1,9 +1,10 @@
 // These tests type at the view, which a Session runs with no terminal.
+import json
 import random
 import unicode
 import ./campus { Campus, Edition }
 import ./fixtures {
-  Seed, Small, building, campus_of, chapel_on_path, gym_and_lots, random_campus, rect,
+  Seed, Small, building, campus_of, chapel_on_path, example_file, gym_and_lots, random_campus, rect,
   with_directory,
 }
 import ./geometry { Scale }
@@ -533,6 +534,51 @@ test "the list beside an edition has the key's numbers, and marks the unplaced" 
   expect window.screen.lines()[2].contains("│  ! Kiosk")
     and window.screen.lines()[3].contains("│  1 Chapel")
   expect window.screen.contains("0 named, 1 in the key, 1 unplaced")
+}
+
+fn Window.list(self) -> List<Text> {
+  @screen.lines()[2..]
+    .filter_map(line => "{(try (try line.strip_suffix("│")).split_text("│").last()).trim_end()}")
+}
+
+test "with a directory, the list follows it, keeps its marks, and has the squares" {
+  var drawn = json.decode<Campus>(example_file)
+  drawn.editions[1].scale = 4
+  drawn.editions[1].pins[14] = campus.Pin { at: geometry.Cell { x: 4, y: 2 } }
+  var window = after("\t\tg", drawn)
+  window.session.resize((80, 24))
+  window.press("]]")
+  expect window.list()[..4]
+    == ["  1 Admissions (B2)", "  2 Ames Hall (A2)", "  ! Bell Tower (B1)", "  3 Birch Hall (A2)"]
+  expect window.list()[6] == "  * Gym (C1)" and window.list()[13].ends_with("Whitcombe Li… (A1)")
+}
+
+test "brackets go down the directory" {
+  var window = after("\tg", gym_and_lots())
+  for name in ["école", "Gym", "Lot 2", "Lot 10", "école"] {
+    window.press("]")
+    expect window.screen.contains("  {name} (normal)")
+  }
+}
+
+test "with a directory, the status line has the size of the whole page" {
+  (keys, size) = each(("g", "27×18"), ("g>", "27×18"), ("g>>", "48×17"), ("g>>g", "24×11"))
+  expect after("\t" + keys, gym_and_lots()).screen.contains("\n{size}  4 named, 0 in the key")
+  expect after("\t\t-g", json.decode<Campus>(example_file)).screen
+    .contains("\n44×22  7 named, 7 in the key, 0 unplaced")
+}
+
+test "that size is the export's, whichever of its lines is the widest" (
+  seed: Seed,
+  scale: Scale,
+  pin_count: Small,
+) {
+  var drawn = with_directory(random_campus(seed, scale, pin_count), 1 + seed % 9)
+  drawn.editions[0].name = "図書館".repeat(1 + seed % 7)
+  window = after("\t", drawn)
+  exported = text_map.render(drawn.editions[0].name, window.state.page.value)
+  width = exported.lines().map(line => unicode.display_width(line)).max() else panic("it has lines")
+  expect window.screen.contains("\n{width}×{exported.lines().size}  ")
 }
 
 // These are mostly whole commands, since single keys at random would seldom finish one.
