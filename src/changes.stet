@@ -69,6 +69,13 @@ pub fn apply(before: Campus, change: Change) -> Campus {
     }
   }
 
+  // An edition's directory and its columns change only when that is asked, for that edition.
+  claim if succeeds and change is not :remove_edition(_) {
+    every index, edition in before.editions {
+      is_directory_as_asked(result.editions[index], edition, change, index)
+    }
+  }
+
   claim if succeeds and change is :remove_path(index) {
     result.paths == before.paths.without(index)
   }
@@ -134,6 +141,17 @@ spec fn may_change_edition(change: Change, index: Int) -> Bool {
 
 spec fn is_framed_alike(a: Edition, b: Edition) -> Bool {
   a.name == b.name and a.crop == b.crop and a.scale == b.scale
+}
+
+spec fn is_directory_as_asked(now: Edition, was: Edition, change: Change, index: Int) -> Bool {
+  is_toggled = change is :toggle_directory(on) and on == index
+  columns = if change is :set_directory_columns(on, count) and on == index {
+    count
+  } else {
+    was.directory_columns
+  }
+
+  (now.has_directory != was.has_directory) == is_toggled and now.directory_columns == columns
 }
 
 spec fn hides_no_pin(was: Sheet, page: Sheet) -> Bool {

@@ -11,8 +11,19 @@ pub data Item { index: Size, square: GridSquare }
 
 pub data Directory { items: List<Item>, columns: ColumnCount }
 
+// Each entry has one item, with a square that its building stands in, and there are no others.
+pub spec fn lists_each_entry_once(items: [Item], entries: [Entry], frame: Rect) -> Bool {
+  (every index in 0..entries.size { items.count(item => item.index == index) == 1 })
+    and every item in items {
+      item.index < entries.size
+        and squares.stands_in(entries[item.index].footprint, frame, item.square)
+    }
+}
+
 // The entries are in the order drawn, and the sort keeps that for any that tie.
 pub fn Directory.new(entries: [Entry], frame: Rect, columns: ColumnCount) -> Directory {
+  claim lists_each_entry_once(result.items, entries, frame) and result.columns == columns
+
   var items = List.filled_by(entries.size, index => {
     Item { index, square: square_of(entries[index].footprint, frame) }
   })

@@ -11,6 +11,8 @@ pub fn lay_out(drawn: Campus, edition: Edition) -> Sheet {
   claim sheet.has_no_other_entrance(result.entrances, drawn, edition)
   claim sheet.keeps_each_pin(result.entries, edition)
   claim sheet.keeps_names_apart(result)
+  claim sheet.has_directory_of(result, edition)
+  claim sheet.has_rising_numbers(result)
 
   // The search for positions has no say in which pinned labels are shown.
   claim sheet.shows_same_pins(result, Sheet.new(drawn, edition))
@@ -22,5 +24,6 @@ pub fn lay_out(drawn: Campus, edition: Edition) -> Sheet {
   }
 
   if not page.are_names_apart() { panic("the placer proposed labels that run together") }
+  if not page.do_numbers_rise() { panic("the placer proposed numbers that are out of order") }
   page
 }

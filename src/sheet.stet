@@ -87,6 +87,10 @@ pub type Sheet {
         and if entry.label is some(label) { label.box == pin and label.number is none }
     }
   }
+  // A directory has each place once, with a square that its building stands in.
+  claim if @directory is some(listed) {
+    directory.lists_each_entry_once(listed.items, @entries, @frame)
+  }
 
 // The claims use these, and not the methods of Rect, so that a slip in one of those can't hide.
 pub spec fn is_under(cell: Cell, box: Rect) -> Bool {
@@ -170,6 +174,14 @@ pub spec fn keeps_each_pin(entries: [Entry], edition: Edition) -> Bool {
   }
 }
 
+pub spec fn has_directory_of(page: Sheet, edition: Edition) -> Bool {
+  if page.directory is some(listed) {
+    edition.has_directory and listed.columns == edition.directory_columns
+  } else {
+    not edition.has_directory
+  }
+}
+
 pub spec fn shows_same_pins(a: Sheet, b: Sheet) -> Bool {
   a.entries.size == b.entries.size and every i, entry in a.entries {
     entry.id == b.entries[i].id
@@ -185,6 +197,7 @@ pub fn Sheet.new(drawn: Campus, edition: Edition) -> Sheet {
   claim has_every_entrance(result.entrances, drawn, edition)
   claim has_no_other_entrance(result.entrances, drawn, edition)
   claim keeps_each_pin(result.entries, edition)
+  claim has_directory_of(result, edition)
 
   scale = edition.scale
   within = drawn.places.filter(place => is_shown(place, edition))
@@ -372,6 +385,36 @@ fn Sheet.shows_divider(self, x: Int, y: Int) -> Bool {
 // A wall still shows where a pointer starts from it.
 fn Label.hides(self, cell: Cell) -> Bool {
   @box.has(cell) or (@pointer.has(cell) and @pointer[0] != cell)
+}
+
+// Of any two places in the directory that have numbers, the later has the larger.
+pub spec fn has_rising_numbers(page: Sheet) -> Bool {
+  if page.directory is some(listed) {
+    every j, later in listed.items {
+      every i in 0..j {
+        if page.entries[listed.items[i].index].label?.number is some(a)
+            and page.entries[later.index].label?.number is some(b) {
+          a < b
+        }
+      }
+    }
+  } else {
+    true
+  }
+}
+
+pub fn Sheet.do_numbers_rise(self) -> Bool {
+  claim if result { has_rising_numbers(self) }
+
+  listed = @directory else return true
+  var highest = 0
+  for item in listed.items {
+    number = @entries[item.index].label?.number else continue
+    if number <= highest { return false }
+    highest = number
+  }
+
+  true
 }
 
 // The entries that go by a number, in the order of their numbers.

@@ -82,3 +82,14 @@ test "two names are apart with two cells between them, or with one that shows a 
   expect page.put(1, Label { box: rect(x, 0, 4, 1) })
   expect page.are_names_apart() == (x == 6 or (x == 5 and has_path and not is_crossed))
 }
+
+test "numbers have to rise down a directory, but not down a key" {
+  halls = [building("West", rect(0, 2, 5, 4)), building("East", rect(20, 2, 8, 4))]
+  var drawn = campus_of(halls, rect(0, 0, 30, 10))
+  (has_directory, east) = (each(false, true), each(1, 3))
+  drawn.editions[0].has_directory = has_directory
+  var page = Sheet.new(drawn, drawn.editions[0])
+  expect page.put(0, Label { box: rect(1, 3, 1, 1), number: 2 })
+  expect page.put(1, Label { box: rect(21, 3, 1, 1), number: east })
+  expect page.do_numbers_rise() == (east == 1 or not has_directory)
+}

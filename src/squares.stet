@@ -37,18 +37,38 @@ pub fn column_name(column: Int) -> Text {
 
 pub fn row_name(row: Int) -> Text { "{row + 1}" }
 
+// Whether the grid has this square, and some cell of the footprint is in it and on the map.
+pub spec fn stands_in(footprint: [Rect], frame: Rect, square: GridSquare) -> Bool {
+  any part in footprint { has_cell_in(part, frame, square) }
+}
+
+spec fn has_cell_in(part: Rect, frame: Rect, square: GridSquare) -> Bool {
+  (width, height) = (frame.right - frame.left + 1, frame.bottom - frame.top + 1)
+  meets(part.left - frame.left, part.right - frame.left, width, square.column * 10, 10, 5)
+    and meets(part.top - frame.top, part.bottom - frame.top, height, square.row * 5, 5, 3)
+}
+
+// Whether a square starts at `start`, on a map of this length, and has a cell from `low` to `high`.
+spec fn meets(low: Int, high: Int, length: Int, start: Int, size: Int, min_size: Int) -> Bool {
+  end = if length - (start + size) < min_size { length } else { start + size }
+  (start == 0 or (start > 0 and length - start >= min_size)) and low < end and start <= high
+}
+
 // Returns the square that has most of a footprint's cells on the map. It has to have one there.
 pub fn square_of(footprint: [Rect], frame: Rect) -> GridSquare {
-  shown = footprint.filter_map(part => part.intersection(frame))
-  shown
+  claim stands_in(footprint, frame, result)
+
+  footprint
       .flat_map(part => squares_under(part, frame))
-      .min_by(square => (-count_covered(shown, square.area(frame)), square.column, square.row))
+      .min_by(square => (-count_covered(footprint, square.area(frame)), square.column, square.row))
     else panic("a place in the crop has a cell on the map")
 }
 
 fn squares_under(part: Rect, frame: Rect) -> List<GridSquare> {
+  claim every square in result { has_cell_in(part, frame, square) }
+
   (columns, rows) = (columns_of(frame), rows_of(frame))
-  cells = part.moved(-frame.left, -frame.top)
+  cells = (part.intersection(frame) else return []).moved(-frame.left, -frame.top)
   var found = List<GridSquare>()
   for column in columns.square_at(cells.left)..=columns.square_at(cells.right) {
     for row in rows.square_at(cells.top)..=rows.square_at(cells.bottom) {

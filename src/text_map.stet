@@ -103,6 +103,13 @@ fn directory_rows(page: Sheet, listed: Directory) -> List<Text> {
 }
 
 fn directory_entries(page: Sheet, listed: Directory) -> List<Text> {
+  // There's one for each item, and it ends with that place's whole name and its square.
+  claim result.size == listed.items.size
+  claim every i, item in listed.items {
+    item.index < page.entries.size
+      and result[i].ends_with("{page.entries[item.index].name} ({item.square.name()})")
+  }
+
   numbers = page.entries.map(entry => if entry.label?.number is some(n) { "{n} " } else { "" })
   number_width = names.width(numbers)
   listed.items.map(item => {
