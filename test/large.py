@@ -1,7 +1,8 @@
 #!/usr/bin/env python3
 """Opens a crowded campus that spans the whole ground, changes it, and checks what's exported.
 
-Then it closes the terminal on a change that can't be saved, and checks what's rescued.
+It does the same with a directory on each edition. Then it closes the terminal on a change that
+can't be saved, and checks what's rescued.
 """
 import collections
 import fcntl
@@ -105,6 +106,37 @@ for scale in (1, 2, 3, 4):
     unplaced = text.count("(no room)")
     print(f"1:{scale} has {unplaced} unplaced")
     assert scale > 2 or unplaced == 0
+
+keyboard, program = open_editor()
+try:
+    press("", "quit")
+    for scale in (1, 2, 3, 4):
+        press("\t", f"{2400 // scale}×{2400 // scale}")
+        press("g", "┬")
+    press(">>>e", "Wrote")
+finally:
+    program.kill()
+    program.wait()
+    os.close(keyboard)
+
+for scale in (1, 2, 3, 4):
+    with open(f"maps/large-scale-{scale}.txt", encoding="utf-8") as file:
+        picture, directory, *rest = file.read().split("\n\n")
+    rows = [re.findall(r"(\d*) *(\w+ \w+) \(([A-Z]+\d+)\)", row) for row in directory.splitlines()[1:]]
+    entries = [row[column] for column in range(len(rows[0])) for row in rows if column < len(row)]
+    assert [name for _, name, _ in entries] == sorted(names), scale
+    assert entries[0][1:] == ("Hall Naaaa", "A1"), scale
+
+    numbers = [int(number) for number, _, _ in entries if number]
+    on_map = "\n".join(row[4:] for row in picture.splitlines()[2:])
+    assert numbers == list(range(1, len(numbers) + 1)), scale
+    assert numbers == sorted(map(int, re.findall(r"\d+", on_map))), scale
+
+    unplaced = "".join(rest)
+    mentions = re.findall(r"N[a-j]{4}|Center", on_map + unplaced)
+    mentions += [name.split()[1] for number, name, _ in entries if number]
+    assert sorted(mentions) == sorted(name.split()[1] for name in names), scale
+    print(f"1:{scale} has {unplaced.count('(no room)')} unplaced with a directory")
 
 assert not os.path.exists("maps/large-unsaved.json")
 keyboard, program = open_editor()
