@@ -27,14 +27,16 @@
 - The grid's squares are 10 columns by 5 rows of the map at its scale, from its top left. A leftover of under 5 columns, or under 3 rows, joins the square before it, if there is one. They're lettered across (A to Z, then AA, AB…) and numbered down from 1. The marks go on the frame, and never on the map.
 - A place's square is the one with most of the cells that its building covers on that map, wherever its label is. A tie goes to the earlier letter, and then the lower number.
 - A directory replaces the key, and the unplaced list still follows it. With no places there's none. Its entries run down each column in turn, in the fewest rows that will do.
-- A directory is alphabetical, ignoring case and accents, with runs of digits compared by value. A space comes before a digit, and a digit before a letter. Names that tie go by square, letter first, and then in the order drawn.
+- A directory is alphabetical, ignoring case and accents, with runs of digits compared by value. A space comes before a digit, and a digit before a letter. Punctuation counts, in Unicode's order. Names that tie go by square, letter first, and then in the order drawn.
 - With a directory, the numbers are given out again in its order. If all have one digit, only those digits change on the map. Otherwise labels that aren't pinned may shift to make room, and a place goes unplaced for this only as a last resort.
-- With a directory, the edition's page shows the letters and numbers along the map's top and left wherever it's scrolled, its list of places follows the directory, and its status line gives the size of the whole exported page.
+- For a number that has grown by a digit, nearby labels move first, then a name gives way to a number, and then less important places go unplaced. If none of that makes room, the place itself goes unplaced, even a major one. A place that is unplaced with a key stays so with a directory.
+- With a directory, the edition's page shows the letters and numbers along the map's top and left wherever it's scrolled, its list of places follows the directory, and its status line gives the size of the whole exported page, with the title and the unplaced list. There, "in the key" counts the places that have a number.
+- On the screen, the letter or number of a square that is partly out of view moves into the part that shows. In the list of places, a long name is cut short, and not its square.
 - A pin belongs to one edition, and holds the label's top left corner to the ground. Moving the building, the crop or the scale doesn't move it.
 - A pinned label may cover a building. Unless it's right by its own, it gets a pointer if a line with one bend can reach it past the entrances, the other pinned labels and their pointers. A line doesn't start from a cell that two buildings share at that scale.
 - A pin is kept while its place is out of the crop. If it has no room when the place comes back, or in a file edited by hand, the place is reported as unplaced, with the reason. A pin that is left off still keeps its spot from other pins.
 - A change that would hide a pinned label is refused, and the message names that label. So a place can't come back into a crop while its pin is under a pinned label that is shown.
-- A drag of the mouse does nothing unless it began on the map, and nothing while a dialog is open.
+- A drag of the mouse does nothing unless it began on the map, which the grid's marks aren't part of, and nothing while a dialog is open.
 - Where `x` would delete a path and the cursor is on a label, it changes nothing, and asks. If the very next key is `x`, the path is deleted. Any other key, a paste, a click or a move of the cursor by the mouse drops the question and does its usual job. The Delete key counts as `x`, both times.
 - Where frames meet, a command is about the one that `f` last went to, or else the newest.
 - Two editions can't have names that differ only in case or punctuation, since they would share a file. An export stops, and says so, at an edition whose name is too long for a file's (about 240 bytes). An export replaces its earlier file, and leaves those of renamed or deleted editions.

@@ -44,6 +44,19 @@ If the campus can't be saved, as when another window has changed its file, the s
 
 If a label hides the path that `x` would delete, it asks first, and a second `x` deletes it.
 
+To let a visitor look a place up, press `g` on an edition. Its frame gets lettered and numbered squares, and an alphabetical directory replaces the key. It has from 1 to 9 columns, and the status line gives the size of the whole page, so that you can fit it to a card. The card above then ends:
+
+    Directory
+    1 Admissions (B2)   6 Health Center (C2)
+    2 Ames Hall (A2)      Observatory (D1)
+    3 Bell Tower (B1)     Old Main (B1)
+    4 Birch Hall (A2)   7 Post Office (C2)
+      Bookstore (C2)      Science Center (C1)
+    5 Chapel (A2)         Student Union (C2)
+      Gym (D1)            Whitcombe Library (A1)
+
+The numbers are given out again, to rise down the directory. If that gives a place a longer number, labels may shift, and on a crowded map a place may go unplaced.
+
 The mouse also drags buildings, labels, frames and their corners. In an edition's list of places, `*` is pinned and `!` is unplaced.
 
 ## What's proved
@@ -54,6 +67,7 @@ These hold for every campus, whenever the layout or the command finishes. That i
 - An edition's frame is its crop at its scale, and it has the buildings in that crop at that scale, with their entrances and no others.
 - Each place with a cell in the crop is on that edition's list exactly once, and no other place is. It has one label, which is its whole name or a number, or else it's unplaced.
 - The key has one item for each numbered place, with its number and its name, and the unplaced list has one row for each place with no label. Setting them out under the map is only tested.
+- An edition has a directory exactly when that is turned on. It has each place in the crop exactly once, with a square of the grid in which the building has a cell on that map. That it's the square with most of the cells, the squares' names and marks, the directory's order, and setting it out in columns are only tested.
 - A pinned place's label is its name, starts at its pin, and has a box that is large enough. It's left off exactly when that box would cross the crop's edge, an entrance or another pin, even one that is itself left off. That the box is no larger than the name needs is only tested.
 
 **Changes**
@@ -61,6 +75,7 @@ These hold for every campus, whenever the layout or the command finishes. That i
 - The pin that is worked out for a label dropped on the map is at that cell, and on ground within the crop.
 - No change hides a pinned label, on any edition, while it's still pinned and its place is in the crop.
 - No change loses or alters a place, a path or an edition's name, crop or scale, other than the one that it's about.
+- An edition's directory goes on or off, or its columns change, exactly when a change asks that for that edition.
 - No change makes a campus that fails the validation that a file gets when it's opened. No two places have one id, and no two editions' names have the same form in a file's name.
 - Deleting what is under the cursor takes no path from under a label. That `x` asks instead, and that only a second `x` then deletes the path, is only tested.
 - Each change keeps the campus that it found, for undo. Undo and redo go one step, and lose no version. A new change drops what could have been redone.
@@ -79,17 +94,20 @@ No two labels share a cell or a number, none covers an entrance or crosses the c
 
 No name runs together with another label on its row, unless both are pinned. Each finished layout goes through a check, which is proved to keep that rule, and one that failed it would cause a panic. That the check knows where text is drawn, and which cells show a wall, an entrance or a path, is only tested.
 
+Numbers rise down a directory. Each finished layout goes through a check, which is proved to keep that rule, and one that failed it would cause a panic. That they start at 1, leave no gap but for a place's name, and are printed beside the right names is only tested.
+
 ## What's only tested
 
-- That a label's lines are drawn within its box, and that the title, the paths, the key and the unplaced list are written out in full. Tests read all four of the spec's rules, and the distance between labels, back from the exported text of generated campuses.
-- That the screen matches the export, wherever it's scrolled to, and the names of the exported files.
+- That a label's lines are drawn within its box, and that the title, the paths, the key or directory and the unplaced list are written out in full. Tests read all four of the spec's rules, the distance between labels, and the directory's numbers and squares back from the exported text of generated campuses.
+- That the screen matches the export, wherever it's scrolled to, that the status line has the page's size, and the names of the exported files.
 - That the search finds good positions, and follows NOTES.md on importance, numbers and other buildings. It's greedy, so a crowded map may number a place, or leave it unplaced, where a better arrangement exists.
+- That a directory changes only the digits if all numbers have one, and costs a place its label only as a last resort. That search is limited too: it moves a chain of up to three labels, or groups of them.
 - Pointer lines, and that a pinned label gets one wherever a line can reach it.
 - Keys, the mouse, what each change does to the thing that it's about, and which drawings and names are valid.
 - That a campus comes back whole from its file, and saving under simulated crashes, power cuts, full disks and a second window.
 - A rescue file's name, that it replaces nobody's file, and that closing the terminal loses no work. Tests run two windows while others write, delete and protect their files.
-- Size: a campus of 2,000 buildings goes through the built program. A change to it takes under a second, which the test prints but doesn't enforce.
+- Size: a campus of 2,000 buildings goes through the built program, with and without a directory. A change to it takes about a second at most, which the test prints but doesn't enforce.
 
 ## Where things are
 
-In src/, campus.stet is the drawing and changes.stet edits it. sheet.stet holds the rules for labels, placer.stet, spots.stet and pointers.stet search for positions, and layout.stet joins the two. drawing.stet and text_map.stet make the text. editor.stet, keys.stet and view.stet are the screen, and session.stet joins it to the files, which are in storage.stet and exports.stet. NOTES.md has the decisions that the spec left open.
+In src/, campus.stet is the drawing and changes.stet edits it. sheet.stet holds the rules for labels, placer.stet, spots.stet and pointers.stet search for positions, and layout.stet joins the two. squares.stet is the grid and directory.stet the directory, whose numbers renumbering.stet and shifting.stet fit on the map. drawing.stet, rulers.stet and text_map.stet make the text. editor.stet, keys.stet and view.stet are the screen, and session.stet joins it to the files, which are in storage.stet and exports.stet. NOTES.md has the decisions that the spec left open.
