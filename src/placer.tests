@@ -1,4 +1,4 @@
-import ./campus { Campus, Pin }
+import ./campus { Campus, Pin, Place }
 import ./changes
 import ./drawing { Canvas }
 import ./fixtures { Seed, building, campus_of, rect, town, with_directory }
@@ -48,6 +48,16 @@ test "a pinned label doesn't move, even if a place then goes unplaced" {
 test "if there's room for only one of two numbers, the less important place goes unplaced" {
   expect rows_of(zoo_and_arts(4, 5)) == ["▲1 2▲", "▲10 ▲"]
   expect rows_of(zoo_and_arts(4, 5, :major)) == ["▲1 2▲", "▲  1▲"]
+}
+
+test "a major place doesn't give up its name for a lesser one that a major one has displaced" {
+  var drawn = zoo_and_arts(4, 13)
+  drawn.places.push(Place {
+    ..building("Pool", rect(12, 0, 1, 1), :major, doors: [(12, 0)]),
+    id: 99,
+  })
+
+  expect rows_of(drawn) == ["▲1 2▲  Pool ▲", "▲10 ▲  Pool ▲"]
 }
 
 test "a number that has shrunk stays by its building, or on its pointer" {

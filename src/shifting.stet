@@ -98,6 +98,7 @@ fn Plan.resettle(
   if search.may_leave_off(importance) { return true }
   if search.concession is :move or number is not none { return false }
   yields_name(importance, search.importance)
+    and search.chain.all(placed => yields_name(importance, page.entries[placed].importance))
     and @shift(page, listed, index, request_for(page, index, @number_for(listed, index)), search)
 }
 
