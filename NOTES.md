@@ -1,5 +1,8 @@
 # Notes
 
+## Open questions
+- May the star hide an entrance? It does now: an entrance is part of a building, the star isn't a label, and at a small scale a sign by a door shares the door's cell.
+
 ## Rules that must always hold
 1. No label overlaps another.
 2. No label covers an entrance.
@@ -11,6 +14,8 @@
 8. A name never runs together with another label on its row, unless I pinned both.
 9. A directory lists each place in the crop exactly once, with a square in which its building stands on that map.
 10. Numbers rise down a directory, and each is on the map exactly once, for that place.
+11. The star stays on the ground where I put it, until I move it or take it away.
+12. An export has the line `★ You are here` exactly when its map shows the star.
 
 ## Other rules
 - The ground runs from -1200 to 1199 each way, and a new campus starts at 0,0.
@@ -19,7 +24,7 @@
 - A building is within a crop if any of its cells is. Each edition has a scale as well as a crop, so that a card can show the whole campus.
 - Major places are labeled first, then normal ones, then minor ones. A name is wrapped to at most three lines, and never shortened. It may break at any space, even one before a number, as in "Lot 1".
 - A label that isn't pinned covers no other building, but may cover a path. A number may cover its own building's wall.
-- On any row, a name and another label have at least two cells between their text, or one that shows a wall, an entrance or a path. A place gets a number sooner than a name that is closer. Two numbers may be one space apart, and labels may be on neighboring rows. The crop frames that are drawn over the campus page don't count.
+- On any row, a name and another label have at least two cells between their text, or one that shows a wall, an entrance or a path. A place gets a number sooner than a name that is closer. Two numbers may be one space apart, and labels may be on neighboring rows. The star doesn't count as one of those, and nor do the crop frames that are drawn over the campus page.
 - A label that isn't pinned keeps that distance from a pinned one too. Two pinned labels may be as close as they were put, and no pin or other change is refused because of it.
 - A name gives way to a number if that keeps a neighbor on the map, but a major place gives way only to another major one.
 - Numbers start at 1 on each edition, and skip any number that is a place's name there.
@@ -33,9 +38,13 @@
 - With a directory, the edition's page shows the letters and numbers along the map's top and left wherever it's scrolled, its list of places follows the directory, and its status line gives the size of the whole exported page, with the title and the unplaced list. There, "in the key" counts the places that have a number.
 - On the screen, the letter or number of a square that is partly out of view moves into the part that shows. In the list of places, a long name is cut short, and not its square.
 - A pin belongs to one edition, and holds the label's top left corner to the ground. Moving the building, the crop or the scale doesn't move it.
-- A pinned label may cover a building. Unless it's right by its own, it gets a pointer if a line with one bend can reach it past the entrances, the other pinned labels and their pointers. A line doesn't start from a cell that two buildings share at that scale.
+- A pinned label may cover a building. Unless it's right by its own, it gets a pointer if a line with one bend can reach it past the entrances, the star, the other pinned labels and their pointers. A line doesn't start from a cell that two buildings share at that scale.
 - A pin is kept while its place is out of the crop. If it has no room when the place comes back, or in a file edited by hand, the place is reported as unplaced, with the reason. A pin that is left off still keeps its spot from other pins.
 - A change that would hide a pinned label is refused, and the message names that label. So a place can't come back into a crop while its pin is under a pinned label that is shown.
+- An edition has one star at most, and starts with none. Where a cell of the map shows several cells of ground, the star takes the top left one that's within the crop. While that ground is outside the crop, the star is kept but not shown, even if the map's edge has its cell, and `y` on any cell moves it there.
+- The star's line comes under the frame, after a blank line, and before any key, directory or unplaced list. With the grid on, it ends with the star's square, and the page's size counts it. The star is in no list or count of places, and a ★ in a name is only a letter.
+- The star hides the path, wall or entrance in its cell. No label or pointer covers it: those that aren't pinned go elsewhere, which on a crowded map can cost a place its name or its number.
+- The star and a pinned label never share a cell. So `y` on a pinned label is refused, as is a pin, a name, a scale or a crop that would bring the star and a pinned label that is shown together. If a place comes back into the crop with its pin under the star, the star shows, and the place is reported as unplaced.
 - A drag of the mouse does nothing unless it began on the map, which the grid's marks aren't part of, and nothing while a dialog is open.
 - Where `x` would delete a path and the cursor is on a label, it changes nothing, and asks. If the very next key is `x`, the path is deleted. Any other key, a paste, a click or a move of the cursor by the mouse drops the question and does its usual job. The Delete key counts as `x`, both times.
 - Where frames meet, a command is about the one that `f` last went to, or else the newest.
