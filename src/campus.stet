@@ -32,6 +32,8 @@ pub data Edition {
   pins: Map<Int, Pin> = Map(),
   has_directory: Bool = false,
   directory_columns: ColumnCount = 2,
+  // The cell of the ground that is marked "You are here". It may be outside the crop.
+  star: Cell? = none,
 }
 
 pub data Campus { places: List<Place> = [], paths: List<Rect> = [], editions: List<Edition> = [] }
@@ -114,6 +116,7 @@ fn Edition.validate(self) {
   if not names.is_valid(@name) { fail Problem.bad_name }
   if not ground.encloses(@crop) { fail Problem.off_the_ground }
   if not @pins.all((_, pin) => ground.has(pin.at)) { fail Problem.off_the_ground }
+  if @star is some(cell) and not ground.has(cell) { fail Problem.off_the_ground }
 }
 
 // Pins and labels go by the ids of places, and exported files by the slugs of editions' names.

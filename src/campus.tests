@@ -5,7 +5,7 @@ fn with_gym() -> Campus {
   campus_of([building("Gym", rect(0, 0, 5, 3))], rect(0, 0, 9, 9))
 }
 
-type Thing = place | path | crop | pin
+type Thing = place | path | crop | pin | star
 
 fn with_thing_at(thing: Thing, at: Cell) -> Campus {
   var drawn = with_gym()
@@ -14,6 +14,7 @@ fn with_thing_at(thing: Thing, at: Cell) -> Campus {
     :path => drawn.paths.push(Rect.at(at, 1, 1))
     :crop => drawn.editions[0].crop = Rect.at(at, 1, 1)
     :pin => drawn.editions[0].pins[1] = Pin { at }
+    :star => drawn.editions[0].star = at
   }
 
   drawn

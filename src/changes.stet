@@ -21,6 +21,7 @@ pub type Change =
   | set_scale(edition: Size, scale: Scale)
   | toggle_directory(edition: Size)
   | set_directory_columns(edition: Size, columns: ColumnCount)
+  | set_star(edition: Size, at: Cell?)
   | remove_edition(edition: Size)
   | pin(edition: Size, id: Int, pin: Pin)
   | unpin(edition: Size, id: Int)
@@ -249,6 +250,7 @@ fn make(edit draft: Campus, change: Change) {
     :toggle_directory(edition) =>
       draft.editions[edition].has_directory = not draft.editions[edition].has_directory
     :set_directory_columns(edition, columns) => draft.editions[edition].directory_columns = columns
+    :set_star(edition, at) => draft.editions[edition].star = at
     :remove_edition(edition) => _ = draft.editions.remove(edition)
     :pin(edition, id, pin) => draft.editions[edition].pins[id] = pin
     :unpin(edition, id) => _ = draft.editions[edition].pins.swap_remove(id)

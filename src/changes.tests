@@ -93,6 +93,20 @@ test "a deleted place takes its pins off every edition" {
   expect left.map(edition => edition.pins.keys()) == [[2], [], []]
 }
 
+test "a star is one edition's own, and stays on its ground through other changes" {
+  at = Cell { x: 21, y: 5 }
+  starred = apply(three_editions(), :set_star(1, at))
+  change: Change = each(
+    :move_place(2, 1, 1),
+    :remove_place(2),
+    :set_crop(1, rect(0, 0, 8, 8)),
+    :set_scale(1, 3),
+    :set_star(0, none),
+  )
+  expect apply(starred, change).editions.map(edition => edition.star) == [none, at, none]
+  expect apply(starred, :set_star(1, none)) == three_editions()
+}
+
 // Hall stands on 0,0 to 6,4.
 fn hall_with(doors: [(Int, Int)]) -> Campus {
   campus_of([building("Hall", rect(0, 0, 7, 5), doors: doors)], rect(0, 0, 30, 10))

@@ -20,6 +20,7 @@ test "all of a campus comes back from its file" (seed: Seed, scale: Scale, pin_c
   (drawn.editions[0].has_directory, drawn.editions[0].directory_columns) =
     (seed % 2 == 0, 1 + seed % 9)
   drawn.editions[1].pins[1] = Pin { at: Cell { x: -1200, y: 1199 }, lines: 3 }
+  drawn.editions[seed % 2].star = Cell { x: seed % 1200, y: -1200 }
 
   var file = open(path).0
   file.save(drawn)
@@ -30,6 +31,11 @@ test "a file from before there were directories opens with them off" {
   io.save(path, `{"editions":[{"name":"Card","crop":{"left":0,"top":0,"right":9,"bottom":9}}]}`)
   edition = open(path).1.editions[0]
   expect not edition.has_directory and edition.directory_columns == 2
+}
+
+test "a file from before there were stars opens with none" {
+  io.save(path, fixtures.example_file)
+  expect open(path).1.editions.map(edition => edition.star) == [none, none]
 }
 
 test "someone else's save is never overwritten, however often ours is tried" {
