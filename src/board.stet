@@ -6,7 +6,7 @@ import ./sheet { Label, Sheet }
 pub type Ground = open | path | building | shared_building
 
 // `margin` is a blank cell of a label's box, beside one of its shorter lines.
-pub type Mark = clear | entrance | name | number | margin | pointer
+pub type Mark = clear | entrance | star | name | number | margin | pointer
 
 // Where buildings share a cell, `is_wall` is about the one that is drawn last.
 pub data Square { ground: Ground = :open, is_wall: Bool = false, mark: Mark = :clear }
@@ -34,6 +34,7 @@ pub fn Board.new(page: Sheet) -> Board {
     if frame.has(cell) { grid.square(cell).mark = :entrance }
   }
 
+  if page.star is some(cell) { grid.square(cell).mark = :star }
   grid
 }
 

@@ -107,6 +107,36 @@ test "a star is one edition's own, and stays on its ground through other changes
   expect apply(starred, :set_star(1, none)) == three_editions()
 }
 
+test "no change brings the star and a pinned label together" {
+  starred = apply(pinned_pair(), :set_star(0, Cell { x: 4, y: 0 }))
+  change = each(
+    :set_star(0, Cell { x: 2, y: 0 }),
+    pin_at(1, 2, 0),
+    :rename_place(1, "Artist"),
+    :set_scale(0, 2),
+  )
+  expect apply(starred, change) fails BlockedPin { obstacle: :star, .. }
+}
+
+test "the star can't come back into the crop under a pinned label" {
+  halved = apply(pinned_pair(), :set_scale(0, 2))
+  cropped = apply(halved, :set_crop(0, rect(1, 0, 29, 10)))
+  outside = apply(cropped, :set_star(0, Cell { x: 0, y: 0 }))
+  expect apply(outside, :set_crop(0, rect(0, 0, 30, 10))) fails BlockedPin {
+    place: "Art",
+    obstacle: :star,
+    ..,
+  }
+}
+
+test "a place that comes back with its pin under the star is unplaced until the star goes" {
+  without_gym = apply(pinned_pair(), :set_crop(0, rect(0, 0, 18, 10)))
+  starred = apply(without_gym, :set_star(0, Cell { x: 11, y: 0 }))
+  widened = apply(starred, :set_crop(0, rect(0, 0, 30, 10)))
+  expect lay_out(widened, widened.editions[0]).obstacle(1) == :star and boxes(widened)[1] is none
+  expect apply(widened, :set_star(0, none)) == pinned_pair()
+}
+
 // Hall stands on 0,0 to 6,4.
 fn hall_with(doors: [(Int, Int)]) -> Campus {
   campus_of([building("Hall", rect(0, 0, 7, 5), doors: doors)], rect(0, 0, 30, 10))

@@ -24,6 +24,7 @@ pub fn Canvas.put(edit self, cell: Cell, text: Str, style: Style) {
 pub fn Canvas.sheet(edit self, page: Sheet, selected: Int? = none) {
   @paths(page)
   @places(page, selected)
+  if page.star is some(cell) { @put(cell, "★", Style { color: :red, bold: true }) }
 }
 
 pub fn Canvas.paths(edit self, page: Sheet) {

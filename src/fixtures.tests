@@ -36,6 +36,12 @@ pub fn with_directory(take drawn: Campus, columns: ColumnCount = 2) -> Campus {
   drawn
 }
 
+// Puts the first edition's star on this cell of the ground.
+pub fn with_star(take drawn: Campus, x: Int, y: Int) -> Campus {
+  drawn.editions[0].star = Cell { x, y }
+  drawn
+}
+
 // Four named places on a map of two squares by two.
 pub fn gym_and_lots() -> Campus {
   places = [

@@ -3,7 +3,7 @@ import unicode
 import extra/tui
 import ./campus { Campus, Place }
 import ./drawing
-import ./fixtures { building, campus_of, example_file, rect }
+import ./fixtures { building, campus_of, example_file, rect, with_star }
 import ./geometry { Cell, Rect, Scale }
 import ./changes
 import ./names
@@ -218,6 +218,39 @@ test "two numbers can be one space apart" {
 test "the distance is from a wrapped name's text on that row, and not from its longest line" {
   places = [building("Music Lab", rect(0, 2, 5, 1), :major), building("Gym", rect(6, 2, 3, 1))]
   expect picture(sheet_of(places, rect(0, 0, 9, 3)))[..2] == ["Music", " Lab  Gym"]
+}
+
+fn starred_picture(drawn: Campus, x: Int, y: Int) -> List<Text> {
+  picture(lay_out(drawn, with_star(drawn, x, y).editions[0]))
+}
+
+test "the star hides a wall or an entrance, and a name moves out of its way" {
+  drawn = campus_of([building("Gym", rect(0, 0, 7, 3), doors: [(3, 2)])], rect(0, 0, 11, 3))
+  expect starred_picture(drawn, 0, 0) == ["★═════╗", "║ Gym ║", "╚══▲══╝"]
+  expect starred_picture(drawn, 3, 2) == ["╔═════╗", "║ Gym ║", "╚══★══╝"]
+  expect starred_picture(drawn, 2, 1) == ["╔═════╗", "║ ★Gym║", "╚══▲══╝"]
+  expect starred_picture(drawn, 3, 1) == ["╔═════╗", "║  ★  ║ Gym", "╚══▲══╝"]
+}
+
+test "a pinned label's pointer goes around the star" {
+  var drawn = campus_of([building("Gym", rect(0, 3, 3, 3))], rect(0, 0, 9, 6))
+  drawn.editions[0].pins[1] = campus.Pin { at: Cell { x: 0, y: 0 } }
+  expect starred_picture(drawn, 1, 2)[..4] == ["Gym", "│", "│★", "╔═╗"]
+}
+
+test "a path doesn't part two names if the star hides it" {
+  places = [building("Art", rect(0, 1, 3, 1)), building("Gym", rect(4, 1, 3, 1))]
+  var drawn = campus_of(places, rect(0, 0, 7, 2))
+  drawn.paths.push(rect(3, 0, 1, 1))
+  expect starred_picture(drawn, 3, 1)[0] == "Art░Gym"
+  expect starred_picture(drawn, 3, 0)[0] == "Art★ 1"
+}
+
+test "the star shows only if its ground is in the crop, even where the map has its cell" {
+  drawn = campus_of([], rect(-2, 0, 4, 1), 4)
+  expect starred_picture(drawn, -2, 0) == ["★"] and starred_picture(drawn, 1, 0) == [" ★"]
+  (x, y) = each((-3, 0), (2, 0), (0, 1))
+  expect lay_out(drawn, with_star(drawn, x, y).editions[0]).star is none
 }
 
 // Letters whose widths are easy to get wrong, alone or together.

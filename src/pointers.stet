@@ -65,7 +65,7 @@ pub fn short_routes(grid: Board, footprint: [Rect]) -> List<Route> {
 }
 
 // Returns a line to a label that was pinned, however far away it is, if there's any. It may cross
-// other buildings, but no label, entrance or other line.
+// other buildings, but no label, entrance, star or other line.
 pub fn route_to(grid: Board, footprint: [Rect], box: Rect) -> Route? {
   best_route(grid, footprint, box, :quick) else best_route(grid, footprint, box, :exhaustive)
 }

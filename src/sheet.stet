@@ -43,12 +43,13 @@ pub data Entry {
 }
 
 // What keeps a pinned label from being shown.
-pub type Obstacle = edge | entrance | other_pin(Text)
+pub type Obstacle = edge | entrance | star | other_pin(Text)
 
 pub fn Obstacle.message(self) -> Text {
   match self {
     :edge => "the edge of the crop"
     :entrance => "an entrance"
+    :star => "the star"
     :other_pin(name) => "the pinned label of {name}"
   }
 }
@@ -57,6 +58,8 @@ pub type Sheet {
   pub readonly frame: Rect,
   pub readonly paths: List<Rect>,
   pub readonly entrances: List<Cell>,
+  // The cell of the map that shows the star, if its ground is in the crop.
+  pub readonly star: Cell?,
   pub readonly entries: List<Entry>,
   // A sheet has a grid just when it has a directory.
   pub readonly directory: Directory?,
@@ -80,10 +83,10 @@ pub type Sheet {
     if entry.label is some(label) { has_room_for(label.lines(entry.name), label.box) }
   }
   // A pinned place has its name at its pin, and nowhere else. It's unplaced just when that spot is
-  // over the edge, on an entrance or on another pin.
+  // over the edge, on an entrance, on the star or on another pin.
   claim every index, entry in @entries {
     if entry.pin is some(pin) {
-      (entry.label is not none) == is_free_for(index, pin, @frame, @entrances, @entries)
+      (entry.label is not none) == is_free_for(index, pin, @frame, @entrances, @star, @entries)
         and if entry.label is some(label) { label.box == pin and label.number is none }
     }
   }
@@ -117,10 +120,12 @@ spec fn is_free_for(
   pin: Rect,
   frame: Rect,
   entrances: [Cell],
+  star: Cell?,
   entries: [Entry],
 ) -> Bool {
   is_in(pin, frame)
     and (every cell in entrances { not is_under(cell, pin) })
+    and not (star is some(cell) and is_under(cell, pin))
     and every i, other in entries {
       if i != index and other.pin is some(other_pin) { share_no_cell(pin, other_pin) }
     }
@@ -203,15 +208,17 @@ pub fn Sheet.new(drawn: Campus, edition: Edition) -> Sheet {
   within = drawn.places.filter(place => is_shown(place, edition))
   frame = edition.crop.scaled(scale)
   entrances = entrances_on(drawn, edition)
+  star = star_on(edition)
   bare = within.map(place => entry_for(place, edition))
   entries = List.filled_by(bare.size, index => {
-    Entry { ..bare[index], label: pinned_label(index, frame, entrances, bare) }
+    Entry { ..bare[index], label: pinned_label(index, frame, entrances, star, bare) }
   })
 
   Sheet {
     frame,
     paths: drawn.paths.map(run => run.scaled(scale)),
     entrances,
+    star,
     entries,
     directory: if edition.has_directory {
       Directory(entries, frame, edition.directory_columns)
@@ -238,9 +245,22 @@ fn entrances_on(drawn: Campus, edition: Edition) -> List<Cell> {
   entrances
 }
 
-fn pinned_label(index: Size, frame: Rect, entrances: [Cell], entries: [Entry]) -> Label? {
+// A cell at the map's edge may show ground on both sides of the crop's edge, so this goes by the
+// crop, and not by the frame.
+fn star_on(edition: Edition) -> Cell? {
+  at = try edition.star
+  if edition.crop.has(at) { at.scaled(edition.scale) } else { none }
+}
+
+fn pinned_label(
+  index: Size,
+  frame: Rect,
+  entrances: [Cell],
+  star: Cell?,
+  entries: [Entry],
+) -> Label? {
   pin = try entries[index].pin
-  if find_obstacle(index, pin, frame, entrances, entries) is none {
+  if find_obstacle(index, pin, frame, entrances, star, entries) is none {
     Label { box: pin }
   } else {
     none
@@ -252,12 +272,14 @@ fn find_obstacle(
   pin: Rect,
   frame: Rect,
   entrances: [Cell],
+  star: Cell?,
   entries: [Entry],
 ) -> Obstacle? {
-  claim (result is none) == is_free_for(index, pin, frame, entrances, entries)
+  claim (result is none) == is_free_for(index, pin, frame, entrances, star, entries)
 
   if not frame.encloses(pin) { return :edge }
   if entrances.any(cell => pin.has(cell)) { return :entrance }
+  if star is some(cell) and pin.has(cell) { return :star }
   for i, other in entries {
     if i != index and other.pin is some(other_pin) and pin.overlaps(other_pin) {
       return :other_pin(other.name)
@@ -269,7 +291,7 @@ fn find_obstacle(
 
 // Returns none unless this entry is pinned where it can't be shown.
 pub fn Sheet.obstacle(self, index: Size) -> Obstacle? {
-  find_obstacle(index, try @entries[index].pin, @frame, @entrances, @entries)
+  find_obstacle(index, try @entries[index].pin, @frame, @entrances, @star, @entries)
 }
 
 // Returns the box that a name takes, on at most this many lines.
@@ -304,6 +326,7 @@ pub fn Sheet.put(edit self, index: Size, take label: Label) -> Bool {
   claim shows_same_pins(self, old self)
 
   if not @frame.encloses(label.box) or @entrances.any(cell => label.box.has(cell)) { return false }
+  if @star is some(cell) and label.box.has(cell) { return false }
   if names.width(label.lines(@entries[index].name)) > label.box.width() { return false }
   if @entries[index].pin is some(pin) {
     if @entries[index].label is none or label.box != pin or label.number is not none {
@@ -373,6 +396,7 @@ fn Sheet.runs_into(self, lines: [Rect], others: [Rect]) -> Bool {
 // Whether the map shows a wall, an entrance or a path here. What is drawn on top comes first.
 fn Sheet.shows_divider(self, x: Int, y: Int) -> Bool {
   cell = Cell { x, y }
+  if @star == cell { return false }
   if @entrances.has(cell) { return true }
   if @entries.any(entry => entry.label is some(label) and label.hides(cell)) { return false }
   if @entries.last_where(entry => covers(entry.footprint, cell)) is some(built) {

@@ -1,4 +1,4 @@
-import ./fixtures { building, campus_of, rect }
+import ./fixtures { building, campus_of, rect, with_star }
 
 fn two_halls(crop: Rect, scale: geometry.Scale = 1) -> Sheet {
   east = building("East", rect(20, 2, 8, 4))
@@ -29,6 +29,16 @@ test "a label is refused on another label, on an entrance, over the edge or with
 
   expect page.put(1, Label { box: rect(26, 0, 4, 1) })
   expect page.key() == [(1, "West")] and page.unplaced().is_empty()
+}
+
+test "a label is refused on the star, which doesn't part two names even on a path" {
+  halls = [building("West", rect(0, 2, 5, 4)), building("East", rect(20, 2, 8, 4))]
+  var drawn = with_star(campus_of(halls, rect(0, 0, 30, 10)), 4, 0)
+  drawn.paths.push(rect(0, 0, 30, 1))
+  var page = Sheet.new(drawn, drawn.editions[0])
+  expect not page.put(0, Label { box: rect(each(1, 4), 0, 4, 1) })
+  expect page.put(0, Label { box: rect(0, 0, 4, 1) })
+  expect page.put(1, Label { box: rect(5, 0, 4, 1) }) and not page.are_names_apart()
 }
 
 test "a label is refused if its box is too small for its name or its number" {
