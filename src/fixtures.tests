@@ -53,6 +53,12 @@ pub fn gym_and_lots() -> Campus {
   campus_of(places, rect(0, 0, 24, 11))
 }
 
+// Two named places, with a path between them along row 5.
+pub fn gym_and_pool() -> Campus {
+  places = [building("Gym", rect(1, 1, 7, 3)), building("Pool", rect(16, 6, 8, 3))]
+  Campus { ..campus_of(places, rect(0, 0, 24, 11)), paths: [rect(0, 5, 24, 1)] }
+}
+
 // The chapel is among paths, and its label covers the first of them, from 15,4 to 20,4.
 pub fn chapel_on_path() -> Campus {
   chapel = building("Chapel", rect(10, 4, 4, 1), doors: [(12, 4)])

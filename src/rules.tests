@@ -1,8 +1,9 @@
 // Checks the rules in NOTES.md as a reader of the exported text would, on generated campuses.
+import random
 import unicode
-import ./campus { Campus, Place }
+import ./campus { Campus, Edition, Place }
 import ./changes
-import ./fixtures { Seed, Small, random_campus, rect, with_directory }
+import ./fixtures { Seed, Small, random_campus, rect, with_directory, with_star }
 import ./geometry { Cell, Direction, Rect, Scale, covers, is_wall }
 import ./layout { lay_out }
 import ./sheet { Entry, Sheet }
@@ -17,6 +18,8 @@ data Reading {
   key: List<(Int, Text)> = [],
   unplaced: List<Text> = [],
   directory: List<Listed> = [],
+  // What follows "★ You are here", on each line that begins so.
+  star_lines: List<Text> = [],
 }
 
 data Listed { number: Int?, name: Text, square: Text }
@@ -58,6 +61,8 @@ fn read_map(text: Str, top_left: Cell) -> Reading {
 
       runs = unicode.split_where(line[indent..], char => not char.is_digit())
       reading.numbers.append(runs.filter_map(run => run.to_int()))
+    } else if line.strip_prefix("★ You are here") is some(rest) {
+      reading.star_lines.push(rest)
     } else if line.strip_prefix("- ") is some(report) {
       reading.unplaced.push(report.cut_text(" (").0)
     } else if reading.directory.is_empty() {
@@ -159,6 +164,26 @@ fn check_directory(within: [Place], scale: Scale, text: Str, frame: Rect, readin
   }
 }
 
+// Returns the cell that shows the star, if one does.
+fn check_star(edition: Edition, text: Str, frame: Rect, reading: Reading) -> Cell? {
+  stars = reading.cells.keys().filter(cell => reading.cells.get(cell) == '★')
+  expect reading.star_lines.size == stars.size
+  if not (edition.star is some(at) and edition.crop.has(at)) {
+    expect stars.is_empty()
+    return none
+  }
+
+  expect stars == [shrunk(edition.star else panic("it has one"), edition.scale)]
+  if edition.has_directory {
+    square = reading.star_lines[0].trim_prefix(" (").trim_suffix(")")
+    expect area_of(square, text, frame).has(stars[0])
+  } else {
+    expect reading.star_lines == [""]
+  }
+
+  stars[0]
+}
+
 fn check_rules(drawn: Campus) {
   edition = drawn.editions[0]
   page = lay_out(drawn, edition)
@@ -177,15 +202,16 @@ fn check_rules(drawn: Campus) {
   }
 
   check_names_are_apart(drawn, reading)
+  star = check_star(edition, text, frame, reading)
 
   // Each number of the key is on the map once, and the key has no gaps.
   expect reading.numbers.sorted() == List.filled_by(reading.key.size, index => index + 1)
   expect reading.key.map(item => item.0).sorted() == reading.numbers.sorted()
 
-  // A path shows wherever there's no building, label or pointer, and the rest of the ground is
-  // blank.
+  // A path shows wherever there's no building, label, pointer or star, and the rest of the ground
+  // is blank.
   for cell, char in reading.cells {
-    if page.entries.any(entry => is_drawn_at(entry, cell)) { continue }
+    if cell == star or page.entries.any(entry => is_drawn_at(entry, cell)) { continue }
     is_path = drawn.paths.any(run => shrunk_rect(run, edition.scale).has(cell))
     expect char == if is_path { '░' } else { ' ' }
   }
@@ -212,7 +238,7 @@ fn check_rules(drawn: Campus) {
     expect written.is_empty() or written.size == place.name.replace(" ", "").size
     for door in place.entrances {
       if reading.cells.get(shrunk(door, edition.scale)) is some(char) {
-        expect char is '▲' | '▼' | '◄' | '►'
+        expect char is '▲' | '▼' | '◄' | '►' or shrunk(door, edition.scale) == star
       }
     }
 
@@ -232,6 +258,32 @@ test "so does one with a directory" (seed: Seed, scale: Scale, pin_count: Small)
   check_rules(with_directory(random_campus(seed, scale, pin_count), 1 + seed % 9))
 }
 
+// Puts the star where it's most in the way: on a label or right beside one, on a pointer or on an
+// entrance. Or else it goes by a corner of the crop, on either side of the edge.
+fn with_star_in_the_way(drawn: Campus, seed: Seed) -> Campus {
+  var rng = random.new(u64(seed))
+  (crop, scale) = (drawn.editions[0].crop, drawn.editions[0].scale)
+  page = lay_out(drawn, drawn.editions[0])
+  var cells = copy page.entrances
+  for entry in page.entries {
+    label = entry.label else continue
+    label.box.grown(1, 0).each_cell(cell => cells.push(cell))
+    cells.extend(label.pointer)
+  }
+
+  if rng.below(4) > 0 and rng.choice(cells) is some(cell) {
+    return with_star(drawn, cell.x * scale + rng.below(scale), cell.y * scale + rng.below(scale))
+  }
+
+  x = [crop.left - 1, crop.left, crop.right, crop.right + 1][rng.below(4)]
+  with_star(drawn, x, [crop.top - 1, crop.top, crop.bottom, crop.bottom + 1][rng.below(4)])
+}
+
+test "so does one with a star" (seed: Seed, scale: Scale, pin_count: Small) {
+  drawn = with_star_in_the_way(random_campus(seed, scale, pin_count), seed)
+  check_rules(each(drawn, with_directory(drawn)))
+}
+
 // Long names on a map of the whole campus leave most places with a number.
 fn numbered_campus(seed: Seed, scale: Scale, pin_count: Small) -> Campus {
   var drawn = random_campus(seed, scale, pin_count)
@@ -244,7 +296,8 @@ fn numbered_campus(seed: Seed, scale: Scale, pin_count: Small) -> Campus {
 }
 
 test "and so does one whose numbers have two digits" (seed: Seed, scale: Scale, pin_count: Small) {
-  check_rules(numbered_campus(seed, scale, pin_count / 4))
+  drawn = numbered_campus(seed, scale, pin_count / 4)
+  check_rules(each(drawn, with_star_in_the_way(drawn, seed)))
 }
 
 test "if all the numbers have one digit, a directory changes only those digits" (
@@ -276,6 +329,9 @@ test "names are kept apart on a crowded map" (seed: Seed, pin_count: Small) {
     drawn.editions[0].scale = scale
     check_rules(drawn)
   }
+
+  drawn.editions[0].scale = 1 + seed % 4
+  check_rules(with_star_in_the_way(drawn, seed))
 }
 
 test "a pointer joins a building to its own label, and runs under nothing" (
@@ -283,7 +339,9 @@ test "a pointer joins a building to its own label, and runs under nothing" (
   scale: Scale,
   pin_count: Small,
 ) {
-  drawn = each(random_campus(seed, scale, pin_count), numbered_campus(seed, scale, pin_count / 4))
+  plain = random_campus(seed, scale, pin_count)
+  drawn =
+    each(plain, with_star_in_the_way(plain, seed), numbered_campus(seed, scale, pin_count / 4))
   page = lay_out(drawn, drawn.editions[0])
   labels = page.entries.filter_map(entry => copy entry.label)
   var used = Set<Cell>()
@@ -296,13 +354,16 @@ test "a pointer joins a building to its own label, and runs under nothing" (
       expect (next.x - cell.x).abs() + (next.y - cell.y).abs() == 1
       expect used.add(cell)
         and not page.entrances.has(cell)
+        and cell != page.star
         and not labels.any(other => other.box.has(cell))
     }
   }
 }
 
-// Pinned labels and their pointers go down first, so only they and the entrances can be in the way.
+// Pinned labels and their pointers go down first, so only they, the entrances and the star can be
+// in the way.
 fn is_free(page: Sheet, cell: Cell) -> Bool {
+  if cell == page.star { return false }
   page.frame.has(cell) and not page.entrances.has(cell) and page.entries.all(entry => {
     if entry.pin is none { return true }
     label = entry.label else return true
@@ -327,7 +388,8 @@ test "a pinned label has a pointer, unless it's by its building or no line can r
   scale: Scale,
   pin_count: Small,
 ) {
-  drawn = random_campus(seed, scale, pin_count)
+  plain = random_campus(seed, scale, pin_count)
+  drawn = each(plain, with_star_in_the_way(plain, seed))
   page = lay_out(drawn, drawn.editions[0])
   for entry in page.entries {
     label = entry.label else continue
@@ -372,6 +434,7 @@ test "a change that's allowed hides no pinned label whose place is still in the 
     :rename_place(place.id, place.name + place.name),
     :set_crop(0, crop),
     :set_scale(0, scale),
+    :set_star(0, with_star_in_the_way(before, seed).editions[0].star),
   ]
   for change in tries {
     after = changes.apply(before, change) catch _ { continue }

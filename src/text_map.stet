@@ -1,5 +1,5 @@
-// An edition as plain text: its title, its map, its key or directory, and the places that had no
-// room.
+// An edition as plain text: its title, its map, the star's line, its key or directory, and the
+// places that had no room.
 import unicode
 import ./directory { Directory }
 import ./drawing { Canvas }
@@ -7,6 +7,7 @@ import ./geometry { Rect }
 import ./names
 import ./rulers
 import ./sheet { Sheet }
+import ./squares { square_of }
 
 const gutter = 3
 
@@ -53,6 +54,7 @@ fn indent(page: Sheet) -> Int {
 // The lines that go under the map.
 fn lists(page: Sheet) -> List<Text> {
   var lines = List<Text>()
+  if star_line(page) is some(line) { lines.append(["", line]) }
   if page.directory is some(listed) {
     if not listed.items.is_empty() {
       lines.append(["", "Directory"] + directory_rows(page, listed))
@@ -63,6 +65,12 @@ fn lists(page: Sheet) -> List<Text> {
 
   if not page.unplaced().is_empty() { lines.append(["", "Unplaced"] + unplaced_rows(page)) }
   lines
+}
+
+fn star_line(page: Sheet) -> Text? {
+  cell = try page.star
+  if page.directory is none { return "★ You are here" }
+  "★ You are here ({square_of([Rect.at(cell, 1, 1)], page.frame).name()})"
 }
 
 fn map_rows(page: Sheet) -> List<Text> {

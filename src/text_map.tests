@@ -1,6 +1,8 @@
 import json
 import ./campus { Campus, Pin }
-import ./fixtures { building, campus_of, example_file, gym_and_lots, rect, with_directory }
+import ./fixtures {
+  building, campus_of, example_file, gym_and_lots, gym_and_pool, rect, with_directory, with_star,
+}
 import ./geometry { Cell }
 import ./layout { lay_out }
 
@@ -155,6 +157,53 @@ test "a place's square doesn't go by its label" {
   drawn.places[0].footprint.push(rect(9, 14, 21, 1))
   if each(false, true) { drawn.editions[0].pins[1] = Pin { at: Cell { x: 0, y: 0 } } }
   expect directory_of(drawn, 2) == "Gym (B3)\n"
+}
+
+test "the star's line comes under the frame" {
+  expect text_of(with_star(gym_and_pool(), 11, 5)) == """
+    Card
+    ┌────────────────────────┐
+    │                        │
+    │ ╔═════╗                │
+    │ ║ Gym ║                │
+    │ ╚═════╝                │
+    │                        │
+    │░░░░░░░░░░░★░░░░░░░░░░░░│
+    │                ╔══════╗│
+    │                ║ Pool ║│
+    │                ╚══════╝│
+    │                        │
+    │                        │
+    └────────────────────────┘
+
+    ★ You are here
+
+    """
+}
+
+test "with the grid on, it ends with the star's square, and comes before the directory" {
+  expect text_of(with_directory(with_star(gym_and_pool(), 11, 5))).ends_with("""
+     └────────────────────────┘
+
+    ★ You are here (B2)
+
+    Directory
+    Gym (A1)   Pool (B2)
+
+    """)
+}
+
+test "the line counts in the page's size, and may be its widest" {
+  drawn = with_directory(with_star(campus_of([], rect(-3, -3, 1, 1)), -3, -3))
+  expect text_of(drawn) == "Card\n ┌A┐\n1│★│\n └─┘\n\n★ You are here (A1)\n"
+  expect page_size("Card", lay_out(drawn, drawn.editions[0])) == (19, 6)
+}
+
+test "a pin that is under the star is reported, after the star's line" {
+  var drawn = with_star(gym_and_pool(), 11, 5)
+  drawn.editions[0].pins[1] = Pin { at: Cell { x: 10, y: 5 } }
+  expect text_of(drawn)
+    .ends_with("┘\n\n★ You are here\n\nUnplaced\n- Gym (its pin runs into the star)\n")
 }
 
 fn visitor_card(scale: geometry.Scale, has_directory: Bool) -> Text {
