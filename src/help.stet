@@ -22,6 +22,7 @@ const lines: List<(Text, Text)> = [
   ("", "On an edition"),
   ("p, x", "drag the label and pin it (w wraps it), unpin it"),
   ("+ -", "make the map larger or smaller"),
+  ("y", "put the \"You are here\" star here, or take it away"),
   ("g", "turn the grid and the directory on or off"),
   ("> <", "give the directory one column more or fewer"),
   ("", "The mouse drags buildings, labels, frames and frames' corners."),

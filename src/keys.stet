@@ -104,6 +104,7 @@ fn on_edition(edit state: Editor, edition: Size, key: Key) {
     :char('x') | :delete => state.unpin(edition)
     :char('-') => state.change_scale(edition, 1)
     :char('+' | '=') => state.change_scale(edition, -1)
+    :char('y') => state.toggle_star(edition)
     :char('g') => state.toggle_directory(edition)
     :char('>') => state.change_directory_columns(edition, 1)
     :char('<') => state.change_directory_columns(edition, -1)

@@ -6,7 +6,7 @@ import server/scenarios {
   HostProcess, becomes_true, power_loss, read_file, run_command, set_disk_fault, start_command,
   main_host, remove_file, wait, write_file,
 }
-import ./fixtures { chapel_on_path, example_file, gym_and_lots }
+import ./fixtures { chapel_on_path, example_file, gym_and_lots, gym_and_pool }
 
 fn screen(app: HostProcess) -> Text {
   var pane = tui.Pane.new(80, 24, 0)
@@ -411,6 +411,26 @@ test "a directory is exported, saved with its columns, and undone, on its own ed
     second = open_editor()
     expect exported(second, "\tg") == one_row
     expect exported(second, "u") == plain
+  })
+}
+
+test "a star is exported on its own edition, and is still there when the file is opened again"
+    with scenarios {
+  var drawn = gym_and_pool()
+  drawn.editions.push(campus.Edition { ..drawn.editions[0], name: "Poster" })
+  scenarios.run(main, autostart: false, () => {
+    write_file("campus.json", json.encode(drawn))
+    first = open_editor()
+    plain = exported(first, "\t")
+    starred = exported(first, "JJjllyyu")
+    expect starred[0].lines()[11].starts_with("│  ★ ") and starred[1] == plain[1]
+    expect starred[0].ends_with("┘\n\n★ You are here\n")
+    first.type_text("q")
+    expect first.wait_for_exit(2s) == 0
+
+    second = open_editor()
+    expect exported(second, "\t") == starred
+    expect exported(second, "JJjlly") == plain
   })
 }
 

@@ -1,4 +1,4 @@
-// Picking up a label, to pin it.
+// Fixing a label, or the star, to the ground of an edition.
 part of editor
 
 // `box` is where the label was when the cursor was at `grabbed`. The cursor can't leave the map, so
@@ -41,14 +41,25 @@ fn pin_for(box: Rect, edition: Edition) -> Pin {
     sheet.is_under(result.at, edition.crop)
   }
 
-  // A cell at the map's edge may show ground on both sides of the crop's edge.
+  Pin { at: ground_under(box.top_left(), edition), lines: box.height() }
+}
+
+// A cell at the map's edge may show ground on both sides of the crop's edge. This returns the top
+// left cell of what's within the crop.
+fn ground_under(cell: Cell, edition: Edition) -> Cell {
   scale = edition.scale
-  shown = Rect.at(Cell { x: box.left * scale, y: box.top * scale }, scale, scale)
-  Pin { at: shown.nearest(edition.crop.top_left()), lines: box.height() }
+  shown = Rect.at(Cell { x: cell.x * scale, y: cell.y * scale }, scale, scale)
+  shown.nearest(edition.crop.top_left())
 }
 
 pub fn Editor.unpin(edit self, edition: Size) {
   id = @selected_place() else return
   if not @campus.editions[edition].pins.has(id) { return @refuse("That label isn't pinned.") }
   @commit(:unpin(edition, id))
+}
+
+// Puts the star at the cursor, or takes it away if it's shown there.
+pub fn Editor.toggle_star(edit self, edition: Size) {
+  if @page.star == @cursor { return @commit(:set_star(edition, none)) }
+  @commit(:set_star(edition, ground_under(@cursor, @campus.editions[edition])))
 }

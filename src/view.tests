@@ -4,10 +4,10 @@ import random
 import unicode
 import ./campus { Campus, Edition }
 import ./fixtures {
-  Seed, Small, building, campus_of, chapel_on_path, example_file, gym_and_lots, random_campus, rect,
-  with_directory,
+  Seed, Small, building, campus_of, chapel_on_path, example_file, gym_and_lots, gym_and_pool,
+  random_campus, rect, with_directory,
 }
-import ./geometry { Scale }
+import ./geometry { Cell, Scale }
 import ./layout
 import ./squares
 import ./text_map
@@ -396,6 +396,15 @@ test "? lists the keys, and they wait until it's closed" {
   expect after("?b" + escape).state.drag is none and after("?" + escape).screen == after("").screen
 }
 
+test "the whole list of keys fits on a screen of 80 by 24" {
+  var window = after("?")
+  window.session.resize((80, 24))
+  window.press("")
+  expect ["On every page", `y             put the "You are here" star`, "The mouse drags"].all(
+    line => window.screen.contains(line)
+  )
+}
+
 test "a frame's edge goes under a building, and its corner over one" {
   crossed = gym + "hhcLJ\rCard\rf"
   expect after(crossed).screen.contains("╚═════+═╝")
@@ -544,7 +553,7 @@ fn Window.list(self) -> List<Text> {
 test "with a directory, the list follows it, keeps its marks, and has the squares" {
   var drawn = json.decode<Campus>(example_file)
   drawn.editions[1].scale = 4
-  drawn.editions[1].pins[14] = campus.Pin { at: geometry.Cell { x: 4, y: 2 } }
+  drawn.editions[1].pins[14] = campus.Pin { at: Cell { x: 4, y: 2 } }
   var window = after("\t\tg", drawn)
   window.session.resize((80, 24))
   window.press("]]")
@@ -579,6 +588,122 @@ test "that size is the export's, whichever of its lines is the widest" (
   exported = text_map.render(drawn.editions[0].name, window.state.page.value)
   width = exported.lines().map(line => unicode.display_width(line)).max() else panic("it has lines")
   expect window.screen.contains("\n{width}×{exported.lines().size}  ")
+}
+
+fn Window.star(self) -> (Int, Int)? { @state.campus.editions[0].star.map(at => (at.x, at.y)) }
+
+fn Window.exported(self) -> Text {
+  drawn = @state.campus.value
+  text_map.render("Card", layout.lay_out(drawn, drawn.editions[0]))
+}
+
+// Returns the column and the row of a star, counted from the first of these lines.
+fn find_star(lines: [Str]) -> (Int, Int)? {
+  row = try lines.find_where(line => line.contains("★"))
+  (try lines[row].char_list().find('★'), row)
+}
+
+// Moves the cursor so many cells right and down.
+fn go(dx: Int, dy: Int) -> Text {
+  (if dx < 0 { "h" } else { "l" }).repeat(dx.abs())
+    + (if dy < 0 { "k" } else { "j" }).repeat(dy.abs())
+}
+
+test "y puts the star down, moves it and takes it away, and u brings it back" {
+  var window = after("\t" + go(11, 5) + "y", gym_and_pool())
+  expect window.star() == (11, 5) and window.screen.contains("░░░░░░░░░░░★░░░░░░░░░░░░")
+  expect window.screen.contains("\n24×11  2 named, 0 in the key, 0 unplaced")
+
+  window.press("g")
+  expect window.screen.contains("\n27×19  2 named, 0 in the key, 0 unplaced")
+  expect window.screen.count("★") == 1
+
+  window.press(go(-9, 4) + "y")
+  expect window.star() == (2, 9) and window.screen.contains("░".repeat(24))
+  expect window.exported().contains("\n★ You are here (A2)\n")
+
+  window.press("y")
+  expect window.state.campus.value == with_directory(gym_and_pool())
+  expect window.screen.contains("\n27×17  ") and not window.screen.contains("★")
+
+  window.press("u")
+  expect window.star() == (2, 9) and find_star(window.screen.lines()[2..]) == (4, 9)
+}
+
+test "the star isn't on the campus page or another edition, and y does nothing on the campus" {
+  starred = after(poster_and_card + "\t\ty")
+  expect starred.screen.contains("★") and starred.star() is none
+  for keys in ["\t", "\t\t", "\ty"] {
+    window = after(poster_and_card + "\t\ty" + keys)
+    expect not window.screen.contains("★")
+    expect window.state.campus.value == starred.state.campus.value
+  }
+}
+
+// Puts the star at 35,17 on an empty card of 60 by 30, with the grid on.
+fn far_star() -> Window {
+  after("\tg" + go(35, 17) + "y", campus_of([], rect(0, 0, 60, 30)))
+}
+
+// Returns the star's column and row on an exported map that has a grid, and the page's last line.
+fn Window.exported_star(self) -> ((Int, Int)?, Text) {
+  text = @exported()
+  lines = text.lines()
+  (find_star(lines[2..]).map(((x, y)) => (x - 2, y)), "{lines[lines.size - 1]}")
+}
+
+test "the star holds to the ground at every scale" {
+  var window = far_star()
+  for (keys, cell, square) in [
+    ("", (35, 17), "D4"),
+    ("-", (17, 8), "B2"),
+    ("--", (8, 4), "A1"),
+    ("+++", (35, 17), "D4"),
+  ] {
+    window.press(keys)
+    expect window.exported_star() == (cell, "★ You are here ({square})")
+    expect find_star(window.screen.lines()[2..]) == (cell.0 + 2, cell.1)
+  }
+}
+
+test "the star is kept while it's outside the crop, and comes back with its line" {
+  var window = far_star()
+  window.press("\t" + go(59, 29) + "r" + go(-30, -15) + "\r")
+  expect window.crop() == rect(0, 0, 30, 15) and not window.exported().contains("★")
+  expect not window.exported().contains("You are here")
+
+  window.press("r" + go(10, 5) + "\r")
+  expect window.crop() == rect(0, 0, 40, 20)
+  expect window.exported_star() == ((35, 17), "★ You are here (D4)")
+}
+
+test "the star takes the top left ground of its cell that's within the crop" {
+  corner = each(2, -2)
+  var window = after("\ty+++HK", campus_of([], rect(corner, corner, 60, 30), 4))
+  expect window.star() == (corner, corner) and window.screen.lines()[1].starts_with("★")
+  expect window.screen.contains("Card 1:1")
+
+  window.press("---HKly")
+  expect window.star() == (corner + 2, corner)
+}
+
+test "y takes away a star that's anywhere in its cell, but brings in one that's outside the crop" {
+  drawn = campus_of([], rect(2, 2, 60, 30), 4)
+  expect after("\ty", fixtures.with_star(drawn, 3, 3)).star() is none
+  expect after("\ty", fixtures.with_star(drawn, 1, 3)).star() == (2, 2)
+}
+
+test "on the example's card, the star's line comes before the key" {
+  window = after("\t\t-HKy", json.decode<Campus>(example_file))
+  text = text_map.render("Visitor Card", window.state.page.value)
+  expect text.lines()[2].starts_with("│★") and text.contains("┘\n\n★ You are here\n\nKey\n")
+}
+
+test "y is refused on a pinned label, and so is a pin on the star" {
+  refusal = "On Poster, the pinned label of Gym would run into the star."
+  window = after(pinned + "y")
+  expect window.screen.contains(refusal) and window.star() is none
+  expect after(pinned + "kyjpk\r").screen.contains(refusal)
 }
 
 // These are mostly whole commands, since single keys at random would seldom finish one.
@@ -624,6 +749,8 @@ const commands: List<Text> = [
   "3",
   "+",
   "-",
+  "y",
+  "\ty",
   "g",
   "\tg",
   ">",
@@ -673,7 +800,8 @@ test "after any commands the page is up to date, and undo goes back to the start
       drawn.overview()
     }
 
-    expect window.state.page.entries == layout.lay_out(drawn, edition).entries
+    page = layout.lay_out(drawn, edition)
+    expect window.state.page.entries == page.entries and window.state.page.star == page.star
   }
 
   window.press(escape + escape + "u".repeat(window.state.revision))
