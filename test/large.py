@@ -1,8 +1,8 @@
 #!/usr/bin/env python3
 """Opens a crowded campus that spans the whole ground, changes it, and checks what's exported.
 
-It does the same with a directory on each edition. Then it closes the terminal on a change that
-can't be saved, and checks what's rescued.
+It does the same with a directory and a star on each edition. Then it closes the terminal on a
+change that can't be saved, and checks what's rescued.
 """
 import collections
 import fcntl
@@ -113,6 +113,7 @@ try:
     for scale in (1, 2, 3, 4):
         press("\t", f"{2400 // scale}×{2400 // scale}")
         press("g", "┬")
+        press("[[y", "★")  # On a label in the crowd, which has to move.
     press(">>>e", "Wrote")
 finally:
     program.kill()
@@ -121,7 +122,8 @@ finally:
 
 for scale in (1, 2, 3, 4):
     with open(f"maps/large-scale-{scale}.txt", encoding="utf-8") as file:
-        picture, directory, *rest = file.read().split("\n\n")
+        picture, star_line, directory, *rest = file.read().split("\n\n")
+    assert picture.count("★") == 1 and re.fullmatch(r"★ You are here \([A-Z]+\d+\)", star_line), scale
     rows = [re.findall(r"(\d*) *(\w+ \w+) \(([A-Z]+\d+)\)", row) for row in directory.splitlines()[1:]]
     entries = [row[column] for column in range(len(rows[0])) for row in rows if column < len(row)]
     assert [name for _, name, _ in entries] == sorted(names), scale
