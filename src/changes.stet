@@ -77,6 +77,14 @@ pub fn apply(before: Campus, change: Change) -> Campus {
     }
   }
 
+  // An edition's star stays on its ground, unless that very star is put down or taken away.
+  claim if succeeds and change is not :remove_edition(_) {
+    every index, edition in before.editions {
+      result.editions[index].star
+        == if change is :set_star(on, at) and on == index { at } else { edition.star }
+    }
+  }
+
   claim if succeeds and change is :remove_path(index) {
     result.paths == before.paths.without(index)
   }

@@ -13,6 +13,7 @@ pub fn lay_out(drawn: Campus, edition: Edition) -> Sheet {
   claim sheet.keeps_names_apart(result)
   claim sheet.has_directory_of(result, edition)
   claim sheet.has_rising_numbers(result)
+  claim sheet.has_star_of(result, edition)
 
   // The search for positions has no say in which pinned labels are shown.
   claim sheet.shows_same_pins(result, Sheet.new(drawn, edition))

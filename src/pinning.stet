@@ -47,6 +47,17 @@ fn pin_for(box: Rect, edition: Edition) -> Pin {
 // A cell at the map's edge may show ground on both sides of the crop's edge. This returns the top
 // left cell of what's within the crop.
 fn ground_under(cell: Cell, edition: Edition) -> Cell {
+  claim result.scaled(edition.scale) == cell
+  claim if sheet.is_under(cell, edition.crop.scaled(edition.scale)) {
+    sheet.is_under(result, edition.crop)
+  }
+
+  claim every other: Cell {
+    if other.scaled(edition.scale) == cell and sheet.is_under(other, edition.crop) {
+      result.x <= other.x and result.y <= other.y
+    }
+  }
+
   scale = edition.scale
   shown = Rect.at(Cell { x: cell.x * scale, y: cell.y * scale }, scale, scale)
   shown.nearest(edition.crop.top_left())

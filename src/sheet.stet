@@ -3,7 +3,7 @@
 import extra/tui
 import ./campus { Campus, Edition, Importance, Place }
 import ./directory { Directory }
-import ./geometry { Cell, Rect, covers, is_to_scale, is_wall }
+import ./geometry { Cell, Rect, covers, falls_in, is_to_scale, is_wall }
 import ./names
 
 pub data Label {
@@ -76,6 +76,12 @@ pub type Sheet {
   claim every entry in @entries {
     if entry.label is some(label) {
       is_in(label.box, @frame) and every cell in @entrances { not is_under(cell, label.box) }
+    }
+  }
+  // The star is on the map, and has its cell to itself.
+  claim if @star is some(cell) {
+    is_under(cell, @frame) and every entry in @entries {
+      if entry.label is some(label) { not is_under(cell, label.box) }
     }
   }
   // Every label's text fits in its box, so what holds for the boxes holds for the text.
@@ -187,6 +193,17 @@ pub spec fn has_directory_of(page: Sheet, edition: Edition) -> Bool {
   }
 }
 
+// The sheet has the star just when its ground is in the crop, in the cell that shows that ground.
+pub spec fn has_star_of(page: Sheet, edition: Edition) -> Bool {
+  if edition.star is some(at) and is_under(at, edition.crop) {
+    page.star is some(cell)
+      and falls_in(at.x, cell.x, edition.scale)
+      and falls_in(at.y, cell.y, edition.scale)
+  } else {
+    page.star is none
+  }
+}
+
 pub spec fn shows_same_pins(a: Sheet, b: Sheet) -> Bool {
   a.entries.size == b.entries.size and every i, entry in a.entries {
     entry.id == b.entries[i].id
@@ -203,6 +220,7 @@ pub fn Sheet.new(drawn: Campus, edition: Edition) -> Sheet {
   claim has_no_other_entrance(result.entrances, drawn, edition)
   claim keeps_each_pin(result.entries, edition)
   claim has_directory_of(result, edition)
+  claim has_star_of(result, edition)
 
   scale = edition.scale
   within = drawn.places.filter(place => is_shown(place, edition))

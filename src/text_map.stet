@@ -68,6 +68,9 @@ fn lists(page: Sheet) -> List<Text> {
 }
 
 fn star_line(page: Sheet) -> Text? {
+  claim (result is none) == (page.star is none)
+  claim if result is some(line) { line.starts_with("★ You are here") }
+
   cell = try page.star
   if page.directory is none { return "★ You are here" }
   "★ You are here ({square_of([Rect.at(cell, 1, 1)], page.frame).name()})"
