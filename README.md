@@ -40,7 +40,7 @@ If the campus can't be saved, as when another window has changed its file, the s
 |-|-|
 | Everywhere | arrows or `hjkl` move (further with Shift), Tab turns the page, `]` `[` go from place to place, `n` renames, `1` `2` `3` make a place major, normal or minor, `u` `U` undo and redo, `e` exports, `q` quits |
 | The campus | `b` building, `w` wing, `d` entrance, `p` path, `c` crop frame, `f` next frame, `m` move, `r` resize, `x` delete |
-| An edition | `p` drags a label and pins it (`w` wraps it meanwhile), `x` unpins it, `+` `-` change the scale from 1:1 to 1:4, `g` turns the grid and directory on or off, `>` `<` give the directory one column more or fewer |
+| An edition | `p` drags a label and pins it (`w` wraps it meanwhile), `x` unpins it, `+` `-` change the scale from 1:1 to 1:4, `y` puts the "You are here" star at the cursor or takes it away, `g` turns the grid and directory on or off, `>` `<` give the directory one column more or fewer |
 
 If a label hides the path that `x` would delete, it asks first, and a second `x` deletes it.
 
@@ -57,6 +57,8 @@ To let a visitor look a place up, press `g` on an edition. Its frame gets letter
 
 The numbers are given out again, to rise down the directory. If that gives a place a longer number, labels may shift, and on a crowded map a place may go unplaced.
 
+For a map that goes on a sign, press `y` on its edition where the sign stands. That puts a `★` there, and the line `★ You are here` under the exported map, with its square if the grid is on. `y` somewhere else moves the star, and `y` on it takes it away. It holds to the ground, and neither it nor its line is shown while that is outside the crop. Labels move out of its way, but a pinned one doesn't, so `y` on a pinned label is refused.
+
 The mouse also drags buildings, labels, frames and their corners. In an edition's list of places, `*` is pinned and `!` is unplaced.
 
 ## What's proved
@@ -68,7 +70,8 @@ These hold for every campus, whenever the layout or the command finishes. That i
 - Each place with a cell in the crop is on that edition's list exactly once, and no other place is. It has one label, which is its whole name or a number, or else it's unplaced.
 - The key has one item for each numbered place, with its number and its name, and the unplaced list has one row for each place with no label. Setting them out under the map is only tested.
 - An edition has a directory exactly when that is turned on. It has each place in the crop exactly once, with a square of the grid in which the building has a cell on that map. That it's the square with most of the cells, the squares' names and marks, the directory's order, and setting it out in columns are only tested.
-- A pinned place's label is its name, starts at its pin, and has a box that is large enough. It's left off exactly when that box would cross the crop's edge, an entrance or another pin, even one that is itself left off. That the box is no larger than the name needs is only tested.
+- A pinned place's label is its name, starts at its pin, and has a box that is large enough. It's left off exactly when that box would cross the crop's edge, an entrance, the star or another pin, even one that is itself left off. That the box is no larger than the name needs is only tested.
+- An edition's layout has its star exactly when the star's ground is in the crop, and has it in the cell of the map that shows that ground. The star's line is made exactly when the layout has the star. Drawing the star, writing the line out, and the line's square are only tested.
 
 **Changes**
 - A pin comes, goes or moves only when that label is pinned or unpinned on that edition, or its place or its edition is deleted. Deleting an edition changes nothing else.
@@ -76,6 +79,7 @@ These hold for every campus, whenever the layout or the command finishes. That i
 - No change hides a pinned label, on any edition, while it's still pinned and its place is in the crop.
 - No change loses or alters a place, a path or an edition's name, crop or scale, other than the one that it's about.
 - An edition's directory goes on or off, or its columns change, exactly when a change asks that for that edition.
+- An edition's star comes, goes or moves exactly when a change asks that for that edition, or the edition is deleted. The ground that is worked out for a cell of the map is the top left of those that it shows within the crop.
 - No change makes a campus that fails the validation that a file gets when it's opened. No two places have one id, and no two editions' names have the same form in a file's name.
 - Deleting what is under the cursor takes no path from under a label. That `x` asks instead, and that only a second `x` then deletes the path, is only tested.
 - Each change keeps the campus that it found, for undo. Undo and redo go one step, and lose no version. A new change drops what could have been redone.
@@ -90,7 +94,7 @@ These don't say that a change is accepted, or that a key makes the change that y
 
 ## What's checked at run time
 
-No two labels share a cell or a number, none covers an entrance or crosses the crop's edge, and each one's text fits in its box. The search for positions isn't proved. Every label that it proposes goes through a check, which is proved to keep those rules, and a label that failed it would cause a panic, and never be shown or exported. Text is measured by the terminal library's `display_width`, which the proofs take on trust.
+No two labels share a cell or a number, none covers an entrance or the star or crosses the crop's edge, and each one's text fits in its box. The search for positions isn't proved. Every label that it proposes goes through a check, which is proved to keep those rules, and a label that failed it would cause a panic, and never be shown or exported. Text is measured by the terminal library's `display_width`, which the proofs take on trust.
 
 No name runs together with another label on its row, unless both are pinned. Each finished layout goes through a check, which is proved to keep that rule, and one that failed it would cause a panic. That the check knows where text is drawn, and which cells show a wall, an entrance or a path, is only tested.
 
@@ -98,15 +102,15 @@ Numbers rise down a directory. Each finished layout goes through a check, which 
 
 ## What's only tested
 
-- That a label's lines are drawn within its box, and that the title, the paths, the key or directory and the unplaced list are written out in full. Tests read all four of the spec's rules, the distance between labels, and the directory's numbers and squares back from the exported text of generated campuses.
+- That a label's lines are drawn within its box, and that the title, the paths, the key or directory and the unplaced list are written out in full. Tests read all four of the spec's rules, the distance between labels, the directory's numbers and squares, and the star and its line back from the exported text of generated campuses.
 - That the screen matches the export, wherever it's scrolled to, that the status line has the page's size, and the names of the exported files.
 - That the search finds good positions, and follows NOTES.md on importance, numbers and other buildings. It's greedy, so a crowded map may number a place, or leave it unplaced, where a better arrangement exists.
 - That a directory changes only the digits if all numbers have one, and costs a place its label only as a last resort. That search is limited too: it moves a chain of up to three labels, or groups of them.
-- Pointer lines, and that a pinned label gets one wherever a line can reach it.
+- Pointer lines, that they keep off the star, and that a pinned label gets one wherever a line can reach it.
 - Keys, the mouse, what each change does to the thing that it's about, and which drawings and names are valid.
 - That a campus comes back whole from its file, and saving under simulated crashes, power cuts, full disks and a second window.
 - A rescue file's name, that it replaces nobody's file, and that closing the terminal loses no work. Tests run two windows while others write, delete and protect their files.
-- Size: a campus of 2,000 buildings goes through the built program, with and without a directory. A change to it takes about a second at most, which the test prints but doesn't enforce.
+- Size: a campus of 2,000 buildings goes through the built program, with and without a directory and a star. A change to it takes about a second at most, which the test prints but doesn't enforce.
 
 ## Where things are
 
