@@ -66,31 +66,33 @@ The mouse also drags buildings, labels, frames and their corners. In an edition'
 These hold for every campus, whenever the layout or the command finishes. That it does finish, without a panic, is only tested.
 
 **Layouts**
-- An edition's frame is its crop at its scale, and it has the buildings in that crop at that scale, with their entrances and no others.
-- Each place with a cell in the crop is on that edition's list exactly once, and no other place is. It has one label, which is its whole name or a number, or else it's unplaced.
-- The key has one item for each numbered place, with its number and its name, and the unplaced list has one row for each place with no label. Setting them out under the map is only tested.
-- An edition has a directory exactly when that is turned on. It has each place in the crop exactly once, with a square of the grid in which the building has a cell on that map. That it's the square with most of the cells, the squares' names and marks, the directory's order, and setting it out in columns are only tested.
-- A pinned place's label is its name, starts at its pin, and has a box that is large enough. It's left off exactly when that box would cross the crop's edge, an entrance, the star or another pin, even one that is itself left off. That the box is no larger than the name needs is only tested.
-- An edition's layout has its star exactly when the star's ground is in the crop, and has it in the cell of the map that shows that ground. The star's line is made exactly when the layout has the star. Drawing the star, writing the line out, and the line's square are only tested.
+
+A layout says where everything goes on one edition's map. Drawing it on the screen, and writing it out with the lists under it, are only tested.
+- A layout covers its edition's crop, at its scale. It has the buildings in that crop, and their entrances and no others. The star may hide an entrance when the map is drawn.
+- Each place with a cell in the crop is on that edition's list exactly once, and no other place is. It has one label, which is its whole name or a number, or else it's unplaced. That a place gets a label when there's room for one is only tested.
+- The key has one item for each numbered place, with its number and its name, and the unplaced list has one row for each place with no label.
+- An edition has a directory exactly when that is turned on. It has each place in the crop exactly once, with a square of the grid in which the building has a cell on that map. That it's the square with most of the cells, the squares' names, and the directory's order are only tested.
+- A pinned place's label is its name, starts at its pin, and has a box that is large enough. It's left off exactly when that box would cross the crop's edge, an entrance, the star or another pin, even one that is itself left off. That it's wrapped as you chose, in a box no larger than it needs, is only tested.
+- A layout has the star, and the line `★ You are here`, exactly when the star's ground is in the crop. The star is in the cell that shows that ground. The square at the end of its line is only tested.
 
 **Changes**
+
+A change here is one edit that the program accepts. Undo and redo aren't changes: they bring back a whole version of the campus. Three things are only tested: that an edit is accepted, that a key or the mouse makes the edit that you meant at the cell where you are, and what a new place or edition starts with.
 - A pin comes, goes or moves only when that label is pinned or unpinned on that edition, or its place or its edition is deleted. Deleting an edition changes nothing else.
-- The pin that is worked out for a label dropped on the map is at that cell, and on ground within the crop.
-- No change hides a pinned label, on any edition, while it's still pinned and its place is in the crop.
+- A label that is dropped on the map is pinned at that cell, on ground within the crop.
+- A pinned label that is showing, on any edition, stays showing through every change that leaves it pinned and its place in the crop. But a place that comes back into the crop may find its pin blocked, and is then unplaced.
 - No change loses or alters a place, a path or an edition's name, crop or scale, other than the one that it's about.
 - An edition's directory goes on or off, or its columns change, exactly when a change asks that for that edition.
-- An edition's star comes, goes or moves exactly when a change asks that for that edition, or the edition is deleted. The ground that is worked out for a cell of the map is the top left of those that it shows within the crop.
-- No change makes a campus that fails the validation that a file gets when it's opened. No two places have one id, and no two editions' names have the same form in a file's name.
-- Deleting what is under the cursor takes no path from under a label. That `x` asks instead, and that only a second `x` then deletes the path, is only tested.
+- An edition's star comes, goes or moves exactly when a change asks that for that edition, or the edition is deleted. Where a cell of the map shows several cells of ground, the star takes the top left one within the crop.
+- Every change leaves a campus that passes the checks made when a file is opened. No two places have one id, and no two editions have names that are the same once they're simplified for a file's name.
+- The delete command doesn't take a path from under a label straight away. That it asks, and that only a second `x` then deletes the path, is only tested.
 - Each change keeps the campus that it found, for undo. Undo and redo go one step, and lose no version. A new change drops what could have been redone.
 
-These don't say that a change is accepted, or that a key makes the change that you meant. Both are only tested.
-
 **The screen and the files**
-- The page that the editor holds is always the layout of the current campus. An export that finishes has saved, for each edition, the text of that same layout. Turning a layout into the screen and into text is only tested.
-- Every change, undo and redo advances the count that saving watches. A save is of the current campus, and if it fails, the campus stays marked as unsaved, with the reason.
+- The screen's layout is always that of the current campus. An export that finishes has written a file for each edition, from that same layout.
+- Every change, undo and redo is counted, so that saving can notice it. A save is of the current campus, and if it fails, the campus stays marked as unsaved, with the reason.
 - A save tries to put that same campus in a rescue file exactly when the campus file couldn't be saved, and the work is marked as rescued exactly when that succeeded.
-- Only opening, saving, rescuing and exporting touch a file. The campus file and a rescue file are written only by an update that replaces them whole. What is in them, and when they're written, are only tested.
+- Only opening, saving, rescuing and exporting touch a file. The campus file and a rescue file are replaced whole or not at all. What is in them, when they're written, and that someone else's changes aren't overwritten are only tested.
 
 ## What's checked at run time
 
