@@ -52,6 +52,44 @@ test "a signal doesn't lose the last change" with scenarios {
   })
 }
 
+// The ways to ask the program to stop.
+type Stop = q | ctrl_c | hup | term | int | quit
+
+fn ask_to_stop(app: HostProcess, stop: Stop) {
+  match stop {
+    :q => app.type_text("q")
+    :ctrl_c => app.type_text("\x03")
+    :hup => app.signal(:hup)
+    :term => app.signal(:term)
+    :int => app.signal(:int)
+    :quit => app.signal(:quit)
+  }
+}
+
+// A disk that hangs freezes the program as a long layout does: in an export, or else in a save.
+test "a change is kept however long the program is frozen, and however it's asked to stop"
+    with scenarios {
+  (hung, keys) = each(("maps", "e"), ("campus.json", ""))
+  stops = [each(Stop.all), each(Stop.all)]
+  scenarios.run(main, autostart: false, () => {
+    write_file("campus.json", json.encode(gym_and_pool()))
+    write_file("maps/campus-card.txt", "last week's map")
+    app = open_editor()
+    set_disk_fault(:stalled(hung))
+    app.type_text("]n\x15Zed\r{keys}")
+    wait(10ms)
+    for stop in stops {
+      ask_to_stop(app, stop)
+      wait(1s)
+    }
+
+    wait(1h)
+    set_disk_fault(:ok)
+    expect app.wait_for_exit(2s) is not none
+    expect saved_names() == ["Zed", "Pool"] and read_file("maps/campus-unsaved.json") is none
+  })
+}
+
 test "a change is safe from a power cut within a second" with scenarios {
   scenarios.run(main, autostart: false, () => {
     press(open_editor(), gym, "║  Gym  ║")

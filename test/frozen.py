@@ -10,6 +10,7 @@ import json
 import os
 import pathlib
 import pty
+import signal
 import struct
 import subprocess
 import tempfile
@@ -75,10 +76,17 @@ def files_with_zed(folder):
 def close_terminal(*steps):
     with frozen_editor(steps) as (folder, keyboard, program):
         os.close(keyboard)
-        start = time.monotonic()
         program.wait()
-        print(f"{steps} ended after {time.monotonic() - start:.1f} s")
     assert files_with_zed(folder) == ["c.json"], steps
+
+
+def signal_twice(number):
+    with frozen_editor([(RENAME + "\t", "")]) as (folder, _, program):
+        for _ in range(2):
+            program.send_signal(number)
+            time.sleep(0.5)
+        assert program.wait() == -number, number
+    assert files_with_zed(folder) == ["c.json"], number
 
 
 if __name__ == "__main__":
@@ -87,6 +95,8 @@ if __name__ == "__main__":
             pool.submit(close_terminal, (RENAME + "e", "")),
             pool.submit(close_terminal, (RENAME + "\t", "")),
             pool.submit(close_terminal, ("\t", "unplaced"), (RENAME, "")),
+            pool.submit(signal_twice, signal.SIGTERM),
+            pool.submit(signal_twice, signal.SIGINT),
         ]
     failures = [run.exception() for run in runs if run.exception()]
     assert not failures, failures
