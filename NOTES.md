@@ -10,7 +10,7 @@
 4. Every place within a crop is named on the map, numbered in its key or directory, or reported as unplaced, exactly once. Only an entry of a directory that has a number counts as numbered.
 5. The exported map is the one that I saw on the screen.
 6. My drawing isn't lost: a slip can be undone, and a crash or a second window doesn't spoil the file.
-7. While either the campus file or a rescue file can be written, closing the terminal loses none of my work, and nobody else's file is replaced.
+7. While either the campus file or a rescue file can be written, ending the program loses none of my work, and nobody else's file is replaced.
 8. A name never runs together with another label on its row, unless I pinned both.
 9. A directory lists each place in the crop exactly once, with a square in which its building stands on that map.
 10. Numbers rise down a directory, and each is on the map exactly once, for that place.
@@ -52,6 +52,7 @@
 - Campus files of one name in different folders share their exports' names, so one's export replaces the other's without a warning.
 - If someone else changes the campus file, it isn't overwritten. A save that has waited a second for another window's counts as failed, and is tried again.
 - While the campus file can't be saved, for any reason, each save goes to a rescue file instead. The NOT SAVED line names that file, or says that none could be written. Whatever is still unsaved at the end is printed as JSON, with exit code 1, and the message names the rescue file if it's up to date.
+- If the terminal is closed or a signal asks the program to stop while the screen is frozen, the program finishes what it's doing, saves and then ends, however long that takes. Asking again doesn't hurry it. Keys typed while it's frozen may be dropped.
 - A run keeps to one rescue file, and writes it again if it's deleted. If someone else changes it, protects it or puts something in its place, the run goes on in the first free name. Once saves work again, the rescue file is left as it was. A run whose saves all work writes none.
 - A campus file that is damaged is refused and left as it is.
 - Undo goes back to the start of the session, and no further.

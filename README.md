@@ -111,7 +111,7 @@ Numbers rise down a directory. Each finished layout goes through a check, which 
 - Pointer lines, that they keep off the star, and that a pinned label gets one wherever a line can reach it.
 - Keys, the mouse, what each change does to the thing that it's about, and which drawings and names are valid.
 - That a campus comes back whole from its file, and saving under simulated crashes, power cuts, full disks and a second window.
-- A rescue file's name, that it replaces nobody's file, and that closing the terminal loses no work. Tests run two windows while others write, delete and protect their files.
+- A rescue file's name, that it replaces nobody's file, and that ending the program loses no work. Tests run two windows while others write, delete and protect their files, and stop the program in each way while its screen is frozen. slow/frozen.py, which the gate doesn't run, does that during real layouts.
 - Size: a campus of 2,000 buildings goes through the built program, with and without a directory and a star. A change to it takes about a second at most, which the test prints but doesn't enforce.
 
 ## Where things are

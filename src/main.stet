@@ -5,8 +5,11 @@ import cli
 import io
 import json
 import screen_io { ScreenIo }
+import sockets
 import system
+import tasks
 import terminal
+import unix
 import extra/term_ui as ui
 import ./campus
 import ./exports { Destination }
@@ -36,21 +39,34 @@ fn Options.destination(self) -> Destination {
   Destination { folder, prefix: file_name.trim_suffix(".json") }
 }
 
-// How long the program has to finish after a signal such as SIGTERM.
-const time_to_stop = 5s
-
-// Takes over the terminal, runs the session until it ends, and then puts the terminal back.
+// Takes over the terminal, runs the session until it ends, and then puts the terminal back. A
+// signal isn't noticed during a layout, so it has to wait for that and the last save, however long
+// they take.
 fn run_on_screen(edit work: Session) -> ui.Ending {
-  (ending, received) = terminal.full_screen(time_to_stop, screen => with ScreenIo = screen.io() {
-    ui.run(
-      edit work,
-      ui.Options { uses_alt: false },
-      (edit draft, edit provider) => with ui.View = edit provider { draft.show() },
-    )
-  })
+  ((ending, interrupt), received) = terminal.full_screen(forever, screen => until_interrupt(() => {
+    with ScreenIo = screen.io() { edit_and_save(edit work) }
+  }))
 
   // If a signal stopped the program, it exits by that signal once main has returned.
-  if received is some(signal) { Signals.exit_with_signal(signal) }
+  if (received else interrupt) is some(signal) { Signals.exit_with_signal(signal) }
+  ending
+}
+
+// Cancels `run` at a SIGINT. If `full_screen` got those, a second one would kill the program.
+fn until_interrupt(run: fn() -> ui.Ending) -> (ui.Ending, unix.SignalKind?) {
+  sockets.ignore_signals([:int], () => {
+    sockets.receive_signals([:int], interrupts => tasks.race(run, () => interrupts.next()))
+  })
+}
+
+fn edit_and_save(edit work: Session) -> ui.Ending {
+  ending = ui.run(
+    edit work,
+    ui.Options { uses_alt: false },
+    (edit draft, edit provider) => with ui.View = edit provider { draft.show() },
+  )
+
+  if work.has_unsaved_changes() { tasks.uncanceled(forever, () => work.save()) }
   ending
 }
 
@@ -73,7 +89,6 @@ fn main() -> u8 {
     report("can't use the terminal: {e}")
   }
 
-  if work.has_unsaved_changes() { work.save() }
   if work.save_problem is some(problem) {
     Console.print(json.encode(work.state.campus.value))
     why = if problem.rescue is :kept(_, _) { problem.message() } else { problem.reason }

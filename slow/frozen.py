@@ -1,7 +1,9 @@
 #!/usr/bin/env python3
 """Ends the program while a slow layout has frozen its screen, and checks that the work is kept.
 
-A simulated layout takes no time, so only the built program can show this.
+A simulated layout takes no time, so only the built program can show this. To run it:
+
+    stet build && PROGRAM=$PWD/tmp/main slow/frozen.py
 """
 import concurrent.futures
 import contextlib
@@ -90,7 +92,8 @@ def signal_twice(number):
 
 
 if __name__ == "__main__":
-    with concurrent.futures.ProcessPoolExecutor() as pool:
+    with tempfile.TemporaryDirectory() as scratch, concurrent.futures.ProcessPoolExecutor() as pool:
+        os.chdir(scratch)
         runs = [
             pool.submit(close_terminal, (RENAME + "e", "")),
             pool.submit(close_terminal, (RENAME + "\t", "")),
