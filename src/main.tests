@@ -3,8 +3,8 @@ import file_details
 import sim
 import extra/tui
 import server/scenarios {
-  HostProcess, becomes_true, power_loss, read_file, run_command, set_disk_fault, start_command,
-  main_host, remove_file, wait, write_file,
+  HostProcess, becomes_true, power_loss, read_file, read_file_bytes, run_command, set_disk_fault,
+  start_command, main_host, remove_file, wait, write_file,
 }
 import ./fixtures { chapel_on_path, example_file, gym_and_lots, gym_and_pool }
 
@@ -274,6 +274,57 @@ test "work is rescued if another window has stopped in the middle of a save" wit
 const cannot_save = "campus-map: can't save the campus, so it's printed above: "
 
 fn last_words(app: HostProcess) -> Text { "{app.stderr().trim()}" }
+
+// Opens a copy of the example as c.json.
+fn open_example() -> HostProcess {
+  write_file("c.json", example_file)
+  app = start_command("c.json", has_terminal: true)
+  press(app, "", "Campus")
+  app
+}
+
+fn with_zed_saved() -> HostProcess {
+  app = open_example()
+  rename(app, "Old Main", "Zed")
+  wait(1s)
+  expect has_names("c.json", ["Zed"])
+  app
+}
+
+test "saved work is rescued at the end if its file has been replaced" with scenarios {
+  stop = each(Stop.q, Stop.hup)
+  scenarios.run(main, autostart: false, () => {
+    app = with_zed_saved()
+    write_file("c.json", example_file)
+    ask_to_stop(app, stop)
+    expect app.wait_for_exit(2s) == if stop is :q { 1 } else { 129 }
+    expect read_file_bytes("c.json") is some(bytes) and bytes == example_file
+    expect has_names("maps/c-unsaved.json", ["Zed"]) and app.stdout().contains(`"name":"Zed"`)
+    expect last_words(app)
+      == "{cannot_save}the file was changed by someone else. Rescued as c-unsaved.json in maps."
+  })
+}
+
+test "saved work is written again at the end if its file has been deleted" with scenarios {
+  scenarios.run(main, autostart: false, () => {
+    app = with_zed_saved()
+    remove_file("c.json")
+    app.type_text("q")
+    expect app.wait_for_exit(2s) == 0 and has_names("c.json", ["Zed"])
+    expect files_in_maps().is_empty()
+  })
+}
+
+test "a run that changed nothing saves nothing, whatever became of its file" with scenarios {
+  contents: Text? = each(none, "someone else's")
+  scenarios.run(main, autostart: false, () => {
+    app = open_example()
+    if contents is some(text) { write_file("c.json", text) } else { remove_file("c.json") }
+    app.type_text("q")
+    expect app.wait_for_exit(2s) == 0 and read_file("c.json") == contents
+    expect files_in_maps().is_empty()
+  })
+}
 
 type SharedFile = campus | first_rescue | second_rescue
 
