@@ -355,7 +355,9 @@ fn is_in_some_file(names: [Text]) -> Bool {
 
 test "whatever happens to the files, no window's work is lost and nobody's file is replaced" (
   steps: [Step?; 8],
+  stops: [Stop; 2],
 ) with scenarios {
+  draws_at_the_end = each(true, false)
   scenarios.run(main, autostart: false, () => {
     apps = [open_editor(), open_editor()]
     var work = [List<Text>(), List<Text>()], theirs = Map<Text, Text>()
@@ -385,12 +387,12 @@ test "whatever happens to the files, no window's work is lost and nobody's file 
     }
 
     for window, app in apps {
-      draw(app, edit work[window], "Last {window}")
-      app.signal(:hup)
+      if draws_at_the_end { draw(app, edit work[window], "Last {window}") }
+      ask_to_stop(app, stops[window])
     }
 
     expect apps.all(app => app.wait_for_exit(6s) is not none)
-    expect work.all(names => is_in_some_file(names))
+    expect work.all(names => names.is_empty() or is_in_some_file(names))
     expect theirs.all((path, text) => read_file(path) == text)
   })
 }
