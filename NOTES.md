@@ -53,6 +53,7 @@
 - If someone else changes the campus file, it isn't overwritten. A save that has waited a second for another window's counts as failed, and is tried again.
 - While the campus file can't be saved, for any reason, each save goes to a rescue file instead. The NOT SAVED line names that file, or says that none could be written. Whatever is still unsaved at the end is printed as JSON, with exit code 1, and the message names the rescue file if it's up to date.
 - If the terminal is closed or a signal asks the program to stop while the screen is frozen, the program finishes what it's doing, saves and then ends, however long that takes. Asking again doesn't hurry it. Keys typed while it's frozen may be dropped.
+- A run that changed anything, even if it was all undone, saves once more at its end unless the file still has the very bytes that it last saved. A run that changed nothing saves nothing.
 - A run keeps to one rescue file, and writes it again if it's deleted. If someone else changes it, protects it or puts something in its place, the run goes on in the first free name. Once saves work again, the rescue file is left as it was. A run whose saves all work writes none.
 - A campus file that is damaged is refused and left as it is.
 - Undo goes back to the start of the session, and no further.

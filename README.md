@@ -34,6 +34,8 @@ Press Tab twice for the visitor card, `-` to shrink it, and `e` to export. That 
 
 If the campus can't be saved, as when another window has changed its file, the screen says NOT SAVED, and your work is kept in a rescue file in the export folder. For 2027.json that is 2027-unsaved.json, or if that name is taken, the first free one of 2027-unsaved-2.json, 2027-unsaved-3.json and so on. Open it like any other campus. The program never deletes it.
 
+If you changed anything, the program looks at the file again when it ends, however it's ended. A deleted file is written again. A replaced one is left alone, and your work is rescued and reported as unsaved. That happens even if the new file was built on your work, as when you carried on in a second window.
+
 `?` lists the keys. To draw something, press its key, move the cursor, and press Enter, or Esc to cancel.
 
 | Where | Keys |
@@ -92,7 +94,8 @@ A change here is one edit that the program accepts. Undo and redo aren't changes
 - The screen's layout is always that of the current campus. An export that finishes has written a file for each edition, from that same layout.
 - Every change, undo and redo is counted, so that saving can notice it. A save is of the current campus, and if it fails, the campus stays marked as unsaved, with the reason.
 - A save tries to put that same campus in a rescue file exactly when the campus file couldn't be saved, and the work is marked as rescued exactly when that succeeded.
-- Only opening, saving, rescuing and exporting touch a file. The campus file and a rescue file are replaced whole or not at all. What is in them, when they're written, and that someone else's changes aren't overwritten are only tested.
+- The last step of a run that changed anything checks that the file has its campus, or else saves it. In a run that changed nothing, that step saves nothing. That every ending reaches that step, and that the check is right, are only tested.
+- Only opening, saving, that check, rescuing and exporting touch a file. The campus file and a rescue file are replaced whole or not at all. What is in them, when they're written, and that someone else's changes aren't overwritten are only tested.
 
 ## What's checked at run time
 

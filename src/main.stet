@@ -20,6 +20,7 @@ import ./storage
 claim never uses files except [
   storage.open,
   storage.CampusFile.save,
+  storage.CampusFile.holds,
   storage.RescueFile.save,
   exports.export_all,
 ]
@@ -66,7 +67,7 @@ fn edit_and_save(edit work: Session) -> ui.Ending {
     (edit draft, edit provider) => with ui.View = edit provider { draft.show() },
   )
 
-  if work.has_unsaved_changes() { tasks.uncanceled(forever, () => work.save()) }
+  tasks.uncanceled(forever, () => work.finish())
   ending
 }
 

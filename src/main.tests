@@ -326,6 +326,15 @@ test "a run that changed nothing saves nothing, whatever became of its file" wit
   })
 }
 
+test "a file that still has the work needn't be writable at the end" with scenarios {
+  scenarios.run(main, autostart: false, () => {
+    app = with_zed_saved()
+    main_host().run_function(() => file_details.chmod("c.json", 0o444))
+    app.type_text("q")
+    expect app.wait_for_exit(2s) == 0 and files_in_maps().is_empty()
+  })
+}
+
 type SharedFile = campus | first_rescue | second_rescue
 
 table SharedFile.path(self) -> Str {

@@ -47,9 +47,23 @@ pub fn Session.show(edit self) {
   if @has_unsaved_changes() and ui.every("save", save_delay) { @save() }
 }
 
-pub fn Session.has_unsaved_changes(self) -> Bool { @saved_revision != @state.revision }
+fn Session.has_unsaved_changes(self) -> Bool { @saved_revision != @state.revision }
 
-pub fn Session.save(edit self) {
+// The file may have been replaced or deleted since the last save, and then this is the only copy.
+pub fn Session.finish(edit self) {
+  // A run that changed anything ends by finding its campus in the file, or else by saving it.
+  claim before storage.CampusFile.holds(_, drawn) { identical(drawn, old @state.campus.value) }
+  claim if old @state.revision == 0 {
+    Session.save never called
+  } else {
+    storage.CampusFile.holds returned true or Session.save called
+  }
+
+  if @state.revision == 0 { return }
+  if @has_unsaved_changes() or not @file.holds(@state.campus.value) { @save() }
+}
+
+fn Session.save(edit self) {
   // The campus that is being edited is saved, or else the user is told and it's still unsaved.
   claim before storage.CampusFile.save(_, drawn) { identical(drawn, old @state.campus.value) }
   claim if storage.CampusFile.save returned _ {

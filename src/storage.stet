@@ -58,6 +58,13 @@ fn CampusFile.is_ours(self, contents: [u8]) -> Bool {
   (@known is some(known) and known == contents) or @attempts.has(contents)
 }
 
+// Whether this campus is what was last saved, and is still in the file.
+pub fn CampusFile.holds(self, drawn: Campus) -> Bool {
+  claim never uses files except [files.read]
+
+  @still_has(encode(drawn))
+}
+
 // A save that failed since may have left these bytes in the file, but not yet on the disk.
 fn CampusFile.still_has(self, bytes: [u8]) -> Bool {
   if not @attempts.is_empty() or not (@known is some(known) and known == bytes) { return false }
