@@ -42,6 +42,18 @@ pub fn with_star(take drawn: Campus, x: Int, y: Int) -> Campus {
   drawn
 }
 
+// Pins a place's label to this cell of the ground, on the first edition.
+pub fn with_pin(take drawn: Campus, id: Int, x: Int, y: Int) -> Campus {
+  drawn.editions[0].pins[id] = Pin { at: Cell { x, y } }
+  drawn
+}
+
+// Kiosk's label is pinned above the gym, at the end of a straight line.
+pub fn kiosk_and_gym() -> Campus {
+  places = [building("Kiosk", rect(1, 1, 1, 1)), building("Gym", rect(14, 2, 6, 2))]
+  with_pin(campus_of(places, rect(0, 0, 21, 6)), 1, 14, 1)
+}
+
 // Four named places on a map of two squares by two.
 pub fn gym_and_lots() -> Campus {
   places = [

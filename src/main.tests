@@ -6,7 +6,7 @@ import server/scenarios {
   HostProcess, becomes_true, power_loss, read_file, read_file_bytes, run_command, set_disk_fault,
   start_command, main_host, remove_file, wait, write_file,
 }
-import ./fixtures { chapel_on_path, example_file, gym_and_lots, gym_and_pool }
+import ./fixtures { chapel_on_path, example_file, gym_and_lots, gym_and_pool, kiosk_and_gym }
 
 fn screen(app: HostProcess) -> Text {
   var pane = tui.Pane.new(80, 24, 0)
@@ -559,6 +559,28 @@ test "an export says how many places were unplaced, on all the editions together
     press(app, "b\rKiosk\rdc\rDot\rc\rSpot\re", "They list 2 as unplaced.")
     expect read_file("maps/campus-spot.txt")
       == "Spot\n┌─┐\n│▲│\n└─┘\n\nUnplaced\n- Kiosk (no room)\n"
+  })
+}
+
+test "an export says so while a label is without a pointer" with scenarios {
+  scenarios.run(main, autostart: false, () => {
+    write_file("c.json", json.encode(kiosk_and_gym()))
+    app = start_command("c.json", has_terminal: true)
+    press(app, "\tllllljye", "Wrote c-card.txt in maps. They have 1 without a pointer.")
+    press(app, "y", "* Kiosk")
+    press(app, "e", "Wrote c-card.txt in maps.\n")
+  })
+}
+
+test "it counts them on all the editions together, after the unplaced" with scenarios {
+  var drawn = fixtures.with_star(kiosk_and_gym(), 5, 1)
+  drawn.editions.push(campus.Edition { ..drawn.editions[0], name: "Sign" })
+  drawn.editions.push(campus.Edition { ..drawn.editions[0], name: "Tag", scale: 4 })
+  scenarios.run(main, autostart: false, () => {
+    write_file("campus.json", json.encode(drawn))
+    app = open_editor()
+    press(app, "e", "Wrote")
+    expect screen(app).replace("\n", " ").contains("1 as unplaced. They have 2 without a pointer.")
   })
 }
 

@@ -5,7 +5,7 @@ import unicode
 import ./campus { Campus, Edition }
 import ./fixtures {
   Seed, Small, building, campus_of, chapel_on_path, example_file, gym_and_lots, gym_and_pool,
-  random_campus, rect, with_directory,
+  kiosk_and_gym, random_campus, rect, with_directory, with_pin,
 }
 import ./geometry { Cell, Scale }
 import ./layout
@@ -704,6 +704,25 @@ test "y is refused on a pinned label, and so is a pin on the star" {
   window = after(pinned + "y")
   expect window.screen.contains(refusal) and window.star() is none
   expect after(pinned + "kyjpk\r").screen.contains(refusal)
+}
+
+test "a pinned label is reported while the star takes away its pointer" {
+  var window = after("\t" + go(5, 1) + "y", kiosk_and_gym())
+  expect window.text_at(0, 2, 19) == " █   ★        Kiosk"
+  expect window.list()[..2] == ["    Gym", "  ? Kiosk"]
+  expect window.screen.contains("2 named, 0 in the key, 0 unplaced, 1 without a pointer")
+  expect not window.exported().contains("?") and not window.exported().contains("pointer")
+
+  window.press("y")
+  expect window.text_at(0, 2, 19) == " █────────────Kiosk"
+  expect window.list()[1] == "  * Kiosk" and not window.screen.contains("pointer")
+}
+
+test "so is one whose pointer another pinned label takes away, but not one by its building" {
+  expect after("\t", with_pin(kiosk_and_gym(), 2, 8, 1)).list()[..2] == ["  * Gym", "  ? Kiosk"]
+
+  window = after("\t", with_pin(kiosk_and_gym(), 1, 2, 1))
+  expect window.text_at(0, 2, 7) == " █Kiosk" and window.list()[1] == "  * Kiosk"
 }
 
 // These are mostly whole commands, since single keys at random would seldom finish one.
