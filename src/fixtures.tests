@@ -1,7 +1,7 @@
 // Short ways to write a campus in a test, or to generate one.
 import random
 import ./campus { Campus, ColumnCount, Edition, Importance, Pin, Place }
-import ./geometry { Cell, Rect, Scale }
+import ./geometry { Cell, Rect, Scale, covers }
 
 pub const example_file: [u8] = embed "../examples/campus.json"
 
@@ -76,6 +76,19 @@ pub fn chapel_on_path() -> Campus {
   chapel = building("Chapel", rect(10, 4, 4, 1), doors: [(12, 4)])
   paths: List<Rect> = [rect(0, 4, 24, 1), rect(0, 3, 20, 1), rect(0, 5, 20, 1)]
   Campus { ..campus_of([chapel], rect(0, 0, 30, 10)), paths }
+}
+
+// Whether some of a building is on the map within two columns or one row of a label, cell by cell.
+pub fn is_right_by(box: Rect, footprint: [Rect], frame: Rect) -> Bool {
+  var is_found = false
+  box.each_cell(cell => {
+    for (dx, dy) in [(0, -1), (0, 1), (-2, 0), (-1, 0), (0, 0), (1, 0), (2, 0)] {
+      near = cell.moved(dx, dy)
+      if frame.has(near) and covers(footprint, near) { is_found = true }
+    }
+  })
+
+  is_found
 }
 
 pub type Small = Int where 0 <= it <= 11

@@ -3,7 +3,7 @@ import random
 import unicode
 import ./campus { Campus, Edition, Place }
 import ./changes
-import ./fixtures { Seed, Small, random_campus, rect, with_directory, with_star }
+import ./fixtures { Seed, Small, is_right_by, random_campus, rect, with_directory, with_star }
 import ./geometry { Cell, Direction, Rect, Scale, covers, is_wall }
 import ./layout { lay_out }
 import ./sheet { Entry, Sheet }
@@ -394,17 +394,12 @@ test "a pinned label has a pointer, unless it's by its building or no line can r
   for entry in page.entries {
     label = entry.label else continue
     if entry.pin is none or not label.pointer.is_empty() { continue }
-    var is_by_building = false, is_in_reach = false
+    var is_in_reach = false
     label.box.each_cell(cell => {
-      for (dx, dy) in [(0, -1), (0, 1), (-2, 0), (-1, 0), (0, 0), (1, 0), (2, 0)] {
-        near = cell.moved(dx, dy)
-        if page.frame.has(near) and covers(entry.footprint, near) { is_by_building = true }
-      }
-
       if Direction.all.any(way => can_reach(page, entry, cell, way, true)) { is_in_reach = true }
     })
 
-    expect is_by_building or not is_in_reach
+    expect is_right_by(label.box, entry.footprint, page.frame) or not is_in_reach
   }
 }
 

@@ -5,7 +5,7 @@ import unicode
 import ./campus { Campus, Edition }
 import ./fixtures {
   Seed, Small, building, campus_of, chapel_on_path, example_file, gym_and_lots, gym_and_pool,
-  kiosk_and_gym, random_campus, rect, with_directory, with_pin,
+  is_right_by, kiosk_and_gym, random_campus, rect, with_directory, with_pin,
 }
 import ./geometry { Cell, Scale }
 import ./layout
@@ -723,6 +723,32 @@ test "so is one whose pointer another pinned label takes away, but not one by it
 
   window = after("\t", with_pin(kiosk_and_gym(), 1, 2, 1))
   expect window.text_at(0, 2, 7) == " █Kiosk" and window.list()[1] == "  * Kiosk"
+}
+
+test "a pinned label that is shown is right by its building, has a pointer, or is reported" (
+  seed: Seed,
+  scale: Scale,
+) {
+  var plain = fixtures.with_star(random_campus(seed, scale, 11), seed % 48 - 24, seed % 19 - 10)
+  if each(true, false) { plain.editions[0].crop = rect(-30, -14, 68, 32) }
+  var window = after("\t", each(plain, with_directory(plain)))
+  window.session.resize((100, 30))
+  window.press("")
+
+  (page, list) = (window.state.page.value, window.list())
+  for row, index in page.listing() {
+    entry = page.entries[index]
+    if entry.pin is not none and entry.label is some(label) {
+      is_clear = is_right_by(label.box, entry.footprint, page.frame) or not label.pointer.is_empty()
+      expect list[row].starts_with(if is_clear { "  * " } else { "  ? " })
+    } else {
+      expect not list[row].contains("?")
+    }
+  }
+
+  count = list.count(row => row.contains("?"))
+  expect window.screen.contains(" unplaced, {count} without a pointer") == (count > 0)
+  expect window.screen.contains("pointer") == (count > 0)
 }
 
 // These are mostly whole commands, since single keys at random would seldom finish one.
