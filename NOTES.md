@@ -16,6 +16,7 @@
 10. Numbers rise down a directory, and each is on the map exactly once, for that place.
 11. The star stays on the ground where I put it, until I move it or take it away.
 12. An export has the line `★ You are here` exactly when its map shows the star.
+13. A pinned label that is shown is right by its building, has a pointer, or is reported as without one.
 
 ## Other rules
 - The ground runs from -1200 to 1199 each way, and a new campus starts at 0,0.
@@ -39,6 +40,8 @@
 - On the screen, the letter or number of a square that is partly out of view moves into the part that shows. In the list of places, a long name is cut short, and not its square.
 - A pin belongs to one edition, and holds the label's top left corner to the ground. Moving the building, the crop or the scale doesn't move it.
 - A pinned label may cover a building. Unless it's right by its own, it gets a pointer if a line with one bend can reach it past the entrances, the star, the other pinned labels and their pointers. A line doesn't start from a cell that two buildings share at that scale.
+- A label is right by its building if some of that on the map is under its box, just above or below it, or within two columns of it on one of its rows.
+- After `e`, the count of labels without a pointer comes after that of the unplaced. A place counts once for each edition.
 - A pin is kept while its place is out of the crop. If it has no room when the place comes back, or in a file edited by hand, the place is reported as unplaced, with the reason. A pin that is left off still keeps its spot from other pins.
 - A change that would hide a pinned label is refused, and the message names that label. So a place can't come back into a crop while its pin is under a pinned label that is shown.
 - An edition has one star at most, and starts with none. Where a cell of the map shows several cells of ground, the star takes the top left one that's within the crop. While that ground is outside the crop, the star is kept but not shown, even if the map's edge has its cell, and `y` on any cell moves it there.

@@ -61,7 +61,9 @@ The numbers are given out again, to rise down the directory. If that gives a pla
 
 For a map that goes on a sign, press `y` on its edition where the sign stands. That puts a `★` there, and the line `★ You are here` under the exported map, with its square if the grid is on. `y` somewhere else moves the star, and `y` on it takes it away. It holds to the ground, and neither it nor its line is shown while that is outside the crop. Labels move out of its way, but a pinned one doesn't, so `y` on a pinned label is refused.
 
-The mouse also drags buildings, labels, frames and their corners. In an edition's list of places, `*` is pinned and `!` is unplaced.
+The mouse also drags buildings, labels, frames and their corners. In an edition's list of places, `*` is pinned, `!` is unplaced, and `?` is pinned but without a pointer.
+
+A label is without a pointer if it's pinned and shown, isn't right by its building, and has no line to it, as when the star or another pinned label is in the way. A reader may take it for another building's name, so move it or what's in its way. The edition's status line counts such labels, and the message after `e` counts those of all editions. They still count as named, and the export has no mark for them.
 
 ## What's proved
 
@@ -111,7 +113,7 @@ Numbers rise down a directory. Each finished layout goes through a check, which 
 - That the screen matches the export, wherever it's scrolled to, that the status line has the page's size, and the names of the exported files.
 - That the search finds good positions, and follows NOTES.md on importance, numbers and other buildings. It's greedy, so a crowded map may number a place, or leave it unplaced, where a better arrangement exists.
 - That a directory changes only the digits if all numbers have one, and costs a place its label only as a last resort. That search is limited too: it moves a chain of up to three labels, or groups of them.
-- Pointer lines, that they keep off the star, and that a pinned label gets one wherever a line can reach it.
+- Pointer lines, that they keep off the star, that a pinned label gets one wherever a line can reach it, and that one without a pointer is marked and counted.
 - Keys, the mouse, what each change does to the thing that it's about, and which drawings and names are valid.
 - That a campus comes back whole from its file, and saving under simulated crashes, power cuts, full disks and a second window.
 - A rescue file's name, that it replaces nobody's file, and that ending the program loses no work. Tests run two windows while others write, delete and protect their files, and stop the program in each way while its screen is frozen. slow/frozen.py, which the gate doesn't run, does that during real layouts.

@@ -8,8 +8,11 @@ import ./text_map
 // `prefix` comes from the campus file's name, so that one year's maps don't replace another's.
 pub data Destination { folder: Path, prefix: Text }
 
-// Writes a file for each edition, and returns how many places were unplaced on them altogether.
-pub fn export_all(drawn: Campus, to: Destination) -> Int {
+// What the user should look at, counted over all the editions.
+pub data Warnings { unplaced: Int = 0, without_pointer: Int = 0 }
+
+// Writes a file for each edition.
+pub fn export_all(drawn: Campus, to: Destination) -> Warnings {
   // Each file is the text of its edition's own layout, pins and all, and no edition is left out.
   claim before io.save(path, text, _) {
     io.save.calls.size < drawn.editions.size
@@ -23,14 +26,15 @@ pub fn export_all(drawn: Campus, to: Destination) -> Int {
   claim never uses files except [io.make_folders, io.save]
 
   io.make_folders(to.folder)
-  var unplaced = 0
+  var warnings = Warnings {}
   for edition in drawn.editions {
     page = lay_out(drawn, edition)
     io.save(to.path(edition), text_map.render(edition.name, page))
-    unplaced += page.unplaced().size
+    warnings.unplaced += page.unplaced().size
+    warnings.without_pointer += page.count_without_pointer()
   }
 
-  unplaced
+  warnings
 }
 
 spec fn is_export_of(

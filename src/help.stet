@@ -10,8 +10,7 @@ const lines: List<(Text, Text)> = [
   ("Tab, ] [", "go to the next page, or the next or previous place"),
   ("n", "rename the place or the frame"),
   ("1 2 3", "make the place major, normal or minor"),
-  ("u U", "undo, redo"),
-  ("e, q", "export every edition, quit"),
+  ("u, U, e, q", "undo, redo, export every edition, quit"),
   ("", "On the campus"),
   ("b, w", "drag out a building, or a wing of this one"),
   ("d", "add or remove an entrance on this wall"),
@@ -25,6 +24,7 @@ const lines: List<(Text, Text)> = [
   ("y", "put the \"You are here\" star here, or take it away"),
   ("g", "turn the grid and the directory on or off"),
   ("> <", "give the directory one column more or fewer"),
+  ("? in the list", "marks a pinned label that is without a pointer"),
   ("", "The mouse drags buildings, labels, frames and frames' corners."),
 ]
 

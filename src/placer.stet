@@ -91,8 +91,7 @@ fn Plan.add_pins(edit self, page: Sheet) {
   for index, entry in page.entries { @set(page, index, entry.label) }
   for index, entry in page.entries {
     box = entry.label?.box else continue
-    shown = entry.footprint.filter_map(part => part.intersection(page.frame))
-    if shown.any(part => part.touches(box) or part.grown(2, 0).overlaps(box)) { continue }
+    if page.is_right_by(entry.footprint, box) { continue }
     route = pointers.route_to(@grid, entry.footprint, box) else continue
     @set(page, index, Label { box, pointer: route.cells() })
   }

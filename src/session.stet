@@ -108,11 +108,16 @@ fn Session.export(edit self) {
     return @state.refuse("There's nothing to export. Press c to drag a crop frame.")
   }
 
-  unplaced = exports.export_all(@state.campus.value, @destination) catch e {
+  warnings = exports.export_all(@state.campus.value, @destination) catch e {
     return @state.refuse("The export didn't finish: {e.unquoted()}")
   }
 
   files = editions.map(edition => @destination.file_name(edition)).join(", ")
-  warning = if unplaced == 0 { "" } else { " They list {unplaced} as unplaced." }
-  @state.notice = :done("Wrote {files} in {@destination.folder.display()}.{warning}")
+  var message = "Wrote {files} in {@destination.folder.display()}."
+  if warnings.unplaced > 0 { message.add(" They list {warnings.unplaced} as unplaced.") }
+  if warnings.without_pointer > 0 {
+    message.add(" They have {warnings.without_pointer} without a pointer.")
+  }
+
+  @state.notice = :done(message)
 }

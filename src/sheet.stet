@@ -475,6 +475,23 @@ pub fn Sheet.key(self) -> List<(Int, Text)> {
 
 pub fn Sheet.unplaced(self) -> List<Entry> { @entries.filter(entry => entry.label is none) }
 
+// Whether a label in this box needs no pointer. Only what's on the map of its building counts.
+pub fn Sheet.is_right_by(self, footprint: [Rect], box: Rect) -> Bool {
+  shown = footprint.filter_map(part => part.intersection(@frame))
+  shown.any(part => part.touches(box) or part.grown(2, 0).overlaps(box))
+}
+
+pub fn Sheet.is_without_pointer(self, entry: Entry) -> Bool {
+  label = entry.label else return false
+  entry.pin is not none
+    and label.pointer.is_empty()
+    and not @is_right_by(entry.footprint, label.box)
+}
+
+pub fn Sheet.count_without_pointer(self) -> Int {
+  @entries.count(entry => @is_without_pointer(entry))
+}
+
 // Without a directory to follow, the unplaced come first, then the key in order, and then those
 // that are named.
 pub fn Sheet.listing(self) -> List<Int> {

@@ -123,7 +123,7 @@ fn place_list(state: Editor) {
       }
 
       name = unicode.truncate(
-        "{list_mark(entry).pad_start(3)} {entry.name}",
+        "{list_mark(page, entry).pad_start(3)} {entry.name}",
         frame.columns - square.size,
       )
       frame.put(0, row, unicode.fit(name + square, frame.columns), style)
@@ -131,9 +131,10 @@ fn place_list(state: Editor) {
   }))
 }
 
-fn list_mark(entry: Entry) -> Text {
+fn list_mark(page: Sheet, entry: Entry) -> Text {
   label = entry.label else return "!"
-  if label.number is some(number) { "{number}" } else if entry.pin is none { "" } else { "*" }
+  if label.number is some(number) { return "{number}" }
+  if page.is_without_pointer(entry) { "?" } else if entry.pin is none { "" } else { "*" }
 }
 
 fn draw_drag(edit canvas: Canvas, state: Editor) {
@@ -192,7 +193,9 @@ fn whereabouts(state: Editor) -> Text {
 
 fn tally(page: Sheet) -> Text {
   (numbered, unplaced) = (page.key().size, page.unplaced().size)
-  "{page.entries.size - numbered - unplaced} named, {numbered} in the key, {unplaced} unplaced"
+  (named, without_pointer) = (page.entries.size - numbered - unplaced, page.count_without_pointer())
+  warning = if without_pointer == 0 { "" } else { ", {without_pointer} without a pointer" }
+  "{named} named, {numbered} in the key, {unplaced} unplaced{warning}"
 }
 
 fn under_cursor(state: Editor) -> Text {

@@ -403,6 +403,7 @@ test "the whole list of keys fits on a screen of 80 by 24" {
   expect ["On every page", `y             put the "You are here" star`, "The mouse drags"].all(
     line => window.screen.contains(line)
   )
+  expect window.screen.contains("? in the list marks a pinned label that is without a pointer")
 }
 
 test "a frame's edge goes under a building, and its corner over one" {
