@@ -3,7 +3,7 @@ import unicode
 import extra/tui
 import ./campus { Campus, Place }
 import ./drawing
-import ./fixtures { building, campus_of, example_file, rect, with_star }
+import ./fixtures { building, campus_of, example_file, rect, with_pin, with_star }
 import ./geometry { Cell, Rect, Scale }
 import ./changes
 import ./names
@@ -88,6 +88,24 @@ test "a pinned label may cover a building, and its pointer may cross one" {
   var drawn = campus_of(row, rect(0, 0, 20, 1))
   drawn.editions[0].pins[1] = campus.Pin { at: Cell { x: 9, y: 0 } }
   expect picture(lay_out(drawn, drawn.editions[0]))[0].starts_with("█────────Gym█")
+}
+
+// Kiosk is the cell 1,1, and its label is pinned at column 14 of this row.
+fn kiosk_and_shed(shed: Rect, row: Int) -> Sheet {
+  places = [building("Kiosk", rect(1, 1, 1, 1)), building("Shed", shed)]
+  drawn = with_pin(campus_of(places, rect(0, 0, 21, 5)), 1, 14, row)
+  lay_out(drawn, drawn.editions[0])
+}
+
+test "a pinned label goes without a pointer that would hide a whole building" {
+  page = kiosk_and_shed(rect(5, 1, 3, 1), 1)
+  expect picture(page)[1] == " █   ███      Kiosk" and page.is_without_pointer(page.entries[0])
+}
+
+test "its pointer may pass a small building, or cross a larger one" {
+  passing = picture(kiosk_and_shed(rect(5, 1, 3, 1), 3))
+  expect passing[1..4] == [" █   ███ Shed", " │", " └────────────Kiosk"]
+  expect picture(kiosk_and_shed(rect(5, 0, 6, 3), 1))[1] == " █────────────Kiosk"
 }
 
 test "a pinned label gets its pointer from a corner, if an entrance is in the middle of the wall" {
