@@ -11,6 +11,7 @@ pub fn lay_out(drawn: Campus, edition: Edition) -> Sheet {
   claim sheet.has_no_other_entrance(result.entrances, drawn, edition)
   claim sheet.keeps_each_pin(result.entries, edition)
   claim sheet.keeps_names_apart(result)
+  claim sheet.lines_hide_no_building(result)
   claim sheet.has_directory_of(result, edition)
   claim sheet.has_rising_numbers(result)
   claim sheet.has_star_of(result, edition)

@@ -3,7 +3,10 @@ import random
 import unicode
 import ./campus { Campus, Edition, Place }
 import ./changes
-import ./fixtures { Seed, Small, is_right_by, random_campus, rect, with_directory, with_star }
+import ./fixtures {
+  Seed, Small, building, campus_of, is_right_by, random_campus, rect, with_directory, with_pin,
+  with_star,
+}
 import ./geometry { Cell, Direction, Rect, Scale, covers, is_wall }
 import ./layout { lay_out }
 import ./sheet { Entry, Sheet }
@@ -358,6 +361,48 @@ test "a pointer joins a building to its own label, and runs under nothing" (
         and not labels.any(other => other.box.has(cell))
     }
   }
+}
+
+// Sheds of up to 3 by 2 stand close together, some across the crop's edge, and each has a pin.
+fn pinned_sheds(seed: Seed, scale: Scale) -> Campus {
+  var rng = random.new(u64(seed))
+  sheds = List.filled_by(20, index => {
+    (x, y) = (index % 5 * 4 + rng.below(2), index / 5 * 3 + rng.below(2))
+    building(
+      "ABCDEFGHIJLMNOPQRSTV"[index..index + 1],
+      rect(x, y, 1 + rng.below(3), 1 + rng.below(2)),
+    )
+  })
+
+  var drawn = campus_of(sheds, rect(1, 1, 30, 16), scale)
+  for id in 1..=20 {
+    drawn = with_pin(drawn, id, 1 + rng.below(30), 1 + rng.below(16))
+  }
+
+  drawn
+}
+
+// Whether the map's lines, with these cells too, are drawn over all that it has of some building.
+fn hides_a_building(page: Sheet, more: [Cell]) -> Bool {
+  var lines = Set.of(more)
+  for entry in page.entries {
+    label = entry.label else continue
+    for index in 1..label.pointer.size - 1 { lines.add(label.pointer[index]) }
+  }
+
+  page.entries.any(entry => {
+    var is_seen = false
+    for part in entry.footprint {
+      part.each_cell(cell => is_seen = is_seen or (page.frame.has(cell) and not lines.has(cell)))
+    }
+
+    not is_seen
+  })
+}
+
+test "pointers never hide a whole building, alone or together" (seed: Seed, scale: Scale) {
+  drawn = each(pinned_sheds(seed, scale), random_campus(seed, scale, 11))
+  expect not hides_a_building(lay_out(drawn, drawn.editions[0]), [])
 }
 
 // Pinned labels and their pointers go down first, so only they, the entrances and the star can be

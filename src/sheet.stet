@@ -429,6 +429,25 @@ fn Label.hides(self, cell: Cell) -> Bool {
   @box.has(cell) or (@pointer.has(cell) and @pointer[0] != cell)
 }
 
+// Every building has a cell on the map that no pointer's line is drawn over.
+pub spec fn lines_hide_no_building(page: Sheet) -> Bool {
+  every entry in page.entries {
+    any part in entry.footprint {
+      any cell: Cell {
+        is_under(cell, part)
+          and is_under(cell, page.frame)
+          and not is_under_line(cell, page.entries)
+      }
+    }
+  }
+}
+
+spec fn is_under_line(cell: Cell, entries: [Entry]) -> Bool {
+  any entry in entries {
+    entry.label is some(label) and any i in 1..label.pointer.size - 1 { label.pointer[i] == cell }
+  }
+}
+
 // Of any two places in the directory that have numbers, the later has the larger.
 pub spec fn has_rising_numbers(page: Sheet) -> Bool {
   if page.directory is some(listed) {
