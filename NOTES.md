@@ -1,7 +1,7 @@
 # Notes
 
 ## Open questions
-- May the star hide an entrance? It does now: an entrance is part of a building, the star isn't a label, and at a small scale a sign by a door shares the door's cell.
+- May a line cover all that a label or the star leaves of a building? It does now: rule 14 counts only the cells under lines, since a pinned label or the star may already hide a whole building alone.
 
 ## Rules that must always hold
 1. No label overlaps another.
@@ -17,6 +17,7 @@
 11. The star stays on the ground where I put it, until I move it or take it away.
 12. An export has the line `★ You are here` exactly when its map shows the star.
 13. A pinned label that is shown is right by its building, has a pointer, or is reported as without one.
+14. Pointers never hide a whole building: alone or together, their lines never cover all of its cells on that map.
 
 ## Other rules
 - The ground runs from -1200 to 1199 each way, and a new campus starts at 0,0.
@@ -39,7 +40,7 @@
 - With a directory, the edition's page shows the letters and numbers along the map's top and left wherever it's scrolled, its list of places follows the directory, and its status line gives the size of the whole exported page, with the title and the unplaced list. There, "in the key" counts the places that have a number.
 - On the screen, the letter or number of a square that is partly out of view moves into the part that shows. In the list of places, a long name is cut short, and not its square.
 - A pin belongs to one edition, and holds the label's top left corner to the ground. Moving the building, the crop or the scale doesn't move it.
-- A pinned label may cover a building. Unless it's right by its own, it gets a pointer if a line with one bend can reach it past the entrances, the star, the other pinned labels and their pointers. A line doesn't start from a cell that two buildings share at that scale.
+- A pinned label may cover a building. Unless it's right by its own, it gets a pointer if a line with one bend can reach it past the entrances, the star, the other pinned labels and their pointers, without hiding a building. Where two lines can't both be drawn, the place that was drawn first has its line. A line doesn't cover the cell that it starts from, and doesn't start from a cell that two buildings share at that scale.
 - A label is right by its building if some of that on the map is under its box, just above or below it, or within two columns of it on one of its rows.
 - After `e`, the count of labels without a pointer comes after that of the unplaced. A place counts once for each edition.
 - A pin is kept while its place is out of the crop. If it has no room when the place comes back, or in a file edited by hand, the place is reported as unplaced, with the reason. A pin that is left off still keeps its spot from other pins.

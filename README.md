@@ -105,6 +105,8 @@ No two labels share a cell or a number, none covers an entrance or the star or c
 
 No name runs together with another label on its row, unless both are pinned. Each finished layout goes through a check, which is proved to keep that rule, and one that failed it would cause a panic. That the check knows where text is drawn, and which cells show a wall, an entrance or a path, is only tested.
 
+Pointer lines never cover all of a building's cells on a map, alone or together. Each finished layout goes through a check, which is proved to keep that rule, and one that failed it would cause a panic. A label or the star may still cover what the lines leave.
+
 Numbers rise down a directory. Each finished layout goes through a check, which is proved to keep that rule, and one that failed it would cause a panic. That they start at 1, leave no gap but for a place's name, and are printed beside the right names is only tested.
 
 ## What's only tested
@@ -113,7 +115,7 @@ Numbers rise down a directory. Each finished layout goes through a check, which 
 - That the screen matches the export, wherever it's scrolled to, that the status line has the page's size, and the names of the exported files.
 - That the search finds good positions, and follows NOTES.md on importance, numbers and other buildings. It's greedy, so a crowded map may number a place, or leave it unplaced, where a better arrangement exists.
 - That a directory changes only the digits if all numbers have one, and costs a place its label only as a last resort. That search is limited too: it moves a chain of up to three labels, or groups of them.
-- Pointer lines, that they keep off the star, that a pinned label gets one wherever a line can reach it, and that one without a pointer is marked and counted.
+- Pointer lines, that they keep off the star, that a pinned label gets one wherever a line can reach it and hide no building, and that one without a pointer is marked and counted.
 - Keys, the mouse, what each change does to the thing that it's about, and which drawings and names are valid.
 - That a campus comes back whole from its file, and saving under simulated crashes, power cuts, full disks and a second window.
 - A rescue file's name, that it replaces nobody's file, and that ending the program loses no work. Tests run two windows while others write, delete and protect their files, and stop the program in each way while its screen is frozen. slow/frozen.py, which the gate doesn't run, does that during real layouts.

@@ -26,6 +26,7 @@ pub fn lay_out(drawn: Campus, edition: Edition) -> Sheet {
   }
 
   if not page.are_names_apart() { panic("the placer proposed labels that run together") }
+  if not page.do_buildings_show() { panic("the placer proposed pointers that hide a building") }
   if not page.do_numbers_rise() { panic("the placer proposed numbers that are out of order") }
   page
 }

@@ -82,10 +82,10 @@ test "a name may cover a path" {
 test "a pinned label may cover a building, and its pointer may cross one" {
   row = [
     building("Gym", rect(0, 0, 1, 1)),
-    building("X", rect(4, 0, 1, 1)),
+    building("X", rect(4, 0, 1, 2)),
     building("Y", rect(8, 0, 5, 1)),
   ]
-  var drawn = campus_of(row, rect(0, 0, 20, 1))
+  var drawn = campus_of(row, rect(0, 0, 20, 2))
   drawn.editions[0].pins[1] = campus.Pin { at: Cell { x: 9, y: 0 } }
   expect picture(lay_out(drawn, drawn.editions[0]))[0].starts_with("█────────Gym█")
 }
@@ -106,6 +106,27 @@ test "its pointer may pass a small building, or cross a larger one" {
   passing = picture(kiosk_and_shed(rect(5, 1, 3, 1), 3))
   expect passing[1..4] == [" █   ███ Shed", " │", " └────────────Kiosk"]
   expect picture(kiosk_and_shed(rect(5, 0, 6, 3), 1))[1] == " █────────────Kiosk"
+}
+
+test "a pinned label takes a worse line if the best would hide a building" {
+  places = [
+    building("Gym", rect(0, 0, 1, 1)),
+    building("X", rect(3, 0, 1, 1)),
+    building("Y", rect(2, 2, 3, 2)),
+  ]
+  drawn = with_pin(campus_of(places, rect(0, 0, 12, 4)), 1, 8, 2)
+  rows = picture(lay_out(drawn, drawn.editions[0]))
+  expect rows[0].starts_with("█  █") and rows[2] == "└───────Gym"
+}
+
+test "two lines don't hide a building between them, even if it goes on outside the crop" {
+  places = [
+    building("Art", rect(0, 0, 1, 1)),
+    building("Gym", rect(0, 1, 1, 1)),
+    building("Shed", rect(3, 0, 1, each(2, 9))),
+  ]
+  drawn = with_pin(with_pin(campus_of(places, rect(0, 0, 9, 2)), 1, 6, 0), 2, 6, 1)
+  expect picture(lay_out(drawn, drawn.editions[0])) == ["█─────Art", "█ 1█  Gym"]
 }
 
 test "a pinned label gets its pointer from a corner, if an entrance is in the middle of the wall" {

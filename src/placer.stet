@@ -4,8 +4,8 @@ part renumbering, shifting
 import ./board { Board }
 import ./campus { Importance }
 import ./directory { Directory }
-import ./geometry { Rect }
-import ./pointers
+import ./geometry { Cell, Rect }
+import ./pointers { Route }
 import ./sheet { Label, Sheet }
 import ./spots { Position, Request }
 
@@ -89,12 +89,29 @@ fn Plan.exchange(edit self, page: Sheet, index: Size, take label: Label?) -> Lab
 // All the pinned labels go down before any of their pointers, which have to avoid them.
 fn Plan.add_pins(edit self, page: Sheet) {
   for index, entry in page.entries { @set(page, index, entry.label) }
+  var crossed = Set<Cell>()
   for index, entry in page.entries {
     box = entry.label?.box else continue
     if page.is_right_by(entry.footprint, box) { continue }
-    route = pointers.route_to(@grid, entry.footprint, box) else continue
-    @set(page, index, Label { box, pointer: route.cells() })
+    route = pointers.route_to(
+      @grid,
+      entry.footprint,
+      box,
+      tried => not hides_building(page, tried, crossed),
+    ) else continue
+    label = Label { box, pointer: route.cells() }
+    label.add_line_to(edit crossed)
+    @set(page, index, label)
   }
+}
+
+// Whether a line would cover all that the earlier ones have left of some building.
+fn hides_building(page: Sheet, route: Route, crossed: Set<Cell>) -> Bool {
+  legs = route.legs()
+  page.entries.any(entry => {
+    entry.footprint.any(part => legs.any(leg => leg.overlaps(part)))
+      and not page.shows_some_of(entry.footprint, cell => route.crosses(cell) or crossed.has(cell))
+  })
 }
 
 // Returns false if there's no room in any of these positions.

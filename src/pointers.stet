@@ -29,6 +29,13 @@ pub fn Route.cells(self) -> List<Cell> {
   cells
 }
 
+// Whether the line is drawn over this cell, which it isn't at its two ends.
+pub fn Route.crosses(self, cell: Cell) -> Bool {
+  cell != @wall and cell != @tip and covers(@legs(), cell)
+}
+
+pub fn Route.legs(self) -> [Rect; 2] { [Rect.between(@wall, @bend), Rect.between(@bend, @tip)] }
+
 // A quick search tries only a few of the cells along each wall and each label.
 type Search = quick | exhaustive
 
@@ -64,15 +71,22 @@ pub fn short_routes(grid: Board, footprint: [Rect]) -> List<Route> {
   routes
 }
 
-// Returns a line to a label that was pinned, however far away it is, if there's any. It may cross
-// other buildings, but no label, entrance, star or other line.
-pub fn route_to(grid: Board, footprint: [Rect], box: Rect) -> Route? {
-  best_route(grid, footprint, box, :quick) else best_route(grid, footprint, box, :exhaustive)
+// Returns a line to a label that was pinned, however far away it is, if any is allowed. It may
+// cross other buildings, but no label, entrance, star or other line.
+pub fn route_to(
+  grid: Board,
+  footprint: [Rect],
+  box: Rect,
+  is_allowed: fn(Route) -> Bool,
+) -> Route? {
+  routes_to(grid, footprint, box, :quick).first_where(is_allowed)
+    else routes_to(grid, footprint, box, :exhaustive).first_where(is_allowed)
 }
 
-fn best_route(grid: Board, footprint: [Rect], box: Rect, search: Search) -> Route? {
+// The cheapest comes first.
+fn routes_to(grid: Board, footprint: [Rect], box: Rect, search: Search) -> List<Route> {
   routes = starts(grid, footprint, search).flat_map(start => aimed_at(start, box, search))
-  routes.filter_map(route => priced(grid, footprint, route)).min_by(route => route.cost)
+  routes.filter_map(route => priced(grid, footprint, route)).sorted_by(route => route.cost)
 }
 
 fn aimed_at(start: Route, box: Rect, search: Search) -> List<Route> {

@@ -416,16 +416,19 @@ fn is_free(page: Sheet, cell: Cell) -> Bool {
   })
 }
 
-// Whether a line that goes on from this cell can end on a wall that is the place's alone.
-fn can_reach(page: Sheet, entry: Entry, from: Cell, heading: Direction, may_bend: Bool) -> Bool {
-  cell = from.step(heading)
+// Whether a line that has come this far from a label can end on a wall that is the place's alone,
+// and hide no building.
+fn can_reach(page: Sheet, entry: Entry, line: [Cell], heading: Direction, may_bend: Bool) -> Bool {
+  cell = line[line.size - 1].step(heading)
   if not is_free(page, cell) { return false }
   if covers(entry.footprint, cell) {
     return page.entries.count(other => covers(other.footprint, cell)) == 1
+      and not hides_a_building(page, line[1..])
   }
 
-  can_reach(page, entry, cell, heading, may_bend)
-    or (may_bend and heading.turns().any(turn => can_reach(page, entry, cell, turn, false)))
+  longer = line + [cell]
+  can_reach(page, entry, longer, heading, may_bend)
+    or (may_bend and heading.turns().any(turn => can_reach(page, entry, longer, turn, false)))
 }
 
 test "a pinned label has a pointer, unless it's by its building or no line can reach that" (
@@ -434,14 +437,14 @@ test "a pinned label has a pointer, unless it's by its building or no line can r
   pin_count: Small,
 ) {
   plain = random_campus(seed, scale, pin_count)
-  drawn = each(plain, with_star_in_the_way(plain, seed))
+  drawn = each(plain, with_star_in_the_way(plain, seed), pinned_sheds(seed, scale))
   page = lay_out(drawn, drawn.editions[0])
   for entry in page.entries {
     label = entry.label else continue
     if entry.pin is none or not label.pointer.is_empty() { continue }
     var is_in_reach = false
     label.box.each_cell(cell => {
-      if Direction.all.any(way => can_reach(page, entry, cell, way, true)) { is_in_reach = true }
+      if Direction.all.any(way => can_reach(page, entry, [cell], way, true)) { is_in_reach = true }
     })
 
     expect is_right_by(label.box, entry.footprint, page.frame) or not is_in_reach

@@ -30,6 +30,14 @@ pub fn Label.text_rows(self, name: Str) -> List<Rect> {
   })
 }
 
+// Adds the cells that the pointer's line is drawn over, which are all but its two ends.
+pub fn Label.add_line_to(self, edit crossed: Set<Cell>) {
+  claim crossed.has_all(old crossed)
+    and every i in 1..@pointer.size - 1 { crossed.has(@pointer[i]) }
+
+  for index in 1..@pointer.size - 1 { crossed.add(@pointer[index]) }
+}
+
 // A place as it is on a sheet. It's unplaced if it has no label.
 pub data Entry {
   id: Int,
@@ -446,6 +454,53 @@ spec fn is_under_line(cell: Cell, entries: [Entry]) -> Bool {
   any entry in entries {
     entry.label is some(label) and any i in 1..label.pointer.size - 1 { label.pointer[i] == cell }
   }
+}
+
+pub fn Sheet.do_buildings_show(self) -> Bool {
+  claim if result { lines_hide_no_building(self) }
+
+  var crossed = Set<Cell>()
+  for at, entry in @entries {
+    invariant every earlier in @entries[..at] {
+      if earlier.label is some(done) {
+        every i in 1..done.pointer.size - 1 { crossed.has(done.pointer[i]) }
+      }
+    }
+
+    if entry.label is some(label) { label.add_line_to(edit crossed) }
+  }
+
+  prove every cell: Cell {
+    if is_under_line(cell, @entries) { crossed.has(cell) }
+  }
+
+  for entry in @entries {
+    if not @shows_some_of(entry.footprint, cell => crossed.has(cell)) { return false }
+  }
+
+  true
+}
+
+// Whether a building has a cell on the map that isn't crossed.
+pub fn Sheet.shows_some_of(self, footprint: [Rect], is_crossed: pure fn(Cell) -> Bool) -> Bool {
+  claim if result {
+    any part in footprint {
+      any cell: Cell {
+        is_under(cell, part) and is_under(cell, @frame) and not is_crossed(cell)
+      }
+    }
+  }
+
+  for part in footprint {
+    shown = part.intersection(@frame) else continue
+    for y in shown.top..=shown.bottom {
+      for x in shown.left..=shown.right {
+        if not is_crossed(Cell { x, y }) { return true }
+      }
+    }
+  }
+
+  false
 }
 
 // Of any two places in the directory that have numbers, the later has the larger.
