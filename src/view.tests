@@ -218,6 +218,34 @@ test "undoing the edition that is on the screen goes back to the campus" {
   expect after(poster + "\tu").state.edition is none
 }
 
+fn on_example(typed: Str) -> Window { after(typed, json.decode<Campus>(example_file)) }
+
+fn Window.page_name(self) -> Text? { @state.campus.editions[try @state.edition].name }
+
+test "the page stays on its edition when undo brings back an earlier one, or redo deletes it" {
+  var window = on_example("x\tu")
+  expect window.page_name() == "Visitor Card"
+    and window.screen.contains("Undid a change to Poster.")
+  window.press("-")
+  expect window.screen.contains("Poster 1:1  Visitor Card 1:3")
+
+  window = on_example("x\tuU")
+  expect window.page_name() == "Visitor Card"
+    and window.screen.contains("Redid a change to Poster.")
+}
+
+test "undo and redo say what they were about" {
+  (keys, page, message) = each(
+    ("\ty\tu", "Visitor Card", "Undid a change to Poster."),
+    ("LLLLLJn\x15Zed\ru", "Campus", "Undid a change to Old Main."),
+    ("LLLLLJn\x15Zed\ruU", "Campus", "Redid a change to Zed."),
+    ("pL\ru", "Campus", "Undid a change to a path."),
+    ("cLJ\rSign\r\t\t\tu", "Campus", "Undid a change to Sign."),
+  )
+  window = on_example(keys)
+  expect (window.page_name() else "Campus") == page and window.screen.contains(message)
+}
+
 // Pins the gym's label at 3,-2, above the building, and stays on the poster with it selected.
 const pinned = poster + "\t]pK\r"
 
