@@ -60,4 +60,5 @@
 - A run that changed anything, even if it was all undone, saves once more at its end unless the file still has the very bytes that it last saved. A run that changed nothing saves nothing.
 - A run keeps to one rescue file, and writes it again if it's deleted. If someone else changes it, protects it or puts something in its place, the run goes on in the first free name. Once saves work again, the rescue file is left as it was. A run whose saves all work writes none.
 - A campus file that is damaged is refused and left as it is.
+- The message after undo or redo names a place for its entrances and wings, and an edition for its pins and its star. Deleting a place is about that place, though its pins go too. The name is the one after the step, or the last one if the thing is gone. Like any message, it takes the status line's place until the next key.
 - Undo goes back to the start of the session, and no further.

@@ -44,6 +44,8 @@ If you changed anything, the program looks at the file again when it ends, howev
 | The campus | `b` building, `w` wing, `d` entrance, `p` path, `c` crop frame, `f` next frame, `m` move, `r` resize, `x` delete |
 | An edition | `p` drags a label and pins it (`w` wraps it meanwhile), `x` unpins it, `+` `-` change the scale from 1:1 to 1:4, `y` puts the "You are here" star at the cursor or takes it away, `g` turns the grid and directory on or off, `>` `<` give the directory one column more or fewer |
 
+`u` and `U` say what they changed, as in `Undid a change to Poster.` The page stays on the same edition, or goes to the campus if that edition is gone.
+
 If a label hides the path that `x` would delete, it asks first, and a second `x` deletes it.
 
 To let a visitor look a place up, press `g` on an edition. Its frame gets lettered and numbered squares, and an alphabetical directory replaces the key. It has from 1 to 9 columns, and the status line gives the size of the whole page, so that you can fit it to a card. The card above then ends:
@@ -116,6 +118,7 @@ Numbers rise down a directory. Each finished layout goes through a check, which 
 - That the search finds good positions, and follows NOTES.md on importance, numbers and other buildings. It's greedy, so a crowded map may number a place, or leave it unplaced, where a better arrangement exists.
 - That a directory changes only the digits if all numbers have one, and costs a place its label only as a last resort. That search is limited too: it moves a chain of up to three labels, or groups of them.
 - Pointer lines, that they keep off the star, that a pinned label gets one wherever a line can reach it and hide no building, and that one without a pointer is marked and counted.
+- That undo and redo keep the page on its edition, and say what they were about.
 - Keys, the mouse, what each change does to the thing that it's about, and which drawings and names are valid.
 - That a campus comes back whole from its file, and saving under simulated crashes, power cuts, full disks and a second window.
 - A rescue file's name, that it replaces nobody's file, and that ending the program loses no work. Tests run two windows while others write, delete and protect their files, and stop the program in each way while its screen is frozen. slow/frozen.py, which the gate doesn't run, does that during real layouts.
@@ -123,4 +126,4 @@ Numbers rise down a directory. Each finished layout goes through a check, which 
 
 ## Where things are
 
-In src/, campus.stet is the drawing and changes.stet edits it. sheet.stet holds the rules for labels, placer.stet, spots.stet and pointers.stet search for positions, and layout.stet joins the two. squares.stet is the grid and directory.stet the directory, whose numbers renumbering.stet and shifting.stet fit on the map. drawing.stet, rulers.stet and text_map.stet make the text. editor.stet, keys.stet and view.stet are the screen, and session.stet joins it to the files, which are in storage.stet and exports.stet. NOTES.md has the decisions that the spec left open.
+In src/, campus.stet is the drawing, changes.stet edits it, and versions.stet works out what an undo changed. sheet.stet holds the rules for labels, placer.stet, spots.stet and pointers.stet search for positions, and layout.stet joins the two. squares.stet is the grid and directory.stet the directory, whose numbers renumbering.stet and shifting.stet fit on the map. drawing.stet, rulers.stet and text_map.stet make the text. editor.stet, keys.stet and view.stet are the screen, and session.stet joins it to the files, which are in storage.stet and exports.stet. NOTES.md has the decisions that the spec left open.

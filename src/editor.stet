@@ -8,6 +8,7 @@ import ./layout { lay_out }
 import ./names
 import ./rulers
 import ./sheet { Sheet }
+import ./versions
 
 // A shape that follows the cursor until it's dropped.
 pub type Drag =
@@ -106,8 +107,14 @@ fn Editor.commit(edit self, change: Change) {
 fn Editor.set_campus(edit self, take version: Frozen<Campus>) {
   @revision += 1
   if version.editions.size != @campus.editions.size { @raised_frame = none }
-  if @edition is some(index) and index >= version.editions.size { return @open_page(version, none) }
-  (@page, @campus) = (page_for(version.value, @edition), version)
+  edition = if @edition is some(index) {
+    versions.follow_edition(@campus.value, version.value, index)
+  } else {
+    none
+  }
+
+  if edition is none and @edition is not none { return @open_page(version, none) }
+  (@page, @campus, @edition) = (page_for(version.value, edition), version, edition)
 
   // On an edition a change can move the selected label, and the selection goes along with it.
   still_selected = if @edition is none { none } else { @page.value.entry(@selected)?.id }
@@ -123,6 +130,7 @@ pub fn Editor.undo(edit self) {
 
   earlier = @past.pop() else return @refuse("There's nothing to undo.")
   @undone.push(@campus)
+  @notice = :done("Undid a change to {versions.subject(@campus.value, earlier.value)}.")
   @set_campus(earlier)
 }
 
@@ -132,6 +140,7 @@ pub fn Editor.redo(edit self) {
 
   later = @undone.pop() else return @refuse("There's nothing to redo.")
   @past.push(@campus)
+  @notice = :done("Redid a change to {versions.subject(@campus.value, later.value)}.")
   @set_campus(later)
 }
 

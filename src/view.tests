@@ -114,7 +114,7 @@ test "a deleted building comes back with undo, and goes again with redo" {
 
 test "a command that changes nothing takes no step of undo, and keeps redo" {
   expect after(gym + "m\ru").state.campus.places.is_empty()
-  expect after(gym + "1u2U").screen.contains("Gym (major)")
+  expect after(gym + "1u2U" + escape).screen.contains("Gym (major)")
 }
 
 // Draws a frame from -8,-4 to 16,8, around the gym, and leaves the cursor at 16,8.
