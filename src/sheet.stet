@@ -470,10 +470,6 @@ pub fn Sheet.do_buildings_show(self) -> Bool {
     if entry.label is some(label) { label.add_line_to(edit crossed) }
   }
 
-  prove every cell: Cell {
-    if is_under_line(cell, @entries) { crossed.has(cell) }
-  }
-
   for entry in @entries {
     if not @shows_some_of(entry.footprint, cell => crossed.has(cell)) { return false }
   }
