@@ -98,7 +98,7 @@ A change here is one edit that the program accepts. Undo and redo aren't changes
 - The screen's layout is always that of the current campus. An export that finishes has written a file for each edition, from that same layout.
 - Every change, undo and redo is counted, so that saving can notice it. A save is of the current campus, and if it fails, the campus stays marked as unsaved, with the reason.
 - A save tries to put that same campus in a rescue file exactly when the campus file couldn't be saved, and the work is marked as rescued exactly when that succeeded.
-- The last step of a run that changed anything checks that the file has its campus, or else saves it. In a run that changed nothing, that step saves nothing. That every ending reaches that step, and that the check is right, are only tested.
+- The last step of a run that changed anything checks that the file has its campus, or else tries to save it. In a run that changed nothing, that step saves nothing. That every ending reaches that step, and that the check is right, are only tested.
 - Only opening, saving, that check, rescuing and exporting touch a file. The campus file and a rescue file are replaced whole or not at all. What is in them, when they're written, and that someone else's changes aren't overwritten are only tested.
 
 ## What's checked at run time
