@@ -1,20 +1,15 @@
-import ./fixtures { building, campus_of, rect }
-
-// Gym stands on 0,0 to 4,2.
-fn with_gym() -> Campus {
-  campus_of([building("Gym", rect(0, 0, 5, 3))], rect(0, 0, 9, 9))
-}
+import ./fixtures { one_building, rect, with_pin, with_star }
 
 type Thing = place | path | crop | pin | star
 
 fn with_thing_at(thing: Thing, at: Cell) -> Campus {
-  var drawn = with_gym()
+  var drawn = one_building("Gym")
   match thing {
     :place => drawn.places[0].footprint = [Rect.at(at, 1, 1)]
     :path => drawn.paths.push(Rect.at(at, 1, 1))
     :crop => drawn.editions[0].crop = Rect.at(at, 1, 1)
-    :pin => drawn.editions[0].pins[1] = Pin { at }
-    :star => drawn.editions[0].star = at
+    :pin => drawn = with_pin(drawn, 1, at.x, at.y)
+    :star => drawn = with_star(drawn, at.x, at.y)
   }
 
   drawn
@@ -28,7 +23,7 @@ test "everything may reach the edge of the ground, and nothing may pass it" {
 }
 
 test "two buildings may share a name and stand wall to wall, but not share a cell" {
-  var drawn = with_gym()
+  var drawn = one_building("Gym")
   drawn.places.push(Place { id: 2, name: "Gym", footprint: [rect(5, 2, 2, 2)] })
   expect drawn.validate() succeeds
 
@@ -37,7 +32,7 @@ test "two buildings may share a name and stand wall to wall, but not share a cel
 }
 
 test "a building has at least one part, and a corner doesn't join two" {
-  var drawn = with_gym()
+  var drawn = one_building("Gym")
   drawn.places[0].footprint = [rect(0, 0, 2, 2), rect(4, 2, 2, 2), rect(2, 1, 2, 2)]
   expect drawn.validate() succeeds
 
@@ -46,13 +41,13 @@ test "a building has at least one part, and a corner doesn't join two" {
 }
 
 test "an entrance can't be inside its building or outside it" {
-  var drawn = with_gym()
+  var drawn = one_building("Gym")
   drawn.places[0].entrances = [Cell { x: 4, y: 1 }, Cell { x: each(3, 5), y: 1 }]
   expect drawn.validate() fails :entrance_off_wall("Gym")
 }
 
 test "an edition needs a name that can be drawn" {
-  var drawn = with_gym()
+  var drawn = one_building("Gym")
   drawn.editions[0].name = each("", "Card\nKey")
   expect drawn.validate() fails :bad_name
 }

@@ -1,4 +1,4 @@
-import ./fixtures { building, campus_of, rect }
+import ./fixtures { building, campus_of, page_of, rect, with_pin }
 
 fn pin_at(id: Int, x: Int, y: Int) -> Change { :pin(0, id, Pin { at: Cell { x, y } }) }
 
@@ -8,9 +8,7 @@ fn pinned_pair() -> Campus {
   apply(apply(campus_of(halls, rect(0, 0, 30, 10)), pin_at(1, 0, 0)), pin_at(2, 10, 0))
 }
 
-fn boxes(drawn: Campus) -> List<Rect?> {
-  lay_out(drawn, drawn.editions[0]).entries.map(entry => entry.label?.box)
-}
+fn boxes(drawn: Campus) -> List<Rect?> { page_of(drawn).entries.map(entry => entry.label?.box) }
 
 test "a pin can't be made to overlap another, by a drag, a longer name or a smaller scale" {
   change = each(pin_at(1, 8, 0), :rename_place(1, "Art Gallery"), :set_scale(0, 4))
@@ -54,8 +52,7 @@ test "a new place doesn't inherit the pin of a deleted one" {
 }
 
 test "a pin that is already blocked doesn't stand in the way of other changes" {
-  var blocked = pinned_pair()
-  blocked.editions[0].pins[1] = Pin { at: Cell { x: -1, y: 0 } }
+  blocked = with_pin(pinned_pair(), 1, -1, 0)
   expect apply(blocked, :rename_place(2, "Pool")).places[1].name == "Pool"
   expect boxes(apply(blocked, :unpin(0, 1)))[0] == rect(1, 5, 3, 1)
 }
@@ -133,7 +130,7 @@ test "a place that comes back with its pin under the star is unplaced until the 
   without_gym = apply(pinned_pair(), :set_crop(0, rect(0, 0, 18, 10)))
   starred = apply(without_gym, :set_star(0, Cell { x: 11, y: 0 }))
   widened = apply(starred, :set_crop(0, rect(0, 0, 30, 10)))
-  expect lay_out(widened, widened.editions[0]).obstacle(1) == :star and boxes(widened)[1] is none
+  expect page_of(widened).obstacle(1) == :star and boxes(widened)[1] is none
   expect apply(widened, :set_star(0, none)) == pinned_pair()
 }
 

@@ -1,10 +1,9 @@
 import ./campus { Place }
-import ./fixtures { building, campus_of, rect, with_directory }
-import ./sheet { Sheet }
+import ./fixtures { bare_page_of, building, campus_of, rect, with_directory }
 
 fn items_of(take places: List<Place>) -> List<Item> {
   drawn = with_directory(campus_of(places, rect(0, 0, 30, 15)))
-  (Sheet.new(drawn, drawn.editions[0]).directory else panic("it's on")).items
+  (bare_page_of(drawn).directory else panic("it's on")).items
 }
 
 test "names are in alphabetical order, with numbers by their value" {

@@ -1,5 +1,5 @@
 import random
-import ./fixtures { Seed, gym_and_lots, rect }
+import ./fixtures { Seed, gym_and_lots, rect, with_pin }
 
 // An edition is known here by its crop's left edge, which is its own and never changes.
 type Subject = place(id: Int) | path | edition(left: Int)
@@ -67,7 +67,7 @@ fn check_step(was: Editor, now: Editor, verb: Str, subject: Subject) {
 test "any undo or redo says what it was about, and keeps the page's edition unless that's gone" (
   seed: Seed,
 ) {
-  var drawn = fixtures.with_pin(gym_and_lots(), 1, 0, 0)
+  var drawn = with_pin(gym_and_lots(), 1, 0, 0)
   drawn.editions.push(Edition { ..drawn.editions[0], name: "Poster", crop: rect(-99, 0, 150, 30) })
   var state = Editor.new(drawn), rng = random.new(u64(seed))
   var past = List<Subject>(), undone = List<Subject>()

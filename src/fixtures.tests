@@ -1,9 +1,38 @@
-// Short ways to write a campus in a test, or to generate one.
+// Short ways to write a campus in a test or to generate one, and to see how it's laid out.
+import json
 import random
 import ./campus { Campus, ColumnCount, Edition, Importance, Pin, Place }
+import ./drawing { Canvas }
 import ./geometry { Cell, Rect, Scale, covers }
+import ./layout { lay_out }
+import ./sheet { Sheet }
+import ./text_map
 
 pub const example_file: [u8] = embed "../examples/campus.json"
+
+pub fn example() -> Campus { json.decode<Campus>(example_file) }
+
+// The example, with its visitor card as the only edition.
+pub fn visitor_card(scale: Scale) -> Campus {
+  drawn = example()
+  Campus { ..drawn, editions: [Edition { ..drawn.editions[1], scale }] }
+}
+
+// These are about the first edition. A bare page has only its pinned labels.
+pub fn page_of(drawn: Campus) -> Sheet { lay_out(drawn, drawn.editions[0]) }
+pub fn bare_page_of(drawn: Campus) -> Sheet { Sheet.new(drawn, drawn.editions[0]) }
+pub fn text_of(drawn: Campus) -> Text { text_map.render(drawn.editions[0].name, page_of(drawn)) }
+
+// Returns what `draw` puts in an area, without the spaces at the right or the blank rows below.
+pub fn rows_drawn(area: Rect, draw: fn(edit Canvas)) -> List<Text> {
+  var canvas = Canvas.new(area)
+  draw(edit canvas)
+  canvas.rows().join("\n").trim_end().lines().map(row => "{row}")
+}
+
+pub fn picture(page: Sheet) -> List<Text> {
+  rows_drawn(page.frame, (edit canvas) => canvas.sheet(page))
+}
 
 pub fn rect(x: Int, y: Int, width: Int, height: Int) -> Rect {
   Rect.at(Cell { x, y }, width, height)
@@ -46,6 +75,23 @@ pub fn with_star(take drawn: Campus, x: Int, y: Int) -> Campus {
 pub fn with_pin(take drawn: Campus, id: Int, x: Int, y: Int) -> Campus {
   drawn.editions[0].pins[id] = Pin { at: Cell { x, y } }
   drawn
+}
+
+// Adds a copy of the first edition.
+pub fn with_edition(take drawn: Campus, name: Str) -> Campus {
+  drawn.editions.push(Edition { ..drawn.editions[0], name })
+  drawn
+}
+
+// It stands on 0,0 to 4,2.
+pub fn one_building(name: Str) -> Campus {
+  campus_of([building(name, rect(0, 0, 5, 3))], rect(0, 0, 9, 9))
+}
+
+// The top two rows of the map are open ground.
+pub fn west_and_east() -> Campus {
+  halls = [building("West", rect(0, 2, 5, 4)), building("East", rect(20, 2, 8, 4))]
+  campus_of(halls, rect(0, 0, 30, 10))
 }
 
 // Kiosk's label is pinned above the gym, at the end of a straight line.

@@ -1,24 +1,18 @@
-import json
 import unicode
 import extra/tui
 import ./campus { Campus, Place }
-import ./drawing
-import ./fixtures { building, campus_of, example_file, rect, with_pin, with_star }
+import ./fixtures {
+  building, campus_of, example, page_of, picture, rect, rows_drawn, text_of, visitor_card, with_pin,
+  with_star,
+}
 import ./geometry { Cell, Rect, Scale }
 import ./changes
 import ./names
-import ./text_map
 
 fn sheet_of(take places: List<Place>, crop: Rect, scale: Scale = 1) -> Sheet {
   drawn = campus_of(places, crop, scale)
   drawn.validate()
-  lay_out(drawn, drawn.editions[0])
-}
-
-fn picture(page: Sheet) -> List<Text> {
-  var canvas = drawing.Canvas.new(page.frame)
-  canvas.sheet(page)
-  canvas.frame.text().trim_end().lines().map(line => "{line}")
+  page_of(drawn)
 }
 
 test "a name goes inside, and is wrapped if it has to be" {
@@ -76,7 +70,7 @@ test "a name takes three lines if it has to, and a number sooner than four" {
 test "a name may cover a path" {
   var drawn = campus_of([building("Gym", rect(1, 1, 3, 1))], rect(0, 0, 5, 2))
   drawn.paths.push(rect(0, 0, 5, 1))
-  expect picture(lay_out(drawn, drawn.editions[0])) == ["░Gym░", " ███"]
+  expect picture(page_of(drawn)) == ["░Gym░", " ███"]
 }
 
 test "a pinned label may cover a building, and its pointer may cross one" {
@@ -85,16 +79,15 @@ test "a pinned label may cover a building, and its pointer may cross one" {
     building("X", rect(4, 0, 1, 2)),
     building("Y", rect(8, 0, 5, 1)),
   ]
-  var drawn = campus_of(row, rect(0, 0, 20, 2))
-  drawn.editions[0].pins[1] = campus.Pin { at: Cell { x: 9, y: 0 } }
-  expect picture(lay_out(drawn, drawn.editions[0]))[0].starts_with("█────────Gym█")
+  drawn = with_pin(campus_of(row, rect(0, 0, 20, 2)), 1, 9, 0)
+  expect picture(page_of(drawn))[0].starts_with("█────────Gym█")
 }
 
 // Kiosk is the cell 1,1, and its label is pinned at column 14 of this row.
 fn kiosk_and_shed(shed: Rect, row: Int) -> Sheet {
   places = [building("Kiosk", rect(1, 1, 1, 1)), building("Shed", shed)]
   drawn = with_pin(campus_of(places, rect(0, 0, 21, 5)), 1, 14, row)
-  lay_out(drawn, drawn.editions[0])
+  page_of(drawn)
 }
 
 test "a pinned label goes without a pointer that would hide a whole building" {
@@ -115,7 +108,7 @@ test "a pinned label takes a worse line if the best would hide a building" {
     building("Y", rect(2, 2, 3, 2)),
   ]
   drawn = with_pin(campus_of(places, rect(0, 0, 12, 4)), 1, 8, 2)
-  rows = picture(lay_out(drawn, drawn.editions[0]))
+  rows = picture(page_of(drawn))
   expect rows[0].starts_with("█  █") and rows[2] == "└───────Gym"
 }
 
@@ -126,20 +119,20 @@ test "two lines don't hide a building between them, even if it goes on outside t
     building("Shed", rect(3, 0, 1, each(2, 9))),
   ]
   drawn = with_pin(with_pin(campus_of(places, rect(0, 0, 9, 2)), 1, 6, 0), 2, 6, 1)
-  expect picture(lay_out(drawn, drawn.editions[0])) == ["█─────Art", "█ 1█  Gym"]
+  expect picture(page_of(drawn)) == ["█─────Art", "█ 1█  Gym"]
 }
 
 test "a pinned label gets its pointer from a corner, if an entrance is in the middle of the wall" {
-  var drawn = campus_of([building("Gym", rect(0, 3, 3, 3), doors: [(1, 3)])], rect(0, 0, 9, 6))
-  drawn.editions[0].pins[1] = campus.Pin { at: Cell { x: 0, y: 0 } }
-  expect picture(lay_out(drawn, drawn.editions[0]))[..4] == ["Gym", "│", "│", "╔▼╗"]
+  gym = building("Gym", rect(0, 3, 3, 3), doors: [(1, 3)])
+  drawn = with_pin(campus_of([gym], rect(0, 0, 9, 6)), 1, 0, 0)
+  expect picture(page_of(drawn))[..4] == ["Gym", "│", "│", "╔▼╗"]
 }
 
 test "a pinned label gets a pointer if it's beside only a wing that the crop leaves out" {
   var drawn = campus_of([building("Gym", rect(0, 0, 3, 4))], rect(0, 0, 12, 3))
   drawn.places[0].footprint.push(rect(0, 3, 12, 3))
-  drawn.editions[0].pins[1] = campus.Pin { at: Cell { x: 8, y: 2 } }
-  expect lay_out(drawn, drawn.editions[0]).entries[0].label?.pointer.last() == Cell { x: 8, y: 2 }
+  drawn = with_pin(drawn, 1, 8, 2)
+  expect page_of(drawn).entries[0].label?.pointer.last() == Cell { x: 8, y: 2 }
 }
 
 test "wide and accented letters take the room that they need" {
@@ -197,7 +190,7 @@ fn art_and_gym(pins: [(Int, Int)]) -> Sheet {
     drawn = changes.apply(drawn, :pin(0, id, campus.Pin { at: Cell { x, y: 0 } }))
   }
 
-  lay_out(drawn, drawn.editions[0])
+  page_of(drawn)
 }
 
 test "a number is better than a name that is one space from another" {
@@ -213,40 +206,37 @@ test "a label keeps its distance from a pinned one, but two pinned ones can be c
 }
 
 test "the example's smallest card keeps two names apart, and its larger maps name every place" {
-  drawn = json.decode<Campus>(example_file)
+  drawn = example()
   for edition in drawn.editions {
     page = lay_out(drawn, edition)
     expect page.entries.size == 14 and page.key().is_empty() and page.unplaced().is_empty()
   }
 
-  small = lay_out(drawn, campus.Edition { ..drawn.editions[1], scale: 3 })
-  text = text_map.render("", small)
+  text = text_of(visitor_card(3))
   expect not text.contains("Old Main Observatory") and not text.contains("Observatory Old Main")
   for place in drawn.places { expect text.count(place.name.cut(' ').0) == 1 }
 }
 
 test "one cell is enough if it shows a path, a wall or an entrance" {
   places = [building("Art", rect(0, 1, 3, 1)), building("Gym", rect(4, 1, 3, 1))]
-  var drawn = campus_of(places, rect(0, 0, 7, 2))
-  drawn.editions[0].pins[1] = campus.Pin { at: Cell { x: 0, y: 0 } }
+  var drawn = with_pin(campus_of(places, rect(0, 0, 7, 2)), 1, 0, 0)
   drawn.paths.push(rect(3, 0, 1, 1))
-  expect picture(lay_out(drawn, drawn.editions[0]))[0] == "Art░Gym"
+  expect picture(page_of(drawn))[0] == "Art░Gym"
 
   drawn.places[1].footprint = [rect(3, -1, 5, 3)]
   drawn.editions[0].crop = rect(0, 0, 8, 2)
   drawn.paths.clear()
-  expect picture(lay_out(drawn, drawn.editions[0]))[0] == "Art║Gym║"
+  expect picture(page_of(drawn))[0] == "Art║Gym║"
 
   drawn.places[1].entrances.push(Cell { x: 3, y: 0 })
-  expect picture(lay_out(drawn, drawn.editions[0]))[0] == "Art►Gym║"
+  expect picture(page_of(drawn))[0] == "Art►Gym║"
 }
 
 test "a path doesn't part two names if a building's blank floor hides it" {
   places = [building("Art", rect(0, 2, 3, 1)), building("Gym", rect(-1, -1, 9, 3))]
-  var drawn = campus_of(places, rect(0, 0, 7, 3))
-  drawn.editions[0].pins[1] = campus.Pin { at: Cell { x: 0, y: 0 } }
+  var drawn = with_pin(campus_of(places, rect(0, 0, 7, 3)), 1, 0, 0)
   drawn.paths.push(rect(3, 0, 1, 1))
-  expect picture(lay_out(drawn, drawn.editions[0]))[0] == "Art  1"
+  expect picture(page_of(drawn))[0] == "Art  1"
 }
 
 test "two numbers can be one space apart" {
@@ -260,7 +250,7 @@ test "the distance is from a wrapped name's text on that row, and not from its l
 }
 
 fn starred_picture(drawn: Campus, x: Int, y: Int) -> List<Text> {
-  picture(lay_out(drawn, with_star(drawn, x, y).editions[0]))
+  picture(page_of(with_star(drawn, x, y)))
 }
 
 test "the star hides a wall or an entrance, and a name moves out of its way" {
@@ -272,8 +262,7 @@ test "the star hides a wall or an entrance, and a name moves out of its way" {
 }
 
 test "a pinned label's pointer goes around the star" {
-  var drawn = campus_of([building("Gym", rect(0, 3, 3, 3))], rect(0, 0, 9, 6))
-  drawn.editions[0].pins[1] = campus.Pin { at: Cell { x: 0, y: 0 } }
+  drawn = with_pin(campus_of([building("Gym", rect(0, 3, 3, 3))], rect(0, 0, 9, 6)), 1, 0, 0)
   expect starred_picture(drawn, 1, 2)[..4] == ["Gym", "│", "│★", "╔═╗"]
 }
 
@@ -289,7 +278,7 @@ test "the star shows only if its ground is in the crop, even where the map has i
   drawn = campus_of([], rect(-2, 0, 4, 1), 4)
   expect starred_picture(drawn, -2, 0) == ["★"] and starred_picture(drawn, 1, 0) == [" ★"]
   (x, y) = each((-3, 0), (2, 0), (0, 1))
-  expect lay_out(drawn, with_star(drawn, x, y).editions[0]).star is none
+  expect page_of(with_star(drawn, x, y)).star is none
 }
 
 // Letters whose widths are easy to get wrong, alone or together.
@@ -316,10 +305,11 @@ test "any name is drawn whole, and within its box" (picks: List<u8>, line_count:
   name = names.tidy("a" + picks.map(pick => odd_letters[pick % odd_letters.size]).join(""))
   if not names.is_valid(name) { return }
   box = sheet.name_box(name, Cell { x: 1, y: 0 }, line_count)
-  var canvas = drawing.Canvas.new(box.grown(1, 0))
-  box.grown(1, 0).each_cell(cell => canvas.put(cell, "#", tui.Style {}))
-  canvas.label(name, sheet.Label { box }, tui.Style {})
-  rows = canvas.rows()
+  rows = rows_drawn(box.grown(1, 0), (edit canvas) => {
+    box.grown(1, 0).each_cell(cell => canvas.put(cell, "#", tui.Style {}))
+    canvas.label(name, sheet.Label { box }, tui.Style {})
+  })
+
   expect rows.all(row => row.starts_with("#") and row.ends_with("#") and row.count("#") == 2)
   expect rows.all(row => unicode.display_width(row) == box.width() + 2)
   expect names.tidy(rows.join(" ").replace("#", " ")) == name

@@ -6,7 +6,9 @@ import server/scenarios {
   HostProcess, becomes_true, power_loss, read_file, read_file_bytes, run_command, set_disk_fault,
   start_command, main_host, remove_file, wait, write_file,
 }
-import ./fixtures { chapel_on_path, example_file, gym_and_lots, gym_and_pool, kiosk_and_gym }
+import ./fixtures {
+  chapel_on_path, example_file, gym_and_lots, gym_and_pool, kiosk_and_gym, with_edition, with_star,
+}
 
 fn screen(app: HostProcess) -> Text {
   var pane = tui.Pane.new(80, 24, 0)
@@ -491,8 +493,7 @@ test "each file has its own edition's pins and scale, as on the screen" with sce
 
 test "a directory is exported, saved with its columns, and undone, on its own edition"
     with scenarios {
-  var drawn = gym_and_lots()
-  drawn.editions.push(campus.Edition { ..drawn.editions[0], name: "Poster" })
+  drawn = with_edition(gym_and_lots(), "Poster")
   scenarios.run(main, autostart: false, () => {
     write_file("campus.json", json.encode(drawn))
     first = open_editor()
@@ -516,8 +517,7 @@ test "a directory is exported, saved with its columns, and undone, on its own ed
 
 test "a star is exported on its own edition, and is still there when the file is opened again"
     with scenarios {
-  var drawn = gym_and_pool()
-  drawn.editions.push(campus.Edition { ..drawn.editions[0], name: "Poster" })
+  drawn = with_edition(gym_and_pool(), "Poster")
   scenarios.run(main, autostart: false, () => {
     write_file("campus.json", json.encode(drawn))
     first = open_editor()
@@ -573,9 +573,8 @@ test "an export says so while a label is without a pointer" with scenarios {
 }
 
 test "it counts them on all the editions together, after the unplaced" with scenarios {
-  var drawn = fixtures.with_star(kiosk_and_gym(), 5, 1)
-  drawn.editions.push(campus.Edition { ..drawn.editions[0], name: "Sign" })
-  drawn.editions.push(campus.Edition { ..drawn.editions[0], name: "Tag", scale: 4 })
+  var drawn = with_edition(with_edition(with_star(kiosk_and_gym(), 5, 1), "Sign"), "Tag")
+  drawn.editions[2].scale = 4
   scenarios.run(main, autostart: false, () => {
     write_file("campus.json", json.encode(drawn))
     app = open_editor()

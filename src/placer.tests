@@ -1,11 +1,9 @@
 import ./campus { Campus, Pin, Place }
 import ./changes
-import ./drawing { Canvas }
-import ./fixtures { Seed, building, campus_of, rect, town, with_directory }
+import ./fixtures {
+  Seed, building, campus_of, page_of, rect, rows_drawn, town, with_directory, with_pin,
+}
 import ./geometry { Cell, Scale }
-import ./layout { lay_out }
-
-fn page_of(drawn: Campus) -> Sheet { lay_out(drawn, drawn.editions[0]) }
 
 // A map of one row. Nine barns are left of 0,0, where the zoo is, and Arts is further right. The
 // zoo gets the first number in a key, and the last in a directory.
@@ -20,34 +18,31 @@ fn zoo_and_arts(arts_at: Int, width: Int, arts: Importance = :normal) -> Campus 
 }
 
 // Returns the row from the zoo on, with a key and then with a directory.
-fn rows_of(drawn: Campus) -> List<Text> {
+fn key_and_directory_rows(drawn: Campus) -> List<Text> {
   [drawn, with_directory(drawn)].map(version => {
     page = page_of(version)
-    var canvas = Canvas.new(Rect { ..page.frame, left: 0 })
-    canvas.sheet(page)
-    canvas.rows().join("")
+    rows_drawn(Rect { ..page.frame, left: 0 }, (edit canvas) => canvas.sheet(page)).join("")
   })
 }
 
 test "a label moves over for a number that has grown" {
   var drawn = zoo_and_arts(9, 15)
   drawn.paths.push(rect(11, 0, 4, 1))
-  expect rows_of(drawn) == ["▲1  Arts ▲ ░░░░", "▲10      ▲ Arts"]
+  expect key_and_directory_rows(drawn) == ["▲1  Arts ▲ ░░░░", "▲10      ▲ Arts"]
 }
 
 test "a name that can't move gives way to a number" {
-  expect rows_of(zoo_and_arts(9, 10)) == ["▲1  Arts ▲", "▲11     1▲"]
+  expect key_and_directory_rows(zoo_and_arts(9, 10)) == ["▲1  Arts ▲", "▲11     1▲"]
 }
 
 test "a pinned label doesn't move, even if a place then goes unplaced" {
-  var drawn = zoo_and_arts(9, 15)
-  drawn.editions[0].pins[2] = Pin { at: Cell { x: 4, y: 0 } }
-  expect rows_of(drawn) == ["▲1  Arts ▲", "▲   Arts ▲"]
+  var drawn = with_pin(zoo_and_arts(9, 15), 2, 4, 0)
+  expect key_and_directory_rows(drawn) == ["▲1  Arts ▲", "▲   Arts ▲"]
 }
 
 test "if there's room for only one of two numbers, the less important place goes unplaced" {
-  expect rows_of(zoo_and_arts(4, 5)) == ["▲1 2▲", "▲10 ▲"]
-  expect rows_of(zoo_and_arts(4, 5, :major)) == ["▲1 2▲", "▲  1▲"]
+  expect key_and_directory_rows(zoo_and_arts(4, 5)) == ["▲1 2▲", "▲10 ▲"]
+  expect key_and_directory_rows(zoo_and_arts(4, 5, :major)) == ["▲1 2▲", "▲  1▲"]
 }
 
 test "a major place doesn't give up its name for a lesser one that a major one has displaced" {
@@ -57,7 +52,7 @@ test "a major place doesn't give up its name for a lesser one that a major one h
     id: 99,
   })
 
-  expect rows_of(drawn) == ["▲1 2▲  Pool ▲", "▲10 ▲  Pool ▲"]
+  expect key_and_directory_rows(drawn) == ["▲1 2▲  Pool ▲", "▲10 ▲  Pool ▲"]
 }
 
 test "a number that has shrunk stays by its building, or on its pointer" {

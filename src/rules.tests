@@ -4,11 +4,10 @@ import unicode
 import ./campus { Campus, Edition, Place }
 import ./changes
 import ./fixtures {
-  Seed, Small, building, campus_of, is_right_by, random_campus, rect, with_directory, with_pin,
-  with_star,
+  Seed, Small, building, campus_of, is_right_by, page_of, random_campus, rect, with_directory,
+  with_pin, with_star,
 }
 import ./geometry { Cell, Direction, Rect, Scale, covers, is_wall }
-import ./layout { lay_out }
 import ./sheet { Entry, Sheet }
 import ./text_map
 
@@ -189,7 +188,7 @@ fn check_star(edition: Edition, text: Str, frame: Rect, reading: Reading) -> Cel
 
 fn check_rules(drawn: Campus) {
   edition = drawn.editions[0]
-  page = lay_out(drawn, edition)
+  page = page_of(drawn)
   frame = shrunk_rect(edition.crop, edition.scale)
   text = text_map.render("", page)
   reading = read_map(text, frame.top_left())
@@ -266,7 +265,7 @@ test "so does one with a directory" (seed: Seed, scale: Scale, pin_count: Small)
 fn with_star_in_the_way(drawn: Campus, seed: Seed) -> Campus {
   var rng = random.new(u64(seed))
   (crop, scale) = (drawn.editions[0].crop, drawn.editions[0].scale)
-  page = lay_out(drawn, drawn.editions[0])
+  page = page_of(drawn)
   var cells = copy page.entrances
   for entry in page.entries {
     label = entry.label else continue
@@ -309,9 +308,9 @@ test "if all the numbers have one digit, a directory changes only those digits" 
   pin_count: Small,
 ) {
   drawn = random_campus(seed, scale, pin_count)
-  plain = lay_out(drawn, drawn.editions[0])
+  plain = page_of(drawn)
   if plain.key().size > 9 { return }
-  for index, entry in lay_out(drawn, with_directory(drawn).editions[0]).entries {
+  for index, entry in page_of(with_directory(drawn)).entries {
     was = plain.entries[index].label
     expect entry.label?.box == was?.box and entry.label?.pointer == was?.pointer
     expect (entry.label?.number is none) == (was?.number is none)
@@ -345,7 +344,7 @@ test "a pointer joins a building to its own label, and runs under nothing" (
   plain = random_campus(seed, scale, pin_count)
   drawn =
     each(plain, with_star_in_the_way(plain, seed), numbered_campus(seed, scale, pin_count / 4))
-  page = lay_out(drawn, drawn.editions[0])
+  page = page_of(drawn)
   labels = page.entries.filter_map(entry => copy entry.label)
   var used = Set<Cell>()
   for entry in page.entries {
@@ -402,7 +401,7 @@ fn hides_a_building(page: Sheet, more: [Cell]) -> Bool {
 
 test "pointers never hide a whole building, alone or together" (seed: Seed, scale: Scale) {
   drawn = each(pinned_sheds(seed, scale), random_campus(seed, scale, 11))
-  expect not hides_a_building(lay_out(drawn, drawn.editions[0]), [])
+  expect not hides_a_building(page_of(drawn), [])
 }
 
 // Pinned labels and their pointers go down first, so only they, the entrances and the star can be
@@ -438,7 +437,7 @@ test "a pinned label has a pointer, unless it's by its building or no line can r
 ) {
   plain = random_campus(seed, scale, pin_count)
   drawn = each(plain, with_star_in_the_way(plain, seed), pinned_sheds(seed, scale))
-  page = lay_out(drawn, drawn.editions[0])
+  page = page_of(drawn)
   for entry in page.entries {
     label = entry.label else continue
     if entry.pin is none or not label.pointer.is_empty() { continue }
@@ -453,7 +452,7 @@ test "a pinned label has a pointer, unless it's by its building or no line can r
 
 test "a label that isn't pinned covers no other building" (seed: Seed, scale: Scale) {
   drawn = each(random_campus(seed, scale, 0), numbered_campus(seed, scale, 0))
-  page = lay_out(drawn, drawn.editions[0])
+  page = page_of(drawn)
   for entry in page.entries {
     box = entry.label?.box else continue
     expect page.entries.all(
@@ -469,7 +468,7 @@ test "a change that's allowed hides no pinned label whose place is still in the 
   dy: Small,
 ) {
   before = random_campus(seed, 1, 6)
-  was = lay_out(before, before.editions[0])
+  was = page_of(before)
   place = before.places[seed % before.places.size]
   crop = before.editions[0].crop.moved(dx - 5, dy - 5)
   tries: List<changes.Change> = [
@@ -482,7 +481,7 @@ test "a change that's allowed hides no pinned label whose place is still in the 
   for change in tries {
     after = changes.apply(before, change) catch _ { continue }
     check_rules(after)
-    for entry in lay_out(after, after.editions[0]).entries {
+    for entry in page_of(after).entries {
       if entry.pin is not none and was.entry(entry.id)?.label is not none {
         expect entry.label is not none
       }

@@ -1,9 +1,9 @@
-import ./fixtures { building, campus_of, rect, with_star }
+import ./fixtures { bare_page_of, building, campus_of, rect, west_and_east, with_pin, with_star }
 
 fn two_halls(crop: Rect, scale: geometry.Scale = 1) -> Sheet {
   east = building("East", rect(20, 2, 8, 4))
   drawn = campus_of([building("West", rect(-4, 2, 8, 4), doors: [(-1, 5)]), east], crop, scale)
-  Sheet.new(drawn, drawn.editions[0])
+  bare_page_of(drawn)
 }
 
 test "one cell in the crop is enough to be on the sheet" {
@@ -32,10 +32,9 @@ test "a label is refused on another label, on an entrance, over the edge or with
 }
 
 test "a label is refused on the star, which doesn't part two names even on a path" {
-  halls = [building("West", rect(0, 2, 5, 4)), building("East", rect(20, 2, 8, 4))]
-  var drawn = with_star(campus_of(halls, rect(0, 0, 30, 10)), 4, 0)
+  var drawn = with_star(west_and_east(), 4, 0)
   drawn.paths.push(rect(0, 0, 30, 1))
-  var page = Sheet.new(drawn, drawn.editions[0])
+  var page = bare_page_of(drawn)
   expect not page.put(0, Label { box: rect(each(1, 4), 0, 4, 1) })
   expect page.put(0, Label { box: rect(0, 0, 4, 1) })
   expect page.put(1, Label { box: rect(5, 0, 4, 1) }) and not page.are_names_apart()
@@ -57,31 +56,23 @@ test "a label is refused if its box is too small for its name or its number" {
 }
 
 test "a pinned place takes no label but its name at its pin, and none if its pin is blocked" {
-  var drawn = campus_of(
-    [building("West", rect(0, 2, 8, 4)), building("East", rect(20, 2, 8, 4))],
-    rect(0, 0, 30, 10),
-  )
-  drawn.editions[0].pins[1] = campus.Pin { at: Cell { x: 0, y: 0 } }
-  var page = Sheet.new(drawn, drawn.editions[0])
+  drawn = with_pin(west_and_east(), 1, 0, 0)
+  var page = bare_page_of(drawn)
   expect not page.put(
     0,
     each(Label { box: rect(1, 0, 4, 1) }, Label { box: rect(0, 0, 4, 1), number: 1 }),
   )
   expect page.put(0, Label { box: rect(0, 0, 4, 1) })
 
-  drawn.editions[0].pins[2] = campus.Pin { at: Cell { x: 3, y: 0 } }
-  page = Sheet.new(drawn, drawn.editions[0])
+  page = bare_page_of(with_pin(drawn, 2, 3, 0))
   expect not page.put(0, Label { box: rect(0, 0, 4, 1) })
 }
 
 test "two names are apart with two cells between them, or with one that shows a path" {
-  var drawn = campus_of(
-    [building("West", rect(0, 2, 5, 4)), building("East", rect(20, 2, 8, 4))],
-    rect(0, 0, 30, 10),
-  )
+  var drawn = west_and_east()
   (x, has_path, is_crossed) = (each(4, 5, 6), each(false, true), each(false, true))
   if has_path { drawn.paths.push(rect(0, 0, 30, 1)) }
-  var page = Sheet.new(drawn, drawn.editions[0])
+  var page = bare_page_of(drawn)
   line: List<Cell> = [
     Cell { x: 4, y: 2 },
     Cell { x: 4, y: 1 },
@@ -94,11 +85,10 @@ test "two names are apart with two cells between them, or with one that shows a 
 }
 
 test "numbers have to rise down a directory, but not down a key" {
-  halls = [building("West", rect(0, 2, 5, 4)), building("East", rect(20, 2, 8, 4))]
-  var drawn = campus_of(halls, rect(0, 0, 30, 10))
+  var drawn = west_and_east()
   (has_directory, east) = (each(false, true), each(1, 3))
   drawn.editions[0].has_directory = has_directory
-  var page = Sheet.new(drawn, drawn.editions[0])
+  var page = bare_page_of(drawn)
   expect page.put(0, Label { box: rect(1, 3, 1, 1), number: 2 })
   expect page.put(1, Label { box: rect(21, 3, 1, 1), number: east })
   expect page.do_numbers_rise() == (east == 1 or not has_directory)

@@ -1,6 +1,5 @@
-import ./fixtures { Seed, random_campus, rect }
+import ./fixtures { Seed, bare_page_of, random_campus, rect }
 import ./geometry { Scale }
-import ./sheet { Sheet }
 
 fn Axis.sizes(self) -> List<Int> {
   List.filled_by(@count(), square => @last_cell(square) - @first_cell(square) + 1)
@@ -44,7 +43,7 @@ fn walk_to(cell: Int, length: Int, size: Int, min_size: Int) -> Int {
 
 test "a place's square is the one that counting every cell finds" (seed: Seed, scale: Scale) {
   drawn = random_campus(seed, scale, 0)
-  page = Sheet.new(drawn, drawn.editions[0])
+  page = bare_page_of(drawn)
   frame = page.frame
   for entry in page.entries {
     var counts = Map<(Int, Int), Int>()

@@ -2,16 +2,12 @@ import file_details
 import sim
 import system { FakeDisk }
 import ./campus { Edition, Pin }
-import ./fixtures { Seed, Small, building, campus_of, random_campus, rect }
+import ./fixtures { Seed, Small, example_file, one_building, random_campus }
 import ./geometry { Cell, Scale }
 
 with Fs, Disk, FileInfo, FileControl = FakeDisk.new()
 
 const path: Path = "campus.json"
-
-fn campus_with(name: Str) -> Campus {
-  campus_of([building(name, rect(0, 0, 5, 3))], rect(0, 0, 9, 9))
-}
 
 test "all of a campus comes back from its file" (seed: Seed, scale: Scale, pin_count: Small) {
   var drawn = random_campus(seed, scale, pin_count)
@@ -34,42 +30,42 @@ test "a file from before there were directories opens with them off" {
 }
 
 test "a file from before there were stars opens with none" {
-  io.save(path, fixtures.example_file)
+  io.save(path, example_file)
   expect open(path).1.editions.map(edition => edition.star) == [none, none]
 }
 
 test "someone else's save is never overwritten, however often ours is tried" {
   var ours = open(path).0
-  if each(false, true) { ours.save(campus_with("Art")) }
+  if each(false, true) { ours.save(one_building("Art")) }
   var theirs = open(path).0
-  theirs.save(campus_with("Gym"))
+  theirs.save(one_building("Gym"))
 
   for _ in 0..2 {
-    expect ours.save(campus_with("Pool")) fails ChangedElsewhere {}
+    expect ours.save(one_building("Pool")) fails ChangedElsewhere {}
   }
 
-  expect open(path).1 == campus_with("Gym")
+  expect open(path).1 == one_building("Gym")
 }
 
 test "someone else's save isn't overwritten even if it goes back to an earlier one of ours" {
   var ours = open(path).0
-  for name in ["Art", "Gym"] { ours.save(campus_with(name)) }
+  for name in ["Art", "Gym"] { ours.save(one_building(name)) }
   var theirs = open(path).0
-  theirs.save(campus_with("Art"))
-  expect ours.save(campus_with("Pool")) fails ChangedElsewhere {}
+  theirs.save(one_building("Art"))
+  expect ours.save(one_building("Pool")) fails ChangedElsewhere {}
 }
 
 test "after a save that may have failed, the next one isn't taken for someone else's" {
   var file = open(path).0
-  file.save(campus_with("Art"))
-  simulate(() => file.save(campus_with("Gym")) catch io.Error(_) {})
-  file.save(campus_with("Pool"))
-  expect open(path).1 == campus_with("Pool")
+  file.save(one_building("Art"))
+  simulate(() => file.save(one_building("Gym")) catch io.Error(_) {})
+  file.save(one_building("Pool"))
+  expect open(path).1 == one_building("Pool")
 
   // Now that a save has succeeded, what the failed one tried to write is no longer ours.
   var theirs = open(path).0
-  theirs.save(campus_with("Gym"))
-  expect file.save(campus_with("Art")) fails ChangedElsewhere {}
+  theirs.save(one_building("Gym"))
+  expect file.save(one_building("Art")) fails ChangedElsewhere {}
 }
 
 test "a file that can't be read isn't taken for an empty campus" {
@@ -83,19 +79,19 @@ test "a rescue file takes the first name that nothing has, and then keeps it" {
   file_details.make_symlink("nowhere", "maps/2027-unsaved-3.json")
   io.save("maps/2027-unsaved-5.json", "")
   var rescue = RescueFile.new("maps", "2027")
-  expect rescue.save(campus_with("Art")) == "2027-unsaved-4.json"
+  expect rescue.save(one_building("Art")) == "2027-unsaved-4.json"
 
   io.remove("maps/2027-unsaved-2.json")
-  expect rescue.save(campus_with("Gym")) == "2027-unsaved-4.json"
-  expect open("maps/2027-unsaved-4.json").1 == campus_with("Gym")
+  expect rescue.save(one_building("Gym")) == "2027-unsaved-4.json"
+  expect open("maps/2027-unsaved-4.json").1 == one_building("Gym")
 }
 
 test "a rescue file comes back if it's deleted, and not over what takes its place" {
   var rescue = RescueFile.new("maps", "2027")
-  _ = rescue.save(campus_with("Art"))
+  _ = rescue.save(one_building("Art"))
   io.remove_tree("maps")
-  expect rescue.save(campus_with("Art")) == "2027-unsaved.json"
-  expect open("maps/2027-unsaved.json").1 == campus_with("Art")
+  expect rescue.save(one_building("Art")) == "2027-unsaved.json"
+  expect open("maps/2027-unsaved.json").1 == one_building("Art")
 
   io.remove("maps/2027-unsaved.json")
   if each(false, true) {
@@ -104,27 +100,27 @@ test "a rescue file comes back if it's deleted, and not over what takes its plac
     file_details.make_symlink("nowhere", "maps/2027-unsaved.json")
   }
 
-  expect rescue.save(campus_with("Art")) == "2027-unsaved-2.json"
+  expect rescue.save(one_building("Art")) == "2027-unsaved-2.json"
 }
 
 test "a run has one rescue file, however many tries fail" {
   var rescue = RescueFile.new("maps", "2027")
   simulate(
     () => for name in ["Art", "Gym"] {
-      _ = rescue.save(campus_with(name)) catch _ {}
+      _ = rescue.save(one_building(name)) catch _ {}
     }
   )
-  expect rescue.save(campus_with("Art")) == "2027-unsaved.json"
+  expect rescue.save(one_building("Art")) == "2027-unsaved.json"
 
   Disk.restart(Sim.below(9))
-  expect open("maps/2027-unsaved.json").1 == campus_with("Art")
+  expect open("maps/2027-unsaved.json").1 == one_building("Art")
 }
 
 test "a run goes back to its rescue file when the folder can be written again" {
   var rescue = RescueFile.new("maps", "2027")
-  _ = rescue.save(campus_with("Art"))
+  _ = rescue.save(one_building("Art"))
   file_details.chmod("maps", 0o555)
-  expect rescue.save(campus_with("Gym")) fails io.Error { reason: :denied, .. }
+  expect rescue.save(one_building("Gym")) fails io.Error { reason: :denied, .. }
   file_details.chmod("maps", 0o755)
-  expect rescue.save(campus_with("Gym")) == "2027-unsaved.json"
+  expect rescue.save(one_building("Gym")) == "2027-unsaved.json"
 }

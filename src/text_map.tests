@@ -1,12 +1,8 @@
-import json
-import ./campus { Campus, Pin }
+import ./campus { Campus }
 import ./fixtures {
-  building, campus_of, example_file, gym_and_lots, gym_and_pool, rect, with_directory, with_star,
+  building, campus_of, gym_and_lots, gym_and_pool, page_of, rect, text_of, visitor_card,
+  with_directory, with_pin, with_star,
 }
-import ./geometry { Cell }
-import ./layout { lay_out }
-
-fn text_of(drawn: Campus) -> Text { render("Card", lay_out(drawn, drawn.editions[0])) }
 
 test "a text map has a border, a key and the unplaced" {
   places = [
@@ -42,8 +38,8 @@ test "an empty crop is an empty box" {
 }
 
 test "a pin that can't be shown is reported, and not moved" {
-  var drawn = campus_of([building("Gym", rect(0, 0, 7, 3), doors: [(3, 2)])], rect(0, 0, 9, 5))
-  drawn.editions[0].pins[1] = Pin { at: Cell { x: 2, y: 2 } }
+  gym = building("Gym", rect(0, 0, 7, 3), doors: [(3, 2)])
+  drawn = with_pin(campus_of([gym], rect(0, 0, 9, 5)), 1, 2, 2)
   text = text_of(drawn)
   expect text.ends_with("Unplaced\n- Gym (its pin runs into an entrance)\n")
     and text.count("Gym") == 1
@@ -65,7 +61,7 @@ test "a title or a name that is wider than the map is written in full, for each 
     building(name, rect(6, 1, 1, 1), doors: [(6, 1)]),
   ]
   drawn = campus_of(places, rect(0, 1, 7, 1))
-  expect render("Visitor Card for the Fall of 2027", lay_out(drawn, drawn.editions[0])) == """
+  expect render("Visitor Card for the Fall of 2027", page_of(drawn)) == """
     Visitor Card for the Fall of 2027
     ┌───────┐
     │║1║║2║▲│
@@ -155,7 +151,7 @@ test "a large map has squares of two letters, and its numbers are right-aligned"
 test "a place's square doesn't go by its label" {
   var drawn = campus_of([building("Gym", rect(9, 0, 1, 15))], rect(0, 0, 30, 15))
   drawn.places[0].footprint.push(rect(9, 14, 21, 1))
-  if each(false, true) { drawn.editions[0].pins[1] = Pin { at: Cell { x: 0, y: 0 } } }
+  if each(false, true) { drawn = with_pin(drawn, 1, 0, 0) }
   expect directory_of(drawn, 2) == "Gym (B3)\n"
 }
 
@@ -196,27 +192,17 @@ test "with the grid on, it ends with the star's square, and comes before the dir
 test "the line counts in the page's size, and may be its widest" {
   drawn = with_directory(with_star(campus_of([], rect(-3, -3, 1, 1)), -3, -3))
   expect text_of(drawn) == "Card\n ┌A┐\n1│★│\n └─┘\n\n★ You are here (A1)\n"
-  expect page_size("Card", lay_out(drawn, drawn.editions[0])) == (19, 6)
+  expect page_size("Card", page_of(drawn)) == (19, 6)
 }
 
 test "a pin that is under the star is reported, after the star's line" {
-  var drawn = with_star(gym_and_pool(), 11, 5)
-  drawn.editions[0].pins[1] = Pin { at: Cell { x: 10, y: 5 } }
+  drawn = with_pin(with_star(gym_and_pool(), 11, 5), 1, 10, 5)
   expect text_of(drawn)
     .ends_with("┘\n\n★ You are here\n\nUnplaced\n- Gym (its pin runs into the star)\n")
 }
 
-fn visitor_card(scale: geometry.Scale, has_directory: Bool) -> Text {
-  drawn = json.decode<Campus>(example_file)
-  render("Visitor Card", lay_out(drawn, campus.Edition {
-    ..drawn.editions[1],
-    scale,
-    has_directory,
-  }))
-}
-
 test "the example's card has its numbers in the order of its directory" {
-  text = visitor_card(3, true)
+  text = text_of(with_directory(visitor_card(3)))
   expect text.lines()[1] == " ┌─────A────┬────B────┬────C────┬─D──┐"
   expect text.lines()[11] == " │ 2  4   ╚╝ 1╚══╝░ ╚════╝└─Bookstore│"
   expect text.ends_with("""
@@ -231,7 +217,7 @@ test "the example's card has its numbers in the order of its directory" {
 
     """)
 
-  for row, line in visitor_card(3, false).lines()[2..12] {
+  for row, line in text_of(visitor_card(3)).lines()[2..12] {
     (was, now) = (line.char_list()[1..], text.lines()[2 + row].char_list()[2..])
     for column, char in was {
       expect now[column] == char or (now[column].is_digit() and char.is_digit())
@@ -240,7 +226,7 @@ test "the example's card has its numbers in the order of its directory" {
 }
 
 test "a place that has no room is in the directory with no number, and in the unplaced list" {
-  text = visitor_card(4, true)
+  text = text_of(with_directory(visitor_card(4)))
   rows = (text.cut_text("Directory\n").1 else panic("it's on")).lines()
   expect rows[..4].map(row => "{row.cut(')').0})")
     == ["1 Admissions (B2)", "2 Ames Hall (A2)", "  Bell Tower (B1)", "3 Birch Hall (A2)"]

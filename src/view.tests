@@ -1,13 +1,13 @@
 // These tests type at the view, which a Session runs with no terminal.
-import json
 import random
 import unicode
 import ./campus { Campus, Edition }
 import ./fixtures {
-  Seed, Small, building, campus_of, chapel_on_path, example_file, gym_and_lots, gym_and_pool,
-  is_right_by, kiosk_and_gym, random_campus, rect, with_directory, with_pin,
+  Seed, Small, building, campus_of, chapel_on_path, example, gym_and_lots, gym_and_pool,
+  is_right_by, kiosk_and_gym, page_of, random_campus, rect, text_of, visitor_card, with_directory,
+  with_pin, with_star,
 }
-import ./geometry { Cell, Scale }
+import ./geometry { Scale }
 import ./layout
 import ./squares
 import ./text_map
@@ -218,18 +218,16 @@ test "undoing the edition that is on the screen goes back to the campus" {
   expect after(poster + "\tu").state.edition is none
 }
 
-fn on_example(typed: Str) -> Window { after(typed, json.decode<Campus>(example_file)) }
-
 fn Window.page_name(self) -> Text? { @state.campus.editions[try @state.edition].name }
 
 test "the page stays on its edition when undo brings back an earlier one, or redo deletes it" {
-  var window = on_example("x\tu")
+  var window = after("x\tu", example())
   expect window.page_name() == "Visitor Card"
     and window.screen.contains("Undid a change to Poster.")
   window.press("-")
   expect window.screen.contains("Poster 1:1  Visitor Card 1:3")
 
-  window = on_example("x\tuU")
+  window = after("x\tuU", example())
   expect window.page_name() == "Visitor Card"
     and window.screen.contains("Redid a change to Poster.")
 }
@@ -242,7 +240,7 @@ test "undo and redo say what they were about" {
     ("pL\ru", "Campus", "Undid a change to a path."),
     ("cLJ\rSign\r\t\t\tu", "Campus", "Undid a change to Sign."),
   )
-  window = on_example(keys)
+  window = after(keys, example())
   expect (window.page_name() else "Campus") == page and window.screen.contains(message)
 }
 
@@ -443,10 +441,7 @@ test "a frame's edge goes under a building, and its corner over one" {
 
 test "the screen shows the map that is exported" {
   window = after(pinned + "\tHkkbhhj\rObservatory\r\t")
-  exported = text_map.render(
-    "Poster",
-    layout.lay_out(window.state.campus.value, window.state.campus.editions[0]),
-  )
+  exported = window.exported()
   expect exported.contains("Observatory")
   for row in 0..13 {
     expect exported.lines()[row + 2] == "│{unicode.pad_end(window.row(row + 1), 25)}│"
@@ -461,7 +456,7 @@ test "wherever it's scrolled to, the screen shows that part of the exported map"
   // The export is drawn in bands of 64 rows, and this makes two of them meet among the buildings.
   var drawn = random_campus(seed, scale, pin_count)
   drawn.editions[0].crop = Rect { left: -30, top: -64 * scale, right: 40, bottom: 20 }
-  page = layout.lay_out(drawn, drawn.editions[0])
+  page = page_of(drawn)
   exported = text_map.render("", page)
   map_rows = exported.lines()[2..].map(line => line.trim_prefix("│").char_list())
 
@@ -580,10 +575,7 @@ fn Window.list(self) -> List<Text> {
 }
 
 test "with a directory, the list follows it, keeps its marks, and has the squares" {
-  var drawn = json.decode<Campus>(example_file)
-  drawn.editions[1].scale = 4
-  drawn.editions[1].pins[14] = campus.Pin { at: Cell { x: 4, y: 2 } }
-  var window = after("\t\tg", drawn)
+  var window = after("\tg", with_pin(visitor_card(4), 14, 4, 2))
   window.session.resize((80, 24))
   window.press("]]")
   expect window.list()[..4]
@@ -602,8 +594,7 @@ test "brackets go down the directory" {
 test "with a directory, the status line has the size of the whole page" {
   (keys, size) = each(("g", "27×18"), ("g>", "27×18"), ("g>>", "48×17"), ("g>>g", "24×11"))
   expect after("\t" + keys, gym_and_lots()).screen.contains("\n{size}  4 named, 0 in the key")
-  expect after("\t\t-g", json.decode<Campus>(example_file)).screen
-    .contains("\n44×22  7 named, 7 in the key, 0 unplaced")
+  expect after("\t\t-g", example()).screen.contains("\n44×22  7 named, 7 in the key, 0 unplaced")
 }
 
 test "that size is the export's, whichever of its lines is the widest" (
@@ -621,10 +612,7 @@ test "that size is the export's, whichever of its lines is the widest" (
 
 fn Window.star(self) -> (Int, Int)? { @state.campus.editions[0].star.map(at => (at.x, at.y)) }
 
-fn Window.exported(self) -> Text {
-  drawn = @state.campus.value
-  text_map.render("Card", layout.lay_out(drawn, drawn.editions[0]))
-}
+fn Window.exported(self) -> Text { text_of(@state.campus.value) }
 
 // Returns the column and the row of a star, counted from the first of these lines.
 fn find_star(lines: [Str]) -> (Int, Int)? {
@@ -718,12 +706,12 @@ test "the star takes the top left ground of its cell that's within the crop" {
 
 test "y takes away a star that's anywhere in its cell, but brings in one that's outside the crop" {
   drawn = campus_of([], rect(2, 2, 60, 30), 4)
-  expect after("\ty", fixtures.with_star(drawn, 3, 3)).star() is none
-  expect after("\ty", fixtures.with_star(drawn, 1, 3)).star() == (2, 2)
+  expect after("\ty", with_star(drawn, 3, 3)).star() is none
+  expect after("\ty", with_star(drawn, 1, 3)).star() == (2, 2)
 }
 
 test "on the example's card, the star's line comes before the key" {
-  window = after("\t\t-HKy", json.decode<Campus>(example_file))
+  window = after("\t\t-HKy", example())
   text = text_map.render("Visitor Card", window.state.page.value)
   expect text.lines()[2].starts_with("│★") and text.contains("┘\n\n★ You are here\n\nKey\n")
 }
@@ -758,7 +746,7 @@ test "a pinned label that is shown is right by its building, has a pointer, or i
   seed: Seed,
   scale: Scale,
 ) {
-  var plain = fixtures.with_star(random_campus(seed, scale, 11), seed % 48 - 24, seed % 19 - 10)
+  var plain = with_star(random_campus(seed, scale, 11), seed % 48 - 24, seed % 19 - 10)
   if each(true, false) { plain.editions[0].crop = rect(-30, -14, 68, 32) }
   var window = after("\t", each(plain, with_directory(plain)))
   window.session.resize((100, 30))
