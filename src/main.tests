@@ -9,6 +9,7 @@ import server/scenarios {
 import ./fixtures {
   chapel_on_path, example_file, gym_and_lots, gym_and_pool, kiosk_and_gym, with_edition, with_star,
 }
+import ./typing { gym, pinned, poster }
 
 fn screen(app: HostProcess) -> Text {
   var pane = tui.Pane.new(80, 24, 0)
@@ -32,8 +33,6 @@ fn saved_names(file: Str = "campus.json") -> List<Text> {
   text = read_file(file) else return []
   json.decode<campus.Campus>(text).places.map(place => place.name)
 }
-
-const gym = "bLJ\rGym\r"
 
 test "a campus is saved however the program is left, and comes back" with scenarios {
   (keys, exit_code) = each(("q", 0), ("\x03", 130))
@@ -452,7 +451,7 @@ test "it says so if there's no terminal, and makes no file" with scenarios {
   })
 }
 
-const two_editions = gym + "HHKKcLLLJJJ\rPoster\rHHKKcLJ\r../Visitor Card\r"
+const two_editions = poster + "HHKKcLJ\r../Visitor Card\r"
 
 test "e exports every edition" with scenarios {
   (arguments, start) = each(("campus.json", "maps/campus"), ("2027.json --out print", "print/2027"))
@@ -460,9 +459,9 @@ test "e exports every edition" with scenarios {
     app = start_command(arguments, has_terminal: true)
     press(app, "e", "There's nothing to export.")
     press(app, two_editions + "e", "Wrote")
-    expect read_file("{start}-poster.txt") is some(poster)
-      and poster.contains("│        ║  Gym  ║        │")
-    expect read_file("{start}-visitor-card.txt") is some(card) and card.contains("│║  Gym  ║│")
+    expect read_file("{start}-poster.txt") is some(large)
+      and large.contains("│        ║  Gym  ║        │")
+    expect read_file("{start}-visitor-card.txt") is some(small) and small.contains("│║  Gym  ║│")
   })
 }
 
@@ -478,7 +477,7 @@ fn shows_map_of(app: HostProcess, file: Str) -> Bool {
 test "each file has its own edition's pins and scale, as on the screen" with scenarios {
   scenarios.run(main, autostart: false, () => {
     app = open_editor()
-    press(app, gym + "HHKKcLLLJJJ\rPoster\rlfcLLLJJJ\rCard\re", "Wrote")
+    press(app, poster + "lfcLLLJJJ\rCard\re", "Wrote")
     press(app, "\t]pK\r\t-]phhhhh\r", "pinned")
     press(app, "e", "Wrote")
     press(app, "\t\t", "25×13")

@@ -4,32 +4,15 @@ import unicode
 import ./campus { Campus, Edition }
 import ./fixtures {
   Seed, Small, building, campus_of, chapel_on_path, example, gym_and_lots, gym_and_pool,
-  is_right_by, kiosk_and_gym, page_of, random_campus, rect, text_of, visitor_card, with_directory,
-  with_pin, with_star,
+  is_right_by, kiosk_and_gym, page_of, random_campus, rect, visitor_card, with_directory, with_pin,
+  with_star,
 }
 import ./geometry { Scale }
 import ./layout
 import ./squares
 import ./text_map
-
-const escape = "\x1b"
-
-type Window { state: Editor, session: ui.Session, screen: Text = "", cursor: (Int, Int)? = none }
-
-fn Window.press(edit self, typed: Str) {
-  @session.send_keys(typed, uses_alt: false)
-  frame = @session.render((edit provider) => with ui.View = edit provider { show(edit @state) })
-  (@screen, @cursor) = (frame.text(), frame.cursor)
-}
-
-fn after(typed: Str, take drawn: Campus = Campus {}) -> Window {
-  var window = Window { state: Editor.new(drawn), session: ui.Session.new((100, 24)) }
-  window.press(typed)
-  window
-}
-
-// Draws a building from 0,0 to 8,4, and leaves the cursor at 8,4.
-const gym = "bLJ\rGym\r"
+import ./typing { click, commands, escape, go, gym, mouse_drag, pinned, poster, poster_and_card }
+import ./window { Window, after }
 
 test "a building is dragged out and named" {
   window = after(gym)
@@ -116,11 +99,6 @@ test "a command that changes nothing takes no step of undo, and keeps redo" {
   expect after(gym + "m\ru").state.campus.places.is_empty()
   expect after(gym + "1u2U" + escape).screen.contains("Gym (major)")
 }
-
-// Draws a frame from -8,-4 to 16,8, around the gym, and leaves the cursor at 16,8.
-const poster = gym + "HHKKcLLLJJJ\rPoster\r"
-
-fn Window.crop(self) -> Rect { @state.campus.editions[0].crop }
 
 test "a crop frame is dragged out, moved and resized" {
   expect after(poster).screen.contains("+╌ Poster ╌")
@@ -218,8 +196,6 @@ test "undoing the edition that is on the screen goes back to the campus" {
   expect after(poster + "\tu").state.edition is none
 }
 
-fn Window.page_name(self) -> Text? { @state.campus.editions[try @state.edition].name }
-
 test "the page stays on its edition when undo brings back an earlier one, or redo deletes it" {
   var window = after("x\tu", example())
   expect window.page_name() == "Visitor Card"
@@ -242,13 +218,6 @@ test "undo and redo say what they were about" {
   )
   window = after(keys, example())
   expect (window.page_name() else "Campus") == page and window.screen.contains(message)
-}
-
-// Pins the gym's label at 3,-2, above the building, and stays on the poster with it selected.
-const pinned = poster + "\t]pK\r"
-
-fn Window.row(self, index: Int) -> Text {
-  "{unicode.first_graphemes(@screen.lines()[index], 25).trim_end()}"
 }
 
 test "a label is dragged and pinned, gets a pointer, and is let go again" {
@@ -287,9 +256,6 @@ test "a change that would hide a pinned label is refused" {
   expect after(pinned + "\tfmJ\r").screen.contains("would run into the edge of the crop.")
 }
 
-// Adds a second frame, from -16,-8 to 24,12, and leaves the cursor at 24,12.
-const poster_and_card = poster + "HHHHKKKKcLLLLLJJJJJ\rCard\r"
-
 test "a command on the second frame changes that edition, and not the first" {
   [first, card] = after(poster_and_card).state.campus.editions else panic("there are two")
   (keys, changed) = each(
@@ -300,10 +266,6 @@ test "a command on the second frame changes that edition, and not the first" {
   )
   expect after(poster_and_card + keys).state.campus.editions == [first, changed]
   expect after(poster_and_card + "x").state.campus.editions == [first]
-}
-
-fn Window.directories(self) -> List<(Bool, Int)> {
-  @state.campus.editions.map(edition => (edition.has_directory, edition.directory_columns))
 }
 
 test "g, > and < set one edition's directory, and are undone a step at a time" {
@@ -368,12 +330,6 @@ test "a place that has only a number is pinned by its whole name, from the curso
   expect window.screen.contains("╚═══╝╚Chapel╝") and window.screen.contains("3 named, 0 in the key")
 }
 
-// Presses the left button at one column and row of the screen, and lets go at another.
-fn mouse_drag(from: (Int, Int), to: (Int, Int)) -> Text {
-  end = "{to.0 + 1};{to.1 + 1}"
-  "\x1b[<0;{from.0 + 1};{from.1 + 1}M\x1b[<32;{end}M\x1b[<0;{end}m"
-}
-
 test "the mouse draws a building, and moves it" {
   drawn = mouse_drag((2, 2), (10, 4)) + "Gym\r"
   expect after(drawn).state.campus.places[0].footprint
@@ -392,11 +348,6 @@ test "the mouse moves a frame by its edge, and resizes it by its corner" {
 test "the mouse pins a label, and does nothing on open ground" {
   expect after(poster + "\t" + mouse_drag((12, 7), (12, 3))).row(3) == after(pinned).row(3)
   expect after(poster + "\t" + mouse_drag((1, 1), (12, 7))).state.campus.editions[0].pins.is_empty()
-}
-
-// Presses and lets go of the left button, without moving.
-fn click(at: (Int, Int)) -> Text {
-  "\x1b[<0;{at.0 + 1};{at.1 + 1}M\x1b[<0;{at.0 + 1};{at.1 + 1}m"
 }
 
 test "a drag that begins on the tabs, the list or the dots moves nothing" {
@@ -424,7 +375,7 @@ test "? lists the keys, and they wait until it's closed" {
 
 test "the whole list of keys fits on a screen of 80 by 24" {
   var window = after("?")
-  window.session.resize((80, 24))
+  window.resize(80, 24)
   window.press("")
   expect ["On every page", `y             put the "You are here" star`, "The mouse drags"].all(
     line => window.screen.contains(line)
@@ -461,7 +412,7 @@ test "wherever it's scrolled to, the screen shows that part of the exported map"
   map_rows = exported.lines()[2..].map(line => line.trim_prefix("│").char_list())
 
   var window = after("\t", drawn)
-  window.session.resize((30, 12))
+  window.resize(30, 12)
   for keys in ["]", "]", "[[[", "LLJ", "HKK"] {
     window.press(keys)
     (column, row) = window.cursor else panic("the cursor is hidden")
@@ -487,13 +438,9 @@ test "a map that fits on the screen has the export's marks along its top and lef
 // The gym is in AB11, the last square, and the cursor is on its top left corner.
 fn far_corner() -> Window {
   var window = after("\tg", campus_of([building("Gym", rect(271, 51, 6, 3))], rect(0, 0, 280, 55)))
-  window.session.resize((80, 24))
+  window.resize(80, 24)
   window.press("L".repeat(33) + "l".repeat(7) + "J".repeat(12) + "jjj")
   window
-}
-
-fn Window.text_at(self, column: Int, row: Int, width: Int) -> Text {
-  @screen.lines()[row].char_list()[column..column + width].map(char => "{char}").join("")
 }
 
 test "a square that has only begun to scroll into view has its letter and its number" {
@@ -528,7 +475,7 @@ test "wherever it's scrolled to, the screen has the exported map, and the marks 
   var drawn = with_directory(random_campus(seed, scale, 2)), rng = random.new(u64(seed))
   drawn.editions[0].crop = Rect { left: -280 * scale, top: -50 * scale, right: 40, bottom: 20 }
   var window = after("\t]", drawn)
-  window.session.resize((40, 12))
+  window.resize(40, 12)
   frame = window.state.page.frame
   (columns, rows) = (squares.columns_of(frame), squares.rows_of(frame))
   exported = text_map.render("", window.state.page.value)
@@ -569,14 +516,9 @@ test "the list beside an edition has the key's numbers, and marks the unplaced" 
   expect window.screen.contains("0 named, 1 in the key, 1 unplaced")
 }
 
-fn Window.list(self) -> List<Text> {
-  @screen.lines()[2..]
-    .filter_map(line => "{(try (try line.strip_suffix("│")).split_text("│").last()).trim_end()}")
-}
-
 test "with a directory, the list follows it, keeps its marks, and has the squares" {
   var window = after("\tg", with_pin(visitor_card(4), 14, 4, 2))
-  window.session.resize((80, 24))
+  window.resize(80, 24)
   window.press("]]")
   expect window.list()[..4]
     == ["  1 Admissions (B2)", "  2 Ames Hall (A2)", "  ! Bell Tower (B1)", "  3 Birch Hall (A2)"]
@@ -610,20 +552,10 @@ test "that size is the export's, whichever of its lines is the widest" (
   expect window.screen.contains("\n{width}×{exported.lines().size}  ")
 }
 
-fn Window.star(self) -> (Int, Int)? { @state.campus.editions[0].star.map(at => (at.x, at.y)) }
-
-fn Window.exported(self) -> Text { text_of(@state.campus.value) }
-
 // Returns the column and the row of a star, counted from the first of these lines.
 fn find_star(lines: [Str]) -> (Int, Int)? {
   row = try lines.find_where(line => line.contains("★"))
   (try lines[row].char_list().find('★'), row)
-}
-
-// Moves the cursor so many cells right and down.
-fn go(dx: Int, dy: Int) -> Text {
-  (if dx < 0 { "h" } else { "l" }).repeat(dx.abs())
-    + (if dy < 0 { "k" } else { "j" }).repeat(dy.abs())
 }
 
 test "y puts the star down, moves it and takes it away, and u brings it back" {
@@ -749,7 +681,7 @@ test "a pinned label that is shown is right by its building, has a pointer, or i
   var plain = with_star(random_campus(seed, scale, 11), seed % 48 - 24, seed % 19 - 10)
   if each(true, false) { plain.editions[0].crop = rect(-30, -14, 68, 32) }
   var window = after("\t", each(plain, with_directory(plain)))
-  window.session.resize((100, 30))
+  window.resize(100, 30)
   window.press("")
 
   (page, list) = (window.state.page.value, window.list())
@@ -767,63 +699,6 @@ test "a pinned label that is shown is right by its building, has a pointer, or i
   expect window.screen.contains(" unplaced, {count} without a pointer") == (count > 0)
   expect window.screen.contains("pointer") == (count > 0)
 }
-
-// These are mostly whole commands, since single keys at random would seldom finish one.
-const commands: List<Text> = [
-  "h",
-  "j",
-  "k",
-  "l",
-  "H",
-  "J",
-  "K",
-  "L",
-  "]",
-  "[",
-  "f",
-  "\t",
-  "\t]",
-  "\r",
-  "\x1b",
-  "?",
-  "b",
-  "bLJ\rArt\r",
-  "bl\rOld Main Hall\r",
-  "cLLJJ\rCard\r",
-  "c\rDot\r",
-  "w",
-  "wLj\r",
-  "d",
-  "]jjd",
-  "x",
-  "]x",
-  "p",
-  "pLj\r",
-  "]pk\r",
-  "]pw",
-  "m",
-  "mlj\r",
-  "r",
-  "rhk\r",
-  "n",
-  "n 図書館\r",
-  "1",
-  "3",
-  "+",
-  "-",
-  "y",
-  "\ty",
-  "g",
-  "\tg",
-  ">",
-  "<",
-  "u",
-  "U",
-  "\x1b[<0;9;6M",
-  "\x1b[<32;14;3M",
-  "\x1b[<32;90;30M",
-  "\x1b[<0;14;3m",
-]
 
 // Ctrl-A, Ctrl-L, F1, a paste, the wheel, and clicks on the label, on the tabs and with the right
 // button.
@@ -851,7 +726,7 @@ test "after any commands the page is up to date, and undo goes back to the start
   rows: ScreenSide,
 ) {
   var rng = random.new(seed), window = after(pinned)
-  window.session.resize((columns, rows))
+  window.resize(columns, rows)
   for _ in 0..40 {
     window.press(commands[rng.below(commands.size)])
     drawn = window.state.campus.value
@@ -868,11 +743,6 @@ test "after any commands the page is up to date, and undo goes back to the start
 
   window.press(escape + escape + "u".repeat(window.state.revision))
   expect window.state.campus.value == Campus {}
-}
-
-// What a slip of the mouse could spoil.
-fn Window.work(self) -> (Campus, editor.Drag?, editor.Naming?, Text) {
-  (@state.campus.value, @state.drag, @state.naming, @state.typed_name)
 }
 
 test "after any commands, the mouse acts only from a press on the map, and not behind a dialog" (
@@ -908,8 +778,7 @@ test "after any commands, the mouse acts only from a press on the map, and not b
 
 test "a campus opens at its top left corner, with the place there selected" {
   far_away = after("HHHHKK" + gym).state.campus.value
-  var window = Window { state: Editor.new(far_away), session: ui.Session.new((100, 24)) }
-  window.press("")
+  window = after("", far_away)
   expect window.row(1) == "╔═══════╗" and window.screen.contains("-32,-8  Gym (normal)")
 }
 
