@@ -1,5 +1,8 @@
+// Undo and redo.
 import random
-import ./fixtures { Seed, gym_and_lots, rect, with_pin }
+import ./fixtures { Seed, example, gym_and_lots, rect, with_pin }
+import ./typing { escape, gym, poster }
+import ./window { after }
 
 // An edition is known here by its crop's left edge, which is its own and never changes.
 type Subject = place(id: Int) | path | edition(left: Int)
@@ -97,4 +100,44 @@ test "any undo or redo says what it was about, and keeps the page's edition unle
       }
     }
   }
+}
+
+test "a deleted building comes back with undo, and goes again with redo" {
+  expect after(gym + "x").state.campus.places.is_empty()
+  expect after(gym + "xu").state.campus.value == after(gym).state.campus.value
+  expect after(gym + "xuU").state.campus.places.is_empty()
+  expect after(gym + "xu1U").screen.contains("There's nothing to redo.")
+}
+
+test "a command that changes nothing takes no step of undo, and keeps redo" {
+  expect after(gym + "m\ru").state.campus.places.is_empty()
+  expect after(gym + "1u2U" + escape).screen.contains("Gym (major)")
+}
+
+test "undoing the edition that is on the screen goes back to the campus" {
+  expect after(poster + "\tu").state.edition is none
+}
+
+test "the page stays on its edition when undo brings back an earlier one, or redo deletes it" {
+  var window = after("x\tu", example())
+  expect window.page_name() == "Visitor Card"
+    and window.screen.contains("Undid a change to Poster.")
+  window.press("-")
+  expect window.screen.contains("Poster 1:1  Visitor Card 1:3")
+
+  window = after("x\tuU", example())
+  expect window.page_name() == "Visitor Card"
+    and window.screen.contains("Redid a change to Poster.")
+}
+
+test "undo and redo say what they were about" {
+  (keys, page, message) = each(
+    ("\ty\tu", "Visitor Card", "Undid a change to Poster."),
+    ("LLLLLJn\x15Zed\ru", "Campus", "Undid a change to Old Main."),
+    ("LLLLLJn\x15Zed\ruU", "Campus", "Redid a change to Zed."),
+    ("pL\ru", "Campus", "Undid a change to a path."),
+    ("cLJ\rSign\r\t\t\tu", "Campus", "Undid a change to Sign."),
+  )
+  window = after(keys, example())
+  expect (window.page_name() else "Campus") == page and window.screen.contains(message)
 }

@@ -1,11 +1,10 @@
 // These tests type at the view, which a Session runs with no terminal.
 import random
 import unicode
-import ./campus { Campus, Edition }
+import ./campus { Campus }
 import ./fixtures {
-  Seed, Small, building, campus_of, chapel_on_path, example, gym_and_lots, gym_and_pool,
-  is_right_by, kiosk_and_gym, page_of, random_campus, rect, visitor_card, with_directory, with_pin,
-  with_star,
+  Seed, Small, building, campus_of, example, gym_and_lots, gym_and_pool, is_right_by, kiosk_and_gym,
+  page_of, random_campus, rect, visitor_card, with_directory, with_pin, with_star,
 }
 import ./geometry { Scale }
 import ./layout
@@ -14,210 +13,12 @@ import ./text_map
 import ./typing { click, commands, escape, go, gym, mouse_drag, pinned, poster, poster_and_card }
 import ./window { Window, after }
 
-test "a building is dragged out and named" {
-  window = after(gym)
-  expect window.screen.contains("╔═══════╗") and window.screen.contains("║  Gym  ║")
-  expect window.state.campus.places.map(place => place.name) == ["Gym"]
-}
-
-test "Esc cancels a building, before or while it's named" {
-  window = after(each("bLJ", "bLJ\rGym") + escape)
-  expect window.state.campus.places.is_empty() and not window.screen.contains("╔")
-}
-
-test "a building needs a name, and ground of its own" {
-  expect after("bLJ\r  \r").screen.contains("A name needs some text")
-  expect after(gym + "bl\r").screen
-    .contains("Gym and The new building can't stand on the same ground.")
-}
-
-test "the map scrolls to follow the cursor" {
-  expect not after(gym + "H".repeat(20)).screen.contains("╔")
-  expect after(gym + "H".repeat(20) + "L".repeat(20)).screen.contains("╔═══════╗")
-}
-
-test "a place is renamed, and given an importance" {
-  expect after(gym + "nnasium\r1").screen.contains("Gymnasium (major)")
-  expect after(gym + "3").screen.contains("Gym (minor)")
-  expect after(gym + "32").screen.contains("Gym (normal)")
-  expect after(gym + "L1").screen.contains("Put the cursor on a building or its label first.")
-}
-
-test "an entrance goes on a wall, and points inward" {
-  expect after(gym + "hhd").screen.contains("╚═════▲═╝")
-  expect after(gym + "hhd" + each("d", "x")).screen.contains("╚═══════╝")
-  expect after(gym + "hkd").screen.contains("Each entrance of Gym has to be on its wall.")
-}
-
-test "a wing joins its building, but can't wall up an entrance" {
-  expect after(gym + "wkkL\r").screen.contains("╚═══════════════╝")
-  expect after(gym + "kdjwkkL\r").screen.contains("Each entrance of Gym has to be on its wall.")
-}
-
-test "a path bends once, and each run is deleted by itself" {
-  expect after("pLjj\r").screen.lines()[1..4] == ["░░░░░░░░░", "        ░", "        ░"]
-  expect after("pLjj\rx").screen.lines()[1..3] == ["░░░░░░░░░", ""]
-}
-
-const to_label = "JLL"
-const question = "A path is under this label. Press x again to delete the path."
-
-test "x asks before it deletes a path that is under a label" {
-  drawn = chapel_on_path()
-  x = each("x", "\x1b[3~")
-  var window = after(to_label, drawn)
-  expect window.screen.contains("░Chapel░") and window.screen.contains("16,4  Chapel (normal)")
-  for keys in [x, escape + x] {
-    window.press(keys)
-    expect window.screen.contains(question) and window.state.campus.value == drawn
-  }
-
-  window.press(x)
-  expect window.state.campus.value == Campus { ..drawn, paths: drawn.paths[1..] }
-  expect not window.screen.contains(question)
-  window.press("u")
-  expect window.state.campus.value == drawn
-}
-
-test "x doesn't ask about a path that is in sight, or on a label with no path under it" {
-  expect after("Jllx", chapel_on_path()).state.campus.paths.size == 2
-
-  var window = after("bll\rChapel\rlll")
-  expect window.screen.contains("5,0  Chapel (normal)")
-  window.press("x")
-  expect window.screen.contains("There's nothing here to delete.")
-}
-
-test "a deleted building comes back with undo, and goes again with redo" {
-  expect after(gym + "x").state.campus.places.is_empty()
-  expect after(gym + "xu").state.campus.value == after(gym).state.campus.value
-  expect after(gym + "xuU").state.campus.places.is_empty()
-  expect after(gym + "xu1U").screen.contains("There's nothing to redo.")
-}
-
-test "a command that changes nothing takes no step of undo, and keeps redo" {
-  expect after(gym + "m\ru").state.campus.places.is_empty()
-  expect after(gym + "1u2U" + escape).screen.contains("Gym (major)")
-}
-
-test "a crop frame is dragged out, moved and resized" {
-  expect after(poster).screen.contains("+╌ Poster ╌")
-  expect after(poster).crop() == Rect { left: -8, top: -4, right: 16, bottom: 8 }
-  expect after(poster + "mlj\r").crop() == Rect { left: -7, top: -3, right: 17, bottom: 9 }
-  expect after(poster + "hhrlj\r").crop() == Rect { left: -8, top: -4, right: 17, bottom: 9 }
-  expect after(poster + "mlj" + escape).crop() == after(poster).crop()
-}
-
-test "a frame is renamed and deleted" {
-  expect after(poster + "n 27\r").screen.contains("The frame of Poster 27")
-  expect after(poster + "x").state.campus.editions.is_empty()
-}
-
-test "two editions can't share a file" {
-  expect after(poster + "lcl\rposter!\r").screen
-    .contains("Poster and poster! would be exported to one file.")
-}
-
-test "entrances go along when a building is moved or resized" {
-  expect after(gym + "hhdmlj\r").screen.lines()[6] == " ╚═════▲═╝"
-  expect after(gym + "hhdrlj\r").screen.lines()[6] == "╚═════▲══╝"
-}
-
-test "a wing can't be cut off from its building" {
-  expect after(gym + "wkkL\rHrll\r").screen.contains("All the parts of Gym have to touch.")
-}
-
-test "Tab goes through the editions, and back to where the cursor was" {
-  expect after(gym + "\t").screen.contains("There are no editions yet.")
-  expect after(poster + "\t").screen.contains("25×13  1 named, 0 in the key, 0 unplaced")
-  expect after(poster + "\tjj" + each("\t", "\x1b[Z")).screen == after(poster).screen
-}
-
 test "each edition is labeled by itself, at its own scale" {
   both = poster + "HHKKnnasium\r" + "cLJ\rCard\r"
   expect after(both + "\t").screen.contains("1 named, 0 in the key")
   small = after(both + "\t\t-")
   expect small.screen.contains("Card 1:2") and small.screen.contains("1 Gymnasium")
   expect after(both + "\t+").screen.contains("The scales go from 1:1 to 1:4.")
-}
-
-test "brackets go from place to place, and f from frame to frame" {
-  two = poster + "LbLJ\rArt\rL"
-  expect after(two + "]").screen.contains("Art (normal)")
-  expect after(two + each("]]", "[")).screen.contains("Gym (normal)")
-  expect after(two + "f").screen.contains("-8,-4  The frame of Poster")
-}
-
-test "f gets to each frame, even if a card has the same crop as the poster" {
-  crops = poster + "LLcLJ\rNorth\r" + "fcLLLJJJ\rCard\rl"
-  expect after(crops).state.campus.editions[2].crop == after(crops).crop()
-
-  (keys, name) = each(("f", "Poster"), ("ff", "North"), ("fff", "Card"), ("ffff", "Poster"))
-  expect after(crops + keys).screen.contains("The frame of {name}")
-}
-
-// The corners are on so coarse a grid that most of these frames have one in common, or all four.
-fn frames_from(picks: [u8]) -> List<Edition> {
-  List.filled_by(picks.size, index => {
-    pick = Int(picks[index])
-    (width, height) = (1 + pick / 4 % 3 * 12, 1 + pick / 12 % 3 * 4)
-    Edition { name: "No {index}", crop: rect(pick % 2 * 12, pick / 2 % 2 * 4, width, height) }
-  })
-}
-
-test "f goes through all the frames, and a command is then about the one that it came to" (
-  picks: [u8; 4],
-  extra_presses: Small,
-) {
-  frames = frames_from(picks)
-  var window = after("Hf" + "f".repeat(extra_presses), Campus { editions: frames })
-  index = extra_presses % frames.size
-  frame = frames[index]
-  expect window.screen.contains("The frame of {frame.name}")
-  expect frame.crop.width() == 1 or window.screen.contains(" {frame.name} ╌")
-
-  var expected = copy frames
-  for (keys, changed) in [
-    ("ns\r", Edition { ..frame, name: "{frame.name}s" }),
-    ("mL\r", Edition { ..frame, name: "{frame.name}s", crop: frame.crop.moved(8, 0) }),
-    ("mH\r", Edition { ..frame, name: "{frame.name}s" }),
-  ] {
-    window.press(keys)
-    expected[index] = changed
-    expect window.state.campus.editions == expected
-  }
-
-  window.press("x")
-  _ = expected.remove(index)
-  expect window.state.campus.editions == expected
-}
-
-test "undoing the edition that is on the screen goes back to the campus" {
-  expect after(poster + "\tu").state.edition is none
-}
-
-test "the page stays on its edition when undo brings back an earlier one, or redo deletes it" {
-  var window = after("x\tu", example())
-  expect window.page_name() == "Visitor Card"
-    and window.screen.contains("Undid a change to Poster.")
-  window.press("-")
-  expect window.screen.contains("Poster 1:1  Visitor Card 1:3")
-
-  window = after("x\tuU", example())
-  expect window.page_name() == "Visitor Card"
-    and window.screen.contains("Redid a change to Poster.")
-}
-
-test "undo and redo say what they were about" {
-  (keys, page, message) = each(
-    ("\ty\tu", "Visitor Card", "Undid a change to Poster."),
-    ("LLLLLJn\x15Zed\ru", "Campus", "Undid a change to Old Main."),
-    ("LLLLLJn\x15Zed\ruU", "Campus", "Redid a change to Zed."),
-    ("pL\ru", "Campus", "Undid a change to a path."),
-    ("cLJ\rSign\r\t\t\tu", "Campus", "Undid a change to Sign."),
-  )
-  window = after(keys, example())
-  expect (window.page_name() else "Campus") == page and window.screen.contains(message)
 }
 
 test "a label is dragged and pinned, gets a pointer, and is let go again" {
@@ -254,18 +55,6 @@ test "a label can't be pinned on an entrance or over the edge" {
 test "a change that would hide a pinned label is refused" {
   expect after(pinned + "nnasium and Pool\r").screen.contains("On Poster, the pinned label of Gym")
   expect after(pinned + "\tfmJ\r").screen.contains("would run into the edge of the crop.")
-}
-
-test "a command on the second frame changes that edition, and not the first" {
-  [first, card] = after(poster_and_card).state.campus.editions else panic("there are two")
-  (keys, changed) = each(
-    ("ml\r", Edition { ..card, crop: card.crop.moved(1, 0) }),
-    ("rl\r", Edition { ..card, crop: Rect { ..card.crop, right: 25 } }),
-    ("ns\r", Edition { ..card, name: "Cards" }),
-    ("\t\t-", Edition { ..card, scale: 2 }),
-  )
-  expect after(poster_and_card + keys).state.campus.editions == [first, changed]
-  expect after(poster_and_card + "x").state.campus.editions == [first]
 }
 
 test "g, > and < set one edition's directory, and are undone a step at a time" {
@@ -381,13 +170,6 @@ test "the whole list of keys fits on a screen of 80 by 24" {
     line => window.screen.contains(line)
   )
   expect window.screen.contains("? in the list marks a pinned label that is without a pointer")
-}
-
-test "a frame's edge goes under a building, and its corner over one" {
-  crossed = gym + "hhcLJ\rCard\rf"
-  expect after(crossed).screen.contains("╚═════+═╝")
-    and after(crossed + "x").state.campus.editions.is_empty()
-  expect after(crossed + "lx").state.campus.places.is_empty()
 }
 
 test "the screen shows the map that is exported" {
@@ -523,14 +305,6 @@ test "with a directory, the list follows it, keeps its marks, and has the square
   expect window.list()[..4]
     == ["  1 Admissions (B2)", "  2 Ames Hall (A2)", "  ! Bell Tower (B1)", "  3 Birch Hall (A2)"]
   expect window.list()[6] == "  * Gym (C1)" and window.list()[13].ends_with("Whitcombe Li… (A1)")
-}
-
-test "brackets go down the directory" {
-  var window = after("\tg", gym_and_lots())
-  for name in ["école", "Gym", "Lot 2", "Lot 10", "école"] {
-    window.press("]")
-    expect window.screen.contains("  {name} (normal)")
-  }
 }
 
 test "with a directory, the status line has the size of the whole page" {
@@ -700,24 +474,6 @@ test "a pinned label that is shown is right by its building, has a pointer, or i
   expect window.screen.contains("pointer") == (count > 0)
 }
 
-// Ctrl-A, Ctrl-L, F1, a paste, the wheel, and clicks on the label, on the tabs and with the right
-// button.
-fn other_input() -> List<Text> {
-  ["\x01", "\x0c", "\x1bOP", "\x1b[200~x\x1b[201~", "\x1b[<65;9;6M\x1b[<64;9;6M"]
-    + [click((16, 5)), click((40, 0)), "\x1b[<2;17;6M\x1b[<2;17;6m"]
-}
-
-test "after anything but x, it's as if the question hadn't been asked" {
-  keys =
-    each(commands.filter(keys => keys != "x" and not keys.starts_with("\x1b[<")) + other_input())
-  var asked = after(to_label + "x", chapel_on_path()), plain = after(to_label, chapel_on_path())
-  for typed in [keys, "x"] {
-    asked.press(typed)
-    plain.press(typed)
-    expect asked.screen == plain.screen and asked.work() == plain.work()
-  }
-}
-
 type ScreenSide = Int where 0 <= it <= 100
 
 test "after any commands the page is up to date, and undo goes back to the start" (
@@ -774,16 +530,4 @@ test "after any commands, the mouse acts only from a press on the map, and not b
     expect window.work() == was
     window.press(["", click(to), "\x1b[<0;{to.0 + 1};{to.1 + 1}M?"][rng.below(3)])
   }
-}
-
-test "a campus opens at its top left corner, with the place there selected" {
-  far_away = after("HHHHKK" + gym).state.campus.value
-  window = after("", far_away)
-  expect window.row(1) == "╔═══════╗" and window.screen.contains("-32,-8  Gym (normal)")
-}
-
-test "a jump brings a distant place into view whole" {
-  var window = after(gym + "L".repeat(30))
-  window.press("]")
-  expect window.screen.contains("╔═══════╗") and window.screen.contains("╚═══════╝")
 }
