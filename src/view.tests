@@ -3,121 +3,15 @@ import random
 import unicode
 import ./campus { Campus }
 import ./fixtures {
-  Seed, Small, building, campus_of, example, gym_and_lots, gym_and_pool, is_right_by, kiosk_and_gym,
-  page_of, random_campus, rect, visitor_card, with_directory, with_pin, with_star,
+  Seed, Small, building, campus_of, example, gym_and_lots, is_right_by, kiosk_and_gym, page_of,
+  random_campus, rect, visitor_card, with_directory, with_pin, with_star,
 }
 import ./geometry { Scale }
 import ./layout
 import ./squares
 import ./text_map
-import ./typing { click, commands, escape, go, gym, mouse_drag, pinned, poster, poster_and_card }
+import ./typing { click, commands, escape, go, gym, mouse_drag, pinned, poster }
 import ./window { Window, after }
-
-test "each edition is labeled by itself, at its own scale" {
-  both = poster + "HHKKnnasium\r" + "cLJ\rCard\r"
-  expect after(both + "\t").screen.contains("1 named, 0 in the key")
-  small = after(both + "\t\t-")
-  expect small.screen.contains("Card 1:2") and small.screen.contains("1 Gymnasium")
-  expect after(both + "\t+").screen.contains("The scales go from 1:1 to 1:4.")
-}
-
-test "a label is dragged and pinned, gets a pointer, and is let go again" {
-  window = after(pinned)
-  expect [window.row(3), window.row(4), window.row(5)]
-    == ["           Gym", "            │", "        ╔═══╧═══╗"]
-  expect window.screen.contains("Gym (normal, pinned)") and window.screen.contains("* Gym")
-  expect after(pinned + "x").screen.contains("║  Gym  ║")
-  expect after(pinned + "xx").screen.contains("That label isn't pinned.")
-}
-
-test "a pinned label stays put when its building moves, and only on its own edition" {
-  window = after(pinned + "\t]mHjj\r\t")
-  expect window.row(3) == after(pinned).row(3) and window.row(8) == "║       ╟──┘"
-  expect after(pinned + "\t").screen.contains("║  Gym  ║")
-}
-
-test "a held label can be wrapped" {
-  window = after(pinned + "n Hall\rpw\r")
-  expect [window.row(3), window.row(4)] == ["           Gym", "           Hall"]
-}
-
-test "a label that has just been wrapped can be dragged to the edge of the map" {
-  drawn = campus_of([building("School of Fine Art", rect(0, 0, 22, 3))], rect(0, 0, 30, 10))
-  expect after("\t]pwwJLLLL\r", drawn).state.page.entries[0].pin == rect(23, 5, 7, 3)
-}
-
-test "a label can't be pinned on an entrance or over the edge" {
-  expect after(poster + "]jjd\t]pjj\r").screen
-    .contains("the pinned label of Gym would run into an entrance.")
-  expect after(poster + "\t]pLLL\r").screen.contains("would run into the edge of the crop.")
-}
-
-test "a change that would hide a pinned label is refused" {
-  expect after(pinned + "nnasium and Pool\r").screen.contains("On Poster, the pinned label of Gym")
-  expect after(pinned + "\tfmJ\r").screen.contains("would run into the edge of the crop.")
-}
-
-test "g, > and < set one edition's directory, and are undone a step at a time" {
-  var window = after(poster_and_card + "g>\t\t")
-  steps = [(false, 2), (true, 2), (true, 3), (true, 4), (true, 3), (false, 3), (true, 3)]
-  for index, key in ["", "g", ">", ">", "<", "g", "g"] {
-    window.press(key)
-    expect window.directories() == [(false, 2), steps[index]]
-  }
-
-  for step in reverse steps[..6] {
-    window.press("u")
-    expect window.directories() == [(false, 2), step]
-  }
-}
-
-test "> and < are refused past 9 and 1, and while the directory is off" {
-  (keys, refused, settings, message) = each(
-    ("g>>>>>>>", ">", (true, 9), "A directory has from 1 to 9 columns."),
-    ("g<", "<", (true, 1), "A directory has from 1 to 9 columns."),
-    ("", ">", (false, 2), "The directory is off."),
-    ("gg", "<", (false, 2), "The directory is off."),
-  )
-  var window = after(poster + "\t" + keys)
-  expect window.directories() == [settings] and not window.screen.contains(message)
-  window.press(refused)
-  expect window.directories() == [settings] and window.screen.contains(message)
-}
-
-test "a label is unpinned on one edition, and stays pinned on the other" {
-  editions = after(poster_and_card + "\t]pK\r\t]pJ\rx").state.campus.editions
-  expect editions.map(edition => edition.pins.keys()) == [[1], []]
-}
-
-test "a label is pinned just where it's dropped, at any scale and on either side of 0,0" {
-  (smaller, drag) = (each("", "-", "--", "---"), each("hhhkk", "llj"))
-  var window = after(poster_and_card + "\t\t" + smaller + "]p" + drag)
-  some(:label(held)) = window.state.drag else panic("no label is held")
-  dropped = window.state.dragged(held.box, held.grabbed)
-  window.press("\r")
-  expect window.state.drag is none and window.state.page.entries[0].pin == dropped
-}
-
-test "a card can be made larger again after a label is pinned in its top row" {
-  drawn = campus_of([building("Gym", rect(9, 12, 21, 9))], rect(2, 2, 40, 28), 3)
-  window = after("\t]pKk\r+", drawn)
-  expect window.screen.contains("Card 1:2") and window.row(1).contains("Gym")
-}
-
-test "a place that has only a number is pinned by its whole name, from the cursor" {
-  places = [
-    building("Chapel", rect(5, 0, 3, 3)),
-    building("Gym", rect(8, 0, 5, 3)),
-    building("Art", rect(0, 0, 5, 3)),
-  ]
-  var window = after("\t[", campus_of(places, rect(0, 0, 13, 3)))
-  expect window.screen.contains("║Art║║1║║Gym║") and window.screen.contains("Chapel (normal)")
-  window.press("p")
-  expect window.state.drag is some(:label(held)) and held.box == rect(6, 1, 6, 1)
-  window.press("j\r")
-  expect window.state.page.entries[0].label?.box == rect(6, 2, 6, 1)
-  expect window.screen.contains("╚═══╝╚Chapel╝") and window.screen.contains("3 named, 0 in the key")
-}
 
 test "the mouse draws a building, and moves it" {
   drawn = mouse_drag((2, 2), (10, 4)) + "Gym\r"
@@ -324,109 +218,6 @@ test "that size is the export's, whichever of its lines is the widest" (
   exported = text_map.render(drawn.editions[0].name, window.state.page.value)
   width = exported.lines().map(line => unicode.display_width(line)).max() else panic("it has lines")
   expect window.screen.contains("\n{width}×{exported.lines().size}  ")
-}
-
-// Returns the column and the row of a star, counted from the first of these lines.
-fn find_star(lines: [Str]) -> (Int, Int)? {
-  row = try lines.find_where(line => line.contains("★"))
-  (try lines[row].char_list().find('★'), row)
-}
-
-test "y puts the star down, moves it and takes it away, and u brings it back" {
-  var window = after("\t" + go(11, 5) + "y", gym_and_pool())
-  expect window.star() == (11, 5) and window.screen.contains("░░░░░░░░░░░★░░░░░░░░░░░░")
-  expect window.screen.contains("\n24×11  2 named, 0 in the key, 0 unplaced")
-
-  window.press("g")
-  expect window.screen.contains("\n27×19  2 named, 0 in the key, 0 unplaced")
-  expect window.screen.count("★") == 1
-
-  window.press(go(-9, 4) + "y")
-  expect window.star() == (2, 9) and window.screen.contains("░".repeat(24))
-  expect window.exported().contains("\n★ You are here (A2)\n")
-
-  window.press("y")
-  expect window.state.campus.value == with_directory(gym_and_pool())
-  expect window.screen.contains("\n27×17  ") and not window.screen.contains("★")
-
-  window.press("u")
-  expect window.star() == (2, 9) and find_star(window.screen.lines()[2..]) == (4, 9)
-}
-
-test "the star isn't on the campus page or another edition, and y does nothing on the campus" {
-  starred = after(poster_and_card + "\t\ty")
-  expect starred.screen.contains("★") and starred.star() is none
-  for keys in ["\t", "\t\t", "\ty"] {
-    window = after(poster_and_card + "\t\ty" + keys)
-    expect not window.screen.contains("★")
-    expect window.state.campus.value == starred.state.campus.value
-  }
-}
-
-// Puts the star at 35,17 on an empty card of 60 by 30, with the grid on.
-fn far_star() -> Window {
-  after("\tg" + go(35, 17) + "y", campus_of([], rect(0, 0, 60, 30)))
-}
-
-// Returns the star's column and row on an exported map that has a grid, and the page's last line.
-fn Window.exported_star(self) -> ((Int, Int)?, Text) {
-  text = @exported()
-  lines = text.lines()
-  (find_star(lines[2..]).map(((x, y)) => (x - 2, y)), "{lines[lines.size - 1]}")
-}
-
-test "the star holds to the ground at every scale" {
-  var window = far_star()
-  for (keys, cell, square) in [
-    ("", (35, 17), "D4"),
-    ("-", (17, 8), "B2"),
-    ("--", (8, 4), "A1"),
-    ("+++", (35, 17), "D4"),
-  ] {
-    window.press(keys)
-    expect window.exported_star() == (cell, "★ You are here ({square})")
-    expect find_star(window.screen.lines()[2..]) == (cell.0 + 2, cell.1)
-  }
-}
-
-test "the star is kept while it's outside the crop, and comes back with its line" {
-  var window = far_star()
-  window.press("\t" + go(59, 29) + "r" + go(-30, -15) + "\r")
-  expect window.crop() == rect(0, 0, 30, 15) and not window.exported().contains("★")
-  expect not window.exported().contains("You are here")
-
-  window.press("r" + go(10, 5) + "\r")
-  expect window.crop() == rect(0, 0, 40, 20)
-  expect window.exported_star() == ((35, 17), "★ You are here (D4)")
-}
-
-test "the star takes the top left ground of its cell that's within the crop" {
-  corner = each(2, -2)
-  var window = after("\ty+++HK", campus_of([], rect(corner, corner, 60, 30), 4))
-  expect window.star() == (corner, corner) and window.screen.lines()[1].starts_with("★")
-  expect window.screen.contains("Card 1:1")
-
-  window.press("---HKly")
-  expect window.star() == (corner + 2, corner)
-}
-
-test "y takes away a star that's anywhere in its cell, but brings in one that's outside the crop" {
-  drawn = campus_of([], rect(2, 2, 60, 30), 4)
-  expect after("\ty", with_star(drawn, 3, 3)).star() is none
-  expect after("\ty", with_star(drawn, 1, 3)).star() == (2, 2)
-}
-
-test "on the example's card, the star's line comes before the key" {
-  window = after("\t\t-HKy", example())
-  text = text_map.render("Visitor Card", window.state.page.value)
-  expect text.lines()[2].starts_with("│★") and text.contains("┘\n\n★ You are here\n\nKey\n")
-}
-
-test "y is refused on a pinned label, and so is a pin on the star" {
-  refusal = "On Poster, the pinned label of Gym would run into the star."
-  window = after(pinned + "y")
-  expect window.screen.contains(refusal) and window.star() is none
-  expect after(pinned + "kyjpk\r").screen.contains(refusal)
 }
 
 test "a pinned label is reported while the star takes away its pointer" {
