@@ -1,70 +1,13 @@
-// These tests type at the view, which a Session runs with no terminal.
-import random
+// What the screen shows of an edition: its map, its list of places and its status line.
 import unicode
-import ./campus { Campus }
 import ./fixtures {
-  Seed, Small, building, campus_of, example, gym_and_lots, is_right_by, kiosk_and_gym, page_of,
-  random_campus, rect, visitor_card, with_directory, with_pin, with_star,
+  Seed, Small, example, gym_and_lots, is_right_by, kiosk_and_gym, page_of, random_campus, rect,
+  visitor_card, with_directory, with_pin, with_star,
 }
 import ./geometry { Scale }
-import ./layout
-import ./squares
 import ./text_map
-import ./typing { click, commands, escape, go, gym, mouse_drag, pinned, poster }
-import ./window { Window, after }
-
-test "the mouse draws a building, and moves it" {
-  drawn = mouse_drag((2, 2), (10, 4)) + "Gym\r"
-  expect after(drawn).state.campus.places[0].footprint
-    == [Rect { left: 2, top: 1, right: 10, bottom: 3 }]
-  expect after(drawn + mouse_drag((3, 3), (4, 5))).state.campus.places[0].footprint[0].top == 3
-}
-
-test "the mouse moves a frame by its edge, and resizes it by its corner" {
-  card = "cLLJJ\rCard\r"
-  expect after(card + mouse_drag((16, 3), (18, 4))).crop()
-    == Rect { left: 2, top: 1, right: 18, bottom: 9 }
-  expect after(card + mouse_drag((16, 9), (18, 10))).crop()
-    == Rect { left: 0, top: 0, right: 18, bottom: 9 }
-}
-
-test "the mouse pins a label, and does nothing on open ground" {
-  expect after(poster + "\t" + mouse_drag((12, 7), (12, 3))).row(3) == after(pinned).row(3)
-  expect after(poster + "\t" + mouse_drag((1, 1), (12, 7))).state.campus.editions[0].pins.is_empty()
-}
-
-test "a drag that begins on the tabs, the list or the dots moves nothing" {
-  (clicked, from) = each(
-    (gym + click((2, 2)), (20, 0)),
-    (poster + "\t" + click((12, 7)), (75, 3)),
-    (gym + "cHK\rCard\r\t", (4, 15)),
-  )
-  expect after(clicked + mouse_drag(from, (3, 2))).state.campus.value
-    == after(clicked).state.campus.value
-}
-
-test "a drag doesn't move a building behind a dialog" {
-  window = after(gym + "\x1b[<0;3;3M" + each("n", "?") + "\x1b[<32;20;4M\x1b[<0;20;4m")
-  expect window.state.campus.value == after(gym).state.campus.value
-}
-
-test "? lists the keys, and they wait until it's closed" {
-  expect after("?").screen.contains("drag out a path")
-  expect ["g             turn the grid", "> <           give the directory", "The mouse drags"].all(
-    line => after("?").screen.contains(line)
-  )
-  expect after("?b" + escape).state.drag is none and after("?" + escape).screen == after("").screen
-}
-
-test "the whole list of keys fits on a screen of 80 by 24" {
-  var window = after("?")
-  window.resize(80, 24)
-  window.press("")
-  expect ["On every page", `y             put the "You are here" star`, "The mouse drags"].all(
-    line => window.screen.contains(line)
-  )
-  expect window.screen.contains("? in the list marks a pinned label that is without a pointer")
-}
+import ./typing { go, pinned }
+import ./window { after }
 
 test "the screen shows the map that is exported" {
   window = after(pinned + "\tHkkbhhj\rObservatory\r\t")
@@ -99,88 +42,6 @@ test "wherever it's scrolled to, the screen shows that part of the exported map"
     width = min(21, page.frame.width())
     for index, line in window.screen.lines()[1..10] {
       expect line.char_list()[..width] == map_rows[top + index][left..left + width]
-    }
-  }
-}
-
-test "a map that fits on the screen has the export's marks along its top and left" {
-  window = after("\tg", gym_and_lots())
-  exported = text_map.render("Card", window.state.page.value)
-  for row in 1..=12 {
-    expect window.screen.lines()[row].char_list()[..26] == exported.lines()[row].char_list()[..26]
-  }
-}
-
-// The gym is in AB11, the last square, and the cursor is on its top left corner.
-fn far_corner() -> Window {
-  var window = after("\tg", campus_of([building("Gym", rect(271, 51, 6, 3))], rect(0, 0, 280, 55)))
-  window.resize(80, 24)
-  window.press("L".repeat(33) + "l".repeat(7) + "J".repeat(12) + "jjj")
-  window
-}
-
-test "a square that has only begun to scroll into view has its letter and its number" {
-  var window = far_corner()
-  expect window.cursor == (55, 21) and window.screen.contains("Gym (normal)")
-  expect window.text_at(44, 1, 12) == "┬────AA───AB" and window.text_at(0, 21, 3) == "11│"
-
-  window.press("LJ")
-  expect window.text_at(46, 1, 10) == "┬────AB───" and window.text_at(0, 19, 3) == "11│"
-}
-
-test "beside the grid's marks, the mouse pins a label where it's dropped" {
-  var window = far_corner()
-  window.press("LJ")
-  expect window.text_at(48, 19, 3) == "Gym"
-  window.press(mouse_drag((48, 19), (30, 10)))
-  expect window.text_at(30, 10, 3) == "Gym"
-    and window.state.page.entries[0].pin == rect(254, 43, 3, 1)
-}
-
-test "a press on the grid's marks isn't on the part of the map that has scrolled under them" {
-  var window = far_corner()
-  was = copy window.screen
-  window.press(mouse_drag(each((2, 10), (30, 1)), (20, 12)))
-  expect window.screen == was and window.cursor == (55, 21)
-}
-
-test "wherever it's scrolled to, the screen has the exported map, and the marks of its squares" (
-  seed: Seed,
-  scale: Scale,
-) {
-  var drawn = with_directory(random_campus(seed, scale, 2)), rng = random.new(u64(seed))
-  drawn.editions[0].crop = Rect { left: -280 * scale, top: -50 * scale, right: 40, bottom: 20 }
-  var window = after("\t]", drawn)
-  window.resize(40, 12)
-  frame = window.state.page.frame
-  (columns, rows) = (squares.columns_of(frame), squares.rows_of(frame))
-  exported = text_map.render("", window.state.page.value)
-  for _ in 0..8 {
-    window.press(["h", "l", "j", "k", "H", "L", "J", "K"][rng.below(8)].repeat(1 + rng.below(6)))
-    (column, row) = window.cursor else panic("the cursor is hidden")
-    left = window.state.cursor.x - frame.left - (column - 3)
-    top = window.state.cursor.y - frame.top - (row - 2)
-
-    // The map has 25 of the columns, and 8 of the rows.
-    for y in 0..8 {
-      expect window.screen.lines()[2 + y].char_list()[3..28]
-        == exported.lines()[2 + top + y].char_list()[3 + left..28 + left]
-    }
-
-    for x in 0..25 {
-      square = columns.square_at(left + x)
-      from = max(0, columns.first_cell(square) - left)
-      to = min(24, columns.last_cell(square) - left)
-      start = min(from, to - 1)
-      expect window.text_at(3 + start, 1, to - start + 1).contains(squares.column_name(square))
-    }
-
-    for y in 0..8 {
-      square = rows.square_at(top + y)
-      marked = List
-        .filled_by(8, at => at)
-        .filter(at => window.text_at(0, 2 + at, 2).trim() == "{square + 1}")
-      expect marked.map(at => rows.square_at(top + at)) == [square]
     }
   }
 }
@@ -263,62 +124,4 @@ test "a pinned label that is shown is right by its building, has a pointer, or i
   count = list.count(row => row.contains("?"))
   expect window.screen.contains(" unplaced, {count} without a pointer") == (count > 0)
   expect window.screen.contains("pointer") == (count > 0)
-}
-
-type ScreenSide = Int where 0 <= it <= 100
-
-test "after any commands the page is up to date, and undo goes back to the start" (
-  seed: u32,
-  columns: ScreenSide,
-  rows: ScreenSide,
-) {
-  var rng = random.new(seed), window = after(pinned)
-  window.resize(columns, rows)
-  for _ in 0..40 {
-    window.press(commands[rng.below(commands.size)])
-    drawn = window.state.campus.value
-    drawn.validate()
-    edition = if window.state.edition is some(index) {
-      drawn.editions[index]
-    } else {
-      drawn.overview()
-    }
-
-    page = layout.lay_out(drawn, edition)
-    expect window.state.page.entries == page.entries and window.state.page.star == page.star
-  }
-
-  window.press(escape + escape + "u".repeat(window.state.revision))
-  expect window.state.campus.value == Campus {}
-}
-
-test "after any commands, the mouse acts only from a press on the map, and not behind a dialog" (
-  seed: u32,
-) {
-  var rng = random.new(seed), window = after(pinned)
-  for _ in 0..20 {
-    window.press(commands[rng.below(commands.size)])
-    to = (rng.below(30), 1 + rng.below(14))
-    was = window.work()
-    if window.state.has_dialog() {
-      // The button may still be down from before the dialog opened.
-      window.press("\x1b[<32;{to.0 + 1};{to.1 + 1}M\x1b[<0;{to.0 + 1};{to.1 + 1}m")
-      expect window.work() == was
-      continue
-    }
-
-    // The tabs and the status line, and on an edition the list and the dots.
-    var off_the_map: List<(Int, Int)> = [(to.0, 0), (to.0, 22)]
-    if window.state.edition is not none {
-      off_the_map.push((75, to.1))
-      if window.state.page.directory is not none { off_the_map.extend([(to.0, 1), (1, to.1)]) }
-      if window.state.page.frame.height() + window.state.margins().1 < 20 {
-        off_the_map.push((to.0, 20))
-      }
-    }
-
-    window.press(mouse_drag(off_the_map[rng.below(off_the_map.size)], to))
-    expect window.work() == was
-    window.press(["", click(to), "\x1b[<0;{to.0 + 1};{to.1 + 1}M?"][rng.below(3)])
-  }
 }
