@@ -1,42 +1,24 @@
 // These tests run the real main on a simulated machine, with a terminal and a disk.
 import file_details
 import sim
-import extra/tui
 import server/scenarios {
-  HostProcess, becomes_true, power_loss, read_file, read_file_bytes, run_command, set_disk_fault,
-  start_command, main_host, remove_file, wait, write_file,
+  HostProcess, power_loss, read_file, read_file_bytes, run_command, set_disk_fault, main_host,
+  remove_file, wait, write_file,
 }
-import ./fixtures {
-  chapel_on_path, example_file, gym_and_lots, gym_and_pool, kiosk_and_gym, with_edition, with_star,
+import ./fixtures { example_file, gym_and_pool }
+import ./machine {
+  Stop, ask_to_stop, cannot_save, files_in_maps, has_names, last_words, open_campus, open_editor,
+  press, rename, saved_names, screen,
 }
-import ./typing { gym, pinned, poster }
+import ./typing { gym }
 
-fn screen(app: HostProcess) -> Text {
-  var pane = tui.Pane.new(80, 24, 0)
-  _ = pane.push(app.terminal_output().bytes)
-  pane.frame(0).text()
-}
-
-// Types the keys, and waits for the screen to show the text.
-fn press(app: HostProcess, keys: Str, expected: Str) {
-  app.type_text(keys)
-  expect becomes_true(2s, () => screen(app).contains(expected))
-}
-
-fn open_editor() -> HostProcess {
-  app = start_command("campus.json", has_terminal: true)
-  press(app, "", "Campus")
-  app
-}
-
-fn saved_names(file: Str = "campus.json") -> List<Text> {
-  text = read_file(file) else return []
-  json.decode<campus.Campus>(text).places.map(place => place.name)
-}
+// Runs a scene on a simulated machine, where it can start the program. machine.tests has the
+// helpers for that.
+pub fn on_machine(scene: fn()) { scenarios.run(main, autostart: false, scene) }
 
 test "a campus is saved however the program is left, and comes back" with scenarios {
   (keys, exit_code) = each(("q", 0), ("\x03", 130))
-  scenarios.run(main, autostart: false, () => {
+  on_machine(() => {
     first = open_editor()
     first.type_text(gym + keys)
     expect first.wait_for_exit(2s) == exit_code
@@ -45,7 +27,7 @@ test "a campus is saved however the program is left, and comes back" with scenar
 }
 
 test "a signal doesn't lose the last change" with scenarios {
-  scenarios.run(main, autostart: false, () => {
+  on_machine(() => {
     app = open_editor()
     press(app, gym, "║  Gym  ║")
     app.signal(each(:term, :hup))
@@ -53,29 +35,14 @@ test "a signal doesn't lose the last change" with scenarios {
   })
 }
 
-// The ways to ask the program to stop.
-type Stop = q | ctrl_c | hup | term | int | quit
-
-fn ask_to_stop(app: HostProcess, stop: Stop) {
-  match stop {
-    :q => app.type_text("q")
-    :ctrl_c => app.type_text("\x03")
-    :hup => app.signal(:hup)
-    :term => app.signal(:term)
-    :int => app.signal(:int)
-    :quit => app.signal(:quit)
-  }
-}
-
 // A disk that hangs freezes the program as a long layout does: in an export, or else in a save.
 test "a change is kept however long the program is frozen, and however it's asked to stop"
     with scenarios {
   (hung, keys) = each(("maps", "e"), ("campus.json", ""))
   stops = [each(Stop.all), each(Stop.all)]
-  scenarios.run(main, autostart: false, () => {
-    write_file("campus.json", json.encode(gym_and_pool()))
+  on_machine(() => {
     write_file("maps/campus-card.txt", "last week's map")
-    app = open_editor()
+    app = open_campus(gym_and_pool())
     set_disk_fault(:stalled(hung))
     app.type_text("]n\x15Zed\r{keys}")
     wait(10ms)
@@ -92,7 +59,7 @@ test "a change is kept however long the program is frozen, and however it's aske
 }
 
 test "a change is safe from a power cut within a second" with scenarios {
-  scenarios.run(main, autostart: false, () => {
+  on_machine(() => {
     press(open_editor(), gym, "║  Gym  ║")
     wait(1s)
     power_loss()
@@ -101,7 +68,7 @@ test "a change is safe from a power cut within a second" with scenarios {
 }
 
 test "whatever fails during a save, the file has the old campus or the new one" with scenarios {
-  scenarios.run(main, autostart: false, () => {
+  on_machine(() => {
     app = open_editor()
     press(app, gym, "║  Gym  ║")
     wait(1s)
@@ -122,7 +89,7 @@ test "whatever fails during a save, the file has the old campus or the new one" 
 
 test "of two windows that change one file at once, one saves and the other says that it can't"
     with scenarios {
-  scenarios.run(main, autostart: false, () => {
+  on_machine(() => {
     (first, second) = (open_editor(), open_editor())
     first.type_text(gym)
     second.type_text("bLJ\rArt\r")
@@ -135,23 +102,11 @@ test "of two windows that change one file at once, one saves and the other says 
   })
 }
 
-fn rename(app: HostProcess, name: Str, new_name: Str) {
-  while not screen(app).contains("  {name} (") {
-    app.type_text("]")
-    wait(10ms)
-  }
-
-  press(app, "n\x15{new_name}\r", "  {new_name} (")
-}
-
 // Opens the example in two windows, renames a building in each, and returns the one that can't
 // save.
 fn second_window(options: Str = "") -> HostProcess {
   write_file("2027.json", example_file)
-  first = start_command("2027.json", has_terminal: true)
-  second = start_command("2027.json{options}", has_terminal: true)
-  press(first, "", "Campus")
-  press(second, "", "Campus")
+  (first, second) = (open_editor("2027.json"), open_editor("2027.json{options}"))
   rename(first, "Gym", "Arena")
   wait(1s)
   rename(second, "Chapel", "Hall")
@@ -159,18 +114,11 @@ fn second_window(options: Str = "") -> HostProcess {
   second
 }
 
-fn has_names(file: Str, names: [Str]) -> Bool { names.all(name => saved_names(file).has(name)) }
-
-fn files_in_maps() -> List<Text> {
-  paths = main_host().edit_disk(disk => disk.files.keys())
-  paths.filter_map(path => "{try path.strip_prefix("maps/")}").sorted()
-}
-
 test "work that can't be saved is in a rescue file, even if the terminal is closed at once"
     with scenarios {
   is_name_taken = each(false, true)
   rescue = if is_name_taken { "2027-unsaved-2.json" } else { "2027-unsaved.json" }
-  scenarios.run(main, autostart: false, () => {
+  on_machine(() => {
     if is_name_taken { write_file("maps/2027-unsaved.json", "last week's work") }
     app = second_window()
     expect screen(app).lines().any(line => line.starts_with("NOT SAVED") and line.contains(rescue))
@@ -187,12 +135,12 @@ test "work that can't be saved is in a rescue file, even if the terminal is clos
       expect files_in_maps() == [rescue]
     }
 
-    press(start_command("maps/{rescue}", has_terminal: true), "", "Old Main")
+    press(open_editor("maps/{rescue}"), "", "Old Main")
   })
 }
 
 test "if no rescue file can be written either, it says so, and prints the campus" with scenarios {
-  scenarios.run(main, autostart: false, () => {
+  on_machine(() => {
     write_file("plain", "This is a file, and not a folder.")
     app = second_window(" --out plain")
     press(app, "", "someone else. No rescue file could be written")
@@ -204,7 +152,7 @@ test "if no rescue file can be written either, it says so, and prints the campus
 
 test "the last message names the rescue file only if that is up to date" with scenarios {
   (fills_up, goes_on) = (each(false, true), each(false, true))
-  scenarios.run(main, autostart: false, () => {
+  on_machine(() => {
     app = second_window(" --out print")
     if fills_up { set_disk_fault(:full, optional: true) }
     if goes_on { rename(app, "Bookstore", "Shop") }
@@ -219,10 +167,9 @@ test "the last message names the rescue file only if that is up to date" with sc
 }
 
 test "a rescue file that is changed in another window is left to that one" with scenarios {
-  scenarios.run(main, autostart: false, () => {
+  on_machine(() => {
     app = second_window()
-    other = start_command("maps/2027-unsaved.json", has_terminal: true)
-    press(other, "", "Campus")
+    other = open_editor("maps/2027-unsaved.json")
     rename(other, "Hall", "Temple")
     press(app, "", "Rescued as 2027-unsaved-2.json")
     power_loss()
@@ -232,7 +179,7 @@ test "a rescue file that is changed in another window is left to that one" with 
 }
 
 test "a rescue file is left as it is once saves work again" with scenarios {
-  scenarios.run(main, autostart: false, () => {
+  on_machine(() => {
     app = open_editor()
     write_file("campus.json", "someone else's")
     press(app, gym, "Rescued as campus-unsaved.json")
@@ -245,7 +192,7 @@ test "a rescue file is left as it is once saves work again" with scenarios {
 
 test "a run whose saves work writes no rescue file, even if it's closed during one" with scenarios {
   delay = Duration.from_ms(each(0..10) * 100)
-  scenarios.run(main, autostart: false, () => {
+  on_machine(() => {
     app = open_editor()
     set_disk_fault(:slow(300ms))
     press(app, gym, "║  Gym  ║")
@@ -257,7 +204,7 @@ test "a run whose saves work writes no rescue file, even if it's closed during o
 }
 
 test "work is rescued if another window has stopped in the middle of a save" with scenarios {
-  scenarios.run(main, autostart: false, () => {
+  on_machine(() => {
     (stopped, app) = (open_editor(), open_editor())
     set_disk_fault(:slow(1s))
     press(stopped, "bLJ\rArt\r", "║  Art  ║")
@@ -272,16 +219,10 @@ test "work is rescued if another window has stopped in the middle of a save" wit
   })
 }
 
-const cannot_save = "campus-map: can't save the campus, so it's printed above: "
-
-fn last_words(app: HostProcess) -> Text { "{app.stderr().trim()}" }
-
 // Opens a copy of the example as c.json.
 fn open_example() -> HostProcess {
   write_file("c.json", example_file)
-  app = start_command("c.json", has_terminal: true)
-  press(app, "", "Campus")
-  app
+  open_editor("c.json")
 }
 
 fn with_zed_saved() -> HostProcess {
@@ -294,7 +235,7 @@ fn with_zed_saved() -> HostProcess {
 
 test "saved work is rescued at the end if its file has been replaced" with scenarios {
   stop = each(Stop.q, Stop.hup)
-  scenarios.run(main, autostart: false, () => {
+  on_machine(() => {
     app = with_zed_saved()
     write_file("c.json", example_file)
     ask_to_stop(app, stop)
@@ -307,7 +248,7 @@ test "saved work is rescued at the end if its file has been replaced" with scena
 }
 
 test "saved work is written again at the end if its file has been deleted" with scenarios {
-  scenarios.run(main, autostart: false, () => {
+  on_machine(() => {
     app = with_zed_saved()
     remove_file("c.json")
     app.type_text("q")
@@ -318,7 +259,7 @@ test "saved work is written again at the end if its file has been deleted" with 
 
 test "a run that changed nothing saves nothing, whatever became of its file" with scenarios {
   contents: Text? = each(none, "someone else's")
-  scenarios.run(main, autostart: false, () => {
+  on_machine(() => {
     app = open_example()
     if contents is some(text) { write_file("c.json", text) } else { remove_file("c.json") }
     app.type_text("q")
@@ -328,7 +269,7 @@ test "a run that changed nothing saves nothing, whatever became of its file" wit
 }
 
 test "a file that still has the work needn't be writable at the end" with scenarios {
-  scenarios.run(main, autostart: false, () => {
+  on_machine(() => {
     app = with_zed_saved()
     main_host().run_function(() => file_details.chmod("c.json", 0o444))
     app.type_text("q")
@@ -368,7 +309,7 @@ test "whatever happens to the files, no window's work is lost and nobody's file 
   stops: [Stop; 2],
 ) with scenarios {
   draws_at_the_end = each(true, false)
-  scenarios.run(main, autostart: false, () => {
+  on_machine(() => {
     apps = [open_editor(), open_editor()]
     var work = [List<Text>(), List<Text>()], theirs = Map<Text, Text>()
     for index, step in steps {
@@ -408,7 +349,7 @@ test "whatever happens to the files, no window's work is lost and nobody's file 
 }
 
 test "a full disk is reported, and the save is tried again" with scenarios {
-  scenarios.run(main, autostart: false, () => {
+  on_machine(() => {
     app = open_editor()
     set_disk_fault(:full)
     press(app, gym, "NOT SAVED")
@@ -435,7 +376,7 @@ test "a file that isn't a valid campus is refused, and left alone" with scenario
       "Card has a pin for a place",
     ),
   )
-  scenarios.run(main, autostart: false, () => {
+  on_machine(() => {
     write_file("campus.json", contents)
     result = run_command("campus.json")
     expect result.exit_code == 1 and result.stderr.contains(message)
@@ -444,157 +385,9 @@ test "a file that isn't a valid campus is refused, and left alone" with scenario
 }
 
 test "it says so if there's no terminal, and makes no file" with scenarios {
-  scenarios.run(main, autostart: false, () => {
+  on_machine(() => {
     result = run_command("campus.json")
     expect result.exit_code == 1 and result.stderr.contains("can't use the terminal")
     expect read_file("campus.json") is none
-  })
-}
-
-const two_editions = poster + "HHKKcLJ\r../Visitor Card\r"
-
-test "e exports every edition" with scenarios {
-  (arguments, start) = each(("campus.json", "maps/campus"), ("2027.json --out print", "print/2027"))
-  scenarios.run(main, autostart: false, () => {
-    app = start_command(arguments, has_terminal: true)
-    press(app, "e", "There's nothing to export.")
-    press(app, two_editions + "e", "Wrote")
-    expect read_file("{start}-poster.txt") is some(large)
-      and large.contains("│        ║  Gym  ║        │")
-    expect read_file("{start}-visitor-card.txt") is some(small) and small.contains("│║  Gym  ║│")
-  })
-}
-
-// Returns whether the edition on the screen is, row for row, the map in an exported file.
-fn shows_map_of(app: HostProcess, file: Str) -> Bool {
-  text = read_file(file) else return false
-  rows = text.lines().filter_map(line => (try line.strip_prefix("│")).strip_suffix("│"))
-  shown = screen(app)
-  on_screen = shown.lines()[1..=rows.size].map(line => "{line.cut_text("·").0}")
-  on_screen == rows.map(row => "{row}")
-}
-
-test "each file has its own edition's pins and scale, as on the screen" with scenarios {
-  scenarios.run(main, autostart: false, () => {
-    app = open_editor()
-    press(app, poster + "lfcLLLJJJ\rCard\re", "Wrote")
-    press(app, "\t]pK\r\t-]phhhhh\r", "pinned")
-    press(app, "e", "Wrote")
-    press(app, "\t\t", "25×13")
-    expect shows_map_of(app, "maps/campus-poster.txt")
-    expect read_file("maps/campus-poster.txt")?.lines()[4] == "│           Gym           │"
-
-    press(app, "\t", "13×7")
-    expect shows_map_of(app, "maps/campus-card.txt")
-    expect read_file("maps/campus-card.txt")?.lines()[5] == "│Gym ║   ║    │"
-  })
-}
-
-test "a directory is exported, saved with its columns, and undone, on its own edition"
-    with scenarios {
-  drawn = with_edition(gym_and_lots(), "Poster")
-  scenarios.run(main, autostart: false, () => {
-    write_file("campus.json", json.encode(drawn))
-    first = open_editor()
-    press(first, "\t", "24×11")
-    plain = exported(first, "")
-    two_rows = exported(first, "g")
-    expect two_rows[0].ends_with("Directory\nécole (B2)   Lot 2 (B2)\nGym (A1)     Lot 10 (B1)\n")
-    expect exported(first, ">") == two_rows and two_rows[1] == plain[1]
-    one_row = exported(first, ">")
-    expect one_row[0].ends_with("Directory\nécole (B2)   Gym (A1)   Lot 2 (B2)   Lot 10 (B1)\n")
-    expect exported(first, "g") == plain and one_row[1] == plain[1]
-    press(first, "<", "The directory is off.")
-    first.type_text("q")
-    expect first.wait_for_exit(2s) == 0
-
-    second = open_editor()
-    expect exported(second, "\tg") == one_row
-    expect exported(second, "u") == plain
-  })
-}
-
-test "a star is exported on its own edition, and is still there when the file is opened again"
-    with scenarios {
-  drawn = with_edition(gym_and_pool(), "Poster")
-  scenarios.run(main, autostart: false, () => {
-    write_file("campus.json", json.encode(drawn))
-    first = open_editor()
-    plain = exported(first, "\t")
-    starred = exported(first, "JJjllyyu")
-    expect starred[0].lines()[11].starts_with("│  ★ ") and starred[1] == plain[1]
-    expect starred[0].ends_with("┘\n\n★ You are here\n")
-    first.type_text("q")
-    expect first.wait_for_exit(2s) == 0
-
-    second = open_editor()
-    expect exported(second, "\t") == starred
-    expect exported(second, "JJjlly") == plain
-  })
-}
-
-// Types the keys, and returns what is then exported for Card and for Poster.
-fn exported(app: HostProcess, keys: Str) -> List<Text> {
-  press(app, "{keys}h", " named, ")
-  press(app, "e", "Wrote")
-  ["card", "poster"].map(name => read_file("maps/campus-{name}.txt") else panic("it was written"))
-}
-
-test "an export replaces its own file, and leaves that of a renamed edition" with scenarios {
-  scenarios.run(main, autostart: false, () => {
-    write_file("plans/2027.json", "\{}")
-    write_file("maps/2027-card.txt", "last week's map")
-    app = start_command("plans/2027.json", has_terminal: true)
-    press(app, "c\rCard\re", "Wrote 2027-card.txt")
-    press(app, "ns\re", "Wrote 2027-cards.txt")
-    expect read_file("maps/2027-card.txt") == "Card\n┌─┐\n│ │\n└─┘\n"
-    expect read_file("maps/2027-cards.txt") == "Cards\n┌─┐\n│ │\n└─┘\n"
-  })
-}
-
-test "an export says how many places were unplaced, on all the editions together" with scenarios {
-  scenarios.run(main, autostart: false, () => {
-    app = open_editor()
-    press(app, "b\rKiosk\rdc\rDot\rc\rSpot\re", "They list 2 as unplaced.")
-    expect read_file("maps/campus-spot.txt")
-      == "Spot\n┌─┐\n│▲│\n└─┘\n\nUnplaced\n- Kiosk (no room)\n"
-  })
-}
-
-test "an export says so while a label is without a pointer" with scenarios {
-  scenarios.run(main, autostart: false, () => {
-    write_file("c.json", json.encode(kiosk_and_gym()))
-    app = start_command("c.json", has_terminal: true)
-    press(app, "\tllllljye", "Wrote c-card.txt in maps. They have 1 without a pointer.")
-    press(app, "y", "* Kiosk")
-    press(app, "e", "Wrote c-card.txt in maps.\n")
-  })
-}
-
-test "it counts them on all the editions together, after the unplaced" with scenarios {
-  var drawn = with_edition(with_edition(with_star(kiosk_and_gym(), 5, 1), "Sign"), "Tag")
-  drawn.editions[2].scale = 4
-  scenarios.run(main, autostart: false, () => {
-    write_file("campus.json", json.encode(drawn))
-    app = open_editor()
-    press(app, "e", "Wrote")
-    expect screen(app).replace("\n", " ").contains("1 as unplaced. They have 2 without a pointer.")
-  })
-}
-
-test "an export drops the question about a path, as any other key does" with scenarios {
-  scenarios.run(main, autostart: false, () => {
-    write_file("campus.json", json.encode(chapel_on_path()))
-    app = open_editor()
-    press(app, "JLLx", "A path is under this label.")
-    press(app, "e", "Wrote")
-    press(app, "x", "A path is under this label.")
-  })
-}
-
-test "an export that fails says so" with scenarios {
-  scenarios.run(main, autostart: false, () => {
-    write_file("maps", "This is a file, and not a folder.")
-    press(open_editor(), two_editions + "e", "The export didn't finish")
   })
 }
