@@ -1,6 +1,7 @@
 // Undo and redo.
 import random
-import ./fixtures { Seed, example, gym_and_lots, rect, with_pin }
+import ./fixtures { example, gym_and_lots, rect, with_pin }
+import ./generated { Seed }
 import ./typing { escape, gym, poster }
 import ./window { after }
 

@@ -1,6 +1,5 @@
-// Short ways to write a campus in a test or to generate one, and to see how it's laid out.
+// Short ways to write a campus in a test, and to see how it's laid out.
 import json
-import random
 import ./campus { Campus, ColumnCount, Edition, Importance, Pin, Place }
 import ./drawing { Canvas }
 import ./geometry { Cell, Rect, Scale, covers }
@@ -135,59 +134,4 @@ pub fn is_right_by(box: Rect, footprint: [Rect], frame: Rect) -> Bool {
   })
 
   is_found
-}
-
-pub type Small = Int where 0 <= it <= 11
-pub type Seed = Int where 0 <= it <= 1_000_000
-
-// Each place's name is written in a letter of its own, so that every letter on a map has one owner.
-const letters = "ABCDEFGHIJLMNOPQRSTVWXYZ"
-
-fn random_place(edit rng: random.Rng, id: Int) -> Place {
-  words = List.filled_by(1 + rng.below(3), _ => letters[id - 1..id].repeat(1 + rng.below(7)))
-  part = rect(rng.below(48) - 24, rng.below(20) - 10, 1 + rng.below(12), 1 + rng.below(5))
-  var footprint: List<Rect> = [part]
-  if rng.below(4) == 0 {
-    footprint.push(rect(part.right, part.top, 1 + rng.below(5), 1 + rng.below(7)))
-  }
-
-  var entrances: List<Cell> = [Cell { x: part.left + rng.below(part.width()), y: part.top }]
-  if rng.below(3) == 0 { entrances.push_unique(Cell { x: part.left, y: part.bottom }) }
-  importance = Importance.all[rng.below(3)]
-  Place { id, name: words.join(" "), importance, footprint, entrances }
-}
-
-// The pins are anywhere at all, as they might be in a file that was edited by hand.
-pub fn random_campus(seed: Seed, scale: Scale, pin_count: Small) -> Campus {
-  var rng = random.new(u64(seed))
-  crop = rect(rng.below(24) - 30, rng.below(10) - 14, 1 + rng.below(70), 1 + rng.below(30))
-  var drawn = campus_of([], crop, scale)
-  for _ in 0..letters.size {
-    drawn.places.push(random_place(edit rng, drawn.places.size + 1))
-    drawn.validate() catch _ { _ = drawn.places.pop() }
-  }
-
-  for _ in 0..3 { drawn.paths.push(rect(-24, rng.below(20) - 10, 48, 1)) }
-  for _ in 0..pin_count {
-    at = Cell { x: rng.below(48) - 24, y: rng.below(20) - 10 }
-    drawn.editions[0].pins[1 + rng.below(drawn.places.size)] = Pin { at, lines: 1 + rng.below(3) }
-  }
-
-  drawn
-}
-
-// 48 buildings, eight across, each somewhere on a lot of this size. Their names are in no order.
-pub fn town(seed: Seed, scale: Scale, lot_width: Int = 20, lot_height: Int = 10) -> Campus {
-  var rng = random.new(u64(seed))
-  places = List.filled_by(48, index => {
-    (width, height) = (3 + rng.below(lot_width - 4), 2 + rng.below(lot_height - 3))
-    x = index % 8 * lot_width + rng.below(lot_width - width)
-    y = index / 8 * lot_height + rng.below(lot_height - height)
-    first = rng.below(letters.size)
-    name = letters[first..first + 1] + "abcdefghij"[..2 + rng.below(8)] + ["", " Hall"][index % 2]
-    doors = [(x + rng.below(width), y + height - 1)]
-    building(name, rect(x, y, width, height), Importance.all[rng.below(3)], doors)
-  })
-
-  campus_of(places, rect(0, 0, 8 * lot_width, 6 * lot_height), scale)
 }

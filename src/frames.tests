@@ -1,6 +1,7 @@
 // Drawing crop frames at the keyboard, and which of them a command is about.
 import ./campus { Campus, Edition }
-import ./fixtures { Small, rect }
+import ./fixtures { rect }
+import ./generated { Small }
 import ./geometry { Rect }
 import ./typing { escape, gym, poster, poster_and_card }
 import ./window { after }

@@ -1,8 +1,7 @@
 import ./campus { Campus, Pin, Place }
 import ./changes
-import ./fixtures {
-  Seed, building, campus_of, page_of, rect, rows_drawn, town, with_directory, with_pin,
-}
+import ./fixtures { building, campus_of, page_of, rect, rows_drawn, with_directory, with_pin }
+import ./generated { Seed, town }
 import ./geometry { Cell, Scale }
 
 // A map of one row. Nine barns are left of 0,0, where the zoo is, and Arts is further right. The

@@ -1,6 +1,7 @@
 // The grid's marks on the screen, wherever the map is scrolled to.
 import random
-import ./fixtures { Seed, building, campus_of, gym_and_lots, random_campus, rect, with_directory }
+import ./fixtures { building, campus_of, gym_and_lots, rect, with_directory }
+import ./generated { Seed, random_campus }
 import ./geometry { Scale }
 import ./text_map
 import ./typing { mouse_drag }

@@ -1,11 +1,10 @@
 // Checks the rules in NOTES.md as a reader of the exported text would, on generated campuses.
-import random
 import unicode
 import ./campus { Campus, Edition, Place }
 import ./changes
-import ./fixtures {
-  Seed, Small, building, campus_of, is_right_by, page_of, random_campus, rect, with_directory,
-  with_pin, with_star,
+import ./fixtures { is_right_by, page_of, rect, with_directory }
+import ./generated {
+  Seed, Small, numbered_campus, pinned_sheds, random_campus, with_star_in_the_way,
 }
 import ./geometry { Cell, Direction, Rect, Scale, covers, is_wall }
 import ./sheet { Entry, Sheet }
@@ -260,41 +259,9 @@ test "so does one with a directory" (seed: Seed, scale: Scale, pin_count: Small)
   check_rules(with_directory(random_campus(seed, scale, pin_count), 1 + seed % 9))
 }
 
-// Puts the star where it's most in the way: on a label or right beside one, on a pointer or on an
-// entrance. Or else it goes by a corner of the crop, on either side of the edge.
-fn with_star_in_the_way(drawn: Campus, seed: Seed) -> Campus {
-  var rng = random.new(u64(seed))
-  (crop, scale) = (drawn.editions[0].crop, drawn.editions[0].scale)
-  page = page_of(drawn)
-  var cells = copy page.entrances
-  for entry in page.entries {
-    label = entry.label else continue
-    label.box.grown(1, 0).each_cell(cell => cells.push(cell))
-    cells.extend(label.pointer)
-  }
-
-  if rng.below(4) > 0 and rng.choice(cells) is some(cell) {
-    return with_star(drawn, cell.x * scale + rng.below(scale), cell.y * scale + rng.below(scale))
-  }
-
-  x = [crop.left - 1, crop.left, crop.right, crop.right + 1][rng.below(4)]
-  with_star(drawn, x, [crop.top - 1, crop.top, crop.bottom, crop.bottom + 1][rng.below(4)])
-}
-
 test "so does one with a star" (seed: Seed, scale: Scale, pin_count: Small) {
   drawn = with_star_in_the_way(random_campus(seed, scale, pin_count), seed)
   check_rules(each(drawn, with_directory(drawn)))
-}
-
-// Long names on a map of the whole campus leave most places with a number.
-fn numbered_campus(seed: Seed, scale: Scale, pin_count: Small) -> Campus {
-  var drawn = random_campus(seed, scale, pin_count)
-  for edit place in drawn.places {
-    if not drawn.editions[0].pins.has(place.id) { place.name = place.name.repeat(5) }
-  }
-
-  drawn.editions[0].crop = rect(-30, -14, 68, 32)
-  with_directory(drawn)
 }
 
 test "and so does one whose numbers have two digits" (seed: Seed, scale: Scale, pin_count: Small) {
@@ -360,25 +327,6 @@ test "a pointer joins a building to its own label, and runs under nothing" (
         and not labels.any(other => other.box.has(cell))
     }
   }
-}
-
-// Sheds of up to 3 by 2 stand close together, some across the crop's edge, and each has a pin.
-fn pinned_sheds(seed: Seed, scale: Scale) -> Campus {
-  var rng = random.new(u64(seed))
-  sheds = List.filled_by(20, index => {
-    (x, y) = (index % 5 * 4 + rng.below(2), index / 5 * 3 + rng.below(2))
-    building(
-      "ABCDEFGHIJLMNOPQRSTV"[index..index + 1],
-      rect(x, y, 1 + rng.below(3), 1 + rng.below(2)),
-    )
-  })
-
-  var drawn = campus_of(sheds, rect(1, 1, 30, 16), scale)
-  for id in 1..=20 {
-    drawn = with_pin(drawn, id, 1 + rng.below(30), 1 + rng.below(16))
-  }
-
-  drawn
 }
 
 // Whether the map's lines, with these cells too, are drawn over all that it has of some building.

@@ -1,4 +1,5 @@
-import ./fixtures { Seed, bare_page_of, random_campus, rect }
+import ./fixtures { bare_page_of, rect }
+import ./generated { Seed, random_campus }
 import ./geometry { Scale }
 
 fn Axis.sizes(self) -> List<Int> {

@@ -2,7 +2,8 @@ import file_details
 import sim
 import system { FakeDisk }
 import ./campus { Edition, Pin }
-import ./fixtures { Seed, Small, example_file, one_building, random_campus }
+import ./fixtures { example_file, one_building }
+import ./generated { Seed, Small, random_campus }
 import ./geometry { Cell, Scale }
 
 with Fs, Disk, FileInfo, FileControl = FakeDisk.new()

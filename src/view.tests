@@ -1,9 +1,10 @@
 // What the screen shows of an edition: its map, its list of places and its status line.
 import unicode
 import ./fixtures {
-  Seed, Small, example, gym_and_lots, is_right_by, kiosk_and_gym, page_of, random_campus, rect,
-  visitor_card, with_directory, with_pin, with_star,
+  example, gym_and_lots, is_right_by, kiosk_and_gym, page_of, rect, visitor_card, with_directory,
+  with_pin, with_star,
 }
+import ./generated { Seed, Small, random_campus }
 import ./geometry { Scale }
 import ./text_map
 import ./typing { go, pinned }
