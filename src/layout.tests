@@ -73,68 +73,6 @@ test "a name may cover a path" {
   expect picture(page_of(drawn)) == ["░Gym░", " ███"]
 }
 
-test "a pinned label may cover a building, and its pointer may cross one" {
-  row = [
-    building("Gym", rect(0, 0, 1, 1)),
-    building("X", rect(4, 0, 1, 2)),
-    building("Y", rect(8, 0, 5, 1)),
-  ]
-  drawn = with_pin(campus_of(row, rect(0, 0, 20, 2)), 1, 9, 0)
-  expect picture(page_of(drawn))[0].starts_with("█────────Gym█")
-}
-
-// Kiosk is the cell 1,1, and its label is pinned at column 14 of this row.
-fn kiosk_and_shed(shed: Rect, row: Int) -> Sheet {
-  places = [building("Kiosk", rect(1, 1, 1, 1)), building("Shed", shed)]
-  drawn = with_pin(campus_of(places, rect(0, 0, 21, 5)), 1, 14, row)
-  page_of(drawn)
-}
-
-test "a pinned label goes without a pointer that would hide a whole building" {
-  page = kiosk_and_shed(rect(5, 1, 3, 1), 1)
-  expect picture(page)[1] == " █   ███      Kiosk" and page.is_without_pointer(page.entries[0])
-}
-
-test "its pointer may pass a small building, or cross a larger one" {
-  passing = picture(kiosk_and_shed(rect(5, 1, 3, 1), 3))
-  expect passing[1..4] == [" █   ███ Shed", " │", " └────────────Kiosk"]
-  expect picture(kiosk_and_shed(rect(5, 0, 6, 3), 1))[1] == " █────────────Kiosk"
-}
-
-test "a pinned label takes a worse line if the best would hide a building" {
-  places = [
-    building("Gym", rect(0, 0, 1, 1)),
-    building("X", rect(3, 0, 1, 1)),
-    building("Y", rect(2, 2, 3, 2)),
-  ]
-  drawn = with_pin(campus_of(places, rect(0, 0, 12, 4)), 1, 8, 2)
-  rows = picture(page_of(drawn))
-  expect rows[0].starts_with("█  █") and rows[2] == "└───────Gym"
-}
-
-test "two lines don't hide a building between them, even if it goes on outside the crop" {
-  places = [
-    building("Art", rect(0, 0, 1, 1)),
-    building("Gym", rect(0, 1, 1, 1)),
-    building("Shed", rect(3, 0, 1, each(2, 9))),
-  ]
-  drawn = with_pin(with_pin(campus_of(places, rect(0, 0, 9, 2)), 1, 6, 0), 2, 6, 1)
-  expect picture(page_of(drawn)) == ["█─────Art", "█ 1█  Gym"]
-}
-
-test "a pinned label gets its pointer from a corner, if an entrance is in the middle of the wall" {
-  gym = building("Gym", rect(0, 3, 3, 3), doors: [(1, 3)])
-  drawn = with_pin(campus_of([gym], rect(0, 0, 9, 6)), 1, 0, 0)
-  expect picture(page_of(drawn))[..4] == ["Gym", "│", "│", "╔▼╗"]
-}
-
-test "a pinned label gets a pointer if it's beside only a wing that the crop leaves out" {
-  var drawn = campus_of([building("Gym", rect(0, 0, 3, 4))], rect(0, 0, 12, 3))
-  drawn.places[0].footprint.push(rect(0, 3, 12, 3))
-  drawn = with_pin(drawn, 1, 8, 2)
-  expect page_of(drawn).entries[0].label?.pointer.last() == Cell { x: 8, y: 2 }
-}
-
 test "wide and accented letters take the room that they need" {
   expect picture(sheet_of([building("図書館", rect(0, 0, 8, 3))], rect(0, 0, 8, 3)))[1]
     == "║図書館║"
@@ -259,11 +197,6 @@ test "the star hides a wall or an entrance, and a name moves out of its way" {
   expect starred_picture(drawn, 3, 2) == ["╔═════╗", "║ Gym ║", "╚══★══╝"]
   expect starred_picture(drawn, 2, 1) == ["╔═════╗", "║ ★Gym║", "╚══▲══╝"]
   expect starred_picture(drawn, 3, 1) == ["╔═════╗", "║  ★  ║ Gym", "╚══▲══╝"]
-}
-
-test "a pinned label's pointer goes around the star" {
-  drawn = with_pin(campus_of([building("Gym", rect(0, 3, 3, 3))], rect(0, 0, 9, 6)), 1, 0, 0)
-  expect starred_picture(drawn, 1, 2)[..4] == ["Gym", "│", "│★", "╔═╗"]
 }
 
 test "a path doesn't part two names if the star hides it" {

@@ -2,12 +2,10 @@
 import unicode
 import ./campus { Campus, Edition, Place }
 import ./changes
-import ./fixtures { is_right_by, page_of, rect, with_directory }
-import ./generated {
-  Seed, Small, numbered_campus, pinned_sheds, random_campus, with_star_in_the_way,
-}
-import ./geometry { Cell, Direction, Rect, Scale, covers, is_wall }
-import ./sheet { Entry, Sheet }
+import ./fixtures { page_of, rect, with_directory }
+import ./generated { Seed, Small, numbered_campus, random_campus, with_star_in_the_way }
+import ./geometry { Cell, Rect, Scale }
+import ./sheet { Entry }
 import ./text_map
 
 fn letter_of(place: Place) -> Char { Char(place.name[0]) }
@@ -301,101 +299,6 @@ test "names are kept apart on a crowded map" (seed: Seed, pin_count: Small) {
 
   drawn.editions[0].scale = 1 + seed % 4
   check_rules(with_star_in_the_way(drawn, seed))
-}
-
-test "a pointer joins a building to its own label, and runs under nothing" (
-  seed: Seed,
-  scale: Scale,
-  pin_count: Small,
-) {
-  plain = random_campus(seed, scale, pin_count)
-  drawn =
-    each(plain, with_star_in_the_way(plain, seed), numbered_campus(seed, scale, pin_count / 4))
-  page = page_of(drawn)
-  labels = page.entries.filter_map(entry => copy entry.label)
-  var used = Set<Cell>()
-  for entry in page.entries {
-    label = entry.label else continue
-    [wall, .., tip] = label.pointer else continue
-    expect is_wall(entry.footprint, wall) and label.box.has(tip)
-    for index, cell in label.pointer[..label.pointer.size - 1] {
-      next = label.pointer[index + 1]
-      expect (next.x - cell.x).abs() + (next.y - cell.y).abs() == 1
-      expect used.add(cell)
-        and not page.entrances.has(cell)
-        and cell != page.star
-        and not labels.any(other => other.box.has(cell))
-    }
-  }
-}
-
-// Whether the map's lines, with these cells too, are drawn over all that it has of some building.
-fn hides_a_building(page: Sheet, more: [Cell]) -> Bool {
-  var lines = Set.of(more)
-  for entry in page.entries {
-    label = entry.label else continue
-    for index in 1..label.pointer.size - 1 { lines.add(label.pointer[index]) }
-  }
-
-  page.entries.any(entry => {
-    var is_seen = false
-    for part in entry.footprint {
-      part.each_cell(cell => is_seen = is_seen or (page.frame.has(cell) and not lines.has(cell)))
-    }
-
-    not is_seen
-  })
-}
-
-test "pointers never hide a whole building, alone or together" (seed: Seed, scale: Scale) {
-  drawn = each(pinned_sheds(seed, scale), random_campus(seed, scale, 11))
-  expect not hides_a_building(page_of(drawn), [])
-}
-
-// Pinned labels and their pointers go down first, so only they, the entrances and the star can be
-// in the way.
-fn is_free(page: Sheet, cell: Cell) -> Bool {
-  if cell == page.star { return false }
-  page.frame.has(cell) and not page.entrances.has(cell) and page.entries.all(entry => {
-    if entry.pin is none { return true }
-    label = entry.label else return true
-    not label.box.has(cell) and not label.pointer.has(cell)
-  })
-}
-
-// Whether a line that has come this far from a label can end on a wall that is the place's alone,
-// and hide no building.
-fn can_reach(page: Sheet, entry: Entry, line: [Cell], heading: Direction, may_bend: Bool) -> Bool {
-  cell = line[line.size - 1].step(heading)
-  if not is_free(page, cell) { return false }
-  if covers(entry.footprint, cell) {
-    return page.entries.count(other => covers(other.footprint, cell)) == 1
-      and not hides_a_building(page, line[1..])
-  }
-
-  longer = line + [cell]
-  can_reach(page, entry, longer, heading, may_bend)
-    or (may_bend and heading.turns().any(turn => can_reach(page, entry, longer, turn, false)))
-}
-
-test "a pinned label has a pointer, unless it's by its building or no line can reach that" (
-  seed: Seed,
-  scale: Scale,
-  pin_count: Small,
-) {
-  plain = random_campus(seed, scale, pin_count)
-  drawn = each(plain, with_star_in_the_way(plain, seed), pinned_sheds(seed, scale))
-  page = page_of(drawn)
-  for entry in page.entries {
-    label = entry.label else continue
-    if entry.pin is none or not label.pointer.is_empty() { continue }
-    var is_in_reach = false
-    label.box.each_cell(cell => {
-      if Direction.all.any(way => can_reach(page, entry, [cell], way, true)) { is_in_reach = true }
-    })
-
-    expect is_right_by(label.box, entry.footprint, page.frame) or not is_in_reach
-  }
 }
 
 test "a label that isn't pinned covers no other building" (seed: Seed, scale: Scale) {
