@@ -10,6 +10,26 @@ fn pinned_pair() -> Campus {
 
 fn boxes(drawn: Campus) -> List<Rect?> { page_of(drawn).entries.map(entry => entry.label?.box) }
 
+// Art is pinned at 0,0 on Card, at 0,1 on Flyer, and at 0,2 on Poster.
+fn three_editions() -> Campus {
+  var drawn = pinned_pair()
+  for index, name in ["Flyer", "Poster"] {
+    drawn = apply(drawn, :add_edition(name, rect(0, 0, 30, 10)))
+    drawn = apply(drawn, :pin(index + 1, 1, Pin { at: Cell { x: 0, y: index + 1 } }))
+  }
+
+  drawn
+}
+
+// Hall stands on 0,0 to 6,4.
+fn hall_with(doors: [(Int, Int)]) -> Campus {
+  campus_of([building("Hall", rect(0, 0, 7, 5), doors: doors)], rect(0, 0, 30, 10))
+}
+
+fn doors_of(drawn: Campus) -> List<(Int, Int)> {
+  drawn.places[0].entrances.map(cell => (cell.x, cell.y))
+}
+
 test "a pin can't be made to overlap another, by a drag, a longer name or a smaller scale" {
   change = each(pin_at(1, 8, 0), :rename_place(1, "Art Gallery"), :set_scale(0, 4))
   expect apply(pinned_pair(), change) fails BlockedPin { obstacle: :other_pin("Gym"), .. }
@@ -55,17 +75,6 @@ test "a pin that is already blocked doesn't stand in the way of other changes" {
   blocked = with_pin(pinned_pair(), 1, -1, 0)
   expect apply(blocked, :rename_place(2, "Pool")).places[1].name == "Pool"
   expect boxes(apply(blocked, :unpin(0, 1)))[0] == rect(1, 5, 3, 1)
-}
-
-// Art is pinned at 0,0 on Card, at 0,1 on Flyer, and at 0,2 on Poster.
-fn three_editions() -> Campus {
-  var drawn = pinned_pair()
-  for index, name in ["Flyer", "Poster"] {
-    drawn = apply(drawn, :add_edition(name, rect(0, 0, 30, 10)))
-    drawn = apply(drawn, :pin(index + 1, 1, Pin { at: Cell { x: 0, y: index + 1 } }))
-  }
-
-  drawn
 }
 
 test "deleting an edition leaves the others their pins" {
@@ -132,15 +141,6 @@ test "a place that comes back with its pin under the star is unplaced until the 
   widened = apply(starred, :set_crop(0, rect(0, 0, 30, 10)))
   expect page_of(widened).obstacle(1) == :star and boxes(widened)[1] is none
   expect apply(widened, :set_star(0, none)) == pinned_pair()
-}
-
-// Hall stands on 0,0 to 6,4.
-fn hall_with(doors: [(Int, Int)]) -> Campus {
-  campus_of([building("Hall", rect(0, 0, 7, 5), doors: doors)], rect(0, 0, 30, 10))
-}
-
-fn doors_of(drawn: Campus) -> List<(Int, Int)> {
-  drawn.places[0].entrances.map(cell => (cell.x, cell.y))
 }
 
 test "one entrance is added or removed, and the others stay" {

@@ -15,6 +15,41 @@ fn sheet_of(take places: List<Place>, crop: Rect, scale: Scale = 1) -> Sheet {
   page_of(drawn)
 }
 
+// Art and Gym have room for their names only in the top row. Each pin is an id and a column there.
+fn art_and_gym(pins: [(Int, Int)]) -> Sheet {
+  places = [building("Art", rect(1, 1, 3, 2), :major), building("Gym", rect(5, 1, 3, 2))]
+  var drawn = campus_of(places, rect(1, 0, 7, 3))
+  for (id, x) in pins {
+    drawn = changes.apply(drawn, :pin(0, id, campus.Pin { at: Cell { x, y: 0 } }))
+  }
+
+  page_of(drawn)
+}
+
+fn starred_picture(drawn: Campus, x: Int, y: Int) -> List<Text> {
+  picture(page_of(with_star(drawn, x, y)))
+}
+
+// Letters whose widths are easy to get wrong, alone or together.
+const odd_letters: List<Text> = [
+  "a",
+  " ",
+  "図",
+  "\u{301}",
+  "\u{200c}",
+  "\u{200d}",
+  "\u{fe0f}",
+  "❤",
+  "👩",
+  "🏽",
+  "🇳",
+  "ि",
+  "क्",
+  "ᄀ",
+  "ᅡ",
+  "ب",
+]
+
 test "a name goes inside, and is wrapped if it has to be" {
   expect picture(sheet_of([building("Old Main Hall", rect(0, 0, 12, 4))], rect(0, 0, 30, 9))) == [
     "╔══════════╗",
@@ -120,17 +155,6 @@ test "a name gives way to a number to keep its neighbor on the map, unless it's 
   expect sheet_of(majors, rect(0, 0, 10, 1)).key() == [(1, "Kiosk"), (2, "Arts")]
 }
 
-// Art and Gym have room for their names only in the top row. Each pin is an id and a column there.
-fn art_and_gym(pins: [(Int, Int)]) -> Sheet {
-  places = [building("Art", rect(1, 1, 3, 2), :major), building("Gym", rect(5, 1, 3, 2))]
-  var drawn = campus_of(places, rect(1, 0, 7, 3))
-  for (id, x) in pins {
-    drawn = changes.apply(drawn, :pin(0, id, campus.Pin { at: Cell { x, y: 0 } }))
-  }
-
-  page_of(drawn)
-}
-
 test "a number is better than a name that is one space from another" {
   page = art_and_gym([])
   expect picture(page)[0] == "Art  1" and page.key() == [(1, "Gym")]
@@ -187,10 +211,6 @@ test "the distance is from a wrapped name's text on that row, and not from its l
   expect picture(sheet_of(places, rect(0, 0, 9, 3)))[..2] == ["Music", " Lab  Gym"]
 }
 
-fn starred_picture(drawn: Campus, x: Int, y: Int) -> List<Text> {
-  picture(page_of(with_star(drawn, x, y)))
-}
-
 test "the star hides a wall or an entrance, and a name moves out of its way" {
   drawn = campus_of([building("Gym", rect(0, 0, 7, 3), doors: [(3, 2)])], rect(0, 0, 11, 3))
   expect starred_picture(drawn, 0, 0) == ["★═════╗", "║ Gym ║", "╚══▲══╝"]
@@ -213,26 +233,6 @@ test "the star shows only if its ground is in the crop, even where the map has i
   (x, y) = each((-3, 0), (2, 0), (0, 1))
   expect page_of(with_star(drawn, x, y)).star is none
 }
-
-// Letters whose widths are easy to get wrong, alone or together.
-const odd_letters: List<Text> = [
-  "a",
-  " ",
-  "図",
-  "\u{301}",
-  "\u{200c}",
-  "\u{200d}",
-  "\u{fe0f}",
-  "❤",
-  "👩",
-  "🏽",
-  "🇳",
-  "ि",
-  "क्",
-  "ᄀ",
-  "ᅡ",
-  "ب",
-]
 
 test "any name is drawn whole, and within its box" (picks: List<u8>, line_count: names.LineCount) {
   name = names.tidy("a" + picks.map(pick => odd_letters[pick % odd_letters.size]).join(""))

@@ -24,6 +24,35 @@ fn key_and_directory_rows(drawn: Campus) -> List<Text> {
   })
 }
 
+fn numbers_down_directory(page: Sheet) -> List<Int> {
+  listed = page.directory else panic("it's on")
+  listed.items.filter_map(item => page.entries[item.index].label?.number)
+}
+
+// Whether a place has a spot for a number of two digits, among only the labels that are kept.
+fn has_room(page: Sheet, entry: sheet.Entry, is_kept: fn(sheet.Entry) -> Bool) -> Bool {
+  var grid = Board.new(page)
+  for other in page.entries {
+    if other.label is some(label) and is_kept(other) { grid.add(label, other.name) }
+  }
+
+  request = Request.for_number(entry.footprint, 10)
+  number_positions.any(position => spots.find(grid, request, position) is not none)
+}
+
+// Returns the entries that have a label with a key, and none with a directory.
+fn lost_on(page: Sheet, drawn: Campus) -> List<sheet.Entry> {
+  plain = page_of(drawn)
+  page.unplaced().filter(entry => plain.entry(entry.id)?.label is not none)
+}
+
+fn check_last_resort(drawn: Campus) {
+  page = page_of(with_directory(drawn))
+  expect not lost_on(page, drawn).any(entry => {
+    has_room(page, entry, other => Int(other.importance) <= Int(entry.importance))
+  })
+}
+
 test "a label moves over for a number that has grown" {
   var drawn = zoo_and_arts(9, 15)
   drawn.paths.push(rect(11, 0, 4, 1))
@@ -64,11 +93,6 @@ test "a number that has shrunk stays by its building, or on its pointer" {
     == Label { box: rect(5, 0, 1, 1), number: 1, pointer }
 }
 
-fn numbers_down_directory(page: Sheet) -> List<Int> {
-  listed = page.directory else panic("it's on")
-  listed.items.filter_map(item => page.entries[item.index].label?.number)
-}
-
 test "numbers skip a place's name and leave a pin alone, before and after a rename" {
   var drawn = town(7, 4, 24, 10)
   drawn.places[20].name = "2"
@@ -93,30 +117,6 @@ test "numbers skip a place's name and leave a pin alone, before and after a rena
       and numbers == List.filled_by(numbers.size, at => if at == 0 { 1 } else { at + 2 })
     expect page.entry(named.id)?.label?.box == box
   }
-}
-
-// Whether a place has a spot for a number of two digits, among only the labels that are kept.
-fn has_room(page: Sheet, entry: sheet.Entry, is_kept: fn(sheet.Entry) -> Bool) -> Bool {
-  var grid = Board.new(page)
-  for other in page.entries {
-    if other.label is some(label) and is_kept(other) { grid.add(label, other.name) }
-  }
-
-  request = Request.for_number(entry.footprint, 10)
-  number_positions.any(position => spots.find(grid, request, position) is not none)
-}
-
-// Returns the entries that have a label with a key, and none with a directory.
-fn lost_on(page: Sheet, drawn: Campus) -> List<sheet.Entry> {
-  plain = page_of(drawn)
-  page.unplaced().filter(entry => plain.entry(entry.id)?.label is not none)
-}
-
-fn check_last_resort(drawn: Campus) {
-  page = page_of(with_directory(drawn))
-  expect not lost_on(page, drawn).any(entry => {
-    has_room(page, entry, other => Int(other.importance) <= Int(entry.importance))
-  })
 }
 
 test "a place that goes unplaced would have no room even without the less important labels" (

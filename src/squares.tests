@@ -6,6 +6,18 @@ fn Axis.sizes(self) -> List<Int> {
   List.filled_by(@count(), square => @last_cell(square) - @first_cell(square) + 1)
 }
 
+fn square_name(footprint: [Rect]) -> Text { square_of(footprint, rect(0, 0, 30, 15)).name() }
+
+// Walks along the map, and starts a new square only if there are enough cells left for one.
+fn walk_to(cell: Int, length: Int, size: Int, min_size: Int) -> Int {
+  var square = 0
+  for passed in 1..=cell {
+    if passed % size == 0 and length - passed >= min_size { square += 1 }
+  }
+
+  square
+}
+
 test "a small leftover joins the square before it, if there is one" {
   expect [1, 4, 10, 14, 15, 24, 25].map(width => columns_of(rect(-7, 3, width, 1)).sizes())
     == [[1], [4], [10], [14], [10, 5], [10, 14], [10, 10, 5]]
@@ -15,8 +27,6 @@ test "a small leftover joins the square before it, if there is one" {
 
 expect [0, 25, 26, 27, 51, 52, 239].map(column => column_name(column))
   == ["A", "Z", "AA", "AB", "AZ", "BA", "IF"]
-
-fn square_name(footprint: [Rect]) -> Text { square_of(footprint, rect(0, 0, 30, 15)).name() }
 
 test "a place is in the square that has most of it, or else the earlier letter and lower number" {
   expect square_name([rect(8, 3, 4, 4)]) == "A1"
@@ -30,16 +40,6 @@ test "a place is in the square that has most of it, or else the earlier letter a
 test "a cell doesn't count twice where parts overlap, or at all if it's off the map" {
   expect square_name([rect(8, 0, 5, 1), rect(8, 0, 2, 1)]) == "B1"
   expect square_name([rect(8, 0, 5, 1), rect(8, -9, 2, 9)]) == "B1"
-}
-
-// Walks along the map, and starts a new square only if there are enough cells left for one.
-fn walk_to(cell: Int, length: Int, size: Int, min_size: Int) -> Int {
-  var square = 0
-  for passed in 1..=cell {
-    if passed % size == 0 and length - passed >= min_size { square += 1 }
-  }
-
-  square
 }
 
 test "a place's square is the one that counting every cell finds" (seed: Seed, scale: Scale) {

@@ -4,6 +4,10 @@ import ./fixtures {
   with_directory, with_pin, with_star,
 }
 
+fn directory_of(drawn: Campus, columns: campus.ColumnCount) -> Text {
+  "{text_of(with_directory(drawn, columns)).cut_text("┘\n\nDirectory\n").1 else panic("there's none")}"
+}
+
 test "a text map has a border, a key and the unplaced" {
   places = [
     building("Gym", rect(0, 0, 7, 3), doors: [(3, 2)]),
@@ -80,10 +84,6 @@ test "a title or a name that is wider than the map is written in full, for each 
 test "the border is straight beside wide and accented letters" {
   places = [building("図書館", rect(0, 0, 8, 3)), building("Cafe\u{301}", rect(8, 0, 6, 3))]
   expect text_of(campus_of(places, rect(0, 1, 16, 1))).lines()[2] == "│║図書館║║Cafe\u{301}║  │"
-}
-
-fn directory_of(drawn: Campus, columns: campus.ColumnCount) -> Text {
-  "{text_of(with_directory(drawn, columns)).cut_text("┘\n\nDirectory\n").1 else panic("there's none")}"
 }
 
 test "a directory runs down its columns, in the fewest rows that will do" {
