@@ -40,7 +40,7 @@ test "x doesn't ask about a path that is in sight, or on a label with no path un
   expect window.screen.contains("There's nothing here to delete.")
 }
 
-test "after anything but x, it's as if the question hadn't been asked" {
+test "after anything but x, it's as if the question about a path hadn't been asked" {
   keys =
     each(commands.filter(keys => keys != "x" and not keys.starts_with("\x1b[<")) + other_input())
   var asked = after(to_label + "x", chapel_on_path()), plain = after(to_label, chapel_on_path())

@@ -37,7 +37,7 @@ test "e exports every edition" with scenarios {
   })
 }
 
-test "each file has its own edition's pins and scale, as on the screen" with scenarios {
+test "each exported file has its own edition's pins and scale, as on the screen" with scenarios {
   on_machine(() => {
     app = open_editor()
     press(app, poster + "lfcLLLJJJ\rCard\re", "Wrote")
@@ -124,7 +124,8 @@ test "an export says so while a label is without a pointer" with scenarios {
   })
 }
 
-test "it counts them on all the editions together, after the unplaced" with scenarios {
+test "an export counts the labels without a pointer on all the editions, after the unplaced"
+    with scenarios {
   var drawn = with_edition(with_edition(with_star(kiosk_and_gym(), 5, 1), "Sign"), "Tag")
   drawn.editions[2].scale = 4
   on_machine(() => {

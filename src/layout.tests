@@ -87,7 +87,7 @@ test "a key doesn't use a number that is a building's name" {
   expect page.key() == [(2, "Chapel")]
 }
 
-test "that holds for names that are in a row, and for a name that gives way to a number" {
+test "a key skips several numbers that are names, even for a name that gives way to a number" {
   numeric: List<Place> = [building("2", rect(10, 0, 1, 1)), building("3", rect(14, 0, 1, 1))]
   kiosk = building("Kiosk", rect(0, 0, 1, 1), :minor, doors: [(0, 0)])
   page = sheet_of(numeric + [kiosk, building("Arts", rect(6, 0, 4, 1))], rect(0, 0, 19, 1))
@@ -179,7 +179,7 @@ test "the example's smallest card keeps two names apart, and its larger maps nam
   for place in drawn.places { expect text.count(place.name.cut(' ').0) == 1 }
 }
 
-test "one cell is enough if it shows a path, a wall or an entrance" {
+test "one cell is enough between two names if it shows a path, a wall or an entrance" {
   places = [building("Art", rect(0, 1, 3, 1)), building("Gym", rect(4, 1, 3, 1))]
   var drawn = with_pin(campus_of(places, rect(0, 0, 7, 2)), 1, 0, 0)
   drawn.paths.push(rect(3, 0, 1, 1))
@@ -206,7 +206,7 @@ test "two numbers can be one space apart" {
   expect picture(sheet_of(places, rect(0, 0, 3, 2)))[0] == "1 2"
 }
 
-test "the distance is from a wrapped name's text on that row, and not from its longest line" {
+test "a name keeps its distance from a wrapped name's text on its row, not from the longest line" {
   places = [building("Music Lab", rect(0, 2, 5, 1), :major), building("Gym", rect(6, 2, 3, 1))]
   expect picture(sheet_of(places, rect(0, 0, 9, 3)))[..2] == ["Music", " Lab  Gym"]
 }

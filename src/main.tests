@@ -76,7 +76,7 @@ test "a file that isn't a valid campus is refused, and left alone" with scenario
   })
 }
 
-test "it says so if there's no terminal, and makes no file" with scenarios {
+test "with no terminal, the program says so and makes no file" with scenarios {
   on_machine(() => {
     result = run_command("campus.json")
     expect result.exit_code == 1 and result.stderr.contains("can't use the terminal")

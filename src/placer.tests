@@ -59,11 +59,11 @@ test "a label moves over for a number that has grown" {
   expect key_and_directory_rows(drawn) == ["▲1  Arts ▲ ░░░░", "▲10      ▲ Arts"]
 }
 
-test "a name that can't move gives way to a number" {
+test "a name that can't move for a number that has grown becomes a number itself" {
   expect key_and_directory_rows(zoo_and_arts(9, 10)) == ["▲1  Arts ▲", "▲11     1▲"]
 }
 
-test "a pinned label doesn't move, even if a place then goes unplaced" {
+test "a pinned label doesn't move for a number that has grown, even if that place goes unplaced" {
   var drawn = with_pin(zoo_and_arts(9, 15), 2, 4, 0)
   expect key_and_directory_rows(drawn) == ["▲1  Arts ▲", "▲   Arts ▲"]
 }
@@ -119,19 +119,19 @@ test "numbers skip a place's name and leave a pin alone, before and after a rena
   }
 }
 
-test "a place that goes unplaced would have no room even without the less important labels" (
+test "a place lost to a directory would have no room even without the less important labels" (
   seed: Seed,
   scale: Scale,
 ) {
   check_last_resort(town(seed, scale, 4 + 3 * scale, 4 + scale))
 }
 
-// In the second, the only spot is under a number that hides another building's wall.
-test "that holds where several labels are in the way, and where one has to stay" {
+// In the second town, the only spot is under a number that hides another building's wall.
+test "a directory loses a place only as a last resort, where several labels are in the way" {
   check_last_resort(town(each(48, 103), 4, 16, 8))
 }
 
-test "on these crowded cards, a place goes unplaced only if it would have no room all alone" {
+test "on 40 crowded cards, a directory loses a place only if it would have no room all alone" {
   for seed in 0..40 {
     drawn = town(seed, 4)
     page = page_of(with_directory(drawn))

@@ -72,7 +72,7 @@ test "a pinned label goes without a pointer that would hide a whole building" {
   expect picture(page)[1] == " █   ███      Kiosk" and page.is_without_pointer(page.entries[0])
 }
 
-test "its pointer may pass a small building, or cross a larger one" {
+test "a pinned label's pointer may pass a small building, or cross a larger one" {
   passing = picture(kiosk_and_shed(rect(5, 1, 3, 1), 3))
   expect passing[1..4] == [" █   ███ Shed", " │", " └────────────Kiosk"]
   expect picture(kiosk_and_shed(rect(5, 0, 6, 3), 1))[1] == " █────────────Kiosk"

@@ -76,7 +76,8 @@ test "work that can't be saved is in a rescue file, even if the terminal is clos
   })
 }
 
-test "if no rescue file can be written either, it says so, and prints the campus" with scenarios {
+test "if neither the campus nor a rescue file can be written, it's reported and printed"
+    with scenarios {
   on_machine(() => {
     write_file("plain", "This is a file, and not a folder.")
     app = second_window(" --out plain")

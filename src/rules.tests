@@ -249,20 +249,24 @@ fn check_rules(drawn: Campus) {
   }
 }
 
-test "the exported text keeps the rules" (seed: Seed, scale: Scale, pin_count: Small) {
+test "an export with a key keeps the rules" (seed: Seed, scale: Scale, pin_count: Small) {
   check_rules(random_campus(seed, scale, pin_count))
 }
 
-test "so does one with a directory" (seed: Seed, scale: Scale, pin_count: Small) {
+test "an export with a directory keeps the rules" (seed: Seed, scale: Scale, pin_count: Small) {
   check_rules(with_directory(random_campus(seed, scale, pin_count), 1 + seed % 9))
 }
 
-test "so does one with a star" (seed: Seed, scale: Scale, pin_count: Small) {
+test "an export with a star keeps the rules" (seed: Seed, scale: Scale, pin_count: Small) {
   drawn = with_star_in_the_way(random_campus(seed, scale, pin_count), seed)
   check_rules(each(drawn, with_directory(drawn)))
 }
 
-test "and so does one whose numbers have two digits" (seed: Seed, scale: Scale, pin_count: Small) {
+test "an export whose numbers have two digits keeps the rules" (
+  seed: Seed,
+  scale: Scale,
+  pin_count: Small,
+) {
   drawn = numbered_campus(seed, scale, pin_count / 4)
   check_rules(each(drawn, with_star_in_the_way(drawn, seed)))
 }

@@ -177,7 +177,7 @@ test "the star's line comes under the frame" {
     """
 }
 
-test "with the grid on, it ends with the star's square, and comes before the directory" {
+test "with the grid on, the star's line ends with its square, and comes before the directory" {
   expect text_of(with_directory(with_star(gym_and_pool(), 11, 5))).ends_with("""
      └────────────────────────┘
 
@@ -189,7 +189,7 @@ test "with the grid on, it ends with the star's square, and comes before the dir
     """)
 }
 
-test "the line counts in the page's size, and may be its widest" {
+test "the star's line counts in the page's size, and may be its widest" {
   drawn = with_directory(with_star(campus_of([], rect(-3, -3, 1, 1)), -3, -3))
   expect text_of(drawn) == "Card\n ┌A┐\n1│★│\n └─┘\n\n★ You are here (A1)\n"
   expect page_size("Card", page_of(drawn)) == (19, 6)

@@ -69,7 +69,7 @@ test "with a directory, the status line has the size of the whole page" {
   expect after("\t\t-g", example()).screen.contains("\n44×22  7 named, 7 in the key, 0 unplaced")
 }
 
-test "that size is the export's, whichever of its lines is the widest" (
+test "the page's size on the status line is the export's, whichever line is the widest" (
   seed: Seed,
   scale: Scale,
   pin_count: Small,
@@ -94,7 +94,7 @@ test "a pinned label is reported while the star takes away its pointer" {
   expect window.list()[1] == "  * Kiosk" and not window.screen.contains("pointer")
 }
 
-test "so is one whose pointer another pinned label takes away, but not one by its building" {
+test "a pinned label is reported if another takes away its pointer, but not if it's by its building" {
   expect after("\t", with_pin(kiosk_and_gym(), 2, 8, 1)).list()[..2] == ["  * Gym", "  ? Kiosk"]
 
   window = after("\t", with_pin(kiosk_and_gym(), 1, 2, 1))
