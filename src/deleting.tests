@@ -1,7 +1,7 @@
 // The question that comes before deleting a path that a label hides.
 import ./campus { Campus }
 import ./fixtures { chapel_on_path }
-import ./typing { click, commands, escape }
+import ./typing { click, commands, escape, wheel_down, wheel_up }
 import ./window { after }
 
 const to_label = "JLL"
@@ -10,7 +10,7 @@ const question = "A path is under this label. Press x again to delete the path."
 // Ctrl-A, Ctrl-L, F1, a paste, the wheel, and clicks on the label, on the tabs and with the right
 // button.
 fn other_input() -> List<Text> {
-  ["\x01", "\x0c", "\x1bOP", "\x1b[200~x\x1b[201~", "\x1b[<65;9;6M\x1b[<64;9;6M"]
+  ["\x01", "\x0c", "\x1bOP", "\x1b[200~x\x1b[201~", wheel_down + wheel_up]
     + [click((16, 5)), click((40, 0)), "\x1b[<2;17;6M\x1b[<2;17;6m"]
 }
 

@@ -1,11 +1,12 @@
 // Exporting with e, on a simulated machine.
-import server/scenarios { HostProcess, read_file, write_file }
+import server/scenarios { HostProcess, read_file, wait, write_file }
 import ./fixtures {
-  chapel_on_path, gym_and_lots, gym_and_pool, kiosk_and_gym, with_edition, with_star,
+  chapel_on_path, gym_and_lots, gym_and_pool, gym_at_half_size, kiosk_and_gym, one_building,
+  with_edition, with_star,
 }
-import ./machine { open_campus, open_editor, press, screen }
+import ./machine { files_in_maps, open_campus, open_editor, press, screen }
 import ./main { on_machine }
-import ./typing { pinned, poster }
+import ./typing { escape, pinned, poster }
 
 const two_editions = poster + "HHKKcLJ\r../Visitor Card\r"
 
@@ -148,5 +149,30 @@ test "an export that fails says so" with scenarios {
   on_machine(() => {
     write_file("maps", "This is a file, and not a folder.")
     press(open_editor(), two_editions + "e", "The export didn't finish")
+  })
+}
+
+test "e, q and Tab do nothing during a drag" with scenarios {
+  on_machine(() => {
+    app = open_campus(gym_at_half_size(), "c.json")
+    press(app, "b", "Enter drop")
+    dragging = screen(app)
+    for keys in ["e", "q", "\t"] {
+      app.type_text(keys)
+      wait(1s)
+      expect screen(app) == dragging and app.exit_code() is none and files_in_maps().is_empty()
+    }
+
+    press(app, escape, "e export")
+    press(app, "e", "Wrote c-card.txt in maps.")
+  })
+}
+
+test "an export stops at an edition whose name is too long for a file's" with scenarios {
+  var drawn = with_edition(with_edition(one_building("Gym"), "x".repeat(300)), "Last")
+  drawn.editions[0].name = "First"
+  on_machine(() => {
+    press(open_campus(drawn, "c.json"), "e", "The export didn't finish")
+    expect files_in_maps() == ["c-first.txt"]
   })
 }

@@ -87,6 +87,11 @@ pub fn one_building(name: Str) -> Campus {
   campus_of([building(name, rect(0, 0, 5, 3))], rect(0, 0, 9, 9))
 }
 
+// Gym stands on 0,0 to 6,2, and the card is at 1:2.
+pub fn gym_at_half_size() -> Campus {
+  campus_of([building("Gym", rect(0, 0, 7, 3))], rect(0, 0, 21, 10), 2)
+}
+
 // The top two rows of the map are open ground.
 pub fn west_and_east() -> Campus {
   halls = [building("West", rect(0, 2, 5, 4)), building("East", rect(20, 2, 8, 4))]

@@ -117,6 +117,12 @@ test "a pinned label's pointer goes around the star" {
   expect picture(page_of(with_star(drawn, 1, 2)))[..4] == ["Gym", "│", "│★", "╔═╗"]
 }
 
+test "a pointer may cover all that the star leaves of a building" {
+  places = [building("Kiosk", rect(1, 1, 1, 1)), building("Shed", rect(5, 1, 1, 2))]
+  drawn = with_star(with_pin(campus_of(places, rect(0, 0, 21, 4)), 1, 14, 1), 5, 2)
+  expect picture(page_of(drawn))[1..] == [" █────────────Kiosk", "     ★", "   Shed"]
+}
+
 test "a pointer joins a building to its own label, and runs under nothing" (
   seed: Seed,
   scale: Scale,

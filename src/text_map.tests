@@ -37,6 +37,23 @@ test "a text map has a border, a key and the unplaced" {
     """
 }
 
+test "a key's numbers are right-aligned, in as many columns as fit under the map" {
+  halls = List.filled_by(10, index => {
+    building("Hall {"ABCDEFGHIJ"[index..index + 1]}", rect(3 * index, 0, 3 + index / 9, 3))
+  })
+
+  text = text_of(campus_of(halls, rect(0, 0, 31, 3)))
+  expect text.lines()[3] == "│║1║║2║║3║║4║║5║║6║║7║║8║║9║║10║│"
+  expect text.ends_with("""
+    Key
+     1 Hall A    5 Hall E    9 Hall I
+     2 Hall B    6 Hall F   10 Hall J
+     3 Hall C    7 Hall G
+     4 Hall D    8 Hall H
+
+    """)
+}
+
 test "an empty crop is an empty box" {
   expect text_of(campus_of([], rect(0, 0, 2, 2))) == "Card\n┌──┐\n│  │\n│  │\n└──┘\n"
 }
@@ -47,6 +64,32 @@ test "a pin that can't be shown is reported, and not moved" {
   text = text_of(drawn)
   expect text.ends_with("Unplaced\n- Gym (its pin runs into an entrance)\n")
     and text.count("Gym") == 1
+}
+
+test "pins that run into each other, or into the edge, are each reported with the reason" {
+  places = [
+    building("Art", rect(0, 2, 5, 3)),
+    building("Gym", rect(6, 2, 5, 3)),
+    building("Lab", rect(12, 2, 5, 3)),
+  ]
+  var drawn = campus_of(places, rect(0, 0, 17, 5))
+  for index, x in [0, 2, 15] { drawn = with_pin(drawn, index + 1, x, 0) }
+  expect text_of(drawn) == """
+    Card
+    ┌─────────────────┐
+    │                 │
+    │                 │
+    │╔═══╗ ╔═══╗ ╔═══╗│
+    │║   ║ ║   ║ ║   ║│
+    │╚═══╝ ╚═══╝ ╚═══╝│
+    └─────────────────┘
+
+    Unplaced
+    - Art (its pin runs into the pinned label of Gym)
+    - Gym (its pin runs into the pinned label of Art)
+    - Lab (its pin runs into the edge of the crop)
+
+    """
 }
 
 test "a label that spans two bands is whole" {

@@ -2,6 +2,10 @@
 
 pub const escape = "\x1b"
 
+// These turn the wheel over the map.
+pub const wheel_up = "\x1b[<64;9;6M"
+pub const wheel_down = "\x1b[<65;9;6M"
+
 // Moves the cursor so many cells right and down.
 pub fn go(dx: Int, dy: Int) -> Text {
   (if dx < 0 { "h" } else { "l" }).repeat(dx.abs())
