@@ -1,6 +1,6 @@
 // A sheet is one edition of the map: the places in its crop, at its scale, and their labels. The
 // rules about labels are kept here, and no other module can put a label on a sheet.
-part sheet_specs
+part sheet_checks, sheet_queries, sheet_specs
 
 import extra/tui
 import ./campus { Campus, Edition, Importance, Place }
@@ -257,163 +257,4 @@ pub fn Sheet.put(edit self, index: Size, take label: Label) -> Bool {
 
   @entries[index].label = label
   true
-}
-
-// This is for a finished sheet, since a later label's pointer could hide what parts two others.
-pub fn Sheet.are_names_apart(self) -> Bool {
-  claim if result { keeps_names_apart(self) }
-
-  for i, a in @entries {
-    first = a.label else continue
-    reach = first.box.grown(2, 0)
-    for j, b in @entries {
-      second = b.label else continue
-      if i == j or not reach.overlaps(second.box) { continue }
-      if first.number is not none and second.number is not none { continue }
-      if a.pin is not none and b.pin is not none { continue }
-      if @runs_into(first.text_rows(a.name), second.text_rows(b.name)) { return false }
-    }
-  }
-
-  true
-}
-
-// Whether some line of one label would be read on into a line of another, to its right.
-fn Sheet.runs_into(self, lines: [Rect], others: [Rect]) -> Bool {
-  lines.any(line => others.any(next => {
-    if line.top != next.top or next.left < line.left { return false }
-    gap = next.left - line.right - 1
-    gap < 1 or (gap == 1 and not @shows_divider(line.right + 1, line.top))
-  }))
-}
-
-// Whether the map shows a wall, an entrance or a path here. What is drawn on top comes first.
-fn Sheet.shows_divider(self, x: Int, y: Int) -> Bool {
-  cell = Cell { x, y }
-  if @star == cell { return false }
-  if @entrances.has(cell) { return true }
-  if @entries.any(entry => entry.label is some(label) and label.hides(cell)) { return false }
-  if @entries.last_where(entry => covers(entry.footprint, cell)) is some(built) {
-    return is_wall(built.footprint, cell)
-  }
-
-  covers(@paths, cell)
-}
-
-// A wall still shows where a pointer starts from it.
-fn Label.hides(self, cell: Cell) -> Bool {
-  @box.has(cell) or (@pointer.has(cell) and @pointer[0] != cell)
-}
-
-pub fn Sheet.do_buildings_show(self) -> Bool {
-  claim if result { lines_hide_no_building(self) }
-
-  var crossed = Set<Cell>()
-  for at, entry in @entries {
-    invariant every earlier in @entries[..at] {
-      if earlier.label is some(done) {
-        every i in 1..done.pointer.size - 1 { crossed.has(done.pointer[i]) }
-      }
-    }
-
-    if entry.label is some(label) { label.add_line_to(edit crossed) }
-  }
-
-  for entry in @entries {
-    if not @shows_some_of(entry.footprint, cell => crossed.has(cell)) { return false }
-  }
-
-  true
-}
-
-// Whether a building has a cell on the map that isn't crossed.
-pub fn Sheet.shows_some_of(self, footprint: [Rect], is_crossed: pure fn(Cell) -> Bool) -> Bool {
-  claim if result {
-    any part in footprint {
-      any cell: Cell {
-        is_under(cell, part) and is_under(cell, @frame) and not is_crossed(cell)
-      }
-    }
-  }
-
-  for part in footprint {
-    shown = part.intersection(@frame) else continue
-    for y in shown.top..=shown.bottom {
-      for x in shown.left..=shown.right {
-        if not is_crossed(Cell { x, y }) { return true }
-      }
-    }
-  }
-
-  false
-}
-
-pub fn Sheet.do_numbers_rise(self) -> Bool {
-  claim if result { has_rising_numbers(self) }
-
-  listed = @directory else return true
-  var highest = 0
-  for item in listed.items {
-    number = @entries[item.index].label?.number else continue
-    if number <= highest { return false }
-    highest = number
-  }
-
-  true
-}
-
-// The entries that go by a number, in the order of their numbers.
-pub fn Sheet.key(self) -> List<(Int, Text)> {
-  // Each entry that has a number is in the key under it, and the key has nothing else.
-  claim every entry in @entries {
-    if entry.label?.number is some(number) {
-      any item in result { item.0 == number and item.1 == entry.name }
-    }
-  }
-
-  claim result.size == @entries.count(entry => entry.label?.number is not none)
-
-  @entries.filter_map(entry => (try entry.label?.number, copy entry.name)).sorted()
-}
-
-pub fn Sheet.unplaced(self) -> List<Entry> { @entries.filter(entry => entry.label is none) }
-
-// Whether a label in this box needs no pointer. Only what's on the map of its building counts.
-pub fn Sheet.is_right_by(self, footprint: [Rect], box: Rect) -> Bool {
-  shown = footprint.filter_map(part => part.intersection(@frame))
-  shown.any(part => part.touches(box) or part.grown(2, 0).overlaps(box))
-}
-
-pub fn Sheet.is_without_pointer(self, entry: Entry) -> Bool {
-  label = entry.label else return false
-  entry.pin is not none
-    and label.pointer.is_empty()
-    and not @is_right_by(entry.footprint, label.box)
-}
-
-pub fn Sheet.count_without_pointer(self) -> Int {
-  @entries.count(entry => @is_without_pointer(entry))
-}
-
-// Without a directory to follow, the unplaced come first, then the key in order, and then those
-// that are named.
-pub fn Sheet.listing(self) -> List<Int> {
-  if @directory is some(listed) { return listed.items.map(item => Int(item.index)) }
-  List.filled_by(@entries.size, index => index).sorted_by(index => {
-    entry = @entries[index]
-    group = if entry.label is none { 0 } else if entry.label?.number is none { 2 } else { 1 }
-    (group, entry.label?.number else 0, entry.name[..])
-  })
-}
-
-pub fn Sheet.entry(self, id: Int?) -> read Entry? { @entries.first_where(entry => entry.id == id) }
-
-// Returns the id of the place whose label is at a cell.
-pub fn Sheet.labeled_at(self, cell: Cell) -> Int? {
-  @entries.first_where(entry => entry.label is some(label) and label.box.has(cell))?.id
-}
-
-// Returns the id of the place whose label, or else whose footprint, is at a cell.
-pub fn Sheet.place_at(self, cell: Cell) -> Int? {
-  @labeled_at(cell) else @entries.last_where(entry => covers(entry.footprint, cell))?.id
 }
