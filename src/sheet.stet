@@ -1,6 +1,6 @@
 // A sheet is one edition of the map: the places in its crop, at its scale, and their labels. The
 // rules about labels are kept here, and no other module can put a label on a sheet.
-part sheet_checks, sheet_queries, sheet_specs
+part blocked_pins, sheet_checks, sheet_queries, sheet_specs
 
 import extra/tui
 import ./campus { Campus, Edition, Importance, Place }
@@ -50,18 +50,6 @@ pub data Entry {
   // The box that the name takes where it was pinned.
   pin: Rect? = none,
   label: Label? = none,
-}
-
-// What keeps a pinned label from being shown.
-pub type Obstacle = edge | entrance | star | other_pin(Text)
-
-pub fn Obstacle.message(self) -> Text {
-  match self {
-    :edge => "the edge of the crop"
-    :entrance => "an entrance"
-    :star => "the star"
-    :other_pin(name) => "the pinned label of {name}"
-  }
 }
 
 pub type Sheet {
@@ -127,8 +115,9 @@ pub fn Sheet.new(drawn: Campus, edition: Edition) -> Sheet {
   entrances = entrances_on(drawn, edition)
   star = star_on(edition)
   bare = within.map(place => entry_for(place, edition))
+  around = Surroundings { frame, entrances, star, entries: bare }
   entries = List.filled_by(bare.size, index => {
-    Entry { ..bare[index], label: pinned_label(index, frame, entrances, star, bare) }
+    Entry { ..bare[index], label: around.pinned_label(index) }
   })
 
   Sheet {
@@ -167,48 +156,6 @@ fn entrances_on(drawn: Campus, edition: Edition) -> List<Cell> {
 fn star_on(edition: Edition) -> Cell? {
   at = try edition.star
   if edition.crop.has(at) { at.scaled(edition.scale) } else { none }
-}
-
-fn pinned_label(
-  index: Size,
-  frame: Rect,
-  entrances: [Cell],
-  star: Cell?,
-  entries: [Entry],
-) -> Label? {
-  pin = try entries[index].pin
-  if find_obstacle(index, pin, frame, entrances, star, entries) is none {
-    Label { box: pin }
-  } else {
-    none
-  }
-}
-
-fn find_obstacle(
-  index: Size,
-  pin: Rect,
-  frame: Rect,
-  entrances: [Cell],
-  star: Cell?,
-  entries: [Entry],
-) -> Obstacle? {
-  claim (result is none) == is_free_for(index, pin, frame, entrances, star, entries)
-
-  if not frame.encloses(pin) { return :edge }
-  if entrances.any(cell => pin.has(cell)) { return :entrance }
-  if star is some(cell) and pin.has(cell) { return :star }
-  for i, other in entries {
-    if i != index and other.pin is some(other_pin) and pin.overlaps(other_pin) {
-      return :other_pin(other.name)
-    }
-  }
-
-  none
-}
-
-// Returns none unless this entry is pinned where it can't be shown.
-pub fn Sheet.obstacle(self, index: Size) -> Obstacle? {
-  find_obstacle(index, try @entries[index].pin, @frame, @entrances, @star, @entries)
 }
 
 // Returns the box that a name takes, on at most this many lines.
