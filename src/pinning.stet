@@ -59,8 +59,8 @@ fn ground_under(cell: Cell, edition: Edition) -> Cell {
   }
 
   scale = edition.scale
-  shown = Rect.at(Cell { x: cell.x * scale, y: cell.y * scale }, scale, scale)
-  shown.nearest(edition.crop.top_left())
+  under = Rect.at(Cell { x: cell.x * scale, y: cell.y * scale }, scale, scale)
+  under.nearest(edition.crop.top_left())
 }
 
 pub fn Editor.unpin(edit self, edition: Size) {

@@ -1,56 +1,15 @@
-// A sheet is one edition of the map: the places in its crop, at its scale, and their labels. The
-// rules about labels are kept here, and no other module can put a label on a sheet.
-part blocked_pins, sheet_checks, sheet_queries, sheet_specs
+// A sheet is one edition of the map: the places in its crop, at its scale, and their labels. Only
+// `Sheet.new` and `Sheet.put` can put a label on one. Its rules are claimed in three places:
+// - Those that hold of every sheet, however few labels it has so far, are under the type.
+// - That it stands for its edition of the campus is claimed by `Sheet.new`.
+// - Those that hold only once all the labels are down are in sheet_checks.stet.
+part blocked_pins, labels, sheet_checks, sheet_queries, sheet_specs
 
 import extra/tui
 import ./campus { Campus, Edition, Importance, Place }
 import ./directory { Directory }
 import ./geometry { Cell, Rect, covers, falls_in, is_to_scale, is_wall }
 import ./names
-
-pub data Label {
-  box: Rect,
-  // The place's number in the key, or none if the label is its name.
-  number: Int? = none,
-  // The cells of a pointer line, from one on the building's wall to one in the box, or else empty.
-  pointer: List<Cell> = [],
-}
-
-// Returns the lines that are drawn in the box, for a place with this name.
-pub fn Label.lines(self, name: Str) -> List<Text> {
-  claim if @number is some(number) { result == ["{number}"] } else { result.join(" ") == name }
-
-  if @number is some(number) { ["{number}"] } else { names.wrap(name, @box.height()) }
-}
-
-// Returns the cells that each line's text takes. It's centered, and the rest of the box is blank.
-pub fn Label.text_rows(self, name: Str) -> List<Rect> {
-  lines = @lines(name)
-  List.filled_by(lines.size, row => {
-    width = tui.display_width(lines[row])
-    Rect.at(@box.top_left().moved((@box.width() - width) / 2, row), width, 1)
-  })
-}
-
-// Adds the cells that the pointer's line is drawn over, which are all but its two ends.
-pub fn Label.add_line_to(self, edit crossed: Set<Cell>) {
-  claim crossed.has_all(old crossed)
-    and every i in 1..@pointer.size - 1 { crossed.has(@pointer[i]) }
-
-  for index in 1..@pointer.size - 1 { crossed.add(@pointer[index]) }
-}
-
-// A place as it is on a sheet. It's unplaced if it has no label.
-pub data Entry {
-  id: Int,
-  name: Text,
-  importance: Importance,
-  footprint: List<Rect>,
-  entrances: List<Cell>,
-  // The box that the name takes where it was pinned.
-  pin: Rect? = none,
-  label: Label? = none,
-}
 
 pub type Sheet {
   pub readonly frame: Rect,
@@ -99,6 +58,18 @@ pub type Sheet {
     directory.lists_each_entry_once(listed.items, @entries, @frame)
   }
 
+// A place as it is on a sheet. It's unplaced if it has no label.
+pub data Entry {
+  id: Int,
+  name: Text,
+  importance: Importance,
+  footprint: List<Rect>,
+  entrances: List<Cell>,
+  // The box that the name takes where it was pinned.
+  pin: Rect? = none,
+  label: Label? = none,
+}
+
 // Returns a sheet that has only its pinned labels so far.
 pub fn Sheet.new(drawn: Campus, edition: Edition) -> Sheet {
   claim is_to_scale(result.frame, edition.crop, edition.scale)
@@ -110,7 +81,7 @@ pub fn Sheet.new(drawn: Campus, edition: Edition) -> Sheet {
   claim has_star_of(result, edition)
 
   scale = edition.scale
-  within = drawn.places.filter(place => is_shown(place, edition))
+  within = drawn.places.filter(place => is_in_crop(place, edition))
   frame = edition.crop.scaled(scale)
   entrances = entrances_on(drawn, edition)
   star = star_on(edition)
@@ -134,7 +105,7 @@ pub fn Sheet.new(drawn: Campus, edition: Edition) -> Sheet {
   }
 }
 
-fn is_shown(place: Place, edition: Edition) -> Bool {
+fn is_in_crop(place: Place, edition: Edition) -> Bool {
   place.footprint.any(part => part.overlaps(edition.crop))
 }
 
@@ -144,7 +115,7 @@ fn entrances_on(drawn: Campus, edition: Edition) -> List<Cell> {
 
   var entrances = List<Cell>()
   for place in drawn.places {
-    if not is_shown(place, edition) { continue }
+    if not is_in_crop(place, edition) { continue }
     for cell in place.entrances { entrances.push(cell.scaled(edition.scale)) }
   }
 
@@ -158,16 +129,6 @@ fn star_on(edition: Edition) -> Cell? {
   if edition.crop.has(at) { at.scaled(edition.scale) } else { none }
 }
 
-// Returns the box that a name takes, on at most this many lines.
-pub fn name_box(name: Str, top_left: Cell, line_count: names.LineCount) -> Rect {
-  claim result.left == top_left.x and result.top == top_left.y
-  claim has_room_for(Label { box: result }.lines(name), result)
-
-  // A label is wrapped to its box's height, which may be less than `line_count`.
-  height = names.wrap(name, line_count).size
-  Rect.at(top_left, names.width(names.wrap(name, height)), height)
-}
-
 fn entry_for(place: Place, edition: Edition) -> Entry {
   Entry {
     id: place.id,
@@ -178,10 +139,6 @@ fn entry_for(place: Place, edition: Edition) -> Entry {
     pin: edition.pins.get(place.id)
       .map(pin => name_box(place.name, pin.at.scaled(edition.scale), pin.lines)),
   }
-}
-
-fn Label.clashes_with(self, other: Label) -> Bool {
-  @box.overlaps(other.box) or (@number is not none and @number == other.number)
 }
 
 // Gives a label to an entry. Returns false, and changes nothing, if that would break a rule.

@@ -80,9 +80,9 @@ pub fn Sheet.shows_some_of(self, footprint: [Rect], is_crossed: pure fn(Cell) ->
   }
 
   for part in footprint {
-    shown = part.intersection(@frame) else continue
-    for y in shown.top..=shown.bottom {
-      for x in shown.left..=shown.right {
+    on_map = part.intersection(@frame) else continue
+    for y in on_map.top..=on_map.bottom {
+      for x in on_map.left..=on_map.right {
         if not is_crossed(Cell { x, y }) { return true }
       }
     }

@@ -19,8 +19,8 @@ pub fn Sheet.unplaced(self) -> List<Entry> { @entries.filter(entry => entry.labe
 
 // Whether a label in this box needs no pointer. Only what's on the map of its building counts.
 pub fn Sheet.is_right_by(self, footprint: [Rect], box: Rect) -> Bool {
-  shown = footprint.filter_map(part => part.intersection(@frame))
-  shown.any(part => part.touches(box) or part.grown(2, 0).overlaps(box))
+  on_map = footprint.filter_map(part => part.intersection(@frame))
+  on_map.any(part => part.touches(box) or part.grown(2, 0).overlaps(box))
 }
 
 pub fn Sheet.is_without_pointer(self, entry: Entry) -> Bool {
