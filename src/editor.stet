@@ -123,10 +123,10 @@ fn Editor.set_campus(edit self, take version: Frozen<Campus>) {
 }
 
 // Every version of the campus that undo and redo can reach, from the oldest to the newest.
-spec fn Editor.versions(self) -> [Frozen<Campus>] { @past + [@campus] + @undone.reversed() }
+spec fn Editor.timeline(self) -> [Frozen<Campus>] { @past + [@campus] + @undone.reversed() }
 
 pub fn Editor.undo(edit self) {
-  claim identical(@versions(), (old self).versions()) and @past.size == max(0, (old @past).size - 1)
+  claim identical(@timeline(), (old self).timeline()) and @past.size == max(0, (old @past).size - 1)
 
   earlier = @past.pop() else return @refuse("There's nothing to undo.")
   @undone.push(@campus)
@@ -135,7 +135,7 @@ pub fn Editor.undo(edit self) {
 }
 
 pub fn Editor.redo(edit self) {
-  claim identical(@versions(), (old self).versions())
+  claim identical(@timeline(), (old self).timeline())
     and @undone.size == max(0, (old @undone).size - 1)
 
   later = @undone.pop() else return @refuse("There's nothing to redo.")

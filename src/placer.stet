@@ -18,7 +18,7 @@ const max_neighbors = 5
 const max_neighbor_columns = 24
 
 type Plan {
-  grid: Board,
+  board: Board,
   // There's an item for each entry of the sheet.
   labels: List<Label?>,
   numeric_names: Set<Int>,
@@ -31,7 +31,7 @@ type Plan {
 // any of the next.
 pub fn propose(page: Sheet) -> List<Label?> {
   var plan = Plan {
-    grid: Board.new(page),
+    board: Board.new(page),
     labels: List.filled_by(page.entries.size, _ => none),
     numeric_names: Set.of(page.entries.filter_map(entry => entry.name.to_int())),
   }
@@ -81,8 +81,8 @@ fn Plan.go_back(edit self, page: Sheet, size: Size) {
 }
 
 fn Plan.exchange(edit self, page: Sheet, index: Size, take label: Label?) -> Label? {
-  if @labels[index] is some(previous) { @grid.remove(previous) }
-  if label is some(next) { @grid.add(next, page.entries[index].name) }
+  if @labels[index] is some(previous) { @board.remove(previous) }
+  if label is some(next) { @board.add(next, page.entries[index].name) }
   replace(edit @labels[index], label)
 }
 
@@ -94,7 +94,7 @@ fn Plan.add_pins(edit self, page: Sheet) {
     box = entry.label?.box else continue
     if page.is_right_by(entry.footprint, box) { continue }
     route = pointers.route_to(
-      @grid,
+      @board,
       entry.footprint,
       box,
       tried => not hides_building(page, tried, crossed),
@@ -123,7 +123,7 @@ fn Plan.place(
   positions: [Position],
 ) -> Bool {
   for position in positions {
-    @set(page, index, spots.find(@grid, request, position) else continue)
+    @set(page, index, spots.find(@board, request, position) else continue)
     return true
   }
 
@@ -169,7 +169,7 @@ fn Plan.neighbors(self, page: Sheet, footprint: [Rect]) -> List<Size> {
     if page.entries[index].pin is not none { continue }
     distance =
       footprint.map(part => part.distance_to(box)).min() else panic("a footprint has a part")
-    if distance <= max_neighbor_columns and not @grid.square(box.top_left()).is_built() {
+    if distance <= max_neighbor_columns and not @board.tile(box.top_left()).is_built() {
       found.push((distance, index))
     }
   }

@@ -31,13 +31,13 @@ fn numbers_down_directory(page: Sheet) -> List<Int> {
 
 // Whether a place has a spot for a number of two digits, among only the labels that are kept.
 fn has_room(page: Sheet, entry: sheet.Entry, is_kept: fn(sheet.Entry) -> Bool) -> Bool {
-  var grid = Board.new(page)
+  var board = Board.new(page)
   for other in page.entries {
-    if other.label is some(label) and is_kept(other) { grid.add(label, other.name) }
+    if other.label is some(label) and is_kept(other) { board.add(label, other.name) }
   }
 
   request = Request.for_number(entry.footprint, 10)
-  number_positions.any(position => spots.find(grid, request, position) is not none)
+  number_positions.any(position => spots.find(board, request, position) is not none)
 }
 
 // Returns the entries that have a label with a key, and none with a directory.

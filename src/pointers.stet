@@ -36,10 +36,11 @@ pub fn Route.crosses(self, cell: Cell) -> Bool {
 
 pub fn Route.legs(self) -> [Rect; 2] { [Rect.between(@wall, @bend), Rect.between(@bend, @tip)] }
 
-// A quick search tries only a few of the cells along each wall and each label.
-type Search = quick | exhaustive
+// How hard to look for a line. A quick search tries only a few of the cells along each wall and
+// each label.
+type Effort = quick | exhaustive
 
-fn Search.positions(self, low: Int, high: Int) -> List<Int> {
+fn Effort.positions(self, low: Int, high: Int) -> List<Int> {
   match self {
     :quick => samples(low, high, 5)
     :exhaustive => List.filled_by(high - low + 1, offset => low + offset)
@@ -47,10 +48,10 @@ fn Search.positions(self, low: Int, high: Int) -> List<Int> {
 }
 
 // Returns the short lines that can be drawn from a footprint over open ground and paths.
-pub fn short_routes(grid: Board, footprint: [Rect]) -> List<Route> {
+pub fn short_routes(board: Board, footprint: [Rect]) -> List<Route> {
   var routes = List<Route>()
-  for start in starts(grid, footprint, :quick) {
-    stems = extensions(grid, start)
+  for start in starts(board, footprint, :quick) {
+    stems = extensions(board, start)
     routes.extend(stems)
     for stem in stems {
       bend = stem.tip.step(stem.heading.opposite())
@@ -63,7 +64,7 @@ pub fn short_routes(grid: Board, footprint: [Rect]) -> List<Route> {
           cost: stem.cost + bend_cost,
         }
 
-        routes.append(extensions(grid, turned))
+        routes.append(extensions(board, turned))
       }
     }
   }
@@ -74,22 +75,22 @@ pub fn short_routes(grid: Board, footprint: [Rect]) -> List<Route> {
 // Returns a line to a label that was pinned, however far away it is, if any is allowed. It may
 // cross other buildings, but no label, entrance, star or other line.
 pub fn route_to(
-  grid: Board,
+  board: Board,
   footprint: [Rect],
   box: Rect,
   is_allowed: fn(Route) -> Bool,
 ) -> Route? {
-  routes_to(grid, footprint, box, :quick).first_where(is_allowed)
-    else routes_to(grid, footprint, box, :exhaustive).first_where(is_allowed)
+  routes_to(board, footprint, box, :quick).first_where(is_allowed)
+    else routes_to(board, footprint, box, :exhaustive).first_where(is_allowed)
 }
 
 // The cheapest comes first.
-fn routes_to(grid: Board, footprint: [Rect], box: Rect, search: Search) -> List<Route> {
-  routes = starts(grid, footprint, search).flat_map(start => aimed_at(start, box, search))
-  routes.filter_map(route => priced(grid, footprint, route)).sorted_by(route => route.cost)
+fn routes_to(board: Board, footprint: [Rect], box: Rect, effort: Effort) -> List<Route> {
+  routes = starts(board, footprint, effort).flat_map(start => aimed_at(start, box, effort))
+  routes.filter_map(route => priced(board, footprint, route)).sorted_by(route => route.cost)
 }
 
-fn aimed_at(start: Route, box: Rect, search: Search) -> List<Route> {
+fn aimed_at(start: Route, box: Rect, effort: Effort) -> List<Route> {
   (wall, heading) = (start.wall, start.heading)
   nearest = box.nearest(wall)
   is_in_line = if heading.is_sideways() { nearest.y == wall.y } else { nearest.x == wall.x }
@@ -98,9 +99,9 @@ fn aimed_at(start: Route, box: Rect, search: Search) -> List<Route> {
   }
 
   bends = if heading.is_sideways() {
-    search.positions(box.left, box.right).map(x => Cell { x, y: wall.y })
+    effort.positions(box.left, box.right).map(x => Cell { x, y: wall.y })
   } else {
-    search.positions(box.top, box.bottom).map(y => Cell { x: wall.x, y })
+    effort.positions(box.top, box.bottom).map(y => Cell { x: wall.x, y })
   }
 
   bends.filter(bend => heading.leads(wall, bend)).map(bend => {
@@ -117,15 +118,15 @@ fn aimed_at(start: Route, box: Rect, search: Search) -> List<Route> {
 }
 
 // Returns the line with the cost of its cells added, or none if something is in its way.
-fn priced(grid: Board, footprint: [Rect], route: Route) -> Route? {
+fn priced(board: Board, footprint: [Rect], route: Route) -> Route? {
   cells = route.cells()
   var cost = route.cost
   for index in 1..cells.size - 1 {
     cell = cells[index]
-    square = grid.square(cell)
-    if square.mark is not :clear or covers(footprint, cell) { return none }
+    tile = board.tile(cell)
+    if tile.mark is not :clear or covers(footprint, cell) { return none }
     cost += if cell.y == cells[index - 1].y { column_cost } else { row_cost }
-    if square.is_built() { cost += crossing_cost }
+    if tile.is_built() { cost += crossing_cost }
   }
 
   Route { ..route, cost }
@@ -133,17 +134,17 @@ fn priced(grid: Board, footprint: [Rect], route: Route) -> Route? {
 
 // Returns lines of no length, from the places on the wall where one can start. Those near the
 // middle of a side are cheaper.
-fn starts(grid: Board, footprint: [Rect], search: Search) -> List<Route> {
+fn starts(board: Board, footprint: [Rect], effort: Effort) -> List<Route> {
   var routes = List<Route>()
   for whole_part in footprint {
-    part = whole_part.intersection(grid.frame) else continue
+    part = whole_part.intersection(board.frame) else continue
     for heading in Direction.all {
       side = part.side(heading)
-      for y in search.along_wall(side.top, side.bottom) {
-        for x in search.along_wall(side.left, side.right) {
+      for y in effort.along_wall(side.top, side.bottom) {
+        for x in effort.along_wall(side.left, side.right) {
           wall = Cell { x, y }
-          square = grid.square(wall)
-          is_usable = square.ground is :building and square.mark is :clear
+          tile = board.tile(wall)
+          is_usable = tile.ground is :building and tile.mark is :clear
           if not is_usable or covers(footprint, wall.step(heading)) { continue }
           off_center =
             (2 * x - side.left - side.right).abs() + (2 * y - side.top - side.bottom).abs()
@@ -159,7 +160,7 @@ fn starts(grid: Board, footprint: [Rect], search: Search) -> List<Route> {
 
 // A line from a corner looks like a stray wall, so a quick search starts one there only if the side
 // has no middle.
-fn Search.along_wall(self, low: Int, high: Int) -> List<Int> {
+fn Effort.along_wall(self, low: Int, high: Int) -> List<Int> {
   if self is :quick and high - low >= 2 {
     @positions(low + 1, high - 1)
   } else {
@@ -168,12 +169,12 @@ fn Search.along_wall(self, low: Int, high: Int) -> List<Int> {
 }
 
 // Returns the line made one cell longer, two cells longer and so on, until something stops it.
-fn extensions(grid: Board, start: Route) -> List<Route> {
+fn extensions(board: Board, start: Route) -> List<Route> {
   var routes = List<Route>(), route = start
-  while grid.frame.has(route.tip) {
-    square = grid.square(route.tip)
-    if square.is_built() or square.mark is not :clear { break }
-    route.cost += cost_of_sides(grid, route) else break
+  while board.frame.has(route.tip) {
+    tile = board.tile(route.tip)
+    if tile.is_built() or tile.mark is not :clear { break }
+    route.cost += cost_of_sides(board, route) else break
     route.tip = route.tip.step(route.heading)
     route.cost += if route.heading.is_sideways() { column_cost } else { row_cost }
     if route.cost > max_cost { break }
@@ -185,14 +186,14 @@ fn extensions(grid: Board, start: Route) -> List<Route> {
 
 // A line that runs along a wall or another line looks like part of it. One that passes right by
 // the end of a label would seem to point at that label, so then this returns none.
-fn cost_of_sides(grid: Board, route: Route) -> Int? {
+fn cost_of_sides(board: Board, route: Route) -> Int? {
   var cost = 0
   for side in Direction.all {
     cell = route.tip.step(side)
-    if not grid.frame.has(cell) or cell == route.wall { continue }
-    square = grid.square(cell)
-    if square.is_label() and side.is_sideways() { return none }
-    if square.is_built() or square.mark is not :clear { cost += grazing_cost }
+    if not board.frame.has(cell) or cell == route.wall { continue }
+    tile = board.tile(cell)
+    if tile.is_label() and side.is_sideways() { return none }
+    if tile.is_built() or tile.mark is not :clear { cost += grazing_cost }
   }
 
   cost

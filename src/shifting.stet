@@ -11,8 +11,9 @@ const max_chain = 3
 // What may be asked of the labels that are in the way, from the least to the most.
 type Concession = move | take_number | leave_map
 
-// `importance` is that of the place that needs room, and `chain` is the entries placed so far.
-type Search { importance: Importance, concession: Concession, length: Int, chain: List<Size> = [] }
+// One try at making room, with a chain of at most `length` labels. `importance` is that of the
+// place that needs room, and `chain` is the entries placed so far.
+type Attempt { importance: Importance, concession: Concession, length: Int, chain: List<Size> = [] }
 
 // Gives an entry its number, asking as little of the others as will do. It leaves no misfits but
 // those that are known. If it returns false, the plan is as it was.
@@ -21,9 +22,9 @@ fn Plan.find_room(edit self, page: Sheet, listed: Directory, index: Size, known:
   request = request_for(page, index, @number_for(listed, index))
   for concession in Concession.all {
     for length in 1..=max_chain {
-      search = Search { importance: page.entries[index].importance, concession, length }
-      if @shift(page, listed, index, request, search)
-          and @widen_others(page, listed, known, search) {
+      attempt = Attempt { importance: page.entries[index].importance, concession, length }
+      if @shift(page, listed, index, request, attempt)
+          and @widen_others(page, listed, known, attempt) {
         return true
       }
 
@@ -40,11 +41,11 @@ fn Plan.widen_others(
   page: Sheet,
   listed: Directory,
   known: [Size],
-  search: Search,
+  attempt: Attempt,
 ) -> Bool {
   while @deal_numbers(page, listed).first_where(index => not known.has(index)) is some(index) {
     @set(page, index, none)
-    if not @resettle(page, listed, index, @number_for(listed, index), search) { return false }
+    if not @resettle(page, listed, index, @number_for(listed, index), attempt) { return false }
   }
 
   true
@@ -57,12 +58,12 @@ fn Plan.shift(
   listed: Directory,
   index: Size,
   request: Request,
-  search: Search,
+  attempt: Attempt,
 ) -> Bool {
   if @place(page, index, request, positions_for(request)) { return true }
-  if search.chain.size == search.length { return false }
-  (start, next) = (@history.size, Search { ..search, chain: search.chain + [index] })
-  var groups = @groups_to_lift(page, index, request, search)
+  if attempt.chain.size == attempt.length { return false }
+  (start, next) = (@history.size, Attempt { ..attempt, chain: attempt.chain + [index] })
+  var groups = @groups_to_lift(page, index, request, attempt)
   while not groups.is_empty() {
     group = groups.remove(0)
     displaced = group.map(other => (other, @labels[other]?.number))
@@ -82,27 +83,27 @@ fn Plan.shift(
   false
 }
 
-// Finds another spot for a label that was lifted, or has it give way if the search allows that.
+// Finds another spot for a label that was lifted, or has it give way if the attempt allows that.
 fn Plan.resettle(
   edit self,
   page: Sheet,
   listed: Directory,
   index: Size,
   number: Int?,
-  search: Search,
+  attempt: Attempt,
 ) -> Bool {
   importance = page.entries[index].importance
-  if @shift(page, listed, index, request_for(page, index, number), search) { return true }
+  if @shift(page, listed, index, request_for(page, index, number), attempt) { return true }
 
   // A number could push another place off the map, so one that is left off tries for that later.
-  if search.may_leave_off(importance) { return true }
-  if search.concession is :move or number is not none { return false }
-  yields_name(importance, search.importance)
-    and search.chain.all(placed => yields_name(importance, page.entries[placed].importance))
-    and @shift(page, listed, index, request_for(page, index, @number_for(listed, index)), search)
+  if attempt.may_leave_off(importance) { return true }
+  if attempt.concession is :move or number is not none { return false }
+  yields_name(importance, attempt.importance)
+    and attempt.chain.all(placed => yields_name(importance, page.entries[placed].importance))
+    and @shift(page, listed, index, request_for(page, index, @number_for(listed, index)), attempt)
 }
 
-fn Search.may_leave_off(self, importance: Importance) -> Bool {
+fn Attempt.may_leave_off(self, importance: Importance) -> Bool {
   @concession is :leave_map and Int(importance) > Int(@importance)
 }
 
@@ -112,9 +113,9 @@ fn Plan.groups_to_lift(
   page: Sheet,
   index: Size,
   request: Request,
-  search: Search,
+  attempt: Attempt,
 ) -> List<List<Size>> {
-  near = @movable_near(page, request.footprint).filter(other => not search.chain.has(other))
+  near = @movable_near(page, request.footprint).filter(other => not attempt.chain.has(other))
   var groups = List<List<Size>>()
   nearest = near.first_items(max_blockers)
   for other in nearest { groups.push([other]) }
@@ -123,7 +124,7 @@ fn Plan.groups_to_lift(
   }
 
   if @in_the_way(page, index, request, near) is some(group) { groups.push(group) }
-  lesser = near.filter(other => search.may_leave_off(page.entries[other].importance))
+  lesser = near.filter(other => attempt.may_leave_off(page.entries[other].importance))
   if not lesser.is_empty() and @in_the_way(page, index, request, lesser) is some(group) {
     groups.push(group)
   }

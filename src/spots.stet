@@ -47,18 +47,18 @@ const near_wall_cost = 2
 // The cheapest label that has been seen so far.
 type Best { label: Label? = none, cost: Int = Int.max_value() }
 
-pub fn find(grid: Board, request: Request, position: Position) -> Label? {
+pub fn find(board: Board, request: Request, position: Position) -> Label? {
   if position is :pointed_at {
-    find_with_pointer(grid, request)
+    find_with_pointer(board, request)
   } else {
-    find_by_parts(grid, request, position)
+    find_by_parts(board, request, position)
   }
 }
 
-fn find_by_parts(grid: Board, request: Request, position: Position) -> Label? {
+fn find_by_parts(board: Board, request: Request, position: Position) -> Label? {
   var best = Best {}
   for whole_part in request.footprint {
-    part = whole_part.intersection(grid.frame) else continue
+    part = whole_part.intersection(board.frame) else continue
     for shape in request.shapes {
       boxes = if position is :beside {
         boxes_beside(part, shape, request.reach())
@@ -69,7 +69,7 @@ fn find_by_parts(grid: Board, request: Request, position: Position) -> Label? {
       for box in boxes {
         base_cost = off_center(box, part) + (shape.height - 1) * extra_line_cost
         if base_cost >= best.cost { continue }
-        cost = base_cost + (cost_at(grid, request, position, shape, box) else continue)
+        cost = base_cost + (cost_at(board, request, position, shape, box) else continue)
         if cost < best.cost {
           best = Best { label: Label { box, number: request.number }, cost }
         }
@@ -80,14 +80,14 @@ fn find_by_parts(grid: Board, request: Request, position: Position) -> Label? {
   best.label
 }
 
-fn find_with_pointer(grid: Board, request: Request) -> Label? {
+fn find_with_pointer(board: Board, request: Request) -> Label? {
   var best = Best {}
-  for route in pointers.short_routes(grid, request.footprint) {
+  for route in pointers.short_routes(board, request.footprint) {
     for shape in request.shapes {
       for choice, box in boxes_at_tip(route, shape) {
         base_cost = route.cost + choice + (shape.height - 1) * extra_line_cost
         if base_cost >= best.cost { continue }
-        cost = base_cost + (cost_at(grid, request, :pointed_at, shape, box) else continue)
+        cost = base_cost + (cost_at(board, request, :pointed_at, shape, box) else continue)
         if cost >= best.cost { continue }
         best = Best { label: Label { box, number: request.number, pointer: route.cells() }, cost }
       }
@@ -148,22 +148,22 @@ fn off_center(box: Rect, part: Rect) -> Int {
 }
 
 // Returns none if the label can't go in this box.
-fn cost_at(grid: Board, request: Request, position: Position, shape: Shape, box: Rect) -> Int? {
-  if not grid.frame.encloses(box) { return none }
-  around = box.grown(2, 1).intersection(grid.frame) else panic("the box is in the frame")
+fn cost_at(board: Board, request: Request, position: Position, shape: Shape, box: Rect) -> Int? {
+  if not board.frame.encloses(box) { return none }
+  around = box.grown(2, 1).intersection(board.frame) else panic("the box is in the frame")
   var total = 0
   for y in around.top..=around.bottom {
     for x in around.left..=around.right {
       cell = Cell { x, y }
       total += if box.has(cell) {
-        try cost_of_covering(grid, request, position, cell)
+        try cost_of_covering(board, request, position, cell)
       } else {
-        try cost_of_neighbor(grid, request, position, box, cell)
+        try cost_of_neighbor(board, request, position, box, cell)
       }
     }
   }
 
-  if shape.text_rows.any(text => runs_together(grid, request, text.moved(box.left, box.top))) {
+  if shape.text_rows.any(text => runs_together(board, request, text.moved(box.left, box.top))) {
     return none
   }
 
@@ -172,58 +172,58 @@ fn cost_at(grid: Board, request: Request, position: Position, shape: Shape, box:
 
 // A name and another label read as one if there's just one cell between their text, unless that
 // shows a wall, an entrance or a path.
-fn runs_together(grid: Board, request: Request, text: Rect) -> Bool {
+fn runs_together(board: Board, request: Request, text: Rect) -> Bool {
   [Direction.left, Direction.right].any(side => {
     between = text.side(side).top_left().step(side)
     beyond = between.step(side)
-    if not grid.frame.has(beyond) or grid.square(between).shows_divider() { return false }
-    mark = grid.square(beyond).mark
+    if not board.frame.has(beyond) or board.tile(between).shows_divider() { return false }
+    mark = board.tile(beyond).mark
     mark is :name or (mark is :number and request.number is none)
   })
 }
 
-fn cost_of_covering(grid: Board, request: Request, position: Position, cell: Cell) -> Int? {
-  square = grid.square(cell)
-  if square.mark is not :clear { return none }
+fn cost_of_covering(board: Board, request: Request, position: Position, cell: Cell) -> Int? {
+  tile = board.tile(cell)
+  if tile.mark is not :clear { return none }
   is_allowed = match position {
-    :inside => square.ground is :building and not is_wall(request.footprint, cell)
-    :over_walls => square.ground is :building
-    :beside | :pointed_at => not square.is_built()
+    :inside => tile.ground is :building and not is_wall(request.footprint, cell)
+    :over_walls => tile.ground is :building
+    :beside | :pointed_at => not tile.is_built()
   }
 
   if not is_allowed { return none }
-  if square.ground is :path { hidden_path_cost } else { 0 }
+  if tile.ground is :path { hidden_path_cost } else { 0 }
 }
 
 fn cost_of_neighbor(
-  grid: Board,
+  board: Board,
   request: Request,
   position: Position,
   box: Rect,
   cell: Cell,
 ) -> Int? {
-  square = grid.square(cell)
+  tile = board.tile(cell)
   nearest = box.nearest(cell)
   (columns, rows) = ((cell.x - nearest.x).abs(), (cell.y - nearest.y).abs())
   is_next_in_row = rows == 0 and columns == 1
 
   // Two labels that touched would read as one.
-  if square.is_label() {
+  if tile.is_label() {
     return if is_next_in_row { none } else { near_label_cost }
   }
 
   if position is :inside | :over_walls { return 0 }
 
   // Another label's line would seem to point at this one.
-  if square.mark is :pointer and not square.is_built() {
+  if tile.mark is :pointer and not tile.is_built() {
     return if is_next_in_row { none } else { near_label_cost }
   }
 
   // A label that is as near to another building as to its own could belong to either.
-  if square.is_built() and not covers(request.footprint, cell) {
+  if tile.is_built() and not covers(request.footprint, cell) {
     is_ambiguous = columns == 0 or (rows == 0 and columns <= request.reach())
     return if is_ambiguous and position is :beside { none } else { near_wall_cost }
   }
 
-  if square.mark is :entrance and (columns == 0 or rows == 0) { near_entrance_cost } else { 0 }
+  if tile.mark is :entrance and (columns == 0 or rows == 0) { near_entrance_cost } else { 0 }
 }

@@ -62,13 +62,19 @@ fn CampusFile.is_ours(self, contents: [u8]) -> Bool {
 pub fn CampusFile.holds(self, drawn: Campus) -> Bool {
   claim never uses files except [files.read]
 
-  @still_has(encode(drawn))
+  not @needs_writing(encode(drawn))
 }
 
-// A save that failed since may have left these bytes in the file, but not yet on the disk.
-fn CampusFile.still_has(self, bytes: [u8]) -> Bool {
-  if not @attempts.is_empty() or not (@known is some(known) and known == bytes) { return false }
-  (io.read(@path) catch _ { return false }) == bytes
+// Whether it would take a write to be sure that these bytes are in the file, and on the disk.
+fn CampusFile.needs_writing(self, bytes: [u8]) -> Bool {
+  // A save that failed may have left them in the file, but not yet on the disk.
+  if not @attempts.is_empty() { return true }
+
+  // They aren't what this program last read or wrote.
+  if not (@known is some(known) and known == bytes) { return true }
+
+  // Someone else may have changed the file since then, or deleted it, or made it unreadable.
+  (io.read(@path) catch _ { return true }) != bytes
 }
 
 // One run's rescue file. It has no name until it's first needed.
@@ -85,7 +91,7 @@ pub fn RescueFile.save(edit self, drawn: Campus) -> Text {
   claim never uses files except [files.read, io.make_folders, io.update]
 
   bytes = encode(drawn)
-  if @own is some((name, file)) and file.still_has(bytes) { return name }
+  if @own is some((name, file)) and not file.needs_writing(bytes) { return name }
   io.make_folders(@folder)
   if edit @own is some((name, file)) and file.write_unless_taken(bytes) { return name }
 
