@@ -3,7 +3,6 @@ part renumbering, shifting
 
 import ./board { Board }
 import ./campus { Importance }
-import ./directory { Directory }
 import ./geometry { Cell, Rect }
 import ./pointers { Route }
 import ./sheet { Label, Sheet }
@@ -18,9 +17,13 @@ const max_neighbors = 5
 const max_neighbor_columns = 24
 
 type Plan {
+  // The sheet that is being labeled, which has only its pinned labels.
+  page: read Sheet,
   board: Board,
   // There's an item for each entry of the sheet.
   labels: List<Label?>,
+  // The entries in the order of the directory, if there is one.
+  directory_order: [Size],
   numeric_names: Set<Int>,
   last_number: Int = 0,
   // Each entry that has been set, with the label that it had before.
@@ -30,9 +33,12 @@ type Plan {
 // Returns a label, or none, for each entry. The places of one importance are all dealt with before
 // any of the next.
 pub fn propose(page: Sheet) -> List<Label?> {
+  directory_order = page.directory.map(listed => listed.items.map(item => item.index)) else []
   var plan = Plan {
+    page,
     board: Board.new(page),
     labels: List.filled_by(page.entries.size, _ => none),
+    directory_order,
     numeric_names: Set.of(page.entries.filter_map(entry => entry.name.to_int())),
   }
 
@@ -41,27 +47,27 @@ pub fn propose(page: Sheet) -> List<Label?> {
     (part.top, part.left)
   })
 
-  plan.add_pins(page)
+  plan.add_pins()
   for importance in Importance.all {
     var waiting = in_reading_order.filter(index => {
       page.entries[index].importance == importance and page.entries[index].pin is none
     })
 
     for position in name_positions {
-      waiting.retain(index => not plan.place(page, index, request_for(page, index), [position]))
+      waiting.retain(index => not plan.place(index, plan.request_for(index), [position]))
     }
 
-    waiting.retain(index => not plan.make_room(page, index, request_for(page, index)))
+    waiting.retain(index => not plan.make_room(index, plan.request_for(index)))
 
-    for index in waiting { plan.give_number(page, index) }
+    for index in waiting { plan.give_number(index) }
   }
 
-  if page.directory is some(listed) { plan.renumber(page, listed) }
+  if page.directory is not none { plan.renumber() }
   plan.labels
 }
 
-fn request_for(page: Sheet, index: Size, number: Int? = none) -> Request {
-  entry = page.entries[index]
+fn Plan.request_for(self, index: Size, number: Int? = none) -> Request {
+  entry = @page.entries[index]
   if number is some(digits) { return Request.for_number(entry.footprint, digits) }
   Request.for_name(entry.footprint, entry.name)
 }
@@ -70,60 +76,54 @@ fn positions_for(request: Request) -> [Position] {
   if request.number is none { name_positions } else { number_positions }
 }
 
-fn Plan.set(edit self, page: Sheet, index: Size, take label: Label?) {
-  previous = @exchange(page, index, label)
+fn Plan.set(edit self, index: Size, take label: Label?) {
+  previous = @exchange(index, label)
   @history.push((index, previous))
 }
 
 // Undoes all that was set since the history had this size.
-fn Plan.go_back(edit self, page: Sheet, size: Size) {
-  for (index, label) in reverse @history.split_off(size) { _ = @exchange(page, index, label) }
+fn Plan.go_back(edit self, size: Size) {
+  for (index, label) in reverse @history.split_off(size) { _ = @exchange(index, label) }
 }
 
-fn Plan.exchange(edit self, page: Sheet, index: Size, take label: Label?) -> Label? {
+fn Plan.exchange(edit self, index: Size, take label: Label?) -> Label? {
   if @labels[index] is some(previous) { @board.remove(previous) }
-  if label is some(next) { @board.add(next, page.entries[index].name) }
+  if label is some(next) { @board.add(next, @page.entries[index].name) }
   replace(edit @labels[index], label)
 }
 
 // All the pinned labels go down before any of their pointers, which have to avoid them.
-fn Plan.add_pins(edit self, page: Sheet) {
-  for index, entry in page.entries { @set(page, index, entry.label) }
+fn Plan.add_pins(edit self) {
+  for index, entry in @page.entries { @set(index, entry.label) }
   var crossed = Set<Cell>()
-  for index, entry in page.entries {
+  for index, entry in @page.entries {
     box = entry.label?.box else continue
-    if page.is_right_by(entry.footprint, box) { continue }
+    if @page.is_right_by(entry.footprint, box) { continue }
     route = pointers.route_to(
       @board,
       entry.footprint,
       box,
-      tried => not hides_building(page, tried, crossed),
+      tried => not @hides_building(tried, crossed),
     ) else continue
     label = Label { box, pointer: route.cells() }
     label.add_line_to(edit crossed)
-    @set(page, index, label)
+    @set(index, label)
   }
 }
 
 // Whether a line would cover all that the earlier ones have left of some building.
-fn hides_building(page: Sheet, route: Route, crossed: Set<Cell>) -> Bool {
+fn Plan.hides_building(self, route: Route, crossed: Set<Cell>) -> Bool {
   legs = route.legs()
-  page.entries.any(entry => {
+  @page.entries.any(entry => {
     entry.footprint.any(part => legs.any(leg => leg.overlaps(part)))
-      and not page.shows_some_of(entry.footprint, cell => route.crosses(cell) or crossed.has(cell))
+      and not @page.shows_some_of(entry.footprint, cell => route.crosses(cell) or crossed.has(cell))
   })
 }
 
 // Returns false if there's no room in any of these positions.
-fn Plan.place(
-  edit self,
-  page: Sheet,
-  index: Size,
-  request: Request,
-  positions: [Position],
-) -> Bool {
+fn Plan.place(edit self, index: Size, request: Request, positions: [Position]) -> Bool {
   for position in positions {
-    @set(page, index, spots.find(@board, request, position) else continue)
+    @set(index, spots.find(@board, request, position) else continue)
     return true
   }
 
@@ -131,10 +131,10 @@ fn Plan.place(
 }
 
 // Places a label by moving one of its neighbors to another spot. Returns false if none can move.
-fn Plan.make_room(edit self, page: Sheet, index: Size, request: Request) -> Bool {
-  for neighbor in @neighbors(page, request.footprint) {
-    moved = request_for(page, neighbor, @labels[neighbor]?.number)
-    if @place_both(page, index, request, neighbor, moved) { return true }
+fn Plan.make_room(edit self, index: Size, request: Request) -> Bool {
+  for neighbor in @neighbors(request.footprint) {
+    moved = @request_for(neighbor, @labels[neighbor]?.number)
+    if @place_both(index, request, neighbor, moved) { return true }
   }
 
   false
@@ -144,29 +144,28 @@ fn Plan.make_room(edit self, page: Sheet, index: Size, request: Request) -> Bool
 // no room, this returns false and leaves the plan as it was.
 fn Plan.place_both(
   edit self,
-  page: Sheet,
   index: Size,
   request: Request,
   neighbor: Size,
   displaced: Request,
 ) -> Bool {
   original = copy @labels[neighbor]
-  @set(page, neighbor, none)
-  if @place(page, index, request, positions_for(request)) {
-    if @place(page, neighbor, displaced, positions_for(displaced)) { return true }
-    @set(page, index, none)
+  @set(neighbor, none)
+  if @place(index, request, positions_for(request)) {
+    if @place(neighbor, displaced, positions_for(displaced)) { return true }
+    @set(index, none)
   }
 
-  @set(page, neighbor, original)
+  @set(neighbor, original)
   false
 }
 
 // Returns the entries whose labels are nearest to a footprint, out on open ground and not pinned.
-fn Plan.neighbors(self, page: Sheet, footprint: [Rect]) -> List<Size> {
+fn Plan.neighbors(self, footprint: [Rect]) -> List<Size> {
   var found = List<(Int, Size)>()
   for index, label in @labels {
     box = label?.box else continue
-    if page.entries[index].pin is not none { continue }
+    if @page.entries[index].pin is not none { continue }
     distance =
       footprint.map(part => part.distance_to(box)).min() else panic("a footprint has a part")
     if distance <= max_neighbor_columns and not @board.tile(box.top_left()).is_built() {
@@ -184,23 +183,23 @@ fn Plan.number_after(self, previous: Int) -> Int {
   number
 }
 
-fn Plan.give_number(edit self, page: Sheet, index: Size) {
+fn Plan.give_number(edit self, index: Size) {
   number = @number_after(@last_number)
-  request = request_for(page, index, number)
-  if @place(page, index, request, number_positions) or @make_room(page, index, request) {
+  request = @request_for(index, number)
+  if @place(index, request, number_positions) or @make_room(index, request) {
     @last_number = number
     return
   }
 
   // Two numbers are better than one name and a place that isn't on the map.
   next_number = @number_after(number)
-  for neighbor in @neighbors(page, request.footprint) {
+  for neighbor in @neighbors(request.footprint) {
     if @labels[neighbor]?.number is not none { continue }
-    if not yields_name(page.entries[neighbor].importance, page.entries[index].importance) {
+    if not yields_name(@page.entries[neighbor].importance, @page.entries[index].importance) {
       continue
     }
 
-    if @place_both(page, index, request, neighbor, request_for(page, neighbor, next_number)) {
+    if @place_both(index, request, neighbor, @request_for(neighbor, next_number)) {
       @last_number = next_number
       return
     }

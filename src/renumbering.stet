@@ -2,16 +2,15 @@
 // until all the labels are down, so this starts from the map as it would be with a key.
 part of placer
 
-fn Plan.renumber(edit self, page: Sheet, listed: Directory) {
-  labeled = listed.items
-    .map(item => item.index)
+fn Plan.renumber(edit self) {
+  labeled = @directory_order
     .filter(index => @labels[index] is not none)
-    .sorted_by(index => Int(page.entries[index].importance))
+    .sorted_by(index => Int(@page.entries[index].importance))
   loop {
-    misfits = @deal_numbers(page, listed)
+    misfits = @deal_numbers()
     index = labeled.first_where(index => misfits.has(index)) else break
-    @set(page, index, none)
-    _ = @find_room(page, listed, index, misfits)
+    @set(index, none)
+    _ = @find_room(index, misfits)
   }
 
   // Labels have moved, and numbers have dropped, since these lost their room. Each that finds some
@@ -20,23 +19,23 @@ fn Plan.renumber(edit self, page: Sheet, listed: Directory) {
   while has_changed {
     has_changed = false
     for index in labeled {
-      if @labels[index] is none and @find_room(page, listed, index, []) { has_changed = true }
+      if @labels[index] is none and @find_room(index, []) { has_changed = true }
     }
   }
 }
 
 // Writes each number that fits where its place's old one is. Returns the misfits, which are the
 // entries whose labels are too narrow for theirs.
-fn Plan.deal_numbers(edit self, page: Sheet, listed: Directory) -> List<Size> {
+fn Plan.deal_numbers(edit self) -> List<Size> {
   var misfits = List<Size>(), number = 0
-  for item in listed.items {
-    label = @labels[item.index] else continue
+  for index in @directory_order {
+    label = @labels[index] else continue
     if label.number is none { continue }
     number = @number_after(number)
     if "{number}".size > label.box.width() {
-      misfits.push(item.index)
+      misfits.push(index)
     } else if label.number != number {
-      @set(page, item.index, renumbered(label, number, page.entries[item.index].footprint))
+      @set(index, renumbered(label, number, @page.entries[index].footprint))
     }
   }
 
@@ -53,11 +52,11 @@ fn renumbered(label: Label, number: Int, footprint: [Rect]) -> Label {
 }
 
 // Returns the number that an entry would have among those that are numbered now.
-fn Plan.number_for(self, listed: Directory, index: Size) -> Int {
+fn Plan.number_for(self, index: Size) -> Int {
   var number = @number_after(0)
-  for item in listed.items {
-    if item.index == index { break }
-    if @labels[item.index]?.number is not none { number = @number_after(number) }
+  for earlier in @directory_order {
+    if earlier == index { break }
+    if @labels[earlier]?.number is not none { number = @number_after(number) }
   }
 
   number

@@ -17,18 +17,14 @@ type Attempt { importance: Importance, concession: Concession, length: Int, chai
 
 // Gives an entry its number, asking as little of the others as will do. It leaves no misfits but
 // those that are known. If it returns false, the plan is as it was.
-fn Plan.find_room(edit self, page: Sheet, listed: Directory, index: Size, known: [Size]) -> Bool {
+fn Plan.find_room(edit self, index: Size, known: [Size]) -> Bool {
   @history.clear()
-  request = request_for(page, index, @number_for(listed, index))
+  request = @request_for(index, @number_for(index))
   for concession in Concession.all {
     for length in 1..=max_chain {
-      attempt = Attempt { importance: page.entries[index].importance, concession, length }
-      if @shift(page, listed, index, request, attempt)
-          and @widen_others(page, listed, known, attempt) {
-        return true
-      }
-
-      @go_back(page, 0)
+      attempt = Attempt { importance: @page.entries[index].importance, concession, length }
+      if @shift(index, request, attempt) and @widen_others(known, attempt) { return true }
+      @go_back(0)
     }
   }
 
@@ -36,71 +32,49 @@ fn Plan.find_room(edit self, page: Sheet, listed: Directory, index: Size, known:
 }
 
 // One more number raises those after it, and one of them may then need another digit.
-fn Plan.widen_others(
-  edit self,
-  page: Sheet,
-  listed: Directory,
-  known: [Size],
-  attempt: Attempt,
-) -> Bool {
-  while @deal_numbers(page, listed).first_where(index => not known.has(index)) is some(index) {
-    @set(page, index, none)
-    if not @resettle(page, listed, index, @number_for(listed, index), attempt) { return false }
+fn Plan.widen_others(edit self, known: [Size], attempt: Attempt) -> Bool {
+  while @deal_numbers().first_where(index => not known.has(index)) is some(index) {
+    @set(index, none)
+    if not @resettle(index, @number_for(index), attempt) { return false }
   }
 
   true
 }
 
 // Places a label, and then any that it displaces. If it returns false, the plan is as it was.
-fn Plan.shift(
-  edit self,
-  page: Sheet,
-  listed: Directory,
-  index: Size,
-  request: Request,
-  attempt: Attempt,
-) -> Bool {
-  if @place(page, index, request, positions_for(request)) { return true }
+fn Plan.shift(edit self, index: Size, request: Request, attempt: Attempt) -> Bool {
+  if @place(index, request, positions_for(request)) { return true }
   if attempt.chain.size == attempt.length { return false }
   (start, next) = (@history.size, Attempt { ..attempt, chain: attempt.chain + [index] })
-  var groups = @groups_to_lift(page, index, request, attempt)
+  var groups = @groups_to_lift(index, request, attempt)
   while not groups.is_empty() {
     group = groups.remove(0)
     displaced = group.map(other => (other, @labels[other]?.number))
-    for other in group { @set(page, other, none) }
-    if @place(page, index, request, positions_for(request)) {
-      if displaced.all(((other, number)) => @resettle(page, listed, other, number, next)) {
-        return true
-      }
+    for other in group { @set(other, none) }
+    if @place(index, request, positions_for(request)) {
+      if displaced.all(((other, number)) => @resettle(other, number, next)) { return true }
 
       // This group makes room, so there's no need to lift more along with it.
       groups.retain(larger => not group.all(other => larger.has(other)))
     }
 
-    @go_back(page, start)
+    @go_back(start)
   }
 
   false
 }
 
 // Finds another spot for a label that was lifted, or has it give way if the attempt allows that.
-fn Plan.resettle(
-  edit self,
-  page: Sheet,
-  listed: Directory,
-  index: Size,
-  number: Int?,
-  attempt: Attempt,
-) -> Bool {
-  importance = page.entries[index].importance
-  if @shift(page, listed, index, request_for(page, index, number), attempt) { return true }
+fn Plan.resettle(edit self, index: Size, number: Int?, attempt: Attempt) -> Bool {
+  importance = @page.entries[index].importance
+  if @shift(index, @request_for(index, number), attempt) { return true }
 
   // A number could push another place off the map, so one that is left off tries for that later.
   if attempt.may_leave_off(importance) { return true }
   if attempt.concession is :move or number is not none { return false }
   yields_name(importance, attempt.importance)
-    and attempt.chain.all(placed => yields_name(importance, page.entries[placed].importance))
-    and @shift(page, listed, index, request_for(page, index, @number_for(listed, index)), attempt)
+    and attempt.chain.all(placed => yields_name(importance, @page.entries[placed].importance))
+    and @shift(index, @request_for(index, @number_for(index)), attempt)
 }
 
 fn Attempt.may_leave_off(self, importance: Importance) -> Bool {
@@ -110,12 +84,11 @@ fn Attempt.may_leave_off(self, importance: Importance) -> Bool {
 // Returns the sets of labels that might make room if they were lifted, the smallest first.
 fn Plan.groups_to_lift(
   edit self,
-  page: Sheet,
   index: Size,
   request: Request,
   attempt: Attempt,
 ) -> List<List<Size>> {
-  near = @movable_near(page, request.footprint).filter(other => not attempt.chain.has(other))
+  near = @movable_near(request.footprint).filter(other => not attempt.chain.has(other))
   var groups = List<List<Size>>()
   nearest = near.first_items(max_blockers)
   for other in nearest { groups.push([other]) }
@@ -123,9 +96,9 @@ fn Plan.groups_to_lift(
     for nearer in nearest[..position] { groups.push([nearer, other]) }
   }
 
-  if @in_the_way(page, index, request, near) is some(group) { groups.push(group) }
-  lesser = near.filter(other => attempt.may_leave_off(page.entries[other].importance))
-  if not lesser.is_empty() and @in_the_way(page, index, request, lesser) is some(group) {
+  if @in_the_way(index, request, near) is some(group) { groups.push(group) }
+  lesser = near.filter(other => attempt.may_leave_off(@page.entries[other].importance))
+  if not lesser.is_empty() and @in_the_way(index, request, lesser) is some(group) {
     groups.push(group)
   }
 
@@ -134,18 +107,12 @@ fn Plan.groups_to_lift(
 
 // Returns those of these labels that crowd the spot that an entry would take without any of them,
 // or none if it would have no room even then.
-fn Plan.in_the_way(
-  edit self,
-  page: Sheet,
-  index: Size,
-  request: Request,
-  others: [Size],
-) -> List<Size>? {
+fn Plan.in_the_way(edit self, index: Size, request: Request, others: [Size]) -> List<Size>? {
   start = @history.size
-  for other in others { @set(page, other, none) }
-  _ = @place(page, index, request, positions_for(request))
+  for other in others { @set(other, none) }
+  _ = @place(index, request, positions_for(request))
   spot = copy @labels[index]
-  @go_back(page, start)
+  @go_back(start)
 
   areas = areas_of(try spot).map(area => area.grown(2, 1))
   others.filter(other => {
@@ -159,11 +126,11 @@ fn areas_of(label: Label) -> List<Rect> {
 }
 
 // Returns the entries that aren't pinned and whose labels are near a footprint, the nearest first.
-fn Plan.movable_near(self, page: Sheet, footprint: [Rect]) -> List<Size> {
+fn Plan.movable_near(self, footprint: [Rect]) -> List<Size> {
   var found = List<(Int, Size)>()
   for index, proposal in @labels {
     label = proposal else continue
-    if page.entries[index].pin is not none { continue }
+    if @page.entries[index].pin is not none { continue }
     if not footprint.any(part => part.distance_to(label.box) <= max_neighbor_columns) { continue }
     distances = areas_of(label).flat_map(area => footprint.map(part => part.distance_to(area)))
     found.push((distances.min() else panic("a footprint has a part"), index))
