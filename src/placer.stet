@@ -83,7 +83,9 @@ fn Plan.set(edit self, index: Size, take label: Label?) {
 
 // Undoes all that was set since the history had this size.
 fn Plan.go_back(edit self, size: Size) {
-  for (index, label) in reverse @history.split_off(size) { _ = @exchange(index, label) }
+  while @history.size > size and @history.pop() is some((index, label)) {
+    _ = @exchange(index, label)
+  }
 }
 
 fn Plan.exchange(edit self, index: Size, take label: Label?) -> Label? {
@@ -149,31 +151,46 @@ fn Plan.place_both(
   neighbor: Size,
   displaced: Request,
 ) -> Bool {
-  original = copy @labels[neighbor]
+  start = @history.size
   @set(neighbor, none)
-  if @place(index, request, positions_for(request)) {
-    if @place(neighbor, displaced, positions_for(displaced)) { return true }
-    @set(index, none)
+  if @place(index, request, positions_for(request))
+      and @place(neighbor, displaced, positions_for(displaced)) {
+    return true
   }
 
-  @set(neighbor, original)
+  @go_back(start)
   false
 }
 
-// Returns the entries whose labels are nearest to a footprint, out on open ground and not pinned.
+// Returns the few labels that `place_both` may move, the nearest first. It runs for every crowded
+// place, so it tries only those that take open ground, and goes by their boxes. `blockers` has the
+// wider choice that a thorough search needs.
 fn Plan.neighbors(self, footprint: [Rect]) -> List<Size> {
+  var near = @movable_near(footprint, label => distance_to_nearest(footprint, [label.box]))
+  near.retain(index => {
+    @labels[index] is some(label) and not @board.tile(label.box.top_left()).is_built()
+  })
+
+  near.truncate(max_neighbors)
+  near
+}
+
+// Returns the entries that aren't pinned and whose boxes are near a footprint, nearest first.
+fn Plan.movable_near(self, footprint: [Rect], distance_of: fn(Label) -> Int) -> List<Size> {
   var found = List<(Int, Size)>()
-  for index, label in @labels {
-    box = label?.box else continue
+  for index, proposal in @labels {
+    label = proposal else continue
     if @page.entries[index].pin is not none { continue }
-    distance =
-      footprint.map(part => part.distance_to(box)).min() else panic("a footprint has a part")
-    if distance <= max_neighbor_columns and not @board.tile(box.top_left()).is_built() {
-      found.push((distance, index))
-    }
+    if not footprint.any(part => part.distance_to(label.box) <= max_neighbor_columns) { continue }
+    found.push((distance_of(label), index))
   }
 
-  found.sorted().first_items(max_neighbors).map(pair => pair.1)
+  found.sorted().map(pair => pair.1)
+}
+
+fn distance_to_nearest(footprint: [Rect], areas: [Rect]) -> Int {
+  distances = areas.flat_map(area => footprint.map(part => part.distance_to(area)))
+  distances.min() else panic("a footprint has a part")
 }
 
 // A number that is some building's name, as on a campus with a building called "7", is skipped.

@@ -88,7 +88,7 @@ fn Plan.groups_to_lift(
   request: Request,
   attempt: Attempt,
 ) -> List<List<Size>> {
-  near = @movable_near(request.footprint).filter(other => not attempt.chain.has(other))
+  near = @blockers(request.footprint).filter(other => not attempt.chain.has(other))
   var groups = List<List<Size>>()
   nearest = near.first_items(max_blockers)
   for other in nearest { groups.push([other]) }
@@ -125,16 +125,9 @@ fn areas_of(label: Label) -> List<Rect> {
   label.pointer.map(cell => Rect.at(cell, 1, 1)) + [label.box]
 }
 
-// Returns the entries that aren't pinned and whose labels are near a footprint, the nearest first.
-fn Plan.movable_near(self, footprint: [Rect]) -> List<Size> {
-  var found = List<(Int, Size)>()
-  for index, proposal in @labels {
-    label = proposal else continue
-    if @page.entries[index].pin is not none { continue }
-    if not footprint.any(part => part.distance_to(label.box) <= max_neighbor_columns) { continue }
-    distances = areas_of(label).flat_map(area => footprint.map(part => part.distance_to(area)))
-    found.push((distances.min() else panic("a footprint has a part"), index))
-  }
-
-  found.sorted().map(pair => pair.1)
+// Returns every label that may be in the way, the nearest first. Unlike `neighbors`, this has those
+// on buildings, since a number may hide a wall that would part two labels. It counts a pointer as
+// part of its label, since a line may cross the only spot.
+fn Plan.blockers(self, footprint: [Rect]) -> List<Size> {
+  @movable_near(footprint, label => distance_to_nearest(footprint, areas_of(label)))
 }
