@@ -2,7 +2,7 @@
 import unicode
 import extra/tui { Frame, Style }
 import ./geometry { Cell, Direction, Rect, covers, is_wall }
-import ./sheet { Label, Sheet }
+import ./sheet { Label, Sheet, line_of }
 
 // A picture of the cells in `area`. Whatever is drawn outside it is left out.
 pub type Canvas { pub readonly area: Rect, pub readonly frame: Frame }
@@ -67,9 +67,9 @@ fn Canvas.pointer(edit self, parts: [Rect], cells: [Cell], style: Style) {
     @put(wall, glyph, style)
   }
 
-  for index in 1..cells.size - 1 {
-    ends = [cells[index - 1], cells[index + 1]]
-    cell = cells[index]
+  (line, tip) = (line_of(cells), cells[cells.size - 1])
+  for index, cell in line {
+    ends = [line.get(index - 1) else wall, line.get(index + 1) else tip]
     @put(
       cell,
       line_glyph(ends.has(cell.step(:up)), ends.has(cell.step(:down)), ends.has(cell.step(:left))),

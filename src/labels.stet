@@ -39,10 +39,15 @@ fn Label.clashes_with(self, other: Label) -> Bool {
   @box.overlaps(other.box) or (@number is not none and @number == other.number)
 }
 
-// Adds the cells that the pointer's line is drawn over, which are all but its two ends.
+// Returns the cells that a pointer's line is drawn over. Those are all but its two ends, which are
+// the building's wall and a cell of the label.
+pub fn line_of(pointer: [Cell]) -> [Cell] {
+  if pointer.size < 2 { [] } else { pointer[1..pointer.size - 1] }
+}
+
 pub fn Label.add_line_to(self, edit crossed: Set<Cell>) {
   claim crossed.has_all(old crossed)
     and every i in 1..@pointer.size - 1 { crossed.has(@pointer[i]) }
 
-  for index in 1..@pointer.size - 1 { crossed.add(@pointer[index]) }
+  crossed.extend(line_of(@pointer))
 }

@@ -5,7 +5,7 @@ import ./board { Board }
 import ./campus { Importance }
 import ./geometry { Cell, Rect }
 import ./pointers { Route }
-import ./sheet { Label, Sheet }
+import ./sheet { Label, Sheet, line_of }
 import ./spots { Position, Request }
 
 // From the best to the worst.
@@ -115,10 +115,10 @@ fn Plan.add_pins(edit self) {
 
 // Whether a line would cover all that the earlier ones have left of some building.
 fn Plan.hides_building(self, route: Route, crossed: Set<Cell>) -> Bool {
-  legs = route.legs()
+  (legs, line) = (route.legs(), Set.of(line_of(route.cells())))
   @page.entries.any(entry => {
     entry.footprint.any(part => legs.any(leg => leg.overlaps(part)))
-      and not @page.shows_some_of(entry.footprint, cell => route.crosses(cell) or crossed.has(cell))
+      and not @page.shows_some_of(entry.footprint, cell => line.has(cell) or crossed.has(cell))
   })
 }
 

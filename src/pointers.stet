@@ -1,6 +1,7 @@
 // Pointer lines. A line leaves a wall at a right angle, and bends at most once.
 import ./board { Board }
 import ./geometry { Cell, Direction, Rect, covers, samples }
+import ./sheet { line_of }
 
 // A cell is about twice as tall as it's wide.
 const row_cost = 6
@@ -27,11 +28,6 @@ pub fn Route.cells(self) -> List<Cell> {
   }
 
   cells
-}
-
-// Whether the line is drawn over this cell, which it isn't at its two ends.
-pub fn Route.crosses(self, cell: Cell) -> Bool {
-  cell != @wall and cell != @tip and covers(@legs(), cell)
 }
 
 pub fn Route.legs(self) -> [Rect; 2] { [Rect.between(@wall, @bend), Rect.between(@bend, @tip)] }
@@ -120,13 +116,13 @@ fn aimed_at(start: Route, box: Rect, effort: Effort) -> List<Route> {
 // Returns the line with the cost of its cells added, or none if something is in its way.
 fn priced(board: Board, footprint: [Rect], route: Route) -> Route? {
   cells = route.cells()
-  var cost = route.cost
-  for index in 1..cells.size - 1 {
-    cell = cells[index]
+  var cost = route.cost, previous = route.wall
+  for cell in line_of(cells) {
     tile = board.tile(cell)
     if tile.mark is not :clear or covers(footprint, cell) { return none }
-    cost += if cell.y == cells[index - 1].y { column_cost } else { row_cost }
+    cost += if cell.y == previous.y { column_cost } else { row_cost }
     if tile.is_built() { cost += crossing_cost }
+    previous = cell
   }
 
   Route { ..route, cost }
