@@ -1,5 +1,5 @@
 // The state of an editing session, and what each command does to it. It knows nothing of keys.
-part mouse, pages, pinning
+part editions, mouse, pages, pinning
 
 import ./campus { Campus, ColumnCount, Edition, Importance, Pin, ground }
 import ./changes { Change }
@@ -113,8 +113,9 @@ fn Editor.set_campus(edit self, take version: Frozen<Campus>) {
     none
   }
 
-  if edition is none and @edition is not none { return @open_page(version, none) }
-  (@page, @campus, @edition) = (page_for(version.value, edition), version, edition)
+  is_edition_gone = edition is none and @edition is not none
+  @load_page(version, edition)
+  if is_edition_gone { return @return_to_campus() }
 
   // On an edition a change can move the selected label, and the selection goes along with it.
   still_selected = if @edition is none { none } else { @page.value.entry(@selected)?.id }

@@ -9,24 +9,25 @@ pub fn Editor.turn_page(edit self, step: Int) {
 
   position = if @edition is some(index) { index + 1 } else { 0 }
   next = (position + step).floor_mod(@campus.editions.size + 1)
-  @open_page(@campus, if next == 0 { none } else { next - 1 })
+  if @edition is none { @left_campus_at = (@cursor, @scroll) }
+  @load_page(@campus, if next == 0 { none } else { next - 1 })
+  if @edition is none { @return_to_campus() } else { @move_cursor(@page.frame.top_left()) }
 }
 
-fn Editor.open_page(edit self, take version: Frozen<Campus>, edition: Size?) {
-  if @edition is none { @left_campus_at = (@cursor, @scroll) }
+// The campus and the edition change only here, so that the page is always laid out for them.
+fn Editor.load_page(edit self, take version: Frozen<Campus>, edition: Size?) {
   (@page, @campus, @edition) = (page_for(version.value, edition), version, edition)
-  if edition is none {
-    @scroll = @left_campus_at.1
-    @move_cursor(@left_campus_at.0)
-  } else {
-    @move_cursor(@page.frame.top_left())
-  }
 }
 
 fn page_for(drawn: Campus, edition: Size?) -> Frozen<Sheet> {
   Frozen.of(
     lay_out(drawn, if edition is some(index) { drawn.editions[index] } else { drawn.overview() })
   )
+}
+
+fn Editor.return_to_campus(edit self) {
+  @scroll = @left_campus_at.1
+  @move_cursor(@left_campus_at.0)
 }
 
 // The cursor stays within these.
@@ -89,22 +90,4 @@ pub fn Editor.select_next_frame(edit self) {
   next = if @frame_under_cursor() is some(index) { (index + 1) % @campus.editions.size } else { 0 }
   @move_cursor(@campus.editions[next].crop.top_left())
   (@raised_frame, @has_jumped) = (next, true)
-}
-
-pub fn Editor.change_scale(edit self, edition: Size, step: Int) {
-  scale = Scale.of(@campus.editions[edition].scale + step)
-    else return @refuse("The scales go from 1:1 to 1:4.")
-  @commit(:set_scale(edition, scale))
-}
-
-pub fn Editor.toggle_directory(edit self, edition: Size) { @commit(:toggle_directory(edition)) }
-
-pub fn Editor.change_directory_columns(edit self, edition: Size, step: Int) {
-  if not @campus.editions[edition].has_directory {
-    return @refuse("The directory is off. Press g to turn it on.")
-  }
-
-  columns = ColumnCount.of(@campus.editions[edition].directory_columns + step)
-    else return @refuse("A directory has from 1 to 9 columns.")
-  @commit(:set_directory_columns(edition, columns))
 }
