@@ -1,7 +1,6 @@
 // The question that comes before deleting a path that a label hides.
-import ./campus { Campus }
 import ./fixtures { chapel_on_path }
-import ./typing { click, commands, escape, wheel_down, wheel_up }
+import ./typing { click, commands, escape, mouse_move, mouse_press, wheel_down, wheel_up }
 import ./window { after }
 
 const to_label = "JLL"
@@ -49,4 +48,12 @@ test "after anything but x, it's as if the question about a path hadn't been ask
     plain.press(typed)
     expect asked.screen == plain.screen and asked.work() == plain.work()
   }
+}
+
+test "a drag of the mouse drops the question about a path only if it moves the cursor" {
+  (press, stands) = each((mouse_press((16, 5)), false), (mouse_press((40, 0)), true))
+  var window = after(to_label + press + "x", chapel_on_path())
+  expect window.screen.contains(question)
+  window.press(mouse_move((17, 5)))
+  expect window.screen.contains(question) == stands
 }

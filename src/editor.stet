@@ -1,5 +1,5 @@
 // The state of an editing session, and what each command does to it. It knows nothing of keys.
-part editions, mouse, pages, pinning
+part deleting, editions, mouse, pages, pinning
 
 import ./campus { Campus, ColumnCount, Edition, Importance, Pin, ground }
 import ./changes { Change }
@@ -25,8 +25,7 @@ pub type Drag =
 // What the name that is being typed is for.
 pub type Naming = new_place(Rect) | place(id: Int) | new_edition(Rect) | edition(Size)
 
-// `path_question` asks whether to delete the path under a label. It stands only while it's shown.
-pub type Notice = done(Text) | refused(Text) | path_question
+pub type Notice = done(Text) | refused(Text)
 
 pub type Editor {
   pub readonly campus: Frozen<Campus>,
@@ -44,6 +43,10 @@ pub type Editor {
   pub typed_name: Text = "",
   pub notice: Notice? = none,
   pub is_showing_help: Bool = false,
+  // Set by the export command. The session, which has the files, carries it out and clears this.
+  pub wants_export: Bool = false,
+  // Whether the user is being asked to confirm deleting the path under the cursor.
+  pub readonly is_asking_about_path: Bool = false,
   // The edition whose frame f last went to. It lies on top of the others.
   raised_frame: Size? = none,
   press: Press? = none,
@@ -192,42 +195,6 @@ pub fn Editor.rename(edit self) {
   } else if @selected_place() is some(id) {
     @ask_name(:place(id), @campus.value.place(id).name)
   }
-}
-
-spec fn Editor.is_on_label(self) -> Bool {
-  any entry in @page.entries {
-    entry.label is some(label) and sheet.is_under(@cursor, label.box)
-  }
-}
-
-// Removes the topmost thing under the cursor, or asks first if that's a path that a label hides.
-pub fn Editor.remove(edit self) {
-  // It takes no path away while the cursor is on a label.
-  claim if (old self).is_on_label() { (old @campus).paths.is_prefix_of(@campus.paths) }
-
-  if @frame_under_cursor() is some(edition) {
-    @commit(:remove_edition(edition))
-  } else if @campus.value.place_at(@cursor) is some(place) {
-    is_entrance = place.entrances.has(@cursor)
-    @commit(if is_entrance { :toggle_entrance(place.id, @cursor) } else { :remove_place(place.id) })
-  } else if @page.value.labeled_at(@cursor) is not none and covers(@campus.paths, @cursor) {
-    @notice = :path_question
-  } else {
-    @remove_path()
-  }
-}
-
-pub fn Editor.remove_path(edit self) {
-  index = @campus.paths.find_last_where(run => run.has(@cursor))
-    else return @refuse("There's nothing here to delete.")
-  @commit(:remove_path(index))
-}
-
-// Returns whether the question was being asked.
-pub fn Editor.drop_question(edit self) -> Bool {
-  was_asked = @notice is some(:path_question)
-  if was_asked { @notice = none }
-  was_asked
 }
 
 pub fn Editor.cancel(edit self) {

@@ -14,11 +14,12 @@ pub fn handle(edit state: Editor, event: Event) -> Bool {
   is_press = event is :mouse(mouse) and mouse.act is :press(_)
   if is_press { state.forget_press() }
 
-  // Only the very next key can answer the question, and x again means yes.
-  was_asked = (is_press or event is :key(_, _) | :paste(_)) and state.drop_question()
-  if was_asked and event is :key(:char('x') | :delete, :plain) {
-    state.remove_path()
-    return true
+  // The very next key, paste or click answers the question about a path. x again means yes, and
+  // anything else means no, and goes on to do its usual job.
+  if state.is_asking_about_path and (is_press or event is :key(_, _) | :paste(_)) {
+    is_yes = event is :key(:char('x') | :delete, :plain)
+    state.answer_about_path(is_yes)
+    if is_yes { return true }
   }
 
   :key(key, mods) = event else return false
@@ -61,6 +62,9 @@ pub fn handle_mouse(edit state: Editor, event: Event) -> Bool {
     else => return false
   }
 
+  // A move of the cursor by the mouse means no as well.
+  has_moved = mouse.act is :scroll_up | :scroll_down or state.is_pressed_on_map()
+  if state.is_asking_about_path and has_moved { state.answer_about_path(is_yes: false) }
   true
 }
 
@@ -122,6 +126,7 @@ fn on_any_page(edit state: Editor, key: Key) {
     :char('3') => state.set_importance(:minor)
     :char('u') => state.undo()
     :char('U') => state.redo()
+    :char('e') => state.wants_export = true
     :char('?') => state.is_showing_help = true
     :char('q') => ui.quit()
     else => {}

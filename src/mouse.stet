@@ -15,6 +15,8 @@ pub fn Editor.press_at(edit self, column: Int, row: Int) {
 
 pub fn Editor.forget_press(edit self) { @press = none }
 
+pub fn Editor.is_pressed_on_map(self) -> Bool { @press is not none }
+
 pub fn Editor.drag_to(edit self, column: Int, row: Int) {
   press = @press else return
   if press is :may_grab and @drag is none { @grab() }

@@ -1,6 +1,8 @@
 // Dragging with the mouse, and the drags that must do nothing.
 import random
-import ./typing { click, commands, gym, mouse_drag, pinned, poster }
+import ./typing {
+  click, commands, gym, mouse_drag, mouse_move, mouse_press, mouse_release, pinned, poster,
+}
 import ./window { after }
 
 test "the mouse draws a building, and moves it" {
@@ -34,7 +36,8 @@ test "a drag that begins on the tabs, the list or the dots moves nothing" {
 }
 
 test "a drag doesn't move a building behind a dialog" {
-  window = after(gym + "\x1b[<0;3;3M" + each("n", "?") + "\x1b[<32;20;4M\x1b[<0;20;4m")
+  rest_of_drag = mouse_move((19, 3)) + mouse_release((19, 3))
+  window = after(gym + mouse_press((2, 2)) + each("n", "?") + rest_of_drag)
   expect window.state.campus.value == after(gym).state.campus.value
 }
 
@@ -48,7 +51,7 @@ test "after any commands, the mouse acts only from a press on the map, and not b
     was = window.work()
     if window.state.has_dialog() {
       // The button may still be down from before the dialog opened.
-      window.press("\x1b[<32;{to.0 + 1};{to.1 + 1}M\x1b[<0;{to.0 + 1};{to.1 + 1}m")
+      window.press(mouse_move(to) + mouse_release(to))
       expect window.work() == was
       continue
     }
@@ -65,6 +68,6 @@ test "after any commands, the mouse acts only from a press on the map, and not b
 
     window.press(mouse_drag(off_the_map[rng.below(off_the_map.size)], to))
     expect window.work() == was
-    window.press(["", click(to), "\x1b[<0;{to.0 + 1};{to.1 + 1}M?"][rng.below(3)])
+    window.press(["", click(to), mouse_press(to) + "?"][rng.below(3)])
   }
 }

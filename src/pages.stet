@@ -41,7 +41,6 @@ pub fn Editor.margins(self) -> (Size, Size) {
 }
 
 pub fn Editor.move_cursor(edit self, to: Cell) {
-  _ = @drop_question()
   @cursor = @bounds().nearest(to)
   if @drag is none { @selected = @page.value.place_at(@cursor) }
 }

@@ -38,8 +38,8 @@ pub fn Session.open(path: Path, take destination: Destination) -> Session {
 }
 
 pub fn Session.show(edit self) {
-  if @state.drag is none and @state.naming is none and ui.is_pressed(:char('e')) { @export() }
   view.show(edit @state)
+  if replace(edit @state.wants_export, false) { @export() }
   if @save_problem is some(problem) {
     ui.text("NOT SAVED: {problem.message()}", style: Style { color: :red, reverse: true })
   }

@@ -12,16 +12,16 @@ pub fn go(dx: Int, dy: Int) -> Text {
     + (if dy < 0 { "k" } else { "j" }).repeat(dy.abs())
 }
 
-// Presses the left button at one column and row of the screen, and lets go at another.
+// What the terminal reports of the left button, at a column and a row of the screen.
+pub fn mouse_press(at: (Int, Int)) -> Text { "\x1b[<0;{at.0 + 1};{at.1 + 1}M" }
+pub fn mouse_move(to: (Int, Int)) -> Text { "\x1b[<32;{to.0 + 1};{to.1 + 1}M" }
+pub fn mouse_release(at: (Int, Int)) -> Text { "\x1b[<0;{at.0 + 1};{at.1 + 1}m" }
+
 pub fn mouse_drag(from: (Int, Int), to: (Int, Int)) -> Text {
-  end = "{to.0 + 1};{to.1 + 1}"
-  "\x1b[<0;{from.0 + 1};{from.1 + 1}M\x1b[<32;{end}M\x1b[<0;{end}m"
+  mouse_press(from) + mouse_move(to) + mouse_release(to)
 }
 
-// Presses and lets go of the left button, without moving.
-pub fn click(at: (Int, Int)) -> Text {
-  "\x1b[<0;{at.0 + 1};{at.1 + 1}M\x1b[<0;{at.0 + 1};{at.1 + 1}m"
-}
+pub fn click(at: (Int, Int)) -> Text { mouse_press(at) + mouse_release(at) }
 
 // Draws a building from 0,0 to 8,4, and leaves the cursor at 8,4.
 pub const gym = "bLJ\rGym\r"

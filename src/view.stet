@@ -168,13 +168,14 @@ fn draw_dragged_crop(edit canvas: Canvas, crop: Rect) {
 }
 
 fn status_line(state: Editor) {
+  if state.is_asking_about_path {
+    question = "A path is under this label. Press x again to delete the path."
+    return ui.text(question, style: Style { color: :yellow, bold: true })
+  }
+
   match state.notice {
     some(:refused(message)) => ui.text(message, style: Style { color: :red, bold: true })
     some(:done(message)) => ui.text(message, style: Style { color: :green })
-    some(:path_question) => ui.text(
-      "A path is under this label. Press x again to delete the path.",
-      style: Style { color: :yellow, bold: true },
-    )
     none => ui.label("{whereabouts(state)}  {under_cursor(state)}")
   }
 }
