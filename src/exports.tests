@@ -6,7 +6,7 @@ import ./fixtures {
 }
 import ./machine { files_in_maps, open_campus, open_editor, press, screen }
 import ./main { on_machine }
-import ./typing { escape, pinned, poster }
+import ./typing { escape, poster }
 
 const two_editions = poster + "HHKKcLJ\r../Visitor Card\r"
 

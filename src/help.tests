@@ -1,5 +1,5 @@
 // The list of keys, as the screen shows it.
-import ./typing { escape, pinned }
+import ./typing { escape }
 import ./window { after }
 
 test "? lists the keys, and they wait until it's closed" {

@@ -126,7 +126,7 @@ fn on_any_page(edit state: Editor, key: Key) {
     :char('3') => state.set_importance(:minor)
     :char('u') => state.undo()
     :char('U') => state.redo()
-    :char('e') => state.wants_export = true
+    :char('e') => state.wants_export = true  // Session.show writes the files.
     :char('?') => state.is_showing_help = true
     :char('q') => ui.quit()
     else => {}

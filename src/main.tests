@@ -1,5 +1,4 @@
 // How the program starts and ends.
-import sim
 import server/scenarios { read_file, run_command, set_disk_fault, wait, write_file }
 import ./fixtures { gym_and_pool }
 import ./machine { Stop, ask_to_stop, open_campus, open_editor, press, saved_names }
